@@ -1,0 +1,21 @@
+# Notes
+
+## Open questions about the spec
+- **May a core work while the oldest overdue task can't start?** That happens when the task waits at
+  an exclusive stage that another core is running. The spec allows no new cohort ahead of it, so
+  free cores stay idle until that stage is released, even if other work is waiting.
+- **Does "on one core" tie an exclusive stage to one core for good?** It's taken to mean one core at
+  a time, as the spec's rule says. A core holds the stage for a whole cohort.
+- **What makes a task older?** A task is one request's visit to one stage, so its age and its
+  waiting limit count from when it joined that stage's queue, and not from when the request
+  arrived. Of two that joined in the same nanosecond, the one that was queued first is older.
+
+## Rules that must always hold
+1. Every request visits exactly its declared stages, in order. None is lost, and none runs twice.
+2. An exclusive stage never runs on two cores at once.
+3. Once a task has passed its waiting limit, no new cohort starts ahead of it, except one that holds
+   an older overdue task.
+4. No core sits idle while there's a task that rules 2 and 3 would let it start.
+5. Queueing and scheduling a task never allocates memory.
+6. The comparison is fair: both schedulers get the same requests at the same times, on the same
+   machine, and the same command always prints the same numbers.
