@@ -1,0 +1,50 @@
+// One core's instruction cache. It keeps the code of the stages that ran most recently.
+import ./service { Lines, Positive, StageId }
+
+type Resident { stage: StageId, lines: Positive }
+
+// `residents` begins with the stage that ran longest ago.
+pub type Cache { capacity: Positive, free_lines: Lines, residents: List<Resident> }
+
+pub fn Cache.new(capacity: Positive) -> Cache {
+  Cache { capacity, free_lines: capacity, residents: [] }
+}
+
+// Runs a stage's code once, and returns how many of its lines had to be loaded. A stage that's
+// larger than the cache fills it, and loads the rest of its code on every run.
+pub fn Cache.run(edit self, stage: StageId, code_lines: Lines) -> Lines {
+  if code_lines == 0 { return 0 }
+
+  // After a cohort's first task, its stage is already the most recent, and nothing changes.
+  if @residents.last() is some(latest) and latest.stage == stage {
+    return code_lines - latest.lines
+  }
+
+  cached = @remove(stage)
+  kept = min(code_lines, @capacity)
+  @make_room(kept)
+  @free_lines -= kept
+  @residents.push(Resident { stage, lines: kept })
+  code_lines - cached
+}
+
+// Returns how many of the stage's lines were in the cache.
+fn Cache.remove(edit self, stage: StageId) -> Lines {
+  at = @residents.find_last_where(resident => resident.stage == stage) else return 0
+  lines = @residents.remove(at).lines
+  @free_lines += lines
+  lines
+}
+
+// Evicts the oldest code, and no more of it than it has to.
+fn Cache.make_room(edit self, lines: Lines) {
+  while @free_lines < lines {
+    evicted = min(lines - @free_lines, @residents[0].lines)
+    @free_lines += evicted
+    if evicted == @residents[0].lines {
+      _ = @residents.remove(0)
+    } else {
+      @residents[0].lines -= evicted
+    }
+  }
+}
