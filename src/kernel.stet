@@ -1,0 +1,84 @@
+// The scheduler's kernel. It moves requests along their paths, and hands tasks to cores in cohorts.
+//
+// It has no clock and runs no code. Its caller says when a request arrives, when a core is free and
+// when a task has finished. A request has one task at a time, and the two share a number.
+import ./queues { QueueId, Queues, Stamp, TaskId }
+import ./service { CoreId, Nanos, PathId, Service, StageId }
+
+part policy
+
+// Tasks that were waiting at one stage, which one core runs back to back.
+pub data Cohort { stage: StageId, size: Size }
+
+pub data Finished { task: TaskId, ends_request: Bool }
+
+// How far along its path a request is.
+type Progress { path: PathId = 0, step: Size = 0 }
+
+type Core { running: StageId? = none }
+
+pub type Kernel {
+  service: Service,
+  queues: Queues,  // Each stage has the queue with its number, and after those, each core has one.
+  requests: List<Progress>,
+  cores: List<Core>,
+  is_locked: List<Bool>,  // For each stage, whether it's exclusive and a core is running it.
+}
+
+// All the memory that the kernel will ever use is allocated here.
+pub fn Kernel.new(take service: Service, request_count: Size) -> Kernel {
+  Kernel {
+    queues: Queues(request_count, service.stages.size + service.cores),
+    requests: List.filled(request_count, Progress {}),
+    cores: List.filled(service.cores, Core {}),
+    is_locked: List.filled(service.stages.size, false),
+    service,
+  }
+}
+
+// Queues a new request at the first stage of its path.
+pub fn Kernel.admit(edit self, task: TaskId, path: PathId, now: Nanos) {
+  claim never allocates
+
+  @requests[task] = Progress { path }
+  @queues.push(@service.paths[path].route[0], task, now)
+}
+
+// Gives a free core its next cohort. If there's none for this core, there's none for any other.
+pub fn Kernel.start_cohort(edit self, core: CoreId, now: Nanos) -> Cohort? {
+  require @running(core) is none
+  claim never allocates
+
+  stage = try @oldest_ready_stage()
+  @queues.push(@cohort_queue(core), @queues.pop(stage), now)
+  @cores[core].running = stage
+  @is_locked[stage] = @service.stages[stage].is_exclusive
+  Cohort { stage, size: 1 }
+}
+
+// Returns the stage of a core's cohort, or none if the core is free.
+pub fn Kernel.running(self, core: CoreId) -> StageId? { @cores[core].running }
+
+// Returns the task that a busy core is to run now.
+pub fn Kernel.current_task(self, core: CoreId) -> TaskId { @queues.front(@cohort_queue(core)) }
+
+// Sends a core's current task on to its next stage, without waiting for the rest of its cohort.
+// The core is free once the cohort's last task has finished.
+pub fn Kernel.finish_task(edit self, core: CoreId, now: Nanos) -> Finished {
+  claim never allocates
+
+  stage = @running(core) else panic("only a busy core finishes a task")
+  task = @queues.pop(@cohort_queue(core))
+  if @queues.length(@cohort_queue(core)) == 0 {
+    @cores[core].running = none
+    @is_locked[stage] = false
+  }
+
+  edit progress = @requests[task]
+  progress.step += 1
+  next_stage = @service.paths[progress.path].route.get(progress.step)
+  if next_stage is some(next) { @queues.push(next, task, now) }
+  Finished { task, ends_request: next_stage is none }
+}
+
+fn Kernel.cohort_queue(self, core: CoreId) -> QueueId { @service.stages.size + core }
