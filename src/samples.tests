@@ -1,5 +1,6 @@
 // Services for the other modules' tests.
-import ./service { Service }
+import random
+import ./service { CacheModel, RequestPath, Service, Stage }
 import ./service_file
 
 // Each of the four stages fills the cache, and takes 10ns to run and 40ns to load. The path with a
@@ -20,4 +21,24 @@ pub fn four_stages(cores: Int, max_cohort: Int = 8) -> Service {
     """) catch e {
     panic("{e}")
   }
+}
+
+// The numbers are small, so that cores compete for stages and tasks pass their waiting limits.
+pub fn random_service(edit rng: random.Rng) -> Service {
+  stages = List.filled_by(rng.between(1, 5), id => Stage {
+    name: "stage{id}",
+    code_lines: rng.below(8),
+    work: rng.between(1, 5),
+    wait_limit: rng.below(40),
+    is_exclusive: rng.chance(0.4),
+  })
+
+  paths = List.filled_by(rng.between(1, 3), id => RequestPath {
+    name: "path{id}",
+    weight: rng.between(1, 3),
+    route: List.filled_by(rng.between(1, 5), _ => rng.below(stages.size)),
+  })
+
+  cache = CacheModel { lines: rng.between(1, 10), line_bytes: 64, miss_time: rng.below(3) }
+  Service { cores: rng.between(1, 4), cache, max_cohort: rng.between(1, 6), stages, paths }
 }

@@ -1,0 +1,132 @@
+// Runs the kernel on simulated cores, jumping from one event to the next.
+import ./cache { Cache }
+import ./kernel { Cohort, Kernel }
+import ./queues { TaskId }
+import ./service { CoreId, Lines, Nanos, PathId, Service, StageId }
+
+pub data Arrival { time: Nanos, path: PathId }
+
+// A request's number is its position among the arrivals.
+pub type Event =
+  | arrived(task: TaskId, path: PathId)
+  | cohort_started(core: CoreId, cohort: Cohort)
+  | task_started(core: CoreId, stage: StageId, task: TaskId, missed: Lines)
+  | task_finished(core: CoreId, stage: StageId, task: TaskId)
+
+pub data Outcome {
+  delays: List<Nanos>,  // For each request, the time from its arrival to the end of its last stage.
+  end_time: Nanos = 0,
+  cohorts: Int = 0,
+  tasks: Int = 0,
+  work_time: i128 = 0,  // This and the next are totals for all the cores.
+  reload_time: i128 = 0,
+}
+
+// The clock counts nanoseconds in an Int.
+pub data TooLong {}
+
+pub TooLong is Shown {
+  fn text(self) -> Text { "the run would last more than 292 simulated years" }
+}
+
+// When a busy core's current task will finish.
+type Finish { time: Nanos, core: CoreId }
+
+fn is_sooner(a: Finish, b: Finish) -> Bool { (a.time, a.core) < (b.time, b.core) }
+
+type Machine {
+  service: read Service,
+  arrivals: [Arrival],
+  kernel: Kernel,
+  caches: List<Cache>,
+  free_cores: List<CoreId>,  // The last was freed most recently, and is the first to be used again.
+  finishes: Heap<Finish> = Heap(),
+  admitted: Size = 0,
+  now: Nanos = 0,
+  outcome: Outcome,
+}
+
+// Serves every request, and tells `observe` of each event as it happens. Within one nanosecond,
+// tasks finish, then requests arrive, and then cohorts start.
+pub fn run(service: Service, arrivals: [Arrival], observe: fn(Nanos, Event)) -> Outcome {
+  require every i in 1..arrivals.size { arrivals[i - 1].time <= arrivals[i].time }
+
+  var machine = Machine {
+    service,
+    arrivals,
+    kernel: Kernel(service, arrivals.size),
+    caches: List.filled(service.cores, Cache(service.cache.lines)),
+    free_cores: List.filled_by(service.cores, i => service.cores - 1 - i),
+    outcome: Outcome { delays: List.filled(arrivals.size, 0) },
+  }
+
+  while machine.next_event_time() is some(time) {
+    machine.now = time
+    machine.finish_tasks(observe)
+    machine.admit_requests(observe)
+    machine.start_cohorts(observe)
+  }
+
+  Outcome { ..take machine.outcome, end_time: machine.now }
+}
+
+fn Machine.next_event_time(self) -> Nanos? {
+  arrival = @arrivals.get(@admitted) else return @finishes.peek()?.time
+  finish = @finishes.peek() else return arrival.time
+  min(arrival.time, finish.time)
+}
+
+fn Machine.finish_tasks(edit self, observe: fn(Nanos, Event)) {
+  while @finishes.peek() is some(finish) and finish.time == @now {
+    core = finish.core
+    stage = @kernel.running(core) else panic("only a busy core has a finish time")
+    finished = @kernel.finish_task(core, @now)
+    observe(@now, :task_finished(core, stage, finished.task))
+    if finished.ends_request {
+      @outcome.delays[finished.task] = @now - @arrivals[finished.task].time
+    }
+
+    if @kernel.running(core) is none {
+      @finishes.pop(is_sooner)
+      @free_cores.push(core)
+    } else {
+      next = @start_task(core, stage, observe)
+      @finishes.replace_first(next, is_sooner)
+    }
+  }
+}
+
+fn Machine.admit_requests(edit self, observe: fn(Nanos, Event)) {
+  while @arrivals.get(@admitted) is some(arrival) and arrival.time == @now {
+    task = TaskId(@admitted)
+    @kernel.admit(task, arrival.path, @now)
+    observe(@now, :arrived(task, arrival.path))
+    @admitted += 1
+  }
+}
+
+fn Machine.start_cohorts(edit self, observe: fn(Nanos, Event)) {
+  while @free_cores.last() is some(core) and @kernel.start_cohort(core, @now) is some(cohort) {
+    observe(@now, :cohort_started(core, cohort))
+    @outcome.cohorts += 1
+    first = @start_task(core, cohort.stage, observe)
+    @finishes.push(first, is_sooner)
+    _ = @free_cores.pop()
+  }
+}
+
+fn Machine.start_task(
+  edit self,
+  core: CoreId,
+  stage: StageId,
+  observe: fn(Nanos, Event),
+) -> Finish {
+  missed = @caches[core].run(stage, @service.stages[stage].code_lines)
+  observe(@now, :task_started(core, stage, @kernel.current_task(core), missed))
+  work_time = @service.stages[stage].work
+  reload_time = i128(missed) * @service.cache.miss_time
+  @outcome.tasks += 1
+  @outcome.work_time += work_time
+  @outcome.reload_time += reload_time
+  Finish { time: Nanos.of(reload_time + work_time + @now) else fail TooLong {}, core }
+}

@@ -1,0 +1,57 @@
+import random
+import ./audit { check_rules }
+import ./samples { four_stages, random_service }
+
+fn outcome_of(service: Service, arrivals: [(Nanos, PathId)]) -> Outcome {
+  run(service, arrivals.map(((time, path)) => Arrival { time, path }), (_, _) => {})
+}
+
+test "a task pays for loading its code only when the core ran something else last" {
+  expect outcome_of(four_stages(1), [(0, 0), (0, 0), (5, 2), (500, 2)]) == Outcome {
+    delays: [50, 60, 105, 10],
+    end_time: 510,
+    cohorts: 4,
+    tasks: 4,
+    work_time: 40,
+    reload_time: 80,
+  }
+}
+
+test "each core has its own cache, and only one runs an exclusive stage" {
+  expect outcome_of(four_stages(2), [(0, 0), (0, 0)]).delays == [50, 50]
+  expect outcome_of(four_stages(2), [(0, 3), (0, 3)]).delays == [50, 60]
+}
+
+test "a run with no requests is empty" {
+  expect outcome_of(four_stages(2), []) == Outcome { delays: [] }
+}
+
+test "a run that would overflow the clock is refused" {
+  expect outcome_of(four_stages(1), [(Int.max_value() - 50, 0)]).end_time == Int.max_value()
+  expect outcome_of(four_stages(1), [(Int.max_value() - 49, 0)]) fails TooLong {}
+}
+
+// Times are a few nanoseconds apart, so that many events coincide.
+fn random_arrivals(edit rng: random.Rng, service: Service) -> List<Arrival> {
+  widest_gap = rng.between(0, 20)
+  var time = 0
+  List.filled_by(rng.between(1, 60), _ => {
+    time += rng.between(0, widest_gap)
+    Arrival { time, path: rng.below(service.paths.size) }
+  })
+}
+
+test "random services keep the rules, from light load to overload" (seed: Int) {
+  var rng = random.new(seed), events = List<(Int, Event)>()
+  service = random_service(edit rng)
+  arrivals = random_arrivals(edit rng, service)
+  outcome = run(service, arrivals, (time, event) => events.push((time, event)))
+  check_rules(service, arrivals, events)
+
+  var delays = List.filled(arrivals.size, 0)
+  for (time, event) in events {
+    if event is :task_finished(_, _, task) { delays[task] = time - arrivals[task].time }
+  }
+
+  expect outcome.delays == delays
+}
