@@ -4,8 +4,11 @@
 // when a task has finished. A request has one task at a time, and the two share a number.
 import ./queues { QueueId, Queues, Stamp, TaskId }
 import ./service { CoreId, Nanos, PathId, Service, StageId }
+import ./sweep { Sweep }
 
 part policy
+
+pub type Policy = round_robin | cohort
 
 // Tasks that were waiting at one stage, which one core runs back to back.
 pub data Cohort { stage: StageId, size: Size }
@@ -15,24 +18,27 @@ pub data Finished { task: TaskId, ends_request: Bool }
 // How far along its path a request is.
 type Progress { path: PathId = 0, step: Size = 0 }
 
-type Core { running: StageId? = none }
+type Core { running: StageId? = none, sweep: Sweep = Sweep {} }
 
 pub type Kernel {
   service: Service,
+  policy: Policy,
   queues: Queues,  // Each stage has the queue with its number, and after those, each core has one.
   requests: List<Progress>,
   cores: List<Core>,
   is_locked: List<Bool>,  // For each stage, whether it's exclusive and a core is running it.
+  backlog: Size = 0,      // The tasks in all the stages' queues.
 }
 
 // All the memory that the kernel will ever use is allocated here.
-pub fn Kernel.new(take service: Service, request_count: Size) -> Kernel {
+pub fn Kernel.new(take service: Service, policy: Policy, request_count: Size) -> Kernel {
   Kernel {
     queues: Queues(request_count, service.stages.size + service.cores),
     requests: List.filled(request_count, Progress {}),
     cores: List.filled(service.cores, Core {}),
     is_locked: List.filled(service.stages.size, false),
     service,
+    policy,
   }
 }
 
@@ -42,6 +48,7 @@ pub fn Kernel.admit(edit self, task: TaskId, path: PathId, now: Nanos) {
 
   @requests[task] = Progress { path }
   @queues.push(@service.paths[path].route[0], task, now)
+  @backlog += 1
 }
 
 // Gives a free core its next cohort. If there's none for this core, there's none for any other.
@@ -49,11 +56,17 @@ pub fn Kernel.start_cohort(edit self, core: CoreId, now: Nanos) -> Cohort? {
   require @running(core) is none
   claim never allocates
 
-  stage = try @oldest_ready_stage()
-  @queues.push(@cohort_queue(core), @queues.pop(stage), now)
+  if @backlog == 0 { return none }
+  full_size = @full_cohort_size()
+  stage = try @choose_stage(core, full_size)
+  size = min(@queues.length(stage), full_size)
+  for _ in 0..size { @queues.push(@cohort_queue(core), @queues.pop(stage), now) }
+
+  @backlog -= size
+  @cores[core].sweep.move_to(stage)
   @cores[core].running = stage
   @is_locked[stage] = @service.stages[stage].is_exclusive
-  Cohort { stage, size: 1 }
+  Cohort { stage, size }
 }
 
 // Returns the stage of a core's cohort, or none if the core is free.
@@ -77,7 +90,11 @@ pub fn Kernel.finish_task(edit self, core: CoreId, now: Nanos) -> Finished {
   edit progress = @requests[task]
   progress.step += 1
   next_stage = @service.paths[progress.path].route.get(progress.step)
-  if next_stage is some(next) { @queues.push(next, task, now) }
+  if next_stage is some(next) {
+    @queues.push(next, task, now)
+    @backlog += 1
+  }
+
   Finished { task, ends_request: next_stage is none }
 }
 

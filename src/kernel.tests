@@ -1,8 +1,8 @@
 import ./samples { four_stages }
 
 // Admits a request for each path at time 0, numbered in order.
-fn kernel_with(service: Service, paths: [PathId]) -> Kernel {
-  var kernel = Kernel(service, 20)
+fn kernel_with(service: Service, paths: [PathId], policy: Policy = :cohort) -> Kernel {
+  var kernel = Kernel(service, policy, 20)
   for task, path in paths { kernel.admit(TaskId(task), path, 0) }
   kernel
 }
@@ -18,7 +18,7 @@ fn Kernel.drain(edit self, now: Nanos) -> List<(StageId, List<TaskId>)> {
 }
 
 test "round robin runs a request for one stage, and sends it to the back of the line" {
-  var kernel = kernel_with(four_stages(1), [4, 2, 0])
+  var kernel = kernel_with(four_stages(1), [4, 2, 0], :round_robin)
   expect kernel.drain(0) == [(0, [0]), (2, [1]), (0, [2]), (3, [0]), (0, [0])]
 }
 
@@ -33,11 +33,39 @@ test "a request ends with the last stage of its path" {
 }
 
 test "a second core passes over an exclusive stage until the first has left it" {
-  var kernel = kernel_with(four_stages(3), [3, 3, 0])
+  var kernel = kernel_with(four_stages(3), [3, 3, 0], :round_robin)
   expect kernel.start_cohort(0, 0)?.stage == 3
   expect kernel.start_cohort(1, 0)?.stage == 0
   expect kernel.start_cohort(2, 0) is none
   _ = kernel.finish_task(0, 0)
   expect kernel.start_cohort(2, 0)?.stage == 3
   expect kernel.current_task(2) == 1
+}
+
+test "a cohort moves through its path together" {
+  var kernel = kernel_with(four_stages(1), [4, 4, 4])
+  expect kernel.drain(0) == [(0, [0, 1, 2]), (3, [0, 1, 2]), (0, [0, 1, 2])]
+}
+
+test "a cohort is a core's share of the backlog, up to the largest size" {
+  for (waiting, size) in [(1, 1), (4, 1), (5, 2), (12, 3), (20, 4)] {
+    var kernel = kernel_with(four_stages(4, max_cohort: 4), List.filled(waiting, 0))
+    expect kernel.start_cohort(0, 0)?.size == size
+  }
+}
+
+test "a sweep passes a short queue for a full one, finishes that, and then turns round" {
+  var kernel = kernel_with(four_stages(1, max_cohort: 2), [1, 2, 2, 2, 3])
+  expect kernel.drain(0) == [(2, [1, 2]), (2, [3]), (3, [4]), (1, [0])]
+}
+
+test "an exclusive stage stays on its core until the whole cohort has finished" {
+  var kernel = kernel_with(four_stages(2), [3, 3, 3])
+  expect kernel.start_cohort(0, 0)?.size == 2
+  for _ in 0..2 {
+    expect kernel.start_cohort(1, 0) is none
+    _ = kernel.finish_task(0, 0)
+  }
+
+  expect kernel.start_cohort(1, 0)?.size == 1
 }

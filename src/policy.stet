@@ -1,5 +1,21 @@
-// Which stage a free core runs next.
+// Which stage a free core runs next, and how many of its tasks it takes.
 part of kernel
+
+// A full cohort is one core's share of the backlog. A light load is served a task at a time, and
+// under a heavy one, more tasks share the cost of loading a stage.
+fn Kernel.full_cohort_size(self) -> Size {
+  match @policy {
+    :round_robin => 1
+    :cohort => min(@backlog.ceil_div(@cores.size), @service.max_cohort)
+  }
+}
+
+fn Kernel.choose_stage(self, core: CoreId, full_size: Size) -> StageId? {
+  match @policy {
+    :round_robin => @oldest_ready_stage()
+    :cohort => @next_in_sweep(@cores[core].sweep, full_size)
+  }
+}
 
 // Whether a cohort could start at a stage, if no task elsewhere had to go first.
 fn Kernel.is_ready(self, stage: StageId) -> Bool {
@@ -12,6 +28,18 @@ fn Kernel.oldest_stamp(self, stage: StageId) -> Stamp { @queues.stamp(@queues.fr
 // the back of the line.
 fn Kernel.oldest_ready_stage(self) -> StageId? {
   @lowest_stage(stage => if @is_ready(stage) { @oldest_stamp(stage).ticket } else { none })
+}
+
+// A core stays at its stage while there's work there, since that code is already loaded. Then it
+// sweeps on to the first stage with a full cohort, and leaves shorter queues to gather more tasks.
+// It only takes a short one in place of sitting idle.
+fn Kernel.next_in_sweep(self, sweep: Sweep, full_size: Size) -> StageId? {
+  stage_count = @service.stages.size
+  @lowest_stage(stage => {
+    if not @is_ready(stage) { return none }
+    is_worth_running = stage == sweep.stage or @queues.length(stage) >= full_size
+    sweep.distance_to(stage, stage_count) + if is_worth_running { 0 } else { stage_count }
+  })
 }
 
 // Returns the stage with the lowest rank, of those that have one.

@@ -1,6 +1,6 @@
 // Runs the kernel on simulated cores, jumping from one event to the next.
 import ./cache { Cache }
-import ./kernel { Cohort, Kernel }
+import ./kernel { Cohort, Kernel, Policy }
 import ./queues { TaskId }
 import ./service { CoreId, Lines, Nanos, PathId, Service, StageId }
 
@@ -48,13 +48,18 @@ type Machine {
 
 // Serves every request, and tells `observe` of each event as it happens. Within one nanosecond,
 // tasks finish, then requests arrive, and then cohorts start.
-pub fn run(service: Service, arrivals: [Arrival], observe: fn(Nanos, Event)) -> Outcome {
+pub fn run(
+  service: Service,
+  policy: Policy,
+  arrivals: [Arrival],
+  observe: fn(Nanos, Event),
+) -> Outcome {
   require every i in 1..arrivals.size { arrivals[i - 1].time <= arrivals[i].time }
 
   var machine = Machine {
     service,
     arrivals,
-    kernel: Kernel(service, arrivals.size),
+    kernel: Kernel(service, policy, arrivals.size),
     caches: List.filled(service.cores, Cache(service.cache.lines)),
     free_cores: List.filled_by(service.cores, i => service.cores - 1 - i),
     outcome: Outcome { delays: List.filled(arrivals.size, 0) },

@@ -2,8 +2,12 @@ import random
 import ./audit { check_rules }
 import ./samples { four_stages, random_service }
 
-fn outcome_of(service: Service, arrivals: [(Nanos, PathId)]) -> Outcome {
-  run(service, arrivals.map(((time, path)) => Arrival { time, path }), (_, _) => {})
+fn outcome_of(
+  service: Service,
+  arrivals: [(Nanos, PathId)],
+  policy: Policy = :round_robin,
+) -> Outcome {
+  run(service, policy, arrivals.map(((time, path)) => Arrival { time, path }), (_, _) => {})
 }
 
 test "a task pays for loading its code only when the core ran something else last" {
@@ -20,6 +24,12 @@ test "a task pays for loading its code only when the core ran something else las
 test "each core has its own cache, and only one runs an exclusive stage" {
   expect outcome_of(four_stages(2), [(0, 0), (0, 0)]).delays == [50, 50]
   expect outcome_of(four_stages(2), [(0, 3), (0, 3)]).delays == [50, 60]
+}
+
+test "cohorts load each stage once, where round robin loads one for every task" {
+  arrivals: List<(Nanos, PathId)> = [(0, 0), (0, 2), (0, 0), (0, 2)]
+  expect outcome_of(four_stages(1), arrivals, :round_robin).delays == [50, 100, 150, 200]
+  expect outcome_of(four_stages(1), arrivals, :cohort).delays == [50, 110, 60, 120]
 }
 
 test "a run with no requests is empty" {
@@ -41,11 +51,11 @@ fn random_arrivals(edit rng: random.Rng, service: Service) -> List<Arrival> {
   })
 }
 
-test "random services keep the rules, from light load to overload" (seed: Int) {
+test "random services keep the rules, from light load to overload" (seed: Int, policy: Policy) {
   var rng = random.new(seed), events = List<(Int, Event)>()
   service = random_service(edit rng)
   arrivals = random_arrivals(edit rng, service)
-  outcome = run(service, arrivals, (time, event) => events.push((time, event)))
+  outcome = run(service, policy, arrivals, (time, event) => events.push((time, event)))
   check_rules(service, arrivals, events)
 
   var delays = List.filled(arrivals.size, 0)
