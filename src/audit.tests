@@ -1,4 +1,5 @@
 // Checks a run's events against the rules in NOTES.md. It calls none of the kernel's code.
+import ./kernel { Policy }
 import ./service { Service }
 import ./simulation { Arrival, Event }
 
@@ -7,6 +8,7 @@ type Batch { stage: Int, tasks: List<Int>, is_running: Bool = false }
 
 type Audit {
   service: Service,
+  policy: Policy,
   arrivals: List<Arrival>,
   visited: List<List<Int>>,
   waiters: List<Waiter> = [],        // All the stages share this list, which has the oldest first.
@@ -14,8 +16,8 @@ type Audit {
   now: Int = 0,
 }
 
-pub fn check_rules(service: Service, arrivals: [Arrival], events: [(Int, Event)]) {
-  var audit = Audit { service, arrivals, visited: List.filled(arrivals.size, []) }
+pub fn check_rules(service: Service, policy: Policy, arrivals: [Arrival], events: [(Int, Event)]) {
+  var audit = Audit { service, policy, arrivals, visited: List.filled(arrivals.size, []) }
   for (time, event) in events {
     expect time >= audit.now
     if time > audit.now { audit.check_no_core_is_wasted() }
@@ -37,10 +39,12 @@ fn Audit.follow(edit self, event: Event) {
     }
     :cohort_started(core, cohort) => {
       expect core < @service.cores and not @batches.has(core)
-      expect 1 <= cohort.size <= @service.max_cohort
+      expect 1 <= cohort.size <= if @policy is :cohort { @service.max_cohort } else { 1 }
       expect not @is_locked(cohort.stage)
-      members =
-        @waiters.filter(waiter => waiter.stage == cohort.stage)[..cohort.size].map(w => w.task)
+      at_stage = @waiters.filter(waiter => waiter.stage == cohort.stage)
+      members = at_stage[..cohort.size].map(waiter => waiter.task)
+      expect cohort.overdue_tasks == at_stage[..cohort.size].count(waiter => @is_overdue(waiter))
+      @check_nobody_is_overtaken(members)
       @waiters.retain(waiter => not members.has(waiter.task))
       @batches[core] = Batch { stage: cohort.stage, tasks: members }
     }
@@ -71,7 +75,29 @@ fn Audit.is_locked(self, stage: Int) -> Bool {
   @service.stages[stage].is_exclusive and @batches.any((_, batch) => batch.stage == stage)
 }
 
+fn Audit.is_overdue(self, waiter: Waiter) -> Bool {
+  @now > waiter.since + @service.stages[waiter.stage].wait_limit
+}
+
+fn Audit.check_nobody_is_overtaken(self, members: [Int]) {
+  match @policy {
+    :round_robin =>
+      expect members[0] == @waiters.first_where(waiter => not @is_locked(waiter.stage))?.task
+    :cohort => for at, waiter in @waiters {
+      if @is_overdue(waiter) and not members.has(waiter.task) {
+        expect @waiters[..at].any(older => @is_overdue(older) and members.has(older.task))
+      }
+    }
+  }
+}
+
 fn Audit.check_no_core_is_wasted(self) {
   expect @batches.all((_, batch) => batch.is_running)
-  if @batches.size < @service.cores { expect @waiters.all(waiter => @is_locked(waiter.stage)) }
+  if @batches.size == @service.cores { return }
+
+  if @policy is :cohort and @waiters.first_where(waiter => @is_overdue(waiter)) is some(oldest) {
+    expect @is_locked(oldest.stage)
+  } else {
+    expect @waiters.all(waiter => @is_locked(waiter.stage))
+  }
 }

@@ -11,7 +11,7 @@ part policy
 pub type Policy = round_robin | cohort
 
 // Tasks that were waiting at one stage, which one core runs back to back.
-pub data Cohort { stage: StageId, size: Size }
+pub data Cohort { stage: StageId, size: Size, overdue_tasks: Size }
 
 pub data Finished { task: TaskId, ends_request: Bool }
 
@@ -58,15 +58,19 @@ pub fn Kernel.start_cohort(edit self, core: CoreId, now: Nanos) -> Cohort? {
 
   if @backlog == 0 { return none }
   full_size = @full_cohort_size()
-  stage = try @choose_stage(core, full_size)
+  stage = try @choose_stage(core, full_size, now)
   size = min(@queues.length(stage), full_size)
-  for _ in 0..size { @queues.push(@cohort_queue(core), @queues.pop(stage), now) }
+  var overdue_tasks = 0
+  for _ in 0..size {
+    overdue_tasks += Int(@has_overdue_task(stage, now))
+    @queues.push(@cohort_queue(core), @queues.pop(stage), now)
+  }
 
   @backlog -= size
   @cores[core].sweep.move_to(stage)
   @cores[core].running = stage
   @is_locked[stage] = @service.stages[stage].is_exclusive
-  Cohort { stage, size }
+  Cohort { stage, size, overdue_tasks }
 }
 
 // Returns the stage of a core's cohort, or none if the core is free.

@@ -69,3 +69,24 @@ test "an exclusive stage stays on its core until the whole cohort has finished" 
 
   expect kernel.start_cohort(1, 0)?.size == 1
 }
+
+test "a task goes first once it has passed its limit, and not when it has just reached it" {
+  for (now, stage) in [(100, 0), (101, 1)] {
+    var kernel = kernel_with(four_stages(1), [0, 1])
+    expect kernel.start_cohort(0, now)?.stage == stage
+  }
+}
+
+test "overdue tasks go oldest first, whatever their limits, and ties go in the order queued" {
+  var kernel = kernel_with(four_stages(1), [2, 1, 3, 0])
+  expect kernel.drain(1001) == [(2, [0]), (1, [1]), (3, [2]), (0, [3])]
+}
+
+test "a free core waits while the oldest overdue task's stage is locked" {
+  var kernel = kernel_with(four_stages(2, max_cohort: 1), [3, 3, 0])
+  expect kernel.start_cohort(0, 1001)?.stage == 3
+  expect kernel.start_cohort(1, 1001) is none
+  _ = kernel.finish_task(0, 1002)
+  expect kernel.start_cohort(0, 1002)?.stage == 3
+  expect kernel.start_cohort(1, 1002)?.stage == 0
+}

@@ -10,10 +10,15 @@ fn Kernel.full_cohort_size(self) -> Size {
   }
 }
 
-fn Kernel.choose_stage(self, core: CoreId, full_size: Size) -> StageId? {
+fn Kernel.choose_stage(self, core: CoreId, full_size: Size, now: Nanos) -> StageId? {
   match @policy {
     :round_robin => @oldest_ready_stage()
-    :cohort => @next_in_sweep(@cores[core].sweep, full_size)
+    :cohort => {
+      overdue = @oldest_overdue_stage(now) else return @next_in_sweep(@cores[core].sweep, full_size)
+
+      // Nothing may start ahead of the oldest overdue task, even while its stage is locked.
+      if @is_locked[overdue] { none } else { overdue }
+    }
   }
 }
 
@@ -23,6 +28,19 @@ fn Kernel.is_ready(self, stage: StageId) -> Bool {
 }
 
 fn Kernel.oldest_stamp(self, stage: StageId) -> Stamp { @queues.stamp(@queues.front(stage)) }
+
+// A stage's tasks share one limit, so if any of them has passed it, the one in front has.
+fn Kernel.has_overdue_task(self, stage: StageId, now: Nanos) -> Bool {
+  @queues.length(stage) > 0 and now - @oldest_stamp(stage).time > @service.stages[stage].wait_limit
+}
+
+fn Kernel.oldest_overdue_stage(self, now: Nanos) -> StageId? {
+  @lowest_stage(stage => if @has_overdue_task(stage, now) {
+    @oldest_stamp(stage).ticket
+  } else {
+    none
+  })
+}
 
 // Taking the oldest task each time is round robin: a request runs for one stage, and then goes to
 // the back of the line.

@@ -18,7 +18,8 @@ pub data Outcome {
   end_time: Nanos = 0,
   cohorts: Int = 0,
   tasks: Int = 0,
-  work_time: i128 = 0,  // This and the next are totals for all the cores.
+  overdue_tasks: Int = 0,  // Those that passed their waiting limit before their cohort started.
+  work_time: i128 = 0,     // This and the next are totals for all the cores.
   reload_time: i128 = 0,
 }
 
@@ -114,6 +115,7 @@ fn Machine.start_cohorts(edit self, observe: fn(Nanos, Event)) {
   while @free_cores.last() is some(core) and @kernel.start_cohort(core, @now) is some(cohort) {
     observe(@now, :cohort_started(core, cohort))
     @outcome.cohorts += 1
+    @outcome.overdue_tasks += cohort.overdue_tasks
     first = @start_task(core, cohort.stage, observe)
     @finishes.push(first, is_sooner)
     _ = @free_cores.pop()

@@ -32,6 +32,14 @@ test "cohorts load each stage once, where round robin loads one for every task" 
   expect outcome_of(four_stages(1), arrivals, :cohort).delays == [50, 110, 60, 120]
 }
 
+test "a busy stage can't starve another for long after its waiting limit" {
+  // Stage 0 is never empty, so only the limit of 100ns gets the core to stage 1.
+  var arrivals: List<(Nanos, PathId)> = [(0, 0), (1, 1)]
+  for time in 2..2000 by 10 { arrivals.push((time, 0)) }
+  outcome = outcome_of(four_stages(1, max_cohort: 2), arrivals, :cohort)
+  expect outcome.delays[1] == 159 and outcome.overdue_tasks == 1
+}
+
 test "a run with no requests is empty" {
   expect outcome_of(four_stages(2), []) == Outcome { delays: [] }
 }
@@ -56,7 +64,7 @@ test "random services keep the rules, from light load to overload" (seed: Int, p
   service = random_service(edit rng)
   arrivals = random_arrivals(edit rng, service)
   outcome = run(service, policy, arrivals, (time, event) => events.push((time, event)))
-  check_rules(service, arrivals, events)
+  check_rules(service, policy, arrivals, events)
 
   var delays = List.filled(arrivals.size, 0)
   for (time, event) in events {
