@@ -1,24 +1,58 @@
-// The command: reads a service's file, and prints what it finds.
+// The command: reads a service's file, simulates it under both schedulers, and prints the results.
 import cli
 import io
 import system
+import ./kernel { Policy }
+import ./report { Summary }
+import ./service { Count, Service }
 import ./service_file
+import ./simulation
+import ./traffic { Rate }
 
 // Compares cohort scheduling with round robin, on a simulated service.
 data Options {
   service: cli.FileOrDash,  // the file that describes the service, or - for standard input
+  // requests a second to offer, in place of a range from light to full load
+  rates: List<Rate>,
+  requests: Count = 100_000,  // how many requests each run serves
+  seed: Int = 1,              // chooses the requests' paths and arrival times
 }
 
-Options is cli.Cli { service as "SERVICE" }
+Options is cli.Cli {
+  service as "SERVICE", rates as "-r --rate N", requests as "-n --requests"
+}
 
-fn run(options: Options) {
-  input = io.reader_or_stdin(options.service.path()).read_all()
+// The rates that are tried by default, as shares of the service's ideal rate.
+const default_loads = [0.2, 0.4, 0.6, 0.8, 1.0]
+
+fn read_service(path: Path?) -> Service {
+  input = io.reader_or_stdin(path).read_all()
   text = input.utf8()
     else fail service_file.Invalid { line_number: none, message: "the file isn't UTF-8" }
-  service = service_file.parse(text)
+  service_file.parse(text)
+}
+
+fn compare(service: Service, options: Options) {
+  ideal_rate = service.ideal_rate()
+  rates = if options.rates.is_empty() {
+    default_loads.map(load => Rate(load * ideal_rate))
+  } else {
+    options.rates
+  }
+
+  var summaries = List<Summary>()
+  for rate in rates {
+    arrivals = traffic.generate(service, rate, options.requests, options.seed)
+    for policy in Policy.all {
+      outcome = simulation.run(service, policy, arrivals, (_, _) => {})
+      summaries.push(report.summarize(policy, rate, service.cores, outcome))
+    }
+  }
+
   Console.print(
-    "With no cache misses, the limit is {service.ideal_rate().to_fixed(0)} requests a second."
+    "With no cache misses, the limit would be {report.format_rate(ideal_rate)} requests a second.\n"
   )
+  Console.print(report.format_table(summaries).trim_end())
 }
 
 // Prints the message on standard error, with any control characters escaped, and returns the code.
@@ -28,9 +62,10 @@ fn report_error(exit_code: u8, message: Str) -> u8 {
 
 fn main() -> u8 {
   options = cli.read<Options>("cohort") catch e { return cli.report(e) }
-  run(options) catch failure {
+  compare(read_service(options.service.path()), options) catch failure {
     return match failure {
       service_file.Invalid(invalid) => report_error(1, invalid.text())
+      simulation.TooLong(too_long) => report_error(1, too_long.text())
       io.Error(error) => report_error(2, "{error}")
     }
   }

@@ -19,8 +19,42 @@ fn refusal(exit_code: u8, message: Str) -> CommandResult {
 
 test "a service is read from a file or from standard input" with scenarios {
   with_tool(() => {
-    expect run_command("service").stdout.contains("the limit is 500000 requests a second")
-    expect run_command("-", input: two_stages) == run_command("service")
+    expect run_command("service -n 20").stdout.contains("would be 500,000 requests a second")
+    expect run_command("- -n 20", input: two_stages) == run_command("service -n 20")
+  })
+}
+
+// All four requests arrive at time 0. A task takes 1us, and loading its stage takes 1.6us. Round
+// robin's one line happens to keep a burst together, so here only the cohorts' size differs.
+test "a burst's report matches one that's worked out by hand" with scenarios {
+  with_tool(() => {
+    expect run_command("service -n 4 --rate 1e12").stdout.lines()[2..] == [
+      "scheduler            offered/s  served/s   mean    p50     p99     max  cohort  overdue  reload  idle",
+      "round robin  1,000,000,000,000   357,143  9.7us  9.2us  11.2us  11.2us     1.0     0.0%   28.6%  0.0%",
+      "cohort       1,000,000,000,000   357,143  9.7us  9.2us  11.2us  11.2us     4.0     0.0%   28.6%  0.0%",
+    ]
+  })
+}
+
+test "both schedulers get the same requests, so with cohorts of one at one stage they agree"
+    with scenarios {
+  with_tool(() => {
+    one_stage = two_stages.replace("max=4", "max=1").replace("parse format", "parse")
+    output = run_command("- -n 200", input: one_stage).stdout
+    rows = output.lines()[3..].map(row => row["round robin".size..])
+    expect rows.size == 10 and rows.chunks(2).all(pair => pair[0] == pair[1])
+    expect run_command("- -n 200 --seed 2", input: one_stage).stdout != output
+  })
+}
+
+test "a rate or a count that's out of range is refused" with scenarios {
+  with_tool(() => {
+    for option in ["-r 0", "-r -1", "-r inf", "-r nan", "-n 0", "-n 9999999999"] {
+      expect run_command("service {option}").exit_code == 2
+    }
+
+    expect run_command("service -r 1e-20")
+      == refusal(1, "the run would last more than 292 simulated years")
   })
 }
 

@@ -28,7 +28,7 @@ path get parse format
 END
 
 expect_exit 0 "$PROGRAM" service
-expect_text out 'the limit is 500000 requests a second'
+expect_text out 'the limit would be 500,000 requests a second'
 
 echo 'path put parse store' >> service
 expect_exit 1 "$PROGRAM" service
