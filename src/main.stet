@@ -2,6 +2,7 @@
 import cli
 import io
 import system
+import ./event_log
 import ./kernel { Policy }
 import ./report { Summary }
 import ./service { Count, Service }
@@ -16,10 +17,11 @@ data Options {
   rates: List<Rate>,
   requests: Count = 100_000,  // how many requests each run serves
   seed: Int = 1,              // chooses the requests' paths and arrival times
-}
+  traced: Policy?,            // print one scheduler's every event, in place of the table
+} where traced is none or rates.size == 1, "--trace needs exactly one --rate"
 
 Options is cli.Cli {
-  service as "SERVICE", rates as "-r --rate N", requests as "-n --requests"
+  service as "SERVICE", rates as "-r --rate N", requests as "-n --requests", traced as "--trace"
 }
 
 // The rates that are tried by default, as shares of the service's ideal rate.
@@ -55,6 +57,22 @@ fn compare(service: Service, options: Options) {
   Console.print(report.format_table(summaries).trim_end())
 }
 
+fn print_trace(service: Service, policy: Policy, options: Options) {
+  arrivals = traffic.generate(service, options.rates[0], options.requests, options.seed)
+  _ = simulation.run(service, policy, arrivals, (time, event) => {
+    Console.print(event_log.line(service, time, event))
+  })
+}
+
+fn run(options: Options) {
+  service = read_service(options.service.path())
+  if options.traced is some(policy) {
+    print_trace(service, policy, options)
+  } else {
+    compare(service, options)
+  }
+}
+
 // Prints the message on standard error, with any control characters escaped, and returns the code.
 fn report_error(exit_code: u8, message: Str) -> u8 {
   io.report(exit_code, "cohort: {system.unquoted_line(message)}")
@@ -62,7 +80,7 @@ fn report_error(exit_code: u8, message: Str) -> u8 {
 
 fn main() -> u8 {
   options = cli.read<Options>("cohort") catch e { return cli.report(e) }
-  compare(read_service(options.service.path()), options) catch failure {
+  run(options) catch failure {
     return match failure {
       service_file.Invalid(invalid) => report_error(1, invalid.text())
       simulation.TooLong(too_long) => report_error(1, too_long.text())

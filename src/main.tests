@@ -47,6 +47,29 @@ test "both schedulers get the same requests, so with cohorts of one at one stage
   })
 }
 
+test "a trace shows each event" with scenarios {
+  with_tool(() => {
+    expect run_command("service -n 2 --rate 1e12 --trace cohort").stdout.lines() == [
+      "0 arrive request=0 path=get",
+      "0 arrive request=1 path=get",
+      "0 cohort core=0 stage=parse size=2 overdue=0",
+      "0 start core=0 stage=parse request=0 misses=16",
+      "2600 finish core=0 stage=parse request=0",
+      "2600 start core=0 stage=parse request=1 misses=0",
+      "3600 finish core=0 stage=parse request=1",
+      "3600 cohort core=0 stage=format size=2 overdue=0",
+      "3600 start core=0 stage=format request=0 misses=16",
+      "6200 finish core=0 stage=format request=0",
+      "6200 start core=0 stage=format request=1 misses=0",
+      "7200 finish core=0 stage=format request=1",
+    ]
+
+    expect run_command("service -n 2 --rate 1e12 --trace round-robin").stdout.count("size=1") == 4
+    expect run_command("service --trace cohort")
+      == refusal(2, "--trace needs exactly one --rate (see --help)")
+  })
+}
+
 test "a rate or a count that's out of range is refused" with scenarios {
   with_tool(() => {
     for option in ["-r 0", "-r -1", "-r inf", "-r nan", "-n 0", "-n 9999999999"] {
