@@ -15,10 +15,64 @@ pub data Stamp { ticket: Int, time: Nanos }
 type Link { next: TaskId = 0, queue: u32? = none, stamp: Stamp = Stamp { ticket: 0, time: 0 } }
 type Queue { first: TaskId = 0, last: TaskId = 0, length: Size = 0 }
 
-pub type Queues { links: List<Link>, queues: List<Queue>, next_ticket: Int = 0 }
+pub type Queues {
+  links: List<Link>,
+  queues: List<Queue>,
+  next_stamp: Stamp = Stamp { ticket: 0, time: 0 },  // No later push can be older than this.
+  members: ProofOnly<List<List<TaskId>>>,            // Each queue's tasks, from front to back.
+}
+  claim @members.size == @queues.size
+  claim every queue in 0..@queues.size { is_chain(@links, @queues[queue], queue, @members[queue]) }
+  claim every task, link in @links {
+    if link.queue is some(queue) {
+      queue < @members.size
+        and is_older(link.stamp, @next_stamp)
+        and any member in @members[queue] { member == task }
+    }
+  }
+
+// Following the links from a queue's first task leads through its members, from oldest to newest.
+spec fn is_chain(links: [Link], ends: Queue, queue: Int, members: [TaskId]) -> Bool {
+  members.size == ends.length
+    and (members.size == 0 or (members[0] == ends.first and members[members.size - 1] == ends.last))
+    and (every task in members {
+      task < links.size and links[task].queue is some(home) and home == queue
+    })
+    and (every i in 1..members.size { links[members[i - 1]].next == members[i] })
+    and every j in 0..members.size {
+      every i in 0..j { is_older(links[members[i]].stamp, links[members[j]].stamp) }
+    }
+}
+
+pub spec fn is_older(a: Stamp, b: Stamp) -> Bool { a.ticket < b.ticket and a.time <= b.time }
+
+pub spec fn Queues.task_count(self) -> Int { @links.size }
+pub spec fn Queues.queue_count(self) -> Int { @queues.size }
+
+pub spec fn Queues.queue_of(self, task: Int) -> Int? {
+  if 0 <= task < @links.size and @links[task].queue is some(queue) { Int(queue) } else { none }
+}
+
+// Whether only this task has moved since `before`.
+pub spec fn Queues.differs_only_in(self, before: Queues, task: Int) -> Bool {
+  @links.size == before.links.size
+    and @queues.size == before.queues.size
+    and every other in 0..@links.size {
+      other == task
+        or (@links[other].queue == before.links[other].queue
+          and @links[other].stamp == before.links[other].stamp)
+    }
+}
 
 pub fn Queues.new(task_count: Size, queue_count: Size) -> Queues {
-  Queues { links: List.filled(task_count, Link {}), queues: List.filled(queue_count, Queue {}) }
+  claim result.task_count() == task_count and result.queue_count() == queue_count
+  claim every task: Int { result.queue_of(task) is none }
+
+  Queues {
+    links: List.filled(task_count, Link {}),
+    queues: List.filled(queue_count, Queue {}),
+    members: proof_only(range_list(0, queue_count).map(_ => List<TaskId>())),
+  }
 }
 
 pub fn Queues.length(self, queue: QueueId) -> Size { @queues[queue].length }
@@ -26,6 +80,10 @@ pub fn Queues.length(self, queue: QueueId) -> Size { @queues[queue].length }
 // Returns the task that has been in the queue longest.
 pub fn Queues.front(self, queue: QueueId) -> TaskId {
   require @length(queue) > 0
+  claim @queue_of(result) == queue
+  claim every task: TaskId {
+    if @queue_of(task) == queue and task != result { is_older(@stamp(result), @stamp(task)) }
+  }
 
   @queues[queue].first
 }
@@ -33,23 +91,30 @@ pub fn Queues.front(self, queue: QueueId) -> TaskId {
 pub fn Queues.stamp(self, task: TaskId) -> Stamp { @links[task].stamp }
 
 pub fn Queues.push(edit self, queue: QueueId, task: TaskId, now: Nanos) {
-  require @links[task].queue is none
+  require @links[task].queue is none, now >= @next_stamp.time
   claim never allocates
+  claim @queue_of(task) == queue and @stamp(task).time == now and @differs_only_in(old self, task)
+  claim @members[queue] == (old @members)[queue] + [task]
 
-  @links[task] = Link { queue: u32(queue), stamp: Stamp { ticket: @next_ticket, time: now } }
-  @next_ticket += 1
+  @links[task] = Link { queue: u32(queue), stamp: Stamp { ..@next_stamp, time: now } }
+  @next_stamp = Stamp { ticket: @next_stamp.ticket + 1, time: now }
   edit ends = @queues[queue]
   if ends.length == 0 { ends.first = task } else { @links[ends.last].next = task }
   ends.last = task
   ends.length += 1
+  @members = proof_only(@members.with_item_at(queue, @members[queue] + [task]))
 }
 
 pub fn Queues.pop(edit self, queue: QueueId) -> TaskId {
   claim never allocates
+  claim result == (old self).front(queue)
+  claim @queue_of(result) is none and @differs_only_in(old self, result)
+  claim @members[queue] == (old @members)[queue][1..]
 
   task = @front(queue)
   @queues[queue].first = @links[task].next
   @queues[queue].length -= 1
   @links[task].queue = none
+  @members = proof_only(@members.with_item_at(queue, @members[queue][1..]))
   task
 }
