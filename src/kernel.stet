@@ -26,9 +26,28 @@ pub type Kernel {
   queues: Queues,  // Each stage has the queue with its number, and after those, each core has one.
   requests: List<Progress>,
   cores: List<Core>,
-  is_locked: List<Bool>,  // For each stage, whether it's exclusive and a core is running it.
-  backlog: Size = 0,      // The tasks in all the stages' queues.
+  holders: List<CoreId?>,  // For each stage that's exclusive, the core that's running it.
+  backlog: Size = 0,       // The tasks in all the stages' queues.
 }
+  claim @holders.size == @service.stages.size
+  claim every id, core in @cores {
+    if core.running is some(stage) {
+      stage < @holders.size and (not @service.stages[stage].is_exclusive or @holders[stage] == id)
+    }
+  }
+  claim every stage, holder in @holders {
+    if holder is some(core) {
+      @service.stages[stage].is_exclusive and core < @cores.size and @cores[core].running == stage
+    }
+  }
+  // An exclusive stage never runs on two cores at once.
+  claim every a in 0..@cores.size {
+    every b in 0..a {
+      if @cores[a].running is some(stage) and @cores[b].running == stage {
+        not @service.stages[stage].is_exclusive
+      }
+    }
+  }
 
 // All the memory that the kernel will ever use is allocated here.
 pub fn Kernel.new(take service: Service, policy: Policy, request_count: Size) -> Kernel {
@@ -36,7 +55,7 @@ pub fn Kernel.new(take service: Service, policy: Policy, request_count: Size) ->
     queues: Queues(request_count, service.stages.size + service.cores),
     requests: List.filled(request_count, Progress {}),
     cores: List.filled(service.cores, Core {}),
-    is_locked: List.filled(service.stages.size, false),
+    holders: List.filled(service.stages.size, none),
     service,
     policy,
   }
@@ -69,7 +88,7 @@ pub fn Kernel.start_cohort(edit self, core: CoreId, now: Nanos) -> Cohort? {
   @backlog -= size
   @cores[core].sweep.move_to(stage)
   @cores[core].running = stage
-  @is_locked[stage] = @service.stages[stage].is_exclusive
+  if @service.stages[stage].is_exclusive { @holders[stage] = core }
   Cohort { stage, size, overdue_tasks }
 }
 
@@ -88,7 +107,7 @@ pub fn Kernel.finish_task(edit self, core: CoreId, now: Nanos) -> Finished {
   task = @queues.pop(@cohort_queue(core))
   if @queues.length(@cohort_queue(core)) == 0 {
     @cores[core].running = none
-    @is_locked[stage] = false
+    @holders[stage] = none
   }
 
   edit progress = @requests[task]

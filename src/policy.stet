@@ -17,14 +17,16 @@ fn Kernel.choose_stage(self, core: CoreId, full_size: Size, now: Nanos) -> Stage
       overdue = @oldest_overdue_stage(now) else return @next_in_sweep(@cores[core].sweep, full_size)
 
       // Nothing may start ahead of the oldest overdue task, even while its stage is locked.
-      if @is_locked[overdue] { none } else { overdue }
+      if @is_locked(overdue) { none } else { overdue }
     }
   }
 }
 
+fn Kernel.is_locked(self, stage: StageId) -> Bool { @holders[stage] is not none }
+
 // Whether a cohort could start at a stage, if no task elsewhere had to go first.
 fn Kernel.is_ready(self, stage: StageId) -> Bool {
-  @queues.length(stage) > 0 and not @is_locked[stage]
+  @queues.length(stage) > 0 and not @is_locked(stage)
 }
 
 fn Kernel.oldest_stamp(self, stage: StageId) -> Stamp { @queues.stamp(@queues.front(stage)) }
@@ -64,6 +66,11 @@ fn Kernel.next_in_sweep(self, sweep: Sweep, full_size: Size) -> StageId? {
 inline fn Kernel.lowest_stage(self, rank_of: fn(StageId) -> Int?) -> StageId? {
   var best: StageId? = none, best_rank = 0
   for stage in 0..@service.stages.size {
+    invariant if best is some(found) { found < stage and rank_of(found) == best_rank }
+    invariant every earlier in 0..stage {
+      if rank_of(earlier) is some(rank) { best is not none and best_rank <= rank }
+    }
+
     if rank_of(stage) is some(rank) and (best is none or rank < best_rank) {
       (best, best_rank) = (stage, rank)
     }
