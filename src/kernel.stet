@@ -6,7 +6,7 @@ import ./queues { QueueId, Queues, Stamp, TaskId }
 import ./service { CoreId, Nanos, PathId, Service, StageId }
 import ./sweep { Sweep }
 
-part policy
+part policy, terms
 
 pub type Policy = round_robin | cohort
 
@@ -40,6 +40,10 @@ pub type Kernel {
       @service.stages[stage].is_exclusive and core < @cores.size and @cores[core].running == stage
     }
   }
+  claim @queues.task_count() == @requests.size
+    and @queues.queue_count() == @holders.size + @cores.size
+  // A task only ever waits at, or runs, the next stage of its request's path.
+  claim @has_valid_places()
   // An exclusive stage never runs on two cores at once.
   claim every a in 0..@cores.size {
     every b in 0..a {
@@ -64,6 +68,8 @@ pub fn Kernel.new(take service: Service, policy: Policy, request_count: Size) ->
 // Queues a new request at the first stage of its path.
 pub fn Kernel.admit(edit self, task: TaskId, path: PathId, now: Nanos) {
   claim never allocates
+  claim @is_queued(task) and @route(task) == @service.paths[path].route and @visited(task) == []
+  claim @keeps_requests_except(old self, task)
 
   @requests[task] = Progress { path }
   @queues.push(@service.paths[path].route[0], task, now)
@@ -74,21 +80,26 @@ pub fn Kernel.admit(edit self, task: TaskId, path: PathId, now: Nanos) {
 pub fn Kernel.start_cohort(edit self, core: CoreId, now: Nanos) -> Cohort? {
   require @running(core) is none
   claim never allocates
+  claim @keeps_requests_except(old self, none)
 
   if @backlog == 0 { return none }
   full_size = @full_cohort_size()
   stage = try @choose_stage(core, full_size, now)
-  size = min(@queues.length(stage), full_size)
-  var overdue_tasks = 0
-  for _ in 0..size {
-    overdue_tasks += Int(@has_overdue_task(stage, now))
-    @queues.push(@cohort_queue(core), @queues.pop(stage), now)
-  }
-
-  @backlog -= size
   @cores[core].sweep.move_to(stage)
   @cores[core].running = stage
   if @service.stages[stage].is_exclusive { @holders[stage] = core }
+
+  size = min(@queues.length(stage), full_size)
+  var overdue_tasks = 0
+  for _ in 0..size {
+    invariant @has_valid_places()
+    invariant every task: TaskId { @is_queued(task) == (old self).is_queued(task) }
+
+    overdue_tasks += Int(@has_overdue_task(stage, now))
+    @queues.push(@cohort_queue(core), @queues.pop(stage), now)
+    @backlog -= 1
+  }
+
   Cohort { stage, size, overdue_tasks }
 }
 
@@ -102,6 +113,16 @@ pub fn Kernel.current_task(self, core: CoreId) -> TaskId { @queues.front(@cohort
 // The core is free once the cohort's last task has finished.
 pub fn Kernel.finish_task(edit self, core: CoreId, now: Nanos) -> Finished {
   claim never allocates
+
+  // The stage that ran is the next on the request's path, and the request leaves the kernel exactly
+  // when it has visited them all.
+  claim result.task == (old self).current_task(core)
+    and @route(result.task) == (old self).route(result.task)
+  claim (old self).running(core) is some(ran)
+    and @visited(result.task) == (old self).visited(result.task) + [ran]
+  claim result.ends_request == (@visited(result.task) == @route(result.task))
+  claim @is_queued(result.task) == not result.ends_request
+  claim @keeps_requests_except(old self, result.task)
 
   stage = @running(core) else panic("only a busy core finishes a task")
   task = @queues.pop(@cohort_queue(core))

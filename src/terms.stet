@@ -1,0 +1,43 @@
+// The terms in which the kernel's claims are written. None of this is compiled.
+part of kernel
+
+// Whether a task is waiting at a stage, or is in a core's cohort.
+spec fn Kernel.is_queued(self, task: Int) -> Bool { @queues.queue_of(task) is not none }
+
+// The stages that a request's path declares.
+spec fn Kernel.route(self, task: Int) -> [StageId] {
+  progress = @requests.get(task) else return []
+  path = @service.paths.get(progress.path) else return []
+  path.route
+}
+
+// The stages that a request has finished.
+spec fn Kernel.visited(self, task: Int) -> [StageId] {
+  progress = @requests.get(task) else return []
+  @route(task).first_items(progress.step)
+}
+
+// The stage that a queue's tasks are waiting at, or that their core is running.
+spec fn Kernel.stage_of_queue(self, queue: Int) -> StageId? {
+  if 0 <= queue < @service.stages.size { return queue }
+  core = try @cores.get(queue - @service.stages.size)
+  core.running
+}
+
+spec fn Kernel.has_valid_places(self) -> Bool {
+  every task, progress in @requests {
+    if @queues.queue_of(task) is some(queue) {
+      progress.step < @route(task).size and @stage_of_queue(queue) == @route(task)[progress.step]
+    }
+  }
+}
+
+// Whether every other request is as far along its path as it was, and none has come or gone.
+spec fn Kernel.keeps_requests_except(self, before: Kernel, changed: TaskId?) -> Bool {
+  @service == before.service
+    and @requests.size == before.requests.size
+    and every task, progress in @requests {
+      changed == task
+        or (progress == before.requests[task] and @is_queued(task) == before.is_queued(task))
+    }
+}
