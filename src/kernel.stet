@@ -2,7 +2,7 @@
 //
 // It has no clock and runs no code. Its caller says when a request arrives, when a core is free and
 // when a task has finished. A request has one task at a time, and the two share a number.
-import ./queues { QueueId, Queues, Stamp, TaskId }
+import ./queues { QueueId, Queues, Stamp, TaskId, is_older }
 import ./service { CoreId, Nanos, PathId, Service, StageId }
 import ./sweep { Sweep }
 
@@ -42,6 +42,7 @@ pub type Kernel {
   }
   claim @queues.task_count() == @requests.size
     and @queues.queue_count() == @holders.size + @cores.size
+  claim @backlog == @queues.tasks_below(@holders.size)
   // A task only ever waits at, or runs, the next stage of its request's path.
   claim @has_valid_places()
   // An exclusive stage never runs on two cores at once.
@@ -82,6 +83,19 @@ pub fn Kernel.start_cohort(edit self, core: CoreId, now: Nanos) -> Cohort? {
   claim never allocates
   claim @keeps_requests_except(old self, none)
 
+  // No cohort starts ahead of an overdue task, unless it holds one that's overdue and older.
+  claim if @policy is :cohort and result is not none {
+    every passed: TaskId {
+      if (old self).is_overdue(passed, now) and not @is_in_cohort(passed, core) {
+        any member: TaskId {
+          @is_in_cohort(member, core)
+            and (old self).is_overdue(member, now)
+            and is_older(old @queues.stamp(member), old @queues.stamp(passed))
+        }
+      }
+    }
+  }
+
   if @backlog == 0 { return none }
   full_size = @full_cohort_size()
   stage = try @choose_stage(core, full_size, now)
@@ -89,9 +103,12 @@ pub fn Kernel.start_cohort(edit self, core: CoreId, now: Nanos) -> Cohort? {
   @cores[core].running = stage
   if @service.stages[stage].is_exclusive { @holders[stage] = core }
 
+  spec leader = @queues.front(stage)
   size = min(@queues.length(stage), full_size)
   var overdue_tasks = 0
-  for _ in 0..size {
+  for moved in 0..size {
+    invariant if moved == 0 { identical(@queues, old @queues) } else { @is_in_cohort(leader, core) }
+    invariant @backlog == @queues.tasks_below(@holders.size)
     invariant @has_valid_places()
     invariant every task: TaskId { @is_queued(task) == (old self).is_queued(task) }
 

@@ -11,6 +11,16 @@ fn Kernel.full_cohort_size(self) -> Size {
 }
 
 fn Kernel.choose_stage(self, core: CoreId, full_size: Size, now: Nanos) -> StageId? {
+  claim if result is some(stage) { stage < @holders.size and @is_ready(stage) }
+  claim if @policy is :cohort and result is some(stage) {
+    every task: TaskId {
+      if @is_overdue(task, now) and task != @queues.front(stage) {
+        @is_overdue(@queues.front(stage), now)
+          and is_older(@oldest_stamp(stage), @queues.stamp(task))
+      }
+    }
+  }
+
   match @policy {
     :round_robin => @oldest_ready_stage()
     :cohort => {
@@ -37,6 +47,14 @@ fn Kernel.has_overdue_task(self, stage: StageId, now: Nanos) -> Bool {
 }
 
 fn Kernel.oldest_overdue_stage(self, now: Nanos) -> StageId? {
+  claim if result is some(stage) { stage < @holders.size and @has_overdue_task(stage, now) }
+  claim every other in 0..@holders.size {
+    if @has_overdue_task(other, now) {
+      result is some(stage)
+        and (stage == other or is_older(@oldest_stamp(stage), @oldest_stamp(other)))
+    }
+  }
+
   @lowest_stage(stage => if @has_overdue_task(stage, now) {
     @oldest_stamp(stage).ticket
   } else {

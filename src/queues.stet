@@ -30,6 +30,14 @@ pub type Queues {
         and any member in @members[queue] { member == task }
     }
   }
+  // Even in different queues, one of any two tasks is the older.
+  claim every a, first in @links {
+    every b, second in @links {
+      if a != b and first.queue is not none and second.queue is not none {
+        is_older(first.stamp, second.stamp) or is_older(second.stamp, first.stamp)
+      }
+    }
+  }
 
 // Following the links from a queue's first task leads through its members, from oldest to newest.
 spec fn is_chain(links: [Link], ends: Queue, queue: Int, members: [TaskId]) -> Bool {
@@ -48,6 +56,11 @@ pub spec fn is_older(a: Stamp, b: Stamp) -> Bool { a.ticket < b.ticket and a.tim
 
 pub spec fn Queues.task_count(self) -> Int { @links.size }
 pub spec fn Queues.queue_count(self) -> Int { @queues.size }
+
+// How many tasks the first `count` queues hold.
+pub spec fn Queues.tasks_below(self, count: Int) -> Int {
+  if 0 <= count <= @queues.size { @queues[..count].sum(queue => queue.length) } else { 0 }
+}
 
 pub spec fn Queues.queue_of(self, task: Int) -> Int? {
   if 0 <= task < @links.size and @links[task].queue is some(queue) { Int(queue) } else { none }

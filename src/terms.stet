@@ -41,3 +41,18 @@ spec fn Kernel.keeps_requests_except(self, before: Kernel, changed: TaskId?) -> 
         or (progress == before.requests[task] and @is_queued(task) == before.is_queued(task))
     }
 }
+
+spec fn Kernel.is_in_cohort(self, task: Int, core: Int) -> Bool {
+  @queues.queue_of(task) == @service.stages.size + core
+}
+
+// The stage that a task is waiting at, if it isn't in a cohort yet.
+spec fn Kernel.waiting_at(self, task: Int) -> StageId? {
+  queue = try @queues.queue_of(task)
+  if queue < @service.stages.size { queue } else { none }
+}
+
+spec fn Kernel.is_overdue(self, task: TaskId, now: Int) -> Bool {
+  @waiting_at(task) is some(stage)
+    and now > @queues.stamp(task).time + @service.stages[stage].wait_limit
+}
