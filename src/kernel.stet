@@ -96,6 +96,15 @@ pub fn Kernel.start_cohort(edit self, core: CoreId, now: Nanos) -> Cohort? {
     }
   }
 
+  // A core is only left idle if the rules keep every waiting task from starting.
+  claim if result is some(cohort) {
+    1 <= cohort.size <= @service.max_cohort and @running(core) == cohort.stage
+  } else {
+    every task: TaskId {
+      if @waiting_at(task) is not none { @must_wait(task, now) }
+    }
+  }
+
   if @backlog == 0 { return none }
   full_size = @full_cohort_size()
   stage = try @choose_stage(core, full_size, now)

@@ -21,6 +21,12 @@ fn Kernel.choose_stage(self, core: CoreId, full_size: Size, now: Nanos) -> Stage
     }
   }
 
+  claim if result is none {
+    every task: TaskId {
+      if @waiting_at(task) is not none { @must_wait(task, now) }
+    }
+  }
+
   match @policy {
     :round_robin => @oldest_ready_stage()
     :cohort => {

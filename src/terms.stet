@@ -56,3 +56,20 @@ spec fn Kernel.is_overdue(self, task: TaskId, now: Int) -> Bool {
   @waiting_at(task) is some(stage)
     and now > @queues.stamp(task).time + @service.stages[stage].wait_limit
 }
+
+// Whether a task is waiting at an exclusive stage that some core is running.
+spec fn Kernel.is_locked_out(self, task: TaskId) -> Bool {
+  @waiting_at(task) is some(stage)
+    and @service.stages[stage].is_exclusive
+    and any core in @cores { core.running == stage }
+}
+
+// Whether a task is locked out, or would be starting ahead of an overdue task that is.
+spec fn Kernel.must_wait(self, task: TaskId, now: Int) -> Bool {
+  @is_locked_out(task)
+    or (@policy is :cohort and any blocker: TaskId {
+      @is_overdue(blocker, now)
+        and @is_locked_out(blocker)
+        and not (@is_overdue(task, now) and is_older(@queues.stamp(task), @queues.stamp(blocker)))
+    })
+}
