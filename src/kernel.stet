@@ -56,6 +56,8 @@ pub type Kernel {
 
 // All the memory that the kernel will ever use is allocated here.
 pub fn Kernel.new(take service: Service, policy: Policy, request_count: Size) -> Kernel {
+  claim result.service == old service and result.policy == policy
+
   Kernel {
     queues: Queues(request_count, service.stages.size + service.cores),
     requests: List.filled(request_count, Progress {}),
@@ -70,6 +72,7 @@ pub fn Kernel.new(take service: Service, policy: Policy, request_count: Size) ->
 pub fn Kernel.admit(edit self, task: TaskId, path: PathId, now: Nanos) {
   claim never allocates
   claim @is_queued(task) and @route(task) == @service.paths[path].route and @visited(task) == []
+  claim @queues.stamp(task).time == now
   claim @keeps_requests_except(old self, task)
 
   @requests[task] = Progress { path }
@@ -112,6 +115,7 @@ pub fn Kernel.start_cohort(edit self, core: CoreId, now: Nanos) -> Cohort? {
   @cores[core].running = stage
   if @service.stages[stage].is_exclusive { @holders[stage] = core }
 
+  // This is the member that the claim about overdue tasks needs.
   spec leader = @queues.front(stage)
   size = min(@queues.length(stage), full_size)
   var overdue_tasks = 0
@@ -119,7 +123,7 @@ pub fn Kernel.start_cohort(edit self, core: CoreId, now: Nanos) -> Cohort? {
     invariant if moved == 0 { identical(@queues, old @queues) } else { @is_in_cohort(leader, core) }
     invariant @backlog == @queues.tasks_below(@holders.size)
     invariant @has_valid_places()
-    invariant every task: TaskId { @is_queued(task) == (old self).is_queued(task) }
+    invariant @keeps_requests_except(old self, none)
 
     overdue_tasks += Int(@has_overdue_task(stage, now))
     @queues.push(@cohort_queue(core), @queues.pop(stage), now)
@@ -148,6 +152,7 @@ pub fn Kernel.finish_task(edit self, core: CoreId, now: Nanos) -> Finished {
     and @visited(result.task) == (old self).visited(result.task) + [ran]
   claim result.ends_request == (@visited(result.task) == @route(result.task))
   claim @is_queued(result.task) == not result.ends_request
+  claim result.ends_request or @queues.stamp(result.task).time == now
   claim @keeps_requests_except(old self, result.task)
 
   stage = @running(core) else panic("only a busy core finishes a task")

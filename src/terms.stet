@@ -32,14 +32,16 @@ spec fn Kernel.has_valid_places(self) -> Bool {
   }
 }
 
-// Whether every other request is as far along its path as it was, and none has come or gone.
+// Whether every other request is as far along its path as it was, none has come or gone, and none
+// that's still waiting has lost its age.
 spec fn Kernel.keeps_requests_except(self, before: Kernel, changed: TaskId?) -> Bool {
-  @service == before.service
-    and @requests.size == before.requests.size
-    and every task, progress in @requests {
-      changed == task
-        or (progress == before.requests[task] and @is_queued(task) == before.is_queued(task))
+  @service == before.service and @requests.size == before.requests.size and every task: TaskId {
+    if task < @requests.size and changed != task {
+      @requests[task] == before.requests[task]
+        and @is_queued(task) == before.is_queued(task)
+        and (@waiting_at(task) is none or @queues.stamp(task) == before.queues.stamp(task))
     }
+  }
 }
 
 spec fn Kernel.is_in_cohort(self, task: Int, core: Int) -> Bool {
