@@ -19,3 +19,21 @@
 5. Queueing and scheduling a task never allocates memory.
 6. The comparison is fair: both schedulers get the same requests at the same times, on the same
    machine, and the same command always prints the same numbers.
+
+## Other rules
+- A task is overdue once it has waited longer than its limit, and not when it has just reached it.
+  Its wait ends when its cohort starts.
+- The waiting limit decides who goes next, and isn't a deadline. A cohort is never interrupted, and
+  under overload, tasks wait far longer.
+- No core is kept idle to let a cohort gather. With cores to spare, cohorts have one task, and the
+  two schedulers do about equally well.
+- No task joins a cohort that has started. Each moves on to its next stage as soon as it finishes.
+- Of several free cores, the one that was freed last is used first, under both schedulers.
+- Within one nanosecond, tasks finish, then requests arrive, and then cohorts start.
+- Caches start empty. Code is rounded up to whole lines, and stages share none. A stage that's larger
+  than the cache loads its excess for every task. Scheduling itself takes no simulated time.
+- No request is dropped. `served/s` counts from time 0 until the last request ends, so under
+  overload it includes draining the backlog, and the delays grow with `--requests`.
+- A percentile is a delay that some request had: the least one that covers that share of them.
+- `cores`, `max` and `--requests` go up to 2^30, since tasks and queues are numbered in 32 bits. The
+  clock goes up to 2^63 - 1 nanoseconds.
