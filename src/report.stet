@@ -1,5 +1,4 @@
 // Sums up runs, and sets them side by side in a table.
-import sorted
 import unicode
 import ./kernel { Policy }
 import ./service { Count, Nanos }
@@ -11,8 +10,8 @@ pub data Summary {
   offered_rate: F64,
   served_rate: F64,
   mean_delay: F64,
-  median_delay: Nanos,
-  tail_delay: Nanos,  // The 99th percentile.
+  median_delay: Nanos,  // This and the next are only as exact as the table prints them.
+  tail_delay: Nanos,    // The 99th percentile.
   max_delay: Nanos,
   mean_cohort: F64,
   overdue_share: F64,  // Of the tasks.
@@ -20,36 +19,24 @@ pub data Summary {
   idle_share: F64,
 }
 
-pub fn summarize(
-  policy: Policy,
-  offered_rate: F64,
-  cores: Count,
-  take outcome: Outcome,
-) -> Summary {
-  require outcome.delays.size > 0
+pub fn summarize(policy: Policy, offered_rate: F64, cores: Count, outcome: Outcome) -> Summary {
+  require outcome.delays.count > 0
 
-  requests = F64(outcome.delays.size)
+  requests = F64(outcome.delays.count)
   core_time = i128(outcome.end_time) * cores
   Summary {
     policy,
     offered_rate,
     served_rate: 1e9 * requests / F64(outcome.end_time),
-    mean_delay: F64(outcome.delays.sum(delay => i128(delay))) / requests,
-    median_delay: percentile(edit outcome.delays, 50),
-    tail_delay: percentile(edit outcome.delays, 99),
-    max_delay: percentile(edit outcome.delays, 100),
+    mean_delay: F64(outcome.delays.total) / requests,
+    median_delay: outcome.delays.percentile(50),
+    tail_delay: outcome.delays.percentile(99),
+    max_delay: outcome.delays.longest,
     mean_cohort: F64(outcome.tasks) / F64(outcome.cohorts),
     overdue_share: F64(outcome.overdue_tasks) / F64(outcome.tasks),
     reload_share: F64(outcome.reload_time) / F64(core_time),
     idle_share: F64(core_time - outcome.work_time - outcome.reload_time) / F64(core_time),
   }
-}
-
-// Returns the least delay that this percentage of the delays don't exceed. It reorders them.
-fn percentile(edit delays: [Nanos], percent: Int) -> Nanos {
-  rank = (delays.size * percent).ceil_div(100) - 1
-  sorted.select_nth(edit delays, rank, (a, b) => a < b)
-  delays[rank]
 }
 
 table policy_title(policy: Policy) -> Str {
@@ -90,7 +77,7 @@ pub fn format_rate(rate: F64) -> Text {
 
 fn format_share(share: F64) -> Text { "{(100.0 * share).to_fixed(1)}%" }
 
-// Each unit gives way where it would round up to 1,000.
+// Each unit gives way where it would round up to 1,000. `Delays` keeps just these digits.
 fn format_time(nanos: F64) -> Text {
   if nanos < 999.5 { return "{nanos.to_fixed(0)}ns" }
   if nanos < 999.95e3 { return "{(nanos / 1e3).to_fixed(1)}us" }

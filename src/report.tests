@@ -1,6 +1,10 @@
+import random
+import sorted
+import ./delays { Delays }
+
 test "a run is summed up, and printed in columns" {
   outcome = Outcome {
-    delays: List.filled_by(200, i => 1000 * (200 - i)),
+    delays: Delays.of(List.filled_by(200, i => 1000 * (200 - i))),
     end_time: 1_000_000,
     cohorts: 160,
     tasks: 400,
@@ -15,13 +19,42 @@ test "a run is summed up, and printed in columns" {
   ]
 }
 
+// Returns the least delay that this percentage of the delays don't exceed. It reorders them.
+fn plain_percentile(edit delays: [Nanos], percent: Int) -> Nanos {
+  rank = (delays.size * percent).ceil_div(100) - 1
+  sorted.select_nth(edit delays, rank, (a, b) => a < b)
+  delays[rank]
+}
+
 test "a percentile is the least delay that covers its share" (first: Nanos, rest: List<Nanos>) {
   var delays = rest + [first]
   for percent in [50, 99, 100] {
-    found = percentile(edit delays, percent)
+    found = plain_percentile(edit delays, percent)
     expect 100 * delays.count(delay => delay <= found) >= percent * delays.size
     expect 100 * delays.count(delay => delay < found) < percent * delays.size
   }
+}
+
+fn check_tally(take delays: List<Nanos>) {
+  tally = Delays.of(delays)
+  expect tally.total == delays.sum(delay => i128(delay)) and tally.longest == delays.max()
+  for percent in [1, 50, 99, 100] {
+    expect format_time(F64(tally.percentile(percent)))
+      == format_time(F64(plain_percentile(edit delays, percent)))
+  }
+}
+
+test "a tally's percentiles print as the delays' own do" (first: Nanos, rest: List<Nanos>) {
+  check_tally(rest + [first])
+}
+
+test "so do those at and beside the points where the digits or the unit change" (seed: Int) {
+  var rng = random.new(seed)
+  check_tally(List.filled_by(rng.between(1, 8), _ => {
+    half_tenth = 50 * Int(1000).pow(rng.below(4))
+    halves = if rng.chance(0.3) { rng.between(19_998, 20_001) } else { rng.between(1, 60) }
+    halves * half_tenth + rng.between(-1, 1)
+  }))
 }
 
 test "times and rates keep their digits at any size" {

@@ -1,5 +1,6 @@
 // Runs the kernel on simulated cores, jumping from one event to the next.
 import ./cache { Cache }
+import ./delays { Delays }
 import ./kernel { Cohort, Kernel, Policy }
 import ./queues { TaskId }
 import ./service { CoreId, Lines, Nanos, PathId, Service, StageId }
@@ -14,7 +15,7 @@ pub type Event =
   | task_finished(core: CoreId, stage: StageId, task: TaskId)
 
 pub data Outcome {
-  delays: List<Nanos>,  // For each request, the time from its arrival to the end of its last stage.
+  delays: Delays,  // For each request, the time from its arrival to the end of its last stage.
   end_time: Nanos = 0,
   cohorts: Int = 0,
   tasks: Int = 0,
@@ -63,7 +64,7 @@ pub fn run(
     kernel: Kernel(service, policy, arrivals.size),
     caches: List.filled(service.cores, Cache(service.cache.lines)),
     free_cores: List.filled_by(service.cores, i => service.cores - 1 - i),
-    outcome: Outcome { delays: List.filled(arrivals.size, 0) },
+    outcome: Outcome { delays: Delays() },
   }
 
   while machine.next_event_time() is some(time) {
@@ -88,9 +89,7 @@ fn Machine.finish_tasks(edit self, observe: fn(Nanos, Event)) {
     stage = @kernel.running(core) else panic("only a busy core has a finish time")
     finished = @kernel.finish_task(core, @now)
     observe(@now, :task_finished(core, stage, finished.task))
-    if finished.ends_request {
-      @outcome.delays[finished.task] = @now - @arrivals[finished.task].time
-    }
+    if finished.ends_request { @outcome.delays.add(@now - @arrivals[finished.task].time) }
 
     if @kernel.running(core) is none {
       @finishes.pop(is_sooner)

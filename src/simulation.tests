@@ -10,9 +10,30 @@ fn outcome_of(
   run(service, policy, arrivals.map(((time, path)) => Arrival { time, path }), (_, _) => {})
 }
 
+// Returns each request's delay, in the order of their arrivals.
+fn delays_of(
+  service: Service,
+  arrivals: [(Nanos, PathId)],
+  policy: Policy = :round_robin,
+) -> List<Nanos> {
+  var delays = List<Nanos>.filled(arrivals.size, 0)
+  _ = run(
+    service,
+    policy,
+    arrivals.map(((time, path)) => Arrival { time, path }),
+    (time, event) => {
+      if event is :task_finished(_, _, task) { delays[task] = time - arrivals[task].0 }
+    },
+  )
+
+  delays
+}
+
 test "a task pays for loading its code only when the core ran something else last" {
-  expect outcome_of(four_stages(1), [(0, 0), (0, 0), (5, 2), (500, 2)]) == Outcome {
-    delays: [50, 60, 105, 10],
+  arrivals: List<(Nanos, PathId)> = [(0, 0), (0, 0), (5, 2), (500, 2)]
+  expect delays_of(four_stages(1), arrivals) == [50, 60, 105, 10]
+  expect outcome_of(four_stages(1), arrivals) == Outcome {
+    delays: Delays.of([50, 60, 105, 10]),
     end_time: 510,
     cohorts: 4,
     tasks: 4,
@@ -22,14 +43,14 @@ test "a task pays for loading its code only when the core ran something else las
 }
 
 test "each core has its own cache, and only one runs an exclusive stage" {
-  expect outcome_of(four_stages(2), [(0, 0), (0, 0)]).delays == [50, 50]
-  expect outcome_of(four_stages(2), [(0, 3), (0, 3)]).delays == [50, 60]
+  expect delays_of(four_stages(2), [(0, 0), (0, 0)]) == [50, 50]
+  expect delays_of(four_stages(2), [(0, 3), (0, 3)]) == [50, 60]
 }
 
 test "cohorts load each stage once, where round robin loads one for every task" {
   arrivals: List<(Nanos, PathId)> = [(0, 0), (0, 2), (0, 0), (0, 2)]
-  expect outcome_of(four_stages(1), arrivals, :round_robin).delays == [50, 100, 150, 200]
-  expect outcome_of(four_stages(1), arrivals, :cohort).delays == [50, 110, 60, 120]
+  expect delays_of(four_stages(1), arrivals, :round_robin) == [50, 100, 150, 200]
+  expect delays_of(four_stages(1), arrivals, :cohort) == [50, 110, 60, 120]
 }
 
 test "a busy stage can't starve another for long after its waiting limit" {
@@ -37,11 +58,12 @@ test "a busy stage can't starve another for long after its waiting limit" {
   var arrivals: List<(Nanos, PathId)> = [(0, 0), (1, 1)]
   for time in 2..2000 by 10 { arrivals.push((time, 0)) }
   outcome = outcome_of(four_stages(1, max_cohort: 2), arrivals, :cohort)
-  expect outcome.delays[1] == 159 and outcome.overdue_tasks == 1
+  expect delays_of(four_stages(1, max_cohort: 2), arrivals, :cohort)[1] == 159
+  expect outcome.overdue_tasks == 1
 }
 
 test "a run with no requests is empty" {
-  expect outcome_of(four_stages(2), []) == Outcome { delays: [] }
+  expect outcome_of(four_stages(2), []) == Outcome { delays: Delays() }
 }
 
 test "a run that would overflow the clock is refused" {
@@ -66,10 +88,10 @@ test "random services keep the rules, from light load to overload" (seed: Int, p
   outcome = run(service, policy, arrivals, (time, event) => events.push((time, event)))
   check_rules(service, policy, arrivals, events)
 
-  var delays = List.filled(arrivals.size, 0)
+  var delays = List<Nanos>.filled(arrivals.size, 0)
   for (time, event) in events {
     if event is :task_finished(_, _, task) { delays[task] = time - arrivals[task].time }
   }
 
-  expect outcome.delays == delays
+  expect outcome.delays == Delays.of(delays)
 }
