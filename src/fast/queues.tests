@@ -1,0 +1,66 @@
+import random
+
+// Up to three blocks' worth, and often a number that ends at a block's edge.
+fn any_count(edit rng: random.Rng) -> Int {
+  if rng.chance(0.5) { rng.between(1, 3) * block_size / 2 } else { rng.between(1, 3 * block_size) }
+}
+
+fn numbered(number: Int) -> Task { Task { request: -number, stamp: number } }
+
+test "popped queues agree with plain ones" (seed: Int) {
+  var rng = random.new(seed), queues = Queues(20 * 3 * block_size), pushes = 0
+  var model = List.filled(3, Deque<Task>())
+  for _ in 0..20 {
+    queue = QueueId(rng.below(3))
+    is_push = rng.chance(0.5)
+    for _ in 0..any_count(edit rng) {
+      if is_push {
+        queues.push(queue, numbered(pushes))
+        model[queue].push_back(numbered(pushes))
+        pushes += 1
+      } else if model[queue].pop_front() is some(task) {
+        expect queues.front(queue) == task and queues.pop(queue) == task
+      }
+
+      expect queues.is_empty(queue) == model[queue].is_empty()
+    }
+  }
+}
+
+test "a detached group keeps its tasks, while later ones come and go" (seed: Int) {
+  var rng = random.new(seed), queues = Queues(20 * 3 * block_size), pushes = 0, detached = 0
+  var groups = List<(Cursor, Int, Int)>()  // The next task's position and number, and the end.
+  for _ in 0..20 {
+    for _ in 0..any_count(edit rng) {
+      queues.push(0, numbered(pushes))
+      pushes += 1
+    }
+
+    count = min(any_count(edit rng), pushes - detached)
+    older = rng.between(0, count + 1)
+    expect queues.count_before(0, count, detached + older) == min(older, count)
+    groups.push((queues.detach(0, count), detached, detached + count))
+    detached += count
+    expect queues.is_empty(0) == (detached == pushes)
+
+    var (at, number, end) = groups.swap_remove(rng.below(groups.size))
+    for _ in 0..min(any_count(edit rng), end - number) {
+      (request, next) = queues.read_at(at)
+      expect request == -number
+      (at, number) = (next, number + 1)
+    }
+
+    groups.push((at, number, end))
+  }
+}
+
+test "blocks are used again, so a short backlog touches few of them" {
+  var queues = Queues(1)
+  for number in 0..20 * block_size {
+    queues.push(0, numbered(number))
+    queues.push(1, queues.pop(0))
+    expect queues.read_at(queues.detach(1, 1)).0 == -number
+  }
+
+  expect queues.pool.used <= queue_count + 2
+}
