@@ -3,6 +3,7 @@ import cli
 import io
 import system
 import ./event_log
+import ./fast/run as fast
 import ./kernel { Policy }
 import ./report { Summary }
 import ./service { Count, Service }
@@ -46,7 +47,8 @@ fn compare(service: Service, options: Options) {
   for rate in rates {
     arrivals = traffic.generate(service, rate, options.requests, options.seed)
     for policy in Policy.all {
-      outcome = simulation.run(service, policy, arrivals, (_, _) => {})
+      outcome = fast.outcome_of(service, policy, arrivals)
+        else simulation.run(service, policy, arrivals, (_, _) => {})
       summaries.push(report.summarize(policy, rate, service.cores, outcome))
     }
   }

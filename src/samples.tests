@@ -2,6 +2,7 @@
 import random
 import ./service { CacheModel, RequestPath, Service, Stage }
 import ./service_file
+import ./simulation { Arrival }
 
 // Each of the four stages fills the cache, and takes 10ns to run and 40ns to load. The path with a
 // stage's number visits just that stage, and path 4 visits stages 0, 3 and 0.
@@ -41,4 +42,14 @@ pub fn random_service(edit rng: random.Rng) -> Service {
 
   cache = CacheModel { lines: rng.between(1, 10), line_bytes: 64, miss_time: rng.below(3) }
   Service { cores: rng.between(1, 4), cache, max_cohort: rng.between(1, 6), stages, paths }
+}
+
+// Times are a few nanoseconds apart, so that many events coincide.
+pub fn random_arrivals(edit rng: random.Rng, service: Service) -> List<Arrival> {
+  widest_gap = rng.between(0, 20)
+  var time = 0
+  List.filled_by(rng.between(1, 60), _ => {
+    time += rng.between(0, widest_gap)
+    Arrival { time, path: rng.below(service.paths.size) }
+  })
 }

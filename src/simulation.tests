@@ -1,6 +1,6 @@
 import random
 import ./audit { check_rules }
-import ./samples { four_stages, random_service }
+import ./samples { four_stages, random_arrivals, random_service }
 
 fn outcome_of(
   service: Service,
@@ -69,16 +69,6 @@ test "a run with no requests is empty" {
 test "a run that would overflow the clock is refused" {
   expect outcome_of(four_stages(1), [(Int.max_value() - 50, 0)]).end_time == Int.max_value()
   expect outcome_of(four_stages(1), [(Int.max_value() - 49, 0)]) fails TooLong {}
-}
-
-// Times are a few nanoseconds apart, so that many events coincide.
-fn random_arrivals(edit rng: random.Rng, service: Service) -> List<Arrival> {
-  widest_gap = rng.between(0, 20)
-  var time = 0
-  List.filled_by(rng.between(1, 60), _ => {
-    time += rng.between(0, widest_gap)
-    Arrival { time, path: rng.below(service.paths.size) }
-  })
 }
 
 test "random services keep the rules, from light load to overload" (seed: Int, policy: Policy) {

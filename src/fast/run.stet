@@ -1,0 +1,66 @@
+// One run of the fast simulation, on the smallest machine that the service fits.
+import ../kernel { Policy }
+import ../service { Service }
+import ../simulation { Arrival, Outcome }
+import ./caches
+import ./machine { Machine, OutOfRange, Scheduler }
+import ./plan { Plan }
+import ./round_robin { RoundRobin }
+import ./timeline
+
+// The sizes are part of the types, so that a machine's loops are unrolled and need no guards.
+pub type Run =
+  | small_round_robin(Box<Machine<RoundRobin, 1, 1>>)
+  | medium_round_robin(Box<Machine<RoundRobin, 4, 2>>)
+  | large_round_robin(Box<Machine<RoundRobin, 32, 8>>)
+
+// Returns none if the run is beyond the fast simulation.
+pub fn Run.of(service: Service, policy: Policy, request_count: Size) -> Run? {
+  if policy is :cohort { return none }
+  plan = try Plan.of(service, request_count)
+  if fits(service, 1, 1) {
+    Run.small_round_robin(boxed(service, plan, RoundRobin(), request_count))
+  } else if fits(service, 4, 2) {
+    Run.medium_round_robin(boxed(service, plan, RoundRobin(), request_count))
+  } else {
+    Run.large_round_robin(boxed(service, plan, RoundRobin(), request_count))
+  }
+}
+
+fn fits(service: Service, timeline_rows: Int, cache_rows: Int) -> Bool {
+  service.cores <= timeline.capacity(timeline_rows)
+    and service.stages.size <= caches.stage_capacity(cache_rows)
+}
+
+fn boxed<S: Scheduler, c, s>(
+  service: Service,
+  take plan: Plan,
+  take scheduler: S,
+  request_count: Size,
+) -> Box<Machine<S, c, s>> {
+  Box.of(Machine.new<S, c, s>(service, plan, scheduler, request_count))
+}
+
+// Takes the run's next requests, in order. If it fails, the run is of no more use.
+pub fn Run.admit(edit self, arrivals: [Arrival]) {
+  match edit self {
+    :small_round_robin(machine) => machine.value.admit(arrivals)
+    :medium_round_robin(machine) => machine.value.admit(arrivals)
+    :large_round_robin(machine) => machine.value.admit(arrivals)
+  }
+}
+
+pub fn Run.finish(edit self, service: Service) -> Outcome {
+  match edit self {
+    :small_round_robin(machine) => machine.value.finish(service)
+    :medium_round_robin(machine) => machine.value.finish(service)
+    :large_round_robin(machine) => machine.value.finish(service)
+  }
+}
+
+// Returns what `simulation.run` would, or none if the run is beyond the fast simulation.
+pub fn outcome_of(service: Service, policy: Policy, arrivals: [Arrival]) -> Outcome? {
+  var run = try Run.of(service, policy, arrivals.size)
+  run.admit(arrivals) catch OutOfRange {} { return none }
+  run.finish(service)
+}

@@ -1,0 +1,111 @@
+// These compare the fast simulation with the plain one, whose kernel is proved.
+import random
+import ../samples { four_stages, random_arrivals, random_service }
+import ../service { RequestPath, Stage }
+import ../service_file
+import ../simulation
+import ../traffic
+import ./plan { horizon, ticks_per_nano, most_cores, most_stages }
+
+const examples = embed "../../examples/"
+const policies = [Policy.round_robin]
+
+fn check_same_outcome(service: Service, arrivals: [Arrival]) {
+  for policy in policies {
+    expect outcome_of(service, policy, arrivals)
+      == simulation.run(service, policy, arrivals, (_, _) => {})
+  }
+}
+
+fn is_refused(service: Service, arrivals: [Arrival]) -> Bool {
+  policies.all(policy => outcome_of(service, policy, arrivals) is none)
+}
+
+test "the examples have the plain outcomes, from light load to overload" {
+  for (_, bytes) in examples {
+    service = service_file.parse(bytes.utf8_lossy())
+    load = each(0.2, 0.6, 3.0)
+    check_same_outcome(service, traffic.generate(service, load * service.ideal_rate(), 1500, 1))
+  }
+}
+
+test "so do small random services" (seed: Int) {
+  var rng = random.new(seed)
+  for _ in 0..5 {
+    service = random_service(edit rng)
+    check_same_outcome(service, random_arrivals(edit rng, service))
+  }
+}
+
+// The sizes are those at which one machine gives way to the next.
+fn wide_service(edit rng: random.Rng) -> Service {
+  stage_count = rng.choice([2, 32, 33, 64, 65, 129, most_stages]) else panic("there's a choice")
+  (longest_work, longest_wait, exclusive_share) =
+    (rng.between(1, 300), rng.between(1, 500), rng.float() / 3.0)
+  stages = List.filled_by(stage_count, id => Stage {
+    name: "stage{id}",
+    code_lines: rng.below(8),
+    work: rng.between(1, longest_work),
+    wait_limit: rng.below(longest_wait),
+    is_exclusive: rng.chance(exclusive_share),
+  })
+
+  paths = List.filled_by(rng.between(1, 12), id => RequestPath {
+    name: "path{id}",
+    weight: 1,
+    route: List.filled_by(
+      rng.between(1, 4),
+      _ => min(rng.below(stage_count * 9 / 8), stage_count - 1),
+    ),
+  })
+
+  cores = rng.choice([1, 2, 10, 11, 34, 35, most_cores]) else panic("there's a choice")
+  max_cohort = rng.choice([1, 3, 64, 255, 256, 1 << 30]) else panic("there's a choice")
+  Service { cache: random_service(edit rng).cache, cores, max_cohort, stages, paths }
+}
+
+test "so do wide ones, with backlogs of several blocks" (seed: Int) {
+  var rng = random.new(seed)
+  service = wide_service(edit rng)
+  load = 0.1 * F64(1 << rng.below(10))
+  check_same_outcome(
+    service,
+    traffic.generate(service, load * service.ideal_rate(), rng.between(1, 900), seed),
+  )
+}
+
+test "a run with no requests is empty" { check_same_outcome(four_stages(2), []) }
+
+test "it takes requests up to its horizon, and as many at once as there are stamps for" {
+  check_same_outcome(four_stages(2), List.filled(3, Arrival { time: horizon, path: 4 }))
+  expect is_refused(four_stages(2), [Arrival { time: horizon + 1, path: 4 }])
+
+  burst = List.filled_by(ticks_per_nano - most_cores, i => Arrival { time: 7, path: i % 4 })
+  check_same_outcome(four_stages(2), burst)
+  expect is_refused(four_stages(2), burst + [Arrival { time: 7, path: 0 }])
+}
+
+fn one_stage(machine: Str, stage: Str, steps: Int = 1) -> Service {
+  service_file.parse(
+    "machine line=1 {machine}\ncohort max=2 wait=9223372036854775807ns\nstage a {stage}\npath p{" a".repeat(steps)}"
+  )
+}
+
+test "it takes a service that just fits its tables, and refuses one that doesn't" {
+  arrivals = List.filled(2, Arrival { time: horizon, path: 0 })
+  (machine, stage) = ("cores=1 cache=4 miss=1ns", "code=0 work=1ns")
+  check_same_outcome(one_stage("cores=1 cache=65535 miss=1ns", "code=70000 work=1ns"), arrivals)
+  check_same_outcome(one_stage(machine, "code=0 work={horizon / 2}ns"), arrivals)
+  check_same_outcome(one_stage(machine, stage, steps: 4095), arrivals)
+
+  for service in [
+    one_stage("cores=257 cache=4 miss=1ns", stage),
+    one_stage("cores=1 cache=65536 miss=1ns", stage),
+    one_stage("cores=1 cache=4 miss={Int.max_value()}ns", stage),
+    one_stage("cores=1 cache=4 miss={Int.max_value()}ns", "code={Int.max_value()} work=1ns"),
+    one_stage(machine, "code=0 work={horizon / 2 + 1}ns"),
+    one_stage(machine, stage, steps: 4096),
+  ] {
+    expect is_refused(service, arrivals)
+  }
+}
