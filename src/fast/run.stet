@@ -3,27 +3,47 @@ import ../kernel { Policy }
 import ../service { Service }
 import ../simulation { Arrival, Outcome }
 import ./caches
+import ./cohorts { Cohorts }
 import ./machine { Machine, OutOfRange, Scheduler }
 import ./plan { Plan }
 import ./round_robin { RoundRobin }
 import ./timeline
+
+type MachineSize = small | medium | large
 
 // The sizes are part of the types, so that a machine's loops are unrolled and need no guards.
 pub type Run =
   | small_round_robin(Box<Machine<RoundRobin, 1, 1>>)
   | medium_round_robin(Box<Machine<RoundRobin, 4, 2>>)
   | large_round_robin(Box<Machine<RoundRobin, 32, 8>>)
+  | small_cohort(Box<Machine<Cohorts<1>, 1, 1>>)
+  | medium_cohort(Box<Machine<Cohorts<1>, 4, 2>>)
+  | large_cohort(Box<Machine<Cohorts<4>, 32, 8>>)
 
 // Returns none if the run is beyond the fast simulation.
 pub fn Run.of(service: Service, policy: Policy, request_count: Size) -> Run? {
-  if policy is :cohort { return none }
   plan = try Plan.of(service, request_count)
-  if fits(service, 1, 1) {
-    Run.small_round_robin(boxed(service, plan, RoundRobin(), request_count))
+  size = if fits(service, 1, 1) {
+    MachineSize.small
   } else if fits(service, 4, 2) {
-    Run.medium_round_robin(boxed(service, plan, RoundRobin(), request_count))
+    :medium
   } else {
-    Run.large_round_robin(boxed(service, plan, RoundRobin(), request_count))
+    :large
+  }
+
+  match (policy, size) {
+    (:round_robin, :small) =>
+      Run.small_round_robin(boxed(service, plan, RoundRobin(), request_count))
+    (:round_robin, :medium) =>
+      Run.medium_round_robin(boxed(service, plan, RoundRobin(), request_count))
+    (:round_robin, :large) =>
+      Run.large_round_robin(boxed(service, plan, RoundRobin(), request_count))
+    (:cohort, :small) =>
+      Run.small_cohort(boxed(service, plan, Cohorts.new<1>(service, plan), request_count))
+    (:cohort, :medium) =>
+      Run.medium_cohort(boxed(service, plan, Cohorts.new<1>(service, plan), request_count))
+    (:cohort, :large) =>
+      Run.large_cohort(boxed(service, plan, Cohorts.new<4>(service, plan), request_count))
   }
 }
 
@@ -47,6 +67,9 @@ pub fn Run.admit(edit self, arrivals: [Arrival]) {
     :small_round_robin(machine) => machine.value.admit(arrivals)
     :medium_round_robin(machine) => machine.value.admit(arrivals)
     :large_round_robin(machine) => machine.value.admit(arrivals)
+    :small_cohort(machine) => machine.value.admit(arrivals)
+    :medium_cohort(machine) => machine.value.admit(arrivals)
+    :large_cohort(machine) => machine.value.admit(arrivals)
   }
 }
 
@@ -55,6 +78,9 @@ pub fn Run.finish(edit self, service: Service) -> Outcome {
     :small_round_robin(machine) => machine.value.finish(service)
     :medium_round_robin(machine) => machine.value.finish(service)
     :large_round_robin(machine) => machine.value.finish(service)
+    :small_cohort(machine) => machine.value.finish(service)
+    :medium_cohort(machine) => machine.value.finish(service)
+    :large_cohort(machine) => machine.value.finish(service)
   }
 }
 

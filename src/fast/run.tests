@@ -5,20 +5,20 @@ import ../service { RequestPath, Stage }
 import ../service_file
 import ../simulation
 import ../traffic
+import ./cohorts { long_length }
 import ./plan { horizon, ticks_per_nano, most_cores, most_stages }
 
 const examples = embed "../../examples/"
-const policies = [Policy.round_robin]
 
 fn check_same_outcome(service: Service, arrivals: [Arrival]) {
-  for policy in policies {
+  for policy in Policy.all {
     expect outcome_of(service, policy, arrivals)
       == simulation.run(service, policy, arrivals, (_, _) => {})
   }
 }
 
 fn is_refused(service: Service, arrivals: [Arrival]) -> Bool {
-  policies.all(policy => outcome_of(service, policy, arrivals) is none)
+  Policy.all.all(policy => outcome_of(service, policy, arrivals) is none)
 }
 
 test "the examples have the plain outcomes, from light load to overload" {
@@ -41,7 +41,7 @@ test "so do small random services" (seed: Int) {
 fn wide_service(edit rng: random.Rng) -> Service {
   stage_count = rng.choice([2, 32, 33, 64, 65, 129, most_stages]) else panic("there's a choice")
   (longest_work, longest_wait, exclusive_share) =
-    (rng.between(1, 300), rng.between(1, 500), rng.float() / 3.0)
+    (rng.between(1, 300), 1 << rng.below(16), rng.float() / 3.0)
   stages = List.filled_by(stage_count, id => Stage {
     name: "stage{id}",
     code_lines: rng.below(8),
@@ -72,6 +72,29 @@ test "so do wide ones, with backlogs of several blocks" (seed: Int) {
     service,
     traffic.generate(service, load * service.ideal_rate(), rng.between(1, 900), seed),
   )
+}
+
+test "a sweep tells a full cohort from one that's a task short, on both sides of a byte's range" {
+  full = each(long_length, long_length + 1, long_length + 2)
+  paths = List.filled(full - 1, 1) + List.filled(full, 2)
+  check_same_outcome(four_stages(1, max_cohort: full), paths.map(path => Arrival { time: 0, path }))
+}
+
+// A core is free from 100, but the task that came at 2 is overdue and locked out until 1,000. The
+// one that came at 1 is overdue by 300, when the next request arrives.
+test "a core that waits for a locked stage takes an older task that has since become overdue" {
+  service = service_file.parse("""
+    machine cores=2 cache=1 line=1 miss=0ns
+    cohort max=1 wait=200ns
+    stage locked code=0 work=1000ns wait=10ns exclusive
+    stage open code=0 work=100ns
+    path only_locked locked
+    path only_open open
+    """)
+
+  arrivals =
+    [(0, 0), (0, 1), (1, 1), (2, 0), (300, 1)].map(((time, path)) => Arrival { time, path })
+  check_same_outcome(service, arrivals)
 }
 
 test "a run with no requests is empty" { check_same_outcome(four_stages(2), []) }

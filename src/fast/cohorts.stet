@@ -1,0 +1,229 @@
+// The cohort scheduler of ../policy.stet, for the fast simulation. It chooses a stage from sets of
+// stages, and only looks at their queues when a task might be overdue.
+import hint
+import ../service { Count, Service }
+import ./machine { Scheduler }
+import ./plan { Plan, Request, Ticks, exit, most_cores }
+import ./queues { Cursor, Queues, Task }
+import ./stage_set { StageSet }
+
+// The most that `short_lengths` holds.
+pub const long_length = 255
+
+// There's room for `64 * n` stages.
+pub type Cohorts<n> {
+  cores: u32 where it >= 1,
+  max_cohort: Count,
+  shortest_limit: Ticks,
+
+  // For each stage, three sets that never change. The exit's are empty.
+  itself: [StageSet<n>; 256],
+  from_itself: [StageSet<n>; 256],  // It and all the later stages.
+  lock_of: [StageSet<n>; 256],      // It, if it's exclusive.
+
+  lengths: [Int; 256] = [0; 256],
+  short_lengths: [[u8; 64]; n],  // The same in bytes, to be compared all at once.
+  backlog: Int = 0,
+  waiting: StageSet<n>,  // The stages that have tasks.
+  locked: StageSet<n>,
+
+  // For each core, the tasks of its cohort that are still to start, and its sweep.
+  next_tasks: [Cursor; most_cores] = [0; most_cores],
+  tasks_left: [Int; most_cores] = [0; most_cores],
+  sweep_stages: [u8; most_cores] = [0; most_cores],
+  is_forward: [Bool; most_cores] = [true; most_cores],
+
+  // What the last look at the queues found, which holds until `looked_until`. If there was an
+  // overdue task, it only holds while the oldest one's stage stays locked.
+  looked_until: Ticks = 0,
+  quiet_until: Ticks = 0,  // The same time, from the last look that found none.
+  blocker: u8 = exit,
+
+  cohort_count: Int = 0,
+  overdue_count: Int = 0,
+}
+
+pub fn Cohorts.new<n>(service: Service, plan: Plan) -> Cohorts<n> {
+  no_stages = StageSet.new<n>()
+  var scheduler = Cohorts {
+    cores: u32(service.cores),
+    max_cohort: service.max_cohort,
+    shortest_limit: plan.wait_limit[..service.stages.size].min() else panic("there's a stage"),
+    itself: [no_stages; 256],
+    from_itself: [no_stages; 256],
+    lock_of: [no_stages; 256],
+    short_lengths: [[0; 64]; n],
+    waiting: no_stages,
+    locked: no_stages,
+  }
+
+  for id, stage in reverse service.stages {
+    itself = StageSet.of<n>(u8(id))
+    scheduler.itself[id] = itself
+    scheduler.from_itself[id] = itself.union(scheduler.from_itself[id + 1])
+    if stage.is_exclusive { scheduler.lock_of[id] = itself }
+  }
+
+  scheduler
+}
+
+pub Cohorts<n> is Scheduler {
+  inline fn enqueue(edit self, edit queues: Queues, stage: u8, task: Task) {
+    queues.push(stage, task)
+    @set_length(stage, @lengths[stage] + 1)
+    @waiting = @waiting.union(@itself[stage])
+    @backlog += Int(stage != exit)
+  }
+
+  inline fn continue_cohort(edit self, edit queues: Queues, core: u8, ran: u8) -> Request? {
+    if @tasks_left[core] > 0 {
+      return @read_task(edit queues, core, @next_tasks[core], @tasks_left[core])
+    }
+
+    @locked = @locked.difference(@itself[ran])
+    none
+  }
+
+  inline fn start_cohort(
+    edit self,
+    plan: Plan,
+    edit queues: Queues,
+    core: u8,
+    now: Ticks,
+  ) -> (Request, u8)? {
+    ready = @waiting.difference(@locked)
+    if ready.is_empty() { return none }
+    full_size = min(Int(u32(@backlog - 1) / @cores) + 1, @max_cohort)
+
+    var stage = exit
+    if now > @quiet_until {
+      hint.cold_path()
+      if now <= @looked_until and @is_locked(@blocker) { return none }
+      stage = @oldest_overdue_stage(plan, queues, now)
+      @blocker = if @is_locked(stage) { stage } else { exit }
+      if @blocker != exit { return none }
+      if stage != exit {
+        @move_sweep(core, stage)
+        @overdue_count += queues.count_before(
+          stage,
+          min(@lengths[stage], full_size),
+          now - plan.wait_limit[stage],
+        )
+      }
+    }
+
+    if stage == exit { stage = @sweep_on(core, ready, full_size) }
+    length = @lengths[stage]
+    size = min(length, full_size)
+    @set_length(stage, length - size)
+    @waiting = @waiting.difference(@itself[stage].if_else(size == length, StageSet.new<n>()))
+    @backlog -= size
+    @locked = @locked.union(@lock_of[stage])
+    @cohort_count += 1
+    first = queues.detach(stage, size)
+    (@read_task(edit queues, core, first, size), stage)
+  }
+
+  inline fn go_straight_on(
+    edit self,
+    _plan: Plan,
+    _queues: Queues,
+    core: u8,
+    ran: u8,
+    next: u8,
+  ) -> Bool {
+    if @backlog > 0 or @itself[next].difference(@locked).is_empty() or @tasks_left[core] > 0 {
+      return false
+    }
+
+    @locked = @locked.difference(@itself[ran]).union(@lock_of[next])
+    @move_sweep(core, next)
+    @cohort_count += 1
+    true
+  }
+
+  fn cohorts(self, _tasks: Int) -> Int { @cohort_count }
+  fn overdue_tasks(self) -> Int { @overdue_count }
+}
+
+inline fn Cohorts.read_task<n>(
+  edit self,
+  edit queues: Queues,
+  core: u8,
+  at: Cursor,
+  left: Int,
+) -> Request {
+  (request, next) = queues.read_at(at)
+  @next_tasks[core] = next
+  @tasks_left[core] = left - 1
+  request
+}
+
+inline fn Cohorts.is_locked<n>(self, stage: u8) -> Bool {
+  not @locked.intersection(@itself[stage]).is_empty()
+}
+
+inline fn Cohorts.set_length<n>(edit self, stage: u8, length: Int) {
+  @lengths[stage] = length
+
+  // Whole rows are stored, since the processor is slow to load one just after a store to part of
+  // it.
+  short = u8(min(length, long_length))
+  for at in 0..n {
+    var row = @short_lengths[at]
+    for k in 0..64 {
+      row[k] = if u8(64 * at + k) == stage { short } else { row[k] }
+    }
+
+    @short_lengths[at] = row
+  }
+}
+
+// Moves a core's sweep to the first ready stage that's worth running, or else the first of any.
+inline fn Cohorts.sweep_on<n>(edit self, core: u8, ready: StageSet<n>, full_size: Int) -> u8 {
+  own = @sweep_stages[core]
+  worthy = ready.intersection(@full_stages(full_size).union(@itself[own]))
+  choices = ready.if_else(worthy.is_empty(), worthy)
+  ahead = choices.intersection(@from_itself[own])
+  behind = choices.difference(@from_itself[Int(own) + 1])
+  is_forward = behind.is_empty() | (@is_forward[core] & (not ahead.is_empty()))
+  stage = ahead.if_else(is_forward, behind).end(is_lowest: is_forward)
+  @is_forward[core] = is_forward
+  @sweep_stages[core] = stage
+  stage
+}
+
+inline fn Cohorts.move_sweep<n>(edit self, core: u8, stage: u8) {
+  own = @sweep_stages[core]
+  @is_forward[core] = (stage > own) | (@is_forward[core] & (stage == own))
+  @sweep_stages[core] = stage
+}
+
+inline fn Cohorts.full_stages<n>(self, full_size: Int) -> StageSet<n> {
+  if full_size <= long_length { return StageSet.over(@short_lengths, u8(full_size - 1)) }
+  hint.cold_path()
+  var full = StageSet.new<n>()
+  @waiting.each_stage(stage => {
+    if @lengths[stage] >= full_size { full = full.union(@itself[stage]) }
+  })
+
+  full
+}
+
+// Returns the exit if no task is overdue. It notes how soon another stage could have one that is.
+inline fn Cohorts.oldest_overdue_stage<n>(edit self, plan: Plan, queues: Queues, now: Ticks) -> u8 {
+  var oldest = exit, oldest_stamp = Int.max_value(), soonest = now + @shortest_limit
+  @waiting.each_stage(stage => {
+    stamp = queues.front(stage).stamp
+    deadline = stamp + plan.wait_limit[stage]
+    if now <= deadline {
+      soonest = min(soonest, deadline)
+    } else if stamp < oldest_stamp {
+      (oldest, oldest_stamp) = (stage, stamp)
+    }
+  })
+
+  @looked_until = soonest
+  if oldest == exit { @quiet_until = soonest }
+  oldest
+}
