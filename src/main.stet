@@ -3,12 +3,12 @@ import cli
 import io
 import system
 import ./event_log
-import ./fast/run as fast
 import ./kernel { Policy }
-import ./report { Summary }
+import ./report
 import ./service { Count, Service }
 import ./service_file
 import ./simulation
+import ./study
 import ./traffic { Rate }
 
 // Compares cohort scheduling with round robin, on a simulated service.
@@ -43,16 +43,7 @@ fn compare(service: Service, options: Options) {
     options.rates
   }
 
-  var summaries = List<Summary>()
-  for rate in rates {
-    arrivals = traffic.generate(service, rate, options.requests, options.seed)
-    for policy in Policy.all {
-      outcome = fast.outcome_of(service, policy, arrivals)
-        else simulation.run(service, policy, arrivals, (_, _) => {})
-      summaries.push(report.summarize(policy, rate, service.cores, outcome))
-    }
-  }
-
+  summaries = study.compare(service, rates, options.requests, options.seed)
   Console.print(
     "With no cache misses, the limit would be {report.format_rate(ideal_rate)} requests a second.\n"
   )
