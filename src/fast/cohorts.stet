@@ -12,7 +12,7 @@ pub const long_length = 255
 
 // There's room for `64 * n` stages.
 pub type Cohorts<n> {
-  cores: u32 where it >= 1,
+  per_core: u64,  // See `full_size`.
   max_cohort: Count,
   shortest_limit: Ticks,
 
@@ -46,7 +46,7 @@ pub type Cohorts<n> {
 pub fn Cohorts.new<n>(service: Service, plan: Plan) -> Cohorts<n> {
   no_stages = StageSet.new<n>()
   var scheduler = Cohorts {
-    cores: u32(service.cores),
+    per_core: (u64(1) << 63) / u64(service.cores) + 1,
     max_cohort: service.max_cohort,
     shortest_limit: plan.wait_limit[..service.stages.size].min() else panic("there's a stage"),
     itself: [no_stages; 256],
@@ -93,7 +93,7 @@ pub Cohorts<n> is Scheduler {
   ) -> (Request, u8)? {
     ready = @waiting.difference(@locked)
     if ready.is_empty() { return none }
-    full_size = min(Int(u32(@backlog - 1) / @cores) + 1, @max_cohort)
+    full_size = @full_size()
 
     var stage = exit
     if now > @quiet_until {
@@ -146,6 +146,12 @@ pub Cohorts<n> is Scheduler {
   fn overdue_tasks(self) -> Int { @overdue_count }
 }
 
+// One core's share of the backlog, rounded up, or the largest size. Dividing would take longer than
+// multiplying by 2^63 / cores, whose error is far too small to change the answer.
+inline fn Cohorts.full_size<n>(self) -> Int {
+  min(Int(u64(2 * @backlog - 2).mul_high(@per_core)) + 1, @max_cohort)
+}
+
 inline fn Cohorts.read_task<n>(
   edit self,
   edit queues: Queues,
@@ -182,12 +188,18 @@ inline fn Cohorts.set_length<n>(edit self, stage: u8, length: Int) {
 // Moves a core's sweep to the first ready stage that's worth running, or else the first of any.
 inline fn Cohorts.sweep_on<n>(edit self, core: u8, ready: StageSet<n>, full_size: Int) -> u8 {
   own = @sweep_stages[core]
-  worthy = ready.intersection(@full_stages(full_size).union(@itself[own]))
-  choices = ready.if_else(worthy.is_empty(), worthy)
+  var choices = ready
+
+  // Otherwise all are worth running, and there's no need to wait for the compare.
+  if full_size > 1 {
+    worthy = ready.intersection(@full_stages(full_size).union(@itself[own]))
+    choices = ready.if_else(worthy.is_empty(), worthy)
+  }
+
   ahead = choices.intersection(@from_itself[own])
   behind = choices.difference(@from_itself[Int(own) + 1])
   is_forward = behind.is_empty() | (@is_forward[core] & (not ahead.is_empty()))
-  stage = ahead.if_else(is_forward, behind).end(is_lowest: is_forward)
+  stage = ahead.lowest_or_highest(is_forward, behind)
   @is_forward[core] = is_forward
   @sweep_stages[core] = stage
   stage

@@ -45,16 +45,18 @@ pub inline fn StageSet.if_else<n>(self, test: Bool, other: StageSet<n>) -> Stage
   @combine(other, (a, b) => select(test, a, b))
 }
 
-// Returns the lowest stage or the highest, of a set that isn't empty.
-pub inline fn StageSet.end<n>(self, is_lowest: Bool) -> u8 {
+// Returns this set's lowest stage if the test is true, and otherwise the other's highest, again
+// without a branch. The set that's chosen mustn't be empty.
+pub inline fn StageSet.lowest_or_highest<n>(self, test: Bool, other: StageSet<n>) -> u8 {
   var lowest = 0, highest = 0
   for at in 0..n {
-    if n == 1 or @words[at] != 0 { highest = 64 * at + 63 - (@words[at] | 1).leading_zeros() }
     back = n - 1 - at
     if n == 1 or @words[back] != 0 { lowest = 64 * back + @words[back].trailing_zeros() }
+    word = other.words[at]
+    if n == 1 or word != 0 { highest = 64 * at + ((word | 1).leading_zeros() ^ 63) }
   }
 
-  u8(select(is_lowest, u64(lowest), u64(highest)))
+  u8(select(test, u64(lowest), u64(highest)))
 }
 
 pub inline fn StageSet.each_stage<n>(self, visit: fn(u8)) {
