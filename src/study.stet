@@ -6,6 +6,7 @@
 import cores
 import parallel
 import ./fast/machine { OutOfRange }
+import ./fast/queues { Queues }
 import ./fast/run { Run }
 import ./kernel { Policy }
 import ./report { Summary }
@@ -34,14 +35,21 @@ type Convoy {
   chunks_dropped: Size = 0,
 }
 
-// A row stays none if its run was beyond the fast simulation.
-type Agenda { convoys: List<Convoy>, chunk_count: Size, rows: List<Summary?> }
+type Agenda {
+  convoys: List<Convoy>,
+  chunk_count: Size,
+  rows: List<Summary?>,  // One stays none if its run was beyond the fast simulation.
+
+  // The queues of runs that are over. If they were freed, the runtime would clear all of their
+  // memory for the next run, though it may need little of it.
+  spares: List<Queues> = [],
+}
 
 type Job { convoy: Size, work: Work }
-type Work = draw(Source) | advance(Member, Frozen<List<Draw>>)
+type Work = draw(Source) | advance(Member, Frozen<List<Draw>>, spare: Queues?)
 
 type Done { convoy: Size, result: Result }
-type Result = drawn(Source, List<Draw>) | advanced(Member) | over(row: Size, Summary?)
+type Result = drawn(Source, List<Draw>) | advanced(Member) | over(row: Size, (Summary, Queues)?)
 
 // Returns a summary for each rate, and within that, for each scheduler.
 pub fn compare(
@@ -122,7 +130,9 @@ fn Agenda.take_job(edit self) -> Job? {
 
     last = convoy.members.find_min_by(member => member.chunks_had) else continue
     chunk = convoy.chunks.get(convoy.members[last].chunks_had - convoy.chunks_dropped) else continue
-    return Job { convoy: id, work: :advance(convoy.members.swap_remove(last), chunk) }
+    member = convoy.members.swap_remove(last)
+    spare = if member.run is none { @spares.pop() } else { none }
+    return Job { convoy: id, work: :advance(member, chunk, spare) }
   }
 
   none
@@ -139,9 +149,12 @@ fn Agenda.add(edit self, take done: Done) {
       convoy.progress[member.row] = member.chunks_had
       convoy.members.push(member)
     }
-    :over(row, summary) => {
+    :over(row, ending) => {
       _ = convoy.progress.swap_remove(row)
-      @rows[row] = summary
+      if take ending is some((summary, queues)) {
+        @rows[row] = summary
+        @spares.push(queues)
+      }
     }
   }
 
@@ -160,21 +173,22 @@ fn Study.perform(self, take job: Job) -> Done {
       chunk = rest.draw(@chunk_size)
       :drawn(rest, chunk)
     }
-    :advance(member, chunk) => @advance(member, chunk.value)
+    :advance(member, chunk, spare) => @advance(member, chunk.value, spare)
   }
 
   Done { convoy: job.convoy, result }
 }
 
 // Takes a run through its next chunk, and after the last one, to its end.
-fn Study.advance(self, take member: Member, chunk: [Draw]) -> Result {
-  if member.chunks_had == 0 { member.run = Run.of(@service, member.policy, @requests) }
-  edit run = member.run else return :over(member.row, none)
+fn Study.advance(self, take member: Member, chunk: [Draw], take spare: Queues?) -> Result {
+  var run = member.run.take()
+    else Run.of(@service, member.policy, @requests, spare)
+    else return :over(member.row, none)
   admit(edit run, chunk, member.rate) catch _ { return :over(member.row, none) }
   member.chunks_had += 1
-  if member.chunks_had < @chunk_count() { return :advanced(member) }
-  outcome = run.finish(@service)
-  :over(member.row, report.summarize(member.policy, member.rate, @service.cores, outcome))
+  if member.chunks_had < @chunk_count() { return :advanced(Member { ..take member, run }) }
+  (outcome, queues) = run.finish(@service)
+  :over(member.row, (report.summarize(member.policy, member.rate, @service.cores, outcome), queues))
 }
 
 // It works in small pieces, which stay in the processor's cache.

@@ -65,17 +65,18 @@ pub type Machine<S, c, s> {
   delays: Delays,
 }
 
+// The queues are empty, and have room for every request.
 pub fn Machine.new<S: Scheduler, c, s>(
   service: Service,
   take plan: Plan,
   take scheduler: S,
-  request_count: Size,
+  take queues: Queues,
 ) -> Machine<S, c, s> {
   var free_cores = [u8(0); most_cores]
   for at in 0..service.cores { free_cores[at] = u8(service.cores - 1 - at) }
   Machine {
     scheduler,
-    queues: Queues(request_count),
+    queues,
     timeline: Timeline.new<c>(),
     caches: Caches.new<s>(plan.cache_lines),
     free_cores,
@@ -104,8 +105,8 @@ pub fn Machine.admit<S: Scheduler, c, s>(edit self, arrivals: [Arrival]) {
   }
 }
 
-// Runs until every request has ended.
-pub fn Machine.finish<S: Scheduler, c, s>(edit self, service: Service) -> Outcome {
+// Runs until every request has ended, and gives back the queues.
+pub fn Machine.finish<S: Scheduler, c, s>(take self, service: Service) -> (Outcome, Queues) {
   // It pauses often, so that requests don't pile up at the exit.
   request_count = @requests_by_path.sum()
   between_pauses = min(request_count, batch_size) * @plan.slowest_path
@@ -120,8 +121,8 @@ pub fn Machine.finish<S: Scheduler, c, s>(edit self, service: Service) -> Outcom
     work_time += @requests_by_path[id] * path.route.sum(stage => service.stages[stage].work)
   }
 
-  Outcome {
-    delays: replace(edit @delays, Delays()),
+  outcome = Outcome {
+    delays: take @delays,
     end_time: to_nanos(@end_time),
     cohorts: @scheduler.cohorts(tasks),
     tasks,
@@ -129,6 +130,9 @@ pub fn Machine.finish<S: Scheduler, c, s>(edit self, service: Service) -> Outcom
     work_time,
     reload_time: to_nanos(@busy_time) - work_time,
   }
+
+  @queues.clear()
+  (outcome, take @queues)
 }
 
 fn Machine.count_delays<S, c, s>(edit self) {

@@ -39,12 +39,18 @@ pub fn Queues.new(task_count: Size) -> Queues {
     pool: Pool { blocks: List.filled(block_count, Block {}) },
   }
 
-  for queue in 0..queue_count {
-    queues.heads[queue] = queues.pool.take_block() * block_size
-    queues.tails[queue] = queues.heads[queue]
-  }
-
+  queues.clear()
   queues
+}
+
+// Empties every queue, and touches no more of the pool than has been used.
+pub fn Queues.clear(edit self) {
+  @pool.blocks[..@pool.used].fill(Block {})
+  (@pool.used, @pool.free_count) = (0, 0)
+  for queue in 0..queue_count {
+    @heads[queue] = @pool.take_block() * block_size
+    @tails[queue] = @heads[queue]
+  }
 }
 
 pub inline fn Queues.is_empty(self, queue: QueueId) -> Bool { @heads[queue] == @tails[queue] }

@@ -64,3 +64,15 @@ test "blocks are used again, so a short backlog touches few of them" {
 
   expect queues.pool.used <= queue_count + 2
 }
+
+test "cleared queues are as good as new, even if a block was partly read" {
+  var queues = Queues(2 * block_size)
+  for _ in 0..2 {
+    for number in 0..block_size + 5 { queues.push(0, numbered(number)) }
+    var at = queues.detach(0, block_size + 3)
+    for _ in 0..block_size + 3 { at = queues.read_at(at).1 }
+    queues.clear()
+    expect queues.pool.blocks == Queues(2 * block_size).pool.blocks
+    expect queues.is_empty(0) and queues.pool.used == queue_count and queues.pool.free_count == 0
+  }
+}

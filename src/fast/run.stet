@@ -6,6 +6,7 @@ import ./caches
 import ./cohorts { Cohorts }
 import ./machine { Machine, OutOfRange, Scheduler }
 import ./plan { Plan }
+import ./queues { Queues }
 import ./round_robin { RoundRobin }
 import ./timeline
 
@@ -20,9 +21,16 @@ pub type Run =
   | medium_cohort(Box<Machine<Cohorts<1>, 4, 2>>)
   | large_cohort(Box<Machine<Cohorts<4>, 32, 8>>)
 
-// Returns none if the run is beyond the fast simulation.
-pub fn Run.of(service: Service, policy: Policy, request_count: Size) -> Run? {
+// Returns none if the run is beyond the fast simulation. It can use the queues of an earlier run of
+// as many requests.
+pub fn Run.of(
+  service: Service,
+  policy: Policy,
+  request_count: Size,
+  take spare: Queues? = none,
+) -> Run? {
   plan = try Plan.of(service, request_count)
+  queues = take spare else Queues(request_count)
   size = if fits(service, 1, 1) {
     MachineSize.small
   } else if fits(service, 4, 2) {
@@ -32,18 +40,15 @@ pub fn Run.of(service: Service, policy: Policy, request_count: Size) -> Run? {
   }
 
   match (policy, size) {
-    (:round_robin, :small) =>
-      Run.small_round_robin(boxed(service, plan, RoundRobin(), request_count))
-    (:round_robin, :medium) =>
-      Run.medium_round_robin(boxed(service, plan, RoundRobin(), request_count))
-    (:round_robin, :large) =>
-      Run.large_round_robin(boxed(service, plan, RoundRobin(), request_count))
+    (:round_robin, :small) => Run.small_round_robin(boxed(service, plan, RoundRobin(), queues))
+    (:round_robin, :medium) => Run.medium_round_robin(boxed(service, plan, RoundRobin(), queues))
+    (:round_robin, :large) => Run.large_round_robin(boxed(service, plan, RoundRobin(), queues))
     (:cohort, :small) =>
-      Run.small_cohort(boxed(service, plan, Cohorts.new<1>(service, plan), request_count))
+      Run.small_cohort(boxed(service, plan, Cohorts.new<1>(service, plan), queues))
     (:cohort, :medium) =>
-      Run.medium_cohort(boxed(service, plan, Cohorts.new<1>(service, plan), request_count))
+      Run.medium_cohort(boxed(service, plan, Cohorts.new<1>(service, plan), queues))
     (:cohort, :large) =>
-      Run.large_cohort(boxed(service, plan, Cohorts.new<4>(service, plan), request_count))
+      Run.large_cohort(boxed(service, plan, Cohorts.new<4>(service, plan), queues))
   }
 }
 
@@ -56,9 +61,9 @@ fn boxed<S: Scheduler, c, s>(
   service: Service,
   take plan: Plan,
   take scheduler: S,
-  request_count: Size,
+  take queues: Queues,
 ) -> Box<Machine<S, c, s>> {
-  Box.of(Machine.new<S, c, s>(service, plan, scheduler, request_count))
+  Box.of(Machine.new<S, c, s>(service, plan, scheduler, queues))
 }
 
 // Takes the run's next requests, in order. If it fails, the run is of no more use.
@@ -73,14 +78,14 @@ pub fn Run.admit(edit self, arrivals: [Arrival]) {
   }
 }
 
-pub fn Run.finish(edit self, service: Service) -> Outcome {
-  match edit self {
-    :small_round_robin(machine) => machine.value.finish(service)
-    :medium_round_robin(machine) => machine.value.finish(service)
-    :large_round_robin(machine) => machine.value.finish(service)
-    :small_cohort(machine) => machine.value.finish(service)
-    :medium_cohort(machine) => machine.value.finish(service)
-    :large_cohort(machine) => machine.value.finish(service)
+pub fn Run.finish(take self, service: Service) -> (Outcome, Queues) {
+  match take self {
+    :small_round_robin(machine) => (take machine.value).finish(service)
+    :medium_round_robin(machine) => (take machine.value).finish(service)
+    :large_round_robin(machine) => (take machine.value).finish(service)
+    :small_cohort(machine) => (take machine.value).finish(service)
+    :medium_cohort(machine) => (take machine.value).finish(service)
+    :large_cohort(machine) => (take machine.value).finish(service)
   }
 }
 
@@ -88,5 +93,5 @@ pub fn Run.finish(edit self, service: Service) -> Outcome {
 pub fn outcome_of(service: Service, policy: Policy, arrivals: [Arrival]) -> Outcome? {
   var run = try Run.of(service, policy, arrivals.size)
   run.admit(arrivals) catch OutOfRange {} { return none }
-  run.finish(service)
+  run.finish(service).0
 }
