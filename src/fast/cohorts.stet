@@ -142,6 +142,9 @@ pub Cohorts<n> is Scheduler {
     true
   }
 
+  // Its tasks need their stamps, to be compared with those at other stages.
+  fn pack(self, edit _queues: Queues, _now: Ticks) {}
+
   fn cohorts(self, _tasks: Int) -> Int { @cohort_count }
   fn overdue_tasks(self) -> Int { @overdue_count }
 }

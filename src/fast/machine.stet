@@ -28,6 +28,9 @@ pub trait Scheduler {
   // to its request's `next` stage, and leave nothing for another core. Otherwise it returns false.
   go_straight_on(edit self, plan: Plan, queues: Queues, core: u8, ran: u8, next: u8) -> Bool
 
+  // Called now and then, to shrink a long backlog.
+  pack(self, edit queues: Queues, now: Ticks)
+
   cohorts(self, tasks: Int) -> Int
   overdue_tasks(self) -> Int
 }
@@ -101,7 +104,7 @@ pub fn Machine.admit<S: Scheduler, c, s>(edit self, arrivals: [Arrival]) {
     }
 
     @serve(tasks[..batch.size])
-    @count_delays()
+    @tidy()
   }
 }
 
@@ -112,7 +115,7 @@ pub fn Machine.finish<S: Scheduler, c, s>(take self, service: Service) -> (Outco
   between_pauses = min(request_count, batch_size) * @plan.slowest_path
   while @delays.count < request_count {
     @serve([Task { request: @now + between_pauses, stamp: pause }])
-    @count_delays()
+    @tidy()
   }
 
   var tasks = 0, work_time = 0
@@ -135,13 +138,15 @@ pub fn Machine.finish<S: Scheduler, c, s>(take self, service: Service) -> (Outco
   (outcome, take @queues)
 }
 
-fn Machine.count_delays<S, c, s>(edit self) {
+fn Machine.tidy<S: Scheduler, c, s>(edit self) {
   hint.no_inline()
   while not @queues.is_empty(exit) {
     ended = @queues.pop(exit)
     @delays.add(to_nanos(ended.stamp) - to_nanos(ended.request))
     @end_time = ended.stamp
   }
+
+  @scheduler.pack(edit @queues, @now)
 }
 
 // Within one nanosecond, tasks finish, then requests arrive, and then cohorts start. So the cohorts

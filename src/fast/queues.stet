@@ -16,8 +16,9 @@ pub type Cursor = Int
 const block_size = 256
 
 // `next` is the next block of the same queue, or the next free one. `reads` goes round to 0 when
-// `read_at` has read all of the block's tasks.
-type Block { next: u32 = 0, reads: u8 = 0 }
+// `read_at` has read all of the block's tasks. A packed block has the next block's requests in
+// place of its stamps.
+type Block { next: u32 = 0, reads: u8 = 0, is_packed: Bool = false }
 
 // No block from `used` on has been touched yet.
 type Pool { blocks: List<Block>, used: Size = 0, first_free: u32 = 0, free_count: Size = 0 }
@@ -28,6 +29,7 @@ pub type Queues {
   heads: [Cursor; queue_count] = [0; queue_count],
   tails: [Cursor; queue_count] = [0; queue_count],
   pool: Pool,
+  last_packed: u32? = none,
 }
 
 // There's room for this many tasks, with up to `queue_count` detached groups that are partly read.
@@ -46,9 +48,9 @@ pub fn Queues.new(task_count: Size) -> Queues {
 // Empties every queue, and touches no more of the pool than has been used.
 pub fn Queues.clear(edit self) {
   @pool.blocks[..@pool.used].fill(Block {})
-  (@pool.used, @pool.free_count) = (0, 0)
+  (@pool.used, @pool.free_count, @last_packed) = (0, 0, none)
   for queue in 0..queue_count {
-    @heads[queue] = @pool.take_block() * block_size
+    @heads[queue] = start_of(@pool.take_block())
     @tails[queue] = @heads[queue]
   }
 }
@@ -66,7 +68,7 @@ pub inline fn Queues.push(edit self, queue: QueueId, task: Task) {
     hint.cold_path()
     block = @pool.take_block()
     @pool.blocks[at / block_size].next = u32(block)
-    @tails[queue] = block * block_size
+    @tails[queue] = start_of(block)
   }
 }
 
@@ -77,11 +79,60 @@ pub inline fn Queues.pop(edit self, queue: QueueId) -> Task {
   @heads[queue] = at + 1
   if (at + 1) % block_size == 0 {
     hint.cold_path()
-    @heads[queue] = @pool.start_of_next(at)
-    @pool.free(at / block_size)
+    @heads[queue] = @leave_block(at / block_size, task.stamp)
   }
 
   task
+}
+
+// Halves the memory of a long queue's tasks whose stamps are below `old_stamp`, by forgetting the
+// stamps. `pop` then makes up ones that are in the same order, and no higher. It's only for one
+// queue.
+pub fn Queues.pack(edit self, queue: QueueId, old_stamp: Int) {
+  tail_block = @tails[queue] / block_size
+  var before = Int(@last_packed else u32(@heads[queue] / block_size))
+  while before != tail_block {
+    first = @pool.blocks[before].next
+    if first == tail_block { return }
+    second = @pool.blocks[first].next
+    if second == tail_block or @tasks[start_of(second) + block_size - 1].stamp >= old_stamp {
+      return
+    }
+
+    for at in 0..block_size {
+      @tasks[start_of(first) + at].stamp = @tasks[start_of(second) + at].request
+    }
+
+    @pool.blocks[first] = Block { next: @pool.blocks[second].next, is_packed: true }
+    @pool.free(second)
+    @last_packed = first
+    before = first
+  }
+}
+
+// Frees a block whose last task had this stamp, and returns the start of the next, unpacked.
+fn Queues.leave_block(edit self, block: Int, last_stamp: Int) -> Cursor {
+  hint.no_inline()
+  first = @pool.blocks[block].next
+  if not @pool.blocks[first].is_packed {
+    @pool.free(block)
+    return start_of(first)
+  }
+
+  for at in 0..block_size {
+    stamp = last_stamp + 1 + at
+    @tasks[start_of(block) + at] = Task {
+      request: @tasks[start_of(first) + at].stamp,
+      stamp: stamp + block_size,
+    }
+
+    @tasks[start_of(first) + at].stamp = stamp
+  }
+
+  @pool.blocks[block].next = @pool.blocks[first].next
+  @pool.blocks[first] = Block { next: u32(block) }
+  if @last_packed == first { @last_packed = none }
+  start_of(first)
 }
 
 // Takes a group of tasks off the front of a queue, which has to have that many, and returns where
@@ -94,7 +145,7 @@ pub inline fn Queues.detach(edit self, queue: QueueId, count: Int) -> Cursor {
     hint.cold_path()
     var block = at / block_size
     for _ in at / block_size..end / block_size { block = @pool.blocks[block].next }
-    @heads[queue] = block * block_size + end % block_size
+    @heads[queue] = start_of(block) + end % block_size
   }
 
   at
@@ -144,12 +195,10 @@ inline fn Pool.free(edit self, block: Int) {
   @free_count += 1
 }
 
-inline fn Pool.start_of_next(self, at: Cursor) -> Cursor {
-  Int(@blocks[at / block_size].next) * block_size
-}
+inline fn start_of(block: Int) -> Cursor { block * block_size }
 
 inline fn Pool.after(self, at: Cursor) -> Cursor {
   if (at + 1) % block_size != 0 { return at + 1 }
   hint.cold_path()
-  @start_of_next(at)
+  start_of(@blocks[at / block_size].next)
 }

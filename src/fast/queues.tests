@@ -76,3 +76,35 @@ test "cleared queues are as good as new, even if a block was partly read" {
     expect queues.is_empty(0) and queues.pool.used == queue_count and queues.pool.free_count == 0
   }
 }
+
+test "packing keeps the requests, their order and the newer stamps" (seed: Int) {
+  var rng = random.new(seed), queues = Queues(20 * 6 * block_size)
+  var pushes = 0, pops = 0, old_stamp = 0, last_stamp = -1
+  for _ in 0..20 {
+    for _ in 0..2 * any_count(edit rng) {
+      queues.push(0, Task { request: -pushes, stamp: 3 * pushes })
+      pushes += 1
+    }
+
+    old_stamp = rng.between(old_stamp, 3 * pushes)
+    queues.pack(0, old_stamp)
+    for _ in 0..min(rng.below(4) * any_count(edit rng), pushes - pops) {
+      task = queues.pop(0)
+      expect task.request == -pops and last_stamp < task.stamp <= 3 * pops
+      expect 3 * pops < old_stamp or task.stamp == 3 * pops
+      (pops, last_stamp) = (pops + 1, task.stamp)
+    }
+
+    expect queues.is_empty(0) == (pops == pushes)
+  }
+}
+
+test "an old backlog takes half the blocks" {
+  var queues = Queues(40 * block_size)
+  for number in 0..40 * block_size {
+    queues.push(0, numbered(number))
+    if number % 100 == 0 { queues.pack(0, number) }
+  }
+
+  expect queues.pool.used <= queue_count + 22
+}

@@ -11,6 +11,7 @@ import ./queues { Queues, Task }
 const line = exit - 1
 
 pub type RoundRobin {
+  longest_limit: Ticks,
   is_locked: [Bool; 256] = [false; 256],
 
   // The stages that have been unlocked in this nanosecond, and have tasks in their own queues.
@@ -19,8 +20,8 @@ pub type RoundRobin {
   overdue_count: Int = 0,
 }
 
-pub fn RoundRobin.new() -> RoundRobin {
-  var scheduler = RoundRobin {}
+pub fn RoundRobin.new(plan: Plan) -> RoundRobin {
+  var scheduler = RoundRobin { longest_limit: plan.wait_limit.max() else panic("there's a stage") }
   scheduler.is_locked[exit] = true  // So no core goes straight on to it.
   scheduler
 }
@@ -68,6 +69,9 @@ pub RoundRobin is Scheduler {
     @is_locked[next] = plan.is_exclusive[next]
     true
   }
+
+  // Once a task has passed every limit, its stamp only has to keep its place in the order.
+  fn pack(self, edit queues: Queues, now: Ticks) { queues.pack(line, now - @longest_limit) }
 
   fn cohorts(self, tasks: Int) -> Int { tasks }
   fn overdue_tasks(self) -> Int { @overdue_count }

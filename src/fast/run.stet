@@ -40,9 +40,10 @@ pub fn Run.of(
   }
 
   match (policy, size) {
-    (:round_robin, :small) => Run.small_round_robin(boxed(service, plan, RoundRobin(), queues))
-    (:round_robin, :medium) => Run.medium_round_robin(boxed(service, plan, RoundRobin(), queues))
-    (:round_robin, :large) => Run.large_round_robin(boxed(service, plan, RoundRobin(), queues))
+    (:round_robin, :small) => Run.small_round_robin(boxed(service, plan, RoundRobin(plan), queues))
+    (:round_robin, :medium) =>
+      Run.medium_round_robin(boxed(service, plan, RoundRobin(plan), queues))
+    (:round_robin, :large) => Run.large_round_robin(boxed(service, plan, RoundRobin(plan), queues))
     (:cohort, :small) =>
       Run.small_cohort(boxed(service, plan, Cohorts.new<1>(service, plan), queues))
     (:cohort, :medium) =>

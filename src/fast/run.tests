@@ -97,6 +97,24 @@ test "a core that waits for a locked stage takes an older task that has since be
   check_same_outcome(service, arrivals)
 }
 
+// With 32 cores and three exclusive stages, tasks that were packed still have to start oldest
+// first.
+test "so does a backlog that's long and old enough to be packed" {
+  service = service_file.parse("""
+    machine cores=32 cache=1 line=1 miss=0ns
+    cohort max=8 wait=40ns
+    stage a code=0 work=3ns exclusive
+    stage b code=0 work=3ns exclusive wait=900ns
+    stage c code=1 work=6ns exclusive
+    stage slow code=1 work=90ns
+    path p slow a b
+    path q b slow c
+    path r slow slow a
+    """)
+
+  check_same_outcome(service, traffic.generate(service, 4.0 * service.ideal_rate(), 4000, 1))
+}
+
 test "a run with no requests is empty" { check_same_outcome(four_stages(2), []) }
 
 test "it takes requests up to its horizon, and as many at once as there are stamps for" {
