@@ -1,6 +1,5 @@
 // The cohort scheduler of ../policy.stet, for the fast simulation. It chooses a stage from sets of
 // stages, and only looks at their queues when a task might be overdue.
-import hint
 import ../service { Count, Service }
 import ./machine { Scheduler }
 import ./plan { Plan, Request, Ticks, exit, most_cores }
@@ -97,7 +96,6 @@ pub Cohorts<n> is Scheduler {
 
     var stage = exit
     if now > @quiet_until {
-      hint.cold_path()
       if now <= @looked_until and @is_locked(@blocker) { return none }
       stage = @oldest_overdue_stage(plan, queues, now)
       @blocker = if @is_locked(stage) { stage } else { exit }
@@ -216,7 +214,6 @@ inline fn Cohorts.move_sweep<n>(edit self, core: u8, stage: u8) {
 
 inline fn Cohorts.full_stages<n>(self, full_size: Int) -> StageSet<n> {
   if full_size <= long_length { return StageSet.over(@short_lengths, u8(full_size - 1)) }
-  hint.cold_path()
   var full = StageSet.new<n>()
   @waiting.each_stage(stage => {
     if @lengths[stage] >= full_size { full = full.union(@itself[stage]) }

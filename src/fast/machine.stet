@@ -3,7 +3,6 @@
 // A busy core is *due* at the time that its task will finish, plus the core's number in ticks. That
 // is also the stamp of the request's next task. Arrivals get the stamps that follow the cores', so
 // stamps alone give the order in which tasks were queued, even within a nanosecond.
-import hint
 import ../delays { Delays }
 import ../service { Service }
 import ../simulation { Arrival, Outcome }
@@ -139,7 +138,6 @@ pub fn Machine.finish<S: Scheduler, c, s>(take self, service: Service) -> (Outco
 }
 
 fn Machine.tidy<S: Scheduler, c, s>(edit self) {
-  hint.no_inline()
   while not @queues.is_empty(exit) {
     ended = @queues.pop(exit)
     @delays.add(to_nanos(ended.stamp) - to_nanos(ended.request))

@@ -2,7 +2,6 @@
 //
 // The pool has room for every request at once, but the block that was freed last is used first. So
 // only as much of it is ever touched as the longest backlog needs.
-import hint
 
 // A queue's tasks are in the order of their stamps.
 pub data Task { request: Int = 0, stamp: Int = 0 }
@@ -65,7 +64,6 @@ pub inline fn Queues.push(edit self, queue: QueueId, task: Task) {
   @tasks[at] = task
   @tails[queue] = at + 1
   if (at + 1) % block_size == 0 {
-    hint.cold_path()
     block = @pool.take_block()
     @pool.blocks[at / block_size].next = u32(block)
     @tails[queue] = start_of(block)
@@ -77,10 +75,7 @@ pub inline fn Queues.pop(edit self, queue: QueueId) -> Task {
   at = @heads[queue]
   task = @tasks[at]
   @heads[queue] = at + 1
-  if (at + 1) % block_size == 0 {
-    hint.cold_path()
-    @heads[queue] = @leave_block(at / block_size, task.stamp)
-  }
+  if (at + 1) % block_size == 0 { @heads[queue] = @leave_block(at / block_size, task.stamp) }
 
   task
 }
@@ -112,7 +107,6 @@ pub fn Queues.pack(edit self, queue: QueueId, old_stamp: Int) {
 
 // Frees a block whose last task had this stamp, and returns the start of the next, unpacked.
 fn Queues.leave_block(edit self, block: Int, last_stamp: Int) -> Cursor {
-  hint.no_inline()
   first = @pool.blocks[block].next
   if not @pool.blocks[first].is_packed {
     @pool.free(block)
@@ -142,7 +136,6 @@ pub inline fn Queues.detach(edit self, queue: QueueId, count: Int) -> Cursor {
   end = at + count
   @heads[queue] = end
   if (end ^ at) >= block_size {
-    hint.cold_path()
     var block = at / block_size
     for _ in at / block_size..end / block_size { block = @pool.blocks[block].next }
     @heads[queue] = start_of(block) + end % block_size
@@ -157,17 +150,13 @@ pub inline fn Queues.read_at(edit self, at: Cursor) -> (Int, Cursor) {
   next = @pool.after(at)
   edit reads = @pool.blocks[at / block_size].reads
   reads = reads +% 1
-  if reads == 0 {
-    hint.cold_path()
-    @pool.free(at / block_size)
-  }
+  if reads == 0 { @pool.free(at / block_size) }
 
   (request, next)
 }
 
 // Returns how many of a queue's first `count` tasks have a lower stamp than this.
 pub fn Queues.count_before(self, queue: QueueId, count: Int, stamp: Int) -> Int {
-  hint.no_inline()
   var at = @heads[queue]
   for found in 0..count {
     if @tasks[at].stamp >= stamp { return found }
@@ -199,6 +188,5 @@ inline fn start_of(block: Int) -> Cursor { block * block_size }
 
 inline fn Pool.after(self, at: Cursor) -> Cursor {
   if (at + 1) % block_size != 0 { return at + 1 }
-  hint.cold_path()
   start_of(@blocks[at / block_size].next)
 }

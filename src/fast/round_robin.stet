@@ -3,7 +3,6 @@
 // Every task joins one line, so there's no search for the oldest. One that reaches the front while
 // its stage is locked steps aside into that stage's queue, and is older than all that's in the
 // line.
-import hint
 import ./machine { Scheduler }
 import ./plan { Plan, Request, Ticks, exit }
 import ./queues { Queues, Task }
@@ -80,10 +79,7 @@ pub RoundRobin is Scheduler {
 // Removes the oldest task whose stage isn't locked.
 inline fn RoundRobin.take_oldest(edit self, plan: Plan, edit queues: Queues) -> Task? {
   if @opened_count > 0 {
-    if @opened_count > 1 {
-      hint.cold_path()
-      put_oldest_last(edit @opened[..@opened_count], queues)
-    }
+    if @opened_count > 1 { put_oldest_last(edit @opened[..@opened_count], queues) }
 
     @opened_count -= 1
     return queues.pop(@opened[@opened_count])
@@ -92,7 +88,6 @@ inline fn RoundRobin.take_oldest(edit self, plan: Plan, edit queues: Queues) -> 
   if queues.is_empty(line) { return none }
   var task = queues.pop(line)
   while @is_locked[plan.stage_of(task.request)] {
-    hint.cold_path()
     queues.push(plan.stage_of(task.request), task)
     if queues.is_empty(line) { return none }
     task = queues.pop(line)
@@ -102,7 +97,6 @@ inline fn RoundRobin.take_oldest(edit self, plan: Plan, edit queues: Queues) -> 
 }
 
 fn put_oldest_last(edit stages: [u8], queues: Queues) {
-  hint.no_inline()
   oldest = stages.find_min_by(stage => queues.front(stage).stamp) else panic("a stage is open")
   stages.swap(oldest, stages.size - 1)
 }
