@@ -39,3 +39,32 @@ cohort       1,202,190  1,199,668  137.3us  130.1us  288.6us  674.0us     2.6   
 round robin  1,502,738    633,239  777.6ms  882.0ms     1.1s     1.1s     1.0    99.8%   51.4%   6.4%
 cohort       1,502,738  1,430,872   22.8ms   22.8ms   49.0ms   51.2ms    57.2    94.5%    2.2%   2.6%
 END
+
+# The widest service that the fast simulation takes. The figures don't depend on the threads.
+awk 'BEGIN {
+  print "machine cores=256 cache=64K line=64 miss=15ns"
+  print "cohort max=300 wait=300us"
+  for (s = 0; s < 254; s++) print "stage s" s, "code=" s % 30 "K work=2us", (s % 50 ? "" : "exclusive")
+  for (p = 0; p < 254; p++) print "path p" p, "s" p, "s" (p * 7) % 254, "s" (p * 11 + 1) % 254
+}' > wide
+
+cat > expected <<'END'
+With no cache misses, the limit would be 42,333,333 requests a second.
+
+scheduler     offered/s    served/s     mean      p50      p99      max  cohort  overdue  reload   idle
+round robin   8,466,667   8,429,521   16.0us   15.8us   24.2us   29.6us     1.0     0.0%   32.6%  47.6%
+cohort        8,466,667   8,429,521   16.0us   15.8us   24.2us   30.0us     1.0     0.0%   32.6%  47.6%
+round robin  16,933,333  16,116,607  231.1us  242.9us  401.2us  412.2us     1.0     0.0%   62.0%   0.2%
+cohort       16,933,333  16,824,293   16.8us   16.6us   27.2us   44.7us     1.0     0.0%   59.9%   0.7%
+round robin  25,400,000  16,126,171    1.7ms    2.0ms    2.6ms    2.7ms     1.0    76.9%   62.0%   0.2%
+cohort       25,400,000  25,075,880   24.2us   22.5us   57.4us  102.9us     1.4     0.0%   40.6%   0.7%
+round robin  33,866,667  16,125,043    2.5ms    3.2ms    3.5ms    3.5ms     1.0    85.1%   62.0%   0.2%
+cohort       33,866,667  32,436,160   39.1us   34.0us  112.3us  195.6us     2.5     0.0%   21.0%   3.0%
+round robin  42,333,333  16,137,096    3.0ms    3.7ms    4.0ms    4.0ms     1.0    88.1%   62.0%   0.1%
+cohort       42,333,333  37,102,516  131.8us  108.4us  427.7us  813.4us     6.7     0.0%    5.7%   7.3%
+END
+
+for threads in 1 3 16; do
+  STET_CORES=$threads "$PROGRAM" wide > out
+  diff expected out
+done

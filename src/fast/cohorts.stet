@@ -191,7 +191,7 @@ inline fn Cohorts.sweep_on<n>(edit self, core: u8, ready: StageSet<n>, full_size
   own = @sweep_stages[core]
   var choices = ready
 
-  // Otherwise all are worth running, and there's no need to wait for the compare.
+  // If one task is a full cohort, every ready stage is worth running.
   if full_size > 1 {
     worthy = ready.intersection(@full_stages(full_size).union(@itself[own]))
     choices = ready.if_else(worthy.is_empty(), worthy)
