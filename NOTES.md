@@ -18,7 +18,9 @@
 4. No core sits idle while there's a task that rules 2 and 3 would let it start.
 5. Queueing and scheduling a task never allocates memory.
 6. The comparison is fair: both schedulers get the same requests at the same times, on the same
-   machine, and the same command always prints the same numbers.
+   machine, and the same command always prints the same numbers, on any number of threads.
+7. The fast simulation gives exactly the plain one's figures, or else leaves the run to it. So a
+   change to how tasks are scheduled has to be made in both.
 
 ## Other rules
 - A task is overdue once it has waited longer than its limit, and not when it has just reached it.

@@ -66,8 +66,26 @@ one stage. It respects exclusive stages, and ignores waiting limits.
 A task takes its stage's `work`, plus `miss` for each line of its code that isn't in the core's
 cache. The code that ran longest ago is evicted first.
 
-A task takes about 100 ns to simulate with the example's 7 stages, and 1 µs with 300, since choosing
-a cohort looks at each stage. A run needs about 65 bytes for each request.
+## Speed and memory
+There are two simulations, which give the same figures. The plain one drives the proved kernel. The
+fast one, in src/fast/, makes the table, on all of the computer's cores (`STET_CORES` sets fewer).
+
+| The default table, with `-n 1000000` | Four cores | One core | Memory |
+|-|-|-|-|
+| examples/store.service: 4 cores, 7 stages | 0.25 s | 1.0 s | 29 MB |
+| examples/shop.service: 32 cores, 40 stages | 0.39 s | 1.5 s | 32 MB |
+
+A task takes about 17 ns to simulate. Memory goes by the requests that are waiting, at 8 to 16 bytes
+each, in all the runs that are under way. That's up to ten runs for the default table.
+
+The plain simulation prints `--trace`, and makes any run that doesn't fit the fast one. That's one
+with more than:
+- 256 cores, 254 stages, 65,535 lines of cache, or 4,096 for the paths' lengths plus their number.
+- 78 simulated hours of arrivals, or of work if every request took the slowest path with cold caches.
+- 3,840 arrivals in one nanosecond.
+
+It makes one run at a time, in about 60 bytes for each request. A task takes it about 70 ns with 7
+stages, and 1 µs with 300.
 
 ## What's proved
 These hold for the kernel (src/kernel.stet and src/queues.stet), for any service and any order of
@@ -79,7 +97,14 @@ arrivals and finishes:
 - A free core is only refused work if those two rules hold back every waiting task.
 - The queues are first in, first out. Admitting, scheduling and finishing a task never allocate.
 
+The table usually comes from the fast simulation, which doesn't use that kernel. All that's proved
+of it is that queueing, scheduling and finishing its tasks never allocate.
+
 ## What's only tested
+- That the fast simulation has the plain one's outcome, and so keeps the rules above. The two are
+  compared on the examples, on random services of each size and at the edges of what fits. The
+  built program's tables are compared with ones that the plain simulation made.
+- That the figures don't depend on how the runs are shared among threads.
 - The simulation that drives the kernel, and that every run ends. Runs of random services, and long
   traces from the built program, are audited against the rules by code that doesn't use the kernel.
 - The sweep's order, the cohorts' sizes, round robin's order, and that both schedulers get the same
