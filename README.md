@@ -81,7 +81,7 @@ each, in all the runs that are under way. That's up to ten runs for the default 
 The plain simulation prints `--trace`, and makes any run that doesn't fit the fast one. That's one
 with more than:
 - 256 cores, 254 stages, 65,535 lines of cache, or 4,096 for the paths' lengths plus their number.
-- 78 simulated hours of arrivals, or of work if every request took the slowest path with cold caches.
+- 78 simulated hours of arrivals, or of work if each request took the slowest path, uncached.
 - 3,840 arrivals in one nanosecond.
 
 It makes one run at a time, in about 60 bytes for each request. A task takes it about 70 ns with 7
