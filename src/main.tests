@@ -89,3 +89,285 @@ test "a bad service exits with 1, and a missing file with 2" with scenarios {
     expect run_command("x") == refusal(2, "\"x\": no such file or folder")
   })
 }
+
+// The service comes from standard input.
+fn check_output(service: Str, options: Str, expected: Str) {
+  with_tool(() => {
+    expect run_command("- {options}", input: service)
+      == CommandResult { exit_code: 0, stdout: "{expected}\n" }
+  })
+}
+
+const tight_commit = """
+  machine cores=2 cache=32K line=64 miss=0ns
+  cohort max=1 wait=50us
+  stage parse code=24K work=10us
+  stage commit code=12K work=100us exclusive wait=5us
+  path put parse commit
+  """
+
+// Request 4 waits at parse from time 0, so it's older than the overdue tasks at commit.
+test "a free core starts the oldest task in the nanosecond that it becomes overdue" with scenarios {
+  check_output(
+    tight_commit,
+    "--rate 1e12 --requests 5 --trace cohort",
+    """
+      0 arrive request=0 path=put
+      0 arrive request=1 path=put
+      0 arrive request=2 path=put
+      0 arrive request=3 path=put
+      0 arrive request=4 path=put
+      0 cohort core=0 stage=parse size=1 overdue=0
+      0 start core=0 stage=parse request=0 misses=384
+      0 cohort core=1 stage=parse size=1 overdue=0
+      0 start core=1 stage=parse request=1 misses=384
+      10000 finish core=0 stage=parse request=0
+      10000 finish core=1 stage=parse request=1
+      10000 cohort core=1 stage=parse size=1 overdue=0
+      10000 start core=1 stage=parse request=2 misses=0
+      10000 cohort core=0 stage=parse size=1 overdue=0
+      10000 start core=0 stage=parse request=3 misses=0
+      20000 finish core=0 stage=parse request=3
+      20000 finish core=1 stage=parse request=2
+      20000 cohort core=1 stage=commit size=1 overdue=1
+      20000 start core=1 stage=commit request=0 misses=192
+      50001 cohort core=0 stage=parse size=1 overdue=1
+      50001 start core=0 stage=parse request=4 misses=0
+      60001 finish core=0 stage=parse request=4
+      120000 finish core=1 stage=commit request=0
+      120000 cohort core=1 stage=commit size=1 overdue=1
+      120000 start core=1 stage=commit request=1 misses=0
+      220000 finish core=1 stage=commit request=1
+      220000 cohort core=1 stage=commit size=1 overdue=1
+      220000 start core=1 stage=commit request=3 misses=0
+      320000 finish core=1 stage=commit request=3
+      320000 cohort core=1 stage=commit size=1 overdue=1
+      320000 start core=1 stage=commit request=2 misses=0
+      420000 finish core=1 stage=commit request=2
+      420000 cohort core=1 stage=commit size=1 overdue=1
+      420000 start core=1 stage=commit request=4 misses=0
+      520000 finish core=1 stage=commit request=4
+      """,
+  )
+}
+
+test "if several free cores can start a cohort then, they all do" with scenarios {
+  service = tight_commit.replace("cores=2", "cores=3").replace("max=1", "max=2")
+  check_output(
+    service,
+    "--rate 1e12 --requests 9 --trace cohort",
+    """
+      0 arrive request=0 path=put
+      0 arrive request=1 path=put
+      0 arrive request=2 path=put
+      0 arrive request=3 path=put
+      0 arrive request=4 path=put
+      0 arrive request=5 path=put
+      0 arrive request=6 path=put
+      0 arrive request=7 path=put
+      0 arrive request=8 path=put
+      0 cohort core=0 stage=parse size=2 overdue=0
+      0 start core=0 stage=parse request=0 misses=384
+      0 cohort core=1 stage=parse size=2 overdue=0
+      0 start core=1 stage=parse request=2 misses=384
+      0 cohort core=2 stage=parse size=2 overdue=0
+      0 start core=2 stage=parse request=4 misses=384
+      10000 finish core=0 stage=parse request=0
+      10000 start core=0 stage=parse request=1 misses=0
+      10000 finish core=1 stage=parse request=2
+      10000 start core=1 stage=parse request=3 misses=0
+      10000 finish core=2 stage=parse request=4
+      10000 start core=2 stage=parse request=5 misses=0
+      20000 finish core=0 stage=parse request=1
+      20000 finish core=1 stage=parse request=3
+      20000 finish core=2 stage=parse request=5
+      20000 cohort core=2 stage=commit size=2 overdue=2
+      20000 start core=2 stage=commit request=0 misses=192
+      50001 cohort core=1 stage=parse size=2 overdue=2
+      50001 start core=1 stage=parse request=6 misses=0
+      50001 cohort core=0 stage=parse size=1 overdue=1
+      50001 start core=0 stage=parse request=8 misses=0
+      60001 finish core=0 stage=parse request=8
+      60001 finish core=1 stage=parse request=6
+      60001 start core=1 stage=parse request=7 misses=0
+      70001 finish core=1 stage=parse request=7
+      120000 finish core=2 stage=commit request=0
+      120000 start core=2 stage=commit request=2 misses=0
+      220000 finish core=2 stage=commit request=2
+      220000 cohort core=2 stage=commit size=2 overdue=2
+      220000 start core=2 stage=commit request=4 misses=0
+      320000 finish core=2 stage=commit request=4
+      320000 start core=2 stage=commit request=1 misses=0
+      420000 finish core=2 stage=commit request=1
+      420000 cohort core=2 stage=commit size=2 overdue=2
+      420000 start core=2 stage=commit request=3 misses=0
+      520000 finish core=2 stage=commit request=3
+      520000 start core=2 stage=commit request=5 misses=0
+      620000 finish core=2 stage=commit request=5
+      620000 cohort core=2 stage=commit size=1 overdue=1
+      620000 start core=2 stage=commit request=8 misses=0
+      720000 finish core=2 stage=commit request=8
+      720000 cohort core=2 stage=commit size=1 overdue=1
+      720000 start core=2 stage=commit request=6 misses=0
+      820000 finish core=2 stage=commit request=6
+      820000 cohort core=2 stage=commit size=1 overdue=1
+      820000 start core=2 stage=commit request=7 misses=0
+      920000 finish core=2 stage=commit request=7
+      """,
+  )
+}
+
+test "a task that becomes overdue still waits behind an older overdue one" with scenarios {
+  service = """
+    machine cores=2 cache=32K line=64 miss=0ns
+    cohort max=1 wait=20us
+    stage commit code=12K work=100us exclusive wait=5us
+    stage format code=24K work=10us
+    path put commit format
+    """
+
+  check_output(
+    service,
+    "--rate 1e12 --requests 3 --trace cohort",
+    """
+      0 arrive request=0 path=put
+      0 arrive request=1 path=put
+      0 arrive request=2 path=put
+      0 cohort core=0 stage=commit size=1 overdue=0
+      0 start core=0 stage=commit request=0 misses=192
+      100000 finish core=0 stage=commit request=0
+      100000 cohort core=0 stage=commit size=1 overdue=1
+      100000 start core=0 stage=commit request=1 misses=0
+      200000 finish core=0 stage=commit request=1
+      200000 cohort core=0 stage=commit size=1 overdue=1
+      200000 start core=0 stage=commit request=2 misses=0
+      200000 cohort core=1 stage=format size=1 overdue=1
+      200000 start core=1 stage=format request=0 misses=384
+      210000 finish core=1 stage=format request=0
+      210000 cohort core=1 stage=format size=1 overdue=0
+      210000 start core=1 stage=format request=1 misses=0
+      220000 finish core=1 stage=format request=1
+      300000 finish core=0 stage=commit request=2
+      300000 cohort core=0 stage=format size=1 overdue=0
+      300000 start core=0 stage=format request=2 misses=384
+      310000 finish core=0 stage=format request=2
+      """,
+  )
+}
+
+test "a limit that never passes changes nothing, and gets no run refused" with scenarios {
+  service = tight_commit.replace("wait=50us", "wait={Int.max_value()}ns")
+  check_output(
+    service,
+    "--rate 1e12 --requests 5 --trace cohort",
+    """
+      0 arrive request=0 path=put
+      0 arrive request=1 path=put
+      0 arrive request=2 path=put
+      0 arrive request=3 path=put
+      0 arrive request=4 path=put
+      0 cohort core=0 stage=parse size=1 overdue=0
+      0 start core=0 stage=parse request=0 misses=384
+      0 cohort core=1 stage=parse size=1 overdue=0
+      0 start core=1 stage=parse request=1 misses=384
+      10000 finish core=0 stage=parse request=0
+      10000 finish core=1 stage=parse request=1
+      10000 cohort core=1 stage=parse size=1 overdue=0
+      10000 start core=1 stage=parse request=2 misses=0
+      10000 cohort core=0 stage=parse size=1 overdue=0
+      10000 start core=0 stage=parse request=3 misses=0
+      20000 finish core=0 stage=parse request=3
+      20000 finish core=1 stage=parse request=2
+      20000 cohort core=1 stage=commit size=1 overdue=1
+      20000 start core=1 stage=commit request=0 misses=192
+      120000 finish core=1 stage=commit request=0
+      120000 cohort core=1 stage=commit size=1 overdue=1
+      120000 start core=1 stage=commit request=1 misses=0
+      220000 finish core=1 stage=commit request=1
+      220000 cohort core=1 stage=commit size=1 overdue=1
+      220000 start core=1 stage=commit request=3 misses=0
+      320000 finish core=1 stage=commit request=3
+      320000 cohort core=1 stage=commit size=1 overdue=1
+      320000 start core=1 stage=commit request=2 misses=0
+      320000 cohort core=0 stage=parse size=1 overdue=0
+      320000 start core=0 stage=parse request=4 misses=0
+      330000 finish core=0 stage=parse request=4
+      420000 finish core=1 stage=commit request=2
+      420000 cohort core=1 stage=commit size=1 overdue=1
+      420000 start core=1 stage=commit request=4 misses=0
+      520000 finish core=1 stage=commit request=4
+      """,
+  )
+}
+
+test "a row has no idle time that the rules don't call for, with 16 cores" with scenarios {
+  service = """
+    machine cores=16 cache=32K line=64 miss=15ns
+    cohort max=64 wait=300us
+    stage parse code=24K work=3us
+    stage lookup code=20K work=3us
+    stage commit code=12K work=100us exclusive wait=150us
+    stage format code=24K work=3us
+    path get weight=99 parse lookup format
+    path put weight=1 parse lookup commit format
+    """
+
+  check_output(
+    service,
+    "--rate 2000000 --requests 3000",
+    """
+      With no cache misses, the limit would be 1,000,000 requests a second.
+
+      scheduler    offered/s  served/s     mean      p50    p99    max  cohort  overdue  reload   idle
+      round robin  2,000,000   760,615    1.4ms    1.6ms  1.8ms  2.6ms     1.0    71.1%   29.9%  22.9%
+      cohort       2,000,000   938,766  720.8us  818.5us  1.4ms  1.9ms    13.2    15.2%    1.2%  40.5%
+      """,
+  )
+}
+
+test "nor has it if some requests pass by the exclusive stage" with scenarios {
+  service = """
+    machine cores=4 cache=32K line=64 miss=15ns
+    cohort max=8 wait=300us
+    stage parse code=24K work=10us
+    stage commit code=12K work=100us exclusive wait=20us
+    path get weight=9 parse
+    path put parse commit
+    """
+
+  check_output(
+    service,
+    "--rate 1000000 --requests 200",
+    """
+      With no cache misses, the limit would be 100,000 requests a second.
+
+      scheduler    offered/s  served/s     mean      p50    p99    max  cohort  overdue  reload   idle
+      round robin  1,000,000    80,907  348.8us  253.1us  2.1ms  2.3ms     1.0    39.7%    0.3%  55.2%
+      cohort       1,000,000    77,621  488.1us  433.3us  2.2ms  2.4ms     5.3    63.8%    0.3%  57.0%
+      """,
+  )
+}
+
+const slow_commit = """
+  machine cores=2 cache=32K line=64 miss=15ns
+  cohort max=1 wait=50ms
+  stage parse code=24K work=3us
+  stage commit code=12K work=100us exclusive wait=150us
+  stage format code=24K work=10us
+  path get parse format
+  path put parse commit format
+  """
+
+test "nor has it while a long backlog drains" with scenarios {
+  check_output(
+    slow_commit,
+    "--rate 50000 --requests 2000",
+    """
+      With no cache misses, the limit would be 20,000 requests a second.
+
+      scheduler    offered/s  served/s    mean     p50     p99     max  cohort  overdue  reload   idle
+      round robin     50,000    19,148  17.2ms   2.7ms  64.2ms  65.6ms     1.0    20.6%    3.5%  34.1%
+      cohort          50,000    17,481  62.7ms  53.9ms  88.3ms  88.8ms     1.0    33.1%    0.1%  42.9%
+      """,
+  )
+}
