@@ -20,8 +20,13 @@ pub fn check_rules(service: Service, policy: Policy, arrivals: [Arrival], events
   var audit = Audit { service, policy, arrivals, visited: List.filled(arrivals.size, []) }
   for (time, event) in events {
     expect time >= audit.now
-    if time > audit.now { audit.check_no_core_is_wasted() }
-    audit.now = time
+
+    // Tasks become overdue between events too, so every nanosecond is checked.
+    while audit.now < time {
+      audit.check_no_core_is_wasted()
+      audit.now += 1
+    }
+
     audit.follow(event)
   }
 

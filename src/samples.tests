@@ -44,6 +44,27 @@ pub fn random_service(edit rng: random.Rng) -> Service {
   Service { cores: rng.between(1, 4), cache, max_cohort: rng.between(1, 6), stages, paths }
 }
 
+// One stage is a slow exclusive one with a tight limit, so free cores often wait for it while older
+// tasks at the other stages have yet to pass theirs.
+pub fn service_with_bottleneck(edit rng: random.Rng, longest_wait: Int) -> Service {
+  service = random_service(edit rng)
+  var stages = service.stages.map(stage => Stage { ..stage, wait_limit: rng.below(longest_wait) })
+  var paths = copy service.paths
+  for edit path in paths {
+    path.route.insert(rng.between(0, path.route.size), stages.size)
+  }
+
+  stages.push(Stage {
+    name: "bottleneck",
+    code_lines: rng.below(8),
+    work: rng.between(5, 30),
+    wait_limit: rng.below(10),
+    is_exclusive: true,
+  })
+
+  Service { ..service, cores: rng.between(2, 5), stages, paths }
+}
+
 // Times are a few nanoseconds apart, so that many events coincide.
 pub fn random_arrivals(edit rng: random.Rng, service: Service) -> List<Arrival> {
   widest_gap = rng.between(0, 20)

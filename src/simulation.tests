@@ -1,6 +1,6 @@
 import random
 import ./audit { check_rules }
-import ./samples { four_stages, random_arrivals, random_service }
+import ./samples { four_stages, random_arrivals, random_service, service_with_bottleneck }
 
 fn outcome_of(
   service: Service,
@@ -71,10 +71,8 @@ test "a run that would overflow the clock is refused" {
   expect outcome_of(four_stages(1), [(Int.max_value() - 49, 0)]) fails TooLong {}
 }
 
-test "random services keep the rules, from light load to overload" (seed: Int, policy: Policy) {
-  var rng = random.new(seed), events = List<(Int, Event)>()
-  service = random_service(edit rng)
-  arrivals = random_arrivals(edit rng, service)
+fn audit_run(service: Service, policy: Policy, arrivals: [Arrival]) {
+  var events = List<(Int, Event)>()
   outcome = run(service, policy, arrivals, (time, event) => events.push((time, event)))
   check_rules(service, policy, arrivals, events)
 
@@ -84,4 +82,16 @@ test "random services keep the rules, from light load to overload" (seed: Int, p
   }
 
   expect outcome.delays == Delays.of(delays)
+}
+
+test "random services keep the rules, from light load to overload" (seed: Int, policy: Policy) {
+  var rng = random.new(seed)
+  service = random_service(edit rng)
+  audit_run(service, policy, random_arrivals(edit rng, service))
+}
+
+test "so do those whose cores often wait for an exclusive stage" (seed: Int) {
+  var rng = random.new(seed)
+  service = service_with_bottleneck(edit rng, longest_wait: 100)
+  audit_run(service, :cohort, random_arrivals(edit rng, service))
 }

@@ -1,6 +1,6 @@
 // These compare the fast simulation with the plain one, whose kernel is proved.
 import random
-import ../samples { four_stages, random_arrivals, random_service }
+import ../samples { four_stages, random_arrivals, random_service, service_with_bottleneck }
 import ../service { RequestPath, Stage }
 import ../service_file
 import ../simulation
@@ -35,6 +35,12 @@ test "so do small random services" (seed: Int) {
     service = random_service(edit rng)
     check_same_outcome(service, random_arrivals(edit rng, service))
   }
+}
+
+test "so do those whose cores often wait for an exclusive stage" (seed: Int) {
+  var rng = random.new(seed)
+  service = service_with_bottleneck(edit rng, longest_wait: 100)
+  check_same_outcome(service, random_arrivals(edit rng, service))
 }
 
 // The sizes are those at which one machine gives way to the next.
