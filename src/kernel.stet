@@ -73,7 +73,7 @@ pub fn Kernel.admit(edit self, task: TaskId, path: PathId, now: Nanos) {
   claim never allocates
   claim @is_queued(task) and @route(task) == @service.paths[path].route and @visited(task) == []
   claim @queues.stamp(task).time == now
-  claim @keeps_requests_except(old self, task)
+  claim @keeps_requests_except(old self, task) and @keeps_cores_except(old self, none)
 
   @requests[task] = Progress { path }
   @queues.push(@service.paths[path].route[0], task, now)
@@ -84,7 +84,7 @@ pub fn Kernel.admit(edit self, task: TaskId, path: PathId, now: Nanos) {
 pub fn Kernel.start_cohort(edit self, core: CoreId, now: Nanos) -> Cohort? {
   require @running(core) is none
   claim never allocates
-  claim @keeps_requests_except(old self, none)
+  claim @keeps_requests_except(old self, none) and @keeps_cores_except(old self, core)
 
   // No cohort starts ahead of an overdue task, unless it holds one that's overdue and older.
   claim if @policy is :cohort and result is not none {
@@ -153,7 +153,7 @@ pub fn Kernel.finish_task(edit self, core: CoreId, now: Nanos) -> Finished {
   claim result.ends_request == (@visited(result.task) == @route(result.task))
   claim @is_queued(result.task) == not result.ends_request
   claim result.ends_request or @queues.stamp(result.task).time == now
-  claim @keeps_requests_except(old self, result.task)
+  claim @keeps_requests_except(old self, result.task) and @keeps_cores_except(old self, core)
 
   stage = @running(core) else panic("only a busy core finishes a task")
   task = @queues.pop(@cohort_queue(core))

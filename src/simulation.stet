@@ -48,6 +48,12 @@ type Machine {
   outcome: Outcome,
 }
 
+spec fn Machine.knows_idle_cores(self) -> Bool {
+  every core: CoreId {
+    if @kernel.is_idle(core) { @free_cores.has(core) }
+  }
+}
+
 // Serves every request, and tells `observe` of each event as it happens. Within one nanosecond,
 // tasks finish, then requests arrive, and then cohorts start.
 pub fn run(
@@ -58,17 +64,12 @@ pub fn run(
 ) -> Outcome {
   require every i in 1..arrivals.size { arrivals[i - 1].time <= arrivals[i].time }
 
-  var machine = Machine {
-    service,
-    arrivals,
-    kernel: Kernel(service, policy, arrivals.size),
-    caches: List.filled(service.cores, Cache(service.cache.lines)),
-    free_cores: List.filled_by(service.cores, i => service.cores - 1 - i),
-    outcome: Outcome { delays: Delays() },
-  }
-
+  var machine = Machine(service, policy, arrivals)
   while machine.next_event_time() is some(time) {
-    machine.now = time
+    invariant machine.knows_idle_cores()
+    invariant machine.free_cores.is_empty() or machine.kernel.is_held_up(machine.now)
+
+    machine.advance_to(time)
     machine.finish_tasks(observe)
     machine.admit_requests(observe)
     machine.start_cohorts(observe)
@@ -77,14 +78,46 @@ pub fn run(
   Outcome { ..take machine.outcome, end_time: machine.now }
 }
 
+fn Machine.new(service: Service, policy: Policy, arrivals: [Arrival]) -> Machine {
+  claim result.knows_idle_cores() and result.kernel.is_held_up(result.now)
+
+  free_cores = List<CoreId>.filled_by(service.cores, i => service.cores - 1 - i)
+  prove every core in 0..service.cores { free_cores[service.cores - 1 - core] == core }
+
+  Machine {
+    service,
+    arrivals,
+    kernel: Kernel(service, policy, arrivals.size),
+    caches: List.filled(service.cores, Cache(service.cache.lines)),
+    free_cores,
+    outcome: Outcome { delays: Delays() },
+  }
+}
+
 fn Machine.next_event_time(self) -> Nanos? {
   arrival = @arrivals.get(@admitted) else return @finishes.peek()?.time
   finish = @finishes.peek() else return arrival.time
   min(arrival.time, finish.time)
 }
 
+// The kernel stays as it is through the nanoseconds that the clock passes over.
+fn Machine.advance_to(edit self, time: Nanos) {
+  // At no nanosecond is a core left idle while the rules would let a task start.
+  proved require every passed in @now..time {
+    every core: CoreId {
+      if @kernel.is_idle(core) { @kernel.is_held_up(passed) }
+    }
+  }
+
+  @now = time
+}
+
 fn Machine.finish_tasks(edit self, observe: fn(Nanos, Event)) {
+  claim if succeeds and (old self).knows_idle_cores() { @knows_idle_cores() }
+
   while @finishes.peek() is some(finish) and finish.time == @now {
+    invariant if (old self).knows_idle_cores() { @knows_idle_cores() }
+
     core = finish.core
     stage = @kernel.running(core) else panic("only a busy core has a finish time")
     finished = @kernel.finish_task(core, @now)
@@ -102,7 +135,11 @@ fn Machine.finish_tasks(edit self, observe: fn(Nanos, Event)) {
 }
 
 fn Machine.admit_requests(edit self, observe: fn(Nanos, Event)) {
+  claim if succeeds and (old self).knows_idle_cores() { @knows_idle_cores() }
+
   while @arrivals.get(@admitted) is some(arrival) and arrival.time == @now {
+    invariant if (old self).knows_idle_cores() { @knows_idle_cores() }
+
     task = TaskId(@admitted)
     @kernel.admit(task, arrival.path, @now)
     observe(@now, :arrived(task, arrival.path))
@@ -111,7 +148,12 @@ fn Machine.admit_requests(edit self, observe: fn(Nanos, Event)) {
 }
 
 fn Machine.start_cohorts(edit self, observe: fn(Nanos, Event)) {
+  claim if succeeds and (old self).knows_idle_cores() { @knows_idle_cores() }
+  claim if succeeds { @free_cores.is_empty() or @kernel.is_held_up(@now) }
+
   while @free_cores.last() is some(core) and @kernel.start_cohort(core, @now) is some(cohort) {
+    invariant if (old self).knows_idle_cores() { @knows_idle_cores() }
+
     observe(@now, :cohort_started(core, cohort))
     @outcome.cohorts += 1
     @outcome.overdue_tasks += cohort.overdue_tasks

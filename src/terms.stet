@@ -44,6 +44,12 @@ spec fn Kernel.keeps_requests_except(self, before: Kernel, changed: TaskId?) -> 
   }
 }
 
+// Whether every other core is as it was.
+spec fn Kernel.keeps_cores_except(self, before: Kernel, changed: CoreId?) -> Bool {
+  @cores.size == before.cores.size
+    and every id, core in @cores { changed == id or core.running == before.cores[id].running }
+}
+
 spec fn Kernel.is_in_cohort(self, task: Int, core: Int) -> Bool {
   @queues.queue_of(task) == @service.stages.size + core
 }
@@ -74,4 +80,15 @@ spec fn Kernel.must_wait(self, task: TaskId, now: Int) -> Bool {
         and @is_locked_out(blocker)
         and not (@is_overdue(task, now) and is_older(@queues.stamp(task), @queues.stamp(blocker)))
     })
+}
+
+// Whether the rules would keep every task that's waiting from starting at this time.
+pub spec fn Kernel.is_held_up(self, time: Int) -> Bool {
+  every task: TaskId {
+    if @waiting_at(task) is not none { @must_wait(task, time) }
+  }
+}
+
+pub spec fn Kernel.is_idle(self, core: Int) -> Bool {
+  0 <= core < @cores.size and @cores[core].running is none
 }
