@@ -371,3 +371,14 @@ test "nor has it while a long backlog drains" with scenarios {
       """,
   )
 }
+
+// Most of this backlog drains after the last request has arrived.
+test "a row serves requests at the rate that its trace shows" with scenarios {
+  with_tool(() => {
+    command = "- --rate 50000 --requests 2000"
+    table_text = run_command(command, input: slow_commit).stdout
+    trace_text = run_command("{command} --trace cohort", input: slow_commit).stdout
+    end_time = trace_text.lines().last()?.words().first()?.to_float() else panic("there's an event")
+    expect table_text.lines().last()?.words().get(2) == report.format_rate(2000.0 * 1e9 / end_time)
+  })
+}
