@@ -1,5 +1,5 @@
 import random
-import ./samples { four_stages, random_service }
+import ./samples { four_stages, random_service, service_with_bottleneck }
 import ./simulation { TooLong }
 
 fn plain_compare(service: Service, rates: [Rate], requests: Count, seed: Int) -> List<Summary> {
@@ -18,6 +18,59 @@ test "a study has the plain simulation's figures, however it's cut into chunks" 
   (rates, requests) = (random_rates(edit rng, service), rng.between(1, 60))
   expect compare(service, rates, requests, seed, chunk_size: rng.between(1, 20))
     == plain_compare(service, rates, requests, seed)
+}
+
+// Works out a row from the events that `--trace` prints, and nothing else that the run returns.
+fn summary_of_trace(service: Service, policy: Policy, rate: Rate, arrivals: [Arrival]) -> Summary {
+  var arrived_at = List<Int>(), delays = List<Int>(), started_at = List.filled(service.cores, 0)
+  var end_time = 0, cohorts = 0, tasks = 0, overdue_tasks = 0, busy_time = 0, reload_time = 0
+  _ = simulation.run(service, policy, arrivals, (time, event) => match event {
+    :arrived(_, _) => {
+      arrived_at.push(time)
+      delays.push(0)
+    }
+    :cohort_started(_, cohort) => {
+      cohorts += 1
+      tasks += cohort.size
+      overdue_tasks += cohort.overdue_tasks
+    }
+    :task_started(core, _, _, missed) => {
+      started_at[core] = time
+      reload_time += missed * service.cache.miss_time
+    }
+    :task_finished(core, _, task) => {
+      busy_time += time - started_at[core]
+      delays[task] = time - arrived_at[task]
+      end_time = time
+    }
+  })
+
+  delays.sort()
+  core_time = end_time * service.cores
+  Summary {
+    policy,
+    offered_rate: rate,
+    served_rate: 1e9 * F64(delays.size) / F64(end_time),
+    mean_delay: F64(delays.sum()) / F64(delays.size),
+    median_delay: delays[delays.size.ceil_div(2) - 1],
+    tail_delay: delays[(99 * delays.size).ceil_div(100) - 1],
+    max_delay: delays[delays.size - 1],
+    mean_cohort: F64(tasks) / F64(cohorts),
+    overdue_share: F64(overdue_tasks) / F64(tasks),
+    reload_share: F64(reload_time) / F64(core_time),
+    idle_share: F64(core_time - busy_time) / F64(core_time),
+  }
+}
+
+test "each figure in a row is what its trace comes to, however long the backlog" (seed: Int) {
+  var rng = random.new(seed)
+  requests = rng.between(1, 2000)
+  service = service_with_bottleneck(edit rng, longest_wait: 20 * requests)
+  rate = Rate(0.5 * F64(1 << rng.below(6)) * service.ideal_rate())
+  arrivals = traffic.generate(service, rate, requests, seed)
+  expect report.format_table(compare(service, [rate], requests, seed)) == report.format_table(
+    Policy.all.map(policy => summary_of_trace(service, policy, rate, arrivals))
+  )
 }
 
 // A test has one thread, so this plays the part of several.
