@@ -13,6 +13,10 @@ pub type Policy = round_robin | cohort
 // Tasks that were waiting at one stage, which one core runs back to back.
 pub data Cohort { stage: StageId, size: Size, overdue_tasks: Size }
 
+// There's no cohort for any free core. Unless a request arrives or a task finishes first, there
+// won't be one before `retry_time`, or ever if that's none.
+pub data Refusal { retry_time: Nanos? = none }
+
 pub data Finished { task: TaskId, ends_request: Bool }
 
 // How far along its path a request is.
@@ -80,14 +84,14 @@ pub fn Kernel.admit(edit self, task: TaskId, path: PathId, now: Nanos) {
   @backlog += 1
 }
 
-// Gives a free core its next cohort. If there's none for this core, there's none for any other.
-pub fn Kernel.start_cohort(edit self, core: CoreId, now: Nanos) -> Cohort? {
+// Gives a free core its next cohort, or fails with a Refusal.
+pub fn Kernel.start_cohort(edit self, core: CoreId, now: Nanos) -> Cohort {
   require @running(core) is none
   claim never allocates
   claim @keeps_requests_except(old self, none) and @keeps_cores_except(old self, core)
 
   // No cohort starts ahead of an overdue task, unless it holds one that's overdue and older.
-  claim if @policy is :cohort and result is not none {
+  claim if @policy is :cohort and succeeds {
     every passed: TaskId {
       if (old self).is_overdue(passed, now) and not @is_in_cohort(passed, core) {
         any member: TaskId {
@@ -99,18 +103,15 @@ pub fn Kernel.start_cohort(edit self, core: CoreId, now: Nanos) -> Cohort? {
     }
   }
 
-  // A core is only left idle if the rules keep every waiting task from starting.
-  claim if result is some(cohort) {
-    1 <= cohort.size <= @service.max_cohort and @running(core) == cohort.stage
-  } else {
-    every task: TaskId {
-      if @waiting_at(task) is not none { @must_wait(task, now) }
-    }
+  // A core is only left idle while the rules keep every waiting task from starting.
+  claim if fails Refusal(refusal) { @is_held_up_until(now, refusal.retry_time) }
+  claim if succeeds {
+    1 <= result.size <= @service.max_cohort and @running(core) == result.stage
   }
 
-  if @backlog == 0 { return none }
+  if @backlog == 0 { fail Refusal {} }
   full_size = @full_cohort_size()
-  stage = try @choose_stage(core, full_size, now)
+  stage = @choose_stage(core, full_size, now)
   @cores[core].sweep.move_to(stage)
   @cores[core].running = stage
   if @service.stages[stage].is_exclusive { @holders[stage] = core }

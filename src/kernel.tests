@@ -10,11 +10,10 @@ fn kernel_with(service: Service, paths: [PathId], policy: Policy = :cohort) -> K
 // Runs cohorts on core 0 until none is left, and returns each one's stage and tasks.
 fn Kernel.drain(edit self, now: Nanos) -> List<(StageId, List<TaskId>)> {
   var cohorts = List<(StageId, List<TaskId>)>()
-  while @start_cohort(0, now) is some(cohort) {
+  loop {
+    cohort = @start_cohort(0, now) catch _ { return cohorts }
     cohorts.push((cohort.stage, List.filled_by(cohort.size, _ => @finish_task(0, now).task)))
   }
-
-  cohorts
 }
 
 test "round robin runs a request for one stage, and sends it to the back of the line" {
@@ -25,20 +24,20 @@ test "round robin runs a request for one stage, and sends it to the back of the 
 test "a request ends with the last stage of its path" {
   var kernel = kernel_with(four_stages(1), [4])
   for ends_request in [false, false, true] {
-    expect kernel.start_cohort(0, 0) is not none
+    expect kernel.start_cohort(0, 0) succeeds
     expect kernel.finish_task(0, 0) == Finished { task: 0, ends_request }
   }
 
-  expect kernel.start_cohort(0, 0) is none
+  expect kernel.start_cohort(0, 0) fails Refusal { retry_time: none }
 }
 
 test "a second core passes over an exclusive stage until the first has left it" {
   var kernel = kernel_with(four_stages(3), [3, 3, 0], :round_robin)
-  expect kernel.start_cohort(0, 0)?.stage == 3
-  expect kernel.start_cohort(1, 0)?.stage == 0
-  expect kernel.start_cohort(2, 0) is none
+  expect kernel.start_cohort(0, 0).stage == 3
+  expect kernel.start_cohort(1, 0).stage == 0
+  expect kernel.start_cohort(2, 0) fails Refusal { retry_time: none }
   _ = kernel.finish_task(0, 0)
-  expect kernel.start_cohort(2, 0)?.stage == 3
+  expect kernel.start_cohort(2, 0).stage == 3
   expect kernel.current_task(2) == 1
 }
 
@@ -50,7 +49,7 @@ test "a cohort moves through its path together" {
 test "a cohort is a core's share of the backlog, up to the largest size" {
   for (waiting, size) in [(1, 1), (4, 1), (5, 2), (12, 3), (20, 4)] {
     var kernel = kernel_with(four_stages(4, max_cohort: 4), List.filled(waiting, 0))
-    expect kernel.start_cohort(0, 0)?.size == size
+    expect kernel.start_cohort(0, 0).size == size
   }
 }
 
@@ -61,19 +60,19 @@ test "a sweep passes a short queue for a full one, finishes that, and then turns
 
 test "an exclusive stage stays on its core until the whole cohort has finished" {
   var kernel = kernel_with(four_stages(2), [3, 3, 3])
-  expect kernel.start_cohort(0, 0)?.size == 2
+  expect kernel.start_cohort(0, 0).size == 2
   for _ in 0..2 {
-    expect kernel.start_cohort(1, 0) is none
+    expect kernel.start_cohort(1, 0) fails Refusal { retry_time: none }
     _ = kernel.finish_task(0, 0)
   }
 
-  expect kernel.start_cohort(1, 0)?.size == 1
+  expect kernel.start_cohort(1, 0).size == 1
 }
 
 test "a task goes first once it has passed its limit, and not when it has just reached it" {
   for (now, stage) in [(100, 0), (101, 1)] {
     var kernel = kernel_with(four_stages(1), [0, 1])
-    expect kernel.start_cohort(0, now)?.stage == stage
+    expect kernel.start_cohort(0, now).stage == stage
   }
 }
 
@@ -84,9 +83,23 @@ test "overdue tasks go oldest first, whatever their limits, and ties go in the o
 
 test "a free core waits while the oldest overdue task's stage is locked" {
   var kernel = kernel_with(four_stages(2, max_cohort: 1), [3, 3, 0])
-  expect kernel.start_cohort(0, 1001)?.stage == 3
-  expect kernel.start_cohort(1, 1001) is none
+  expect kernel.start_cohort(0, 1001).stage == 3
+  expect kernel.start_cohort(1, 1001) fails Refusal { retry_time: none }
   _ = kernel.finish_task(0, 1002)
-  expect kernel.start_cohort(0, 1002)?.stage == 3
-  expect kernel.start_cohort(1, 1002)?.stage == 0
+  expect kernel.start_cohort(0, 1002).stage == 3
+  expect kernel.start_cohort(1, 1002).stage == 0
+}
+
+test "a refusal lasts until an older task is overdue, even in the clock's last nanosecond" {
+  var service = four_stages(2, max_cohort: 1)
+  service.stages[3].wait_limit = 0
+  start = each(0, Int.max_value() - 1001)
+  var kernel = Kernel(service, :cohort, 3)
+  kernel.admit(0, 3, start)
+  expect kernel.start_cohort(0, start).stage == 3
+  kernel.admit(1, 0, start)
+  kernel.admit(2, 3, start)
+  expect kernel.start_cohort(1, start + each(1, 1000)) fails Refusal { retry_time: some(time) }
+    and time == start + 1001
+  expect kernel.start_cohort(1, start + 1001).stage == 0
 }

@@ -10,30 +10,30 @@ fn Kernel.full_cohort_size(self) -> Size {
   }
 }
 
-fn Kernel.choose_stage(self, core: CoreId, full_size: Size, now: Nanos) -> StageId? {
-  claim if result is some(stage) { stage < @holders.size and @is_ready(stage) }
-  claim if @policy is :cohort and result is some(stage) {
+fn Kernel.choose_stage(self, core: CoreId, full_size: Size, now: Nanos) -> StageId {
+  claim if succeeds { result < @holders.size and @is_ready(result) }
+  claim if @policy is :cohort and succeeds {
     every task: TaskId {
-      if @is_overdue(task, now) and task != @queues.front(stage) {
-        @is_overdue(@queues.front(stage), now)
-          and is_older(@oldest_stamp(stage), @queues.stamp(task))
+      if @is_overdue(task, now) and task != @queues.front(result) {
+        @is_overdue(@queues.front(result), now)
+          and is_older(@oldest_stamp(result), @queues.stamp(task))
       }
     }
   }
 
-  claim if result is none {
-    every task: TaskId {
-      if @waiting_at(task) is not none { @must_wait(task, now) }
-    }
-  }
+  claim if fails Refusal(refusal) { @is_held_up_until(now, refusal.retry_time) }
 
   match @policy {
-    :round_robin => @oldest_ready_stage()
+    :round_robin => @oldest_ready_stage() else fail Refusal {}
     :cohort => {
-      overdue = @oldest_overdue_stage(now) else return @next_in_sweep(@cores[core].sweep, full_size)
+      (oldest, next_overdue_time) = @find_overdue(now)
+      overdue = oldest
+        else return @next_in_sweep(@cores[core].sweep, full_size) else fail Refusal {}
 
-      // Nothing may start ahead of the oldest overdue task, even while its stage is locked.
-      if @is_locked(overdue) { none } else { overdue }
+      // Nothing may start ahead of the oldest overdue task, even while its stage is locked. But an
+      // older task with a longer limit may become overdue, and take its place.
+      if @is_locked(overdue) { fail Refusal { retry_time: next_overdue_time } }
+      overdue
     }
   }
 }
@@ -52,20 +52,40 @@ fn Kernel.has_overdue_task(self, stage: StageId, now: Nanos) -> Bool {
   @queues.length(stage) > 0 and now - @oldest_stamp(stage).time > @service.stages[stage].wait_limit
 }
 
-fn Kernel.oldest_overdue_stage(self, now: Nanos) -> StageId? {
-  claim if result is some(stage) { stage < @holders.size and @has_overdue_task(stage, now) }
-  claim every other in 0..@holders.size {
-    if @has_overdue_task(other, now) {
-      result is some(stage)
-        and (stage == other or is_older(@oldest_stamp(stage), @oldest_stamp(other)))
+// Returns the stage of the oldest overdue task, and the first time at which another stage will have
+// an overdue task, if the clock goes that far. One pass finds both, as there can be many stages.
+fn Kernel.find_overdue(self, now: Nanos) -> (StageId?, Nanos?) {
+  claim @is_oldest_overdue(result.0, @holders.size, now)
+  claim result.1 is not some(time) or time > now
+  claim every stage in 0..@holders.size {
+    every later: Nanos {
+      if @has_overdue_task(stage, later) and not @has_overdue_task(stage, now) {
+        result.1 is some(time) and time <= later
+      }
     }
   }
 
-  @lowest_stage(stage => if @has_overdue_task(stage, now) {
-    @oldest_stamp(stage).ticket
-  } else {
-    none
-  })
+  // `least_left` is the shortest time that any other stage's oldest task may still wait.
+  var oldest: StageId? = none, oldest_ticket = 0, least_left = Int.max_value()
+  for stage in 0..@service.stages.size {
+    invariant @is_oldest_overdue(oldest, stage, now) and least_left >= 0
+    invariant if oldest is some(found) { oldest_ticket == @oldest_stamp(found).ticket }
+    invariant every earlier in 0..stage {
+      if @queues.length(earlier) > 0 and not @has_overdue_task(earlier, now) {
+        now + least_left <= @oldest_stamp(earlier).time + @service.stages[earlier].wait_limit
+      }
+    }
+
+    if @queues.length(stage) == 0 { continue }
+    stamp = @oldest_stamp(stage)
+    if not @has_overdue_task(stage, now) {
+      least_left = min(least_left, @service.stages[stage].wait_limit - (now - stamp.time))
+    } else if oldest is none or stamp.ticket < oldest_ticket {
+      (oldest, oldest_ticket) = (stage, stamp.ticket)
+    }
+  }
+
+  (oldest, Nanos.of(i128(now) + least_left + 1))
 }
 
 // Taking the oldest task each time is round robin: a request runs for one stage, and then goes to

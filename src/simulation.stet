@@ -43,6 +43,8 @@ type Machine {
   caches: List<Cache>,
   free_cores: List<CoreId>,  // The last was freed most recently, and is the first to be used again.
   finishes: Heap<Finish> = Heap(),
+  // When to offer work to the free cores again, if nothing happens first.
+  retry_time: Nanos? = none,
   admitted: Size = 0,
   now: Nanos = 0,
   outcome: Outcome,
@@ -67,7 +69,8 @@ pub fn run(
   var machine = Machine(service, policy, arrivals)
   while machine.next_event_time() is some(time) {
     invariant machine.knows_idle_cores()
-    invariant machine.free_cores.is_empty() or machine.kernel.is_held_up(machine.now)
+    invariant machine.free_cores.is_empty()
+      or machine.kernel.is_held_up_until(machine.now, machine.retry_time)
 
     machine.advance_to(time)
     machine.finish_tasks(observe)
@@ -79,7 +82,7 @@ pub fn run(
 }
 
 fn Machine.new(service: Service, policy: Policy, arrivals: [Arrival]) -> Machine {
-  claim result.knows_idle_cores() and result.kernel.is_held_up(result.now)
+  claim result.knows_idle_cores() and result.kernel.is_held_up_until(result.now, result.retry_time)
 
   free_cores = List<CoreId>.filled_by(service.cores, i => service.cores - 1 - i)
   prove every core in 0..service.cores { free_cores[service.cores - 1 - core] == core }
@@ -95,9 +98,12 @@ fn Machine.new(service: Service, policy: Policy, arrivals: [Arrival]) -> Machine
 }
 
 fn Machine.next_event_time(self) -> Nanos? {
-  arrival = @arrivals.get(@admitted) else return @finishes.peek()?.time
-  finish = @finishes.peek() else return arrival.time
-  min(arrival.time, finish.time)
+  arrival_or_finish = earlier(@arrivals.get(@admitted)?.time, @finishes.peek()?.time)
+  earlier(arrival_or_finish, @retry_time)
+}
+
+fn earlier(a: Nanos?, b: Nanos?) -> Nanos? {
+  if (a, b) is (some(x), some(y)) { min(x, y) } else { a else b }
 }
 
 // The kernel stays as it is through the nanoseconds that the clock passes over.
@@ -149,10 +155,18 @@ fn Machine.admit_requests(edit self, observe: fn(Nanos, Event)) {
 
 fn Machine.start_cohorts(edit self, observe: fn(Nanos, Event)) {
   claim if succeeds and (old self).knows_idle_cores() { @knows_idle_cores() }
-  claim if succeeds { @free_cores.is_empty() or @kernel.is_held_up(@now) }
+  claim if succeeds {
+    @free_cores.is_empty() or @kernel.is_held_up_until(@now, @retry_time)
+  }
 
-  while @free_cores.last() is some(core) and @kernel.start_cohort(core, @now) is some(cohort) {
+  @retry_time = none
+  while @free_cores.last() is some(core) {
     invariant if (old self).knows_idle_cores() { @knows_idle_cores() }
+
+    cohort = @kernel.start_cohort(core, @now) catch refusal {
+      @retry_time = refusal.retry_time
+      return
+    }
 
     observe(@now, :cohort_started(core, cohort))
     @outcome.cohorts += 1

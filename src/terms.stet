@@ -89,6 +89,24 @@ pub spec fn Kernel.is_held_up(self, time: Int) -> Bool {
   }
 }
 
+// Whether they'd do so now, and until just before a later time, or for good if that's none.
+pub spec fn Kernel.is_held_up_until(self, now: Nanos, until: Nanos?) -> Bool {
+  (until is not some(end) or now < end) and every time: Nanos {
+    if now <= time and (until is not some(end) or time < end) { @is_held_up(time) }
+  }
+}
+
 pub spec fn Kernel.is_idle(self, core: Int) -> Bool {
   0 <= core < @cores.size and @cores[core].running is none
+}
+
+// Whether this is where the oldest overdue task is, of those at the first `count` stages.
+spec fn Kernel.is_oldest_overdue(self, found: StageId?, count: Int, now: Nanos) -> Bool {
+  (found is not some(stage) or (stage < count and @has_overdue_task(stage, now)))
+    and every other in 0..count {
+      if @has_overdue_task(other, now) {
+        found is some(stage)
+          and (stage == other or is_older(@oldest_stamp(stage), @oldest_stamp(other)))
+      }
+    }
 }

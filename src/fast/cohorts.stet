@@ -2,9 +2,10 @@
 // stages, and only looks at their queues when a task might be overdue.
 import ../service { Count, Service }
 import ./machine { Scheduler }
-import ./plan { Plan, Request, Ticks, exit, most_cores }
+import ./plan { Plan, Request, Ticks, exit, first_tick, most_cores, ticks_per_nano }
 import ./queues { Cursor, Queues, Task }
 import ./stage_set { StageSet }
+import ./timeline { never_due }
 
 // The most that `short_lengths` holds.
 pub const long_length = 255
@@ -32,11 +33,12 @@ pub type Cohorts<n> {
   sweep_stages: [u8; most_cores] = [0; most_cores],
   is_forward: [Bool; most_cores] = [true; most_cores],
 
-  // What the last look at the queues found, which holds until `looked_until`. If there was an
-  // overdue task, it only holds while the oldest one's stage stays locked.
-  looked_until: Ticks = 0,
-  quiet_until: Ticks = 0,  // The same time, from the last look that found none.
+  quiet_until: Ticks = 0,  // No task can be overdue until after this time.
+
+  // While free cores wait for the oldest overdue task, this is its stage. They wait until that's
+  // unlocked, or until an older task becomes overdue, at `blocked_until`.
   blocker: u8 = exit,
+  blocked_until: Ticks = never_due,
 
   cohort_count: Int = 0,
   overdue_count: Int = 0,
@@ -96,10 +98,14 @@ pub Cohorts<n> is Scheduler {
 
     var stage = exit
     if now > @quiet_until {
-      if now <= @looked_until and @is_locked(@blocker) { return none }
+      if now < @blocked_until and @is_locked(@blocker) { return none }
       stage = @oldest_overdue_stage(plan, queues, now)
-      @blocker = if @is_locked(stage) { stage } else { exit }
-      if @blocker != exit { return none }
+      if @is_locked(stage) {
+        (@blocker, @blocked_until) = (stage, @next_overdue_ahead_of(plan, queues, stage))
+        return none
+      }
+
+      (@blocker, @blocked_until) = (exit, never_due)
       if stage != exit {
         @move_sweep(core, stage)
         @overdue_count += queues.count_before(
@@ -121,6 +127,8 @@ pub Cohorts<n> is Scheduler {
     first = queues.detach(stage, size)
     (@read_task(edit queues, core, first, size), stage)
   }
+
+  inline fn retry_time(self) -> Ticks { @blocked_until }
 
   inline fn go_straight_on(
     edit self,
@@ -222,7 +230,7 @@ inline fn Cohorts.full_stages<n>(self, full_size: Int) -> StageSet<n> {
   full
 }
 
-// Returns the exit if no task is overdue. It notes how soon another stage could have one that is.
+// Returns the exit if no task is overdue, and then notes how soon one could be.
 inline fn Cohorts.oldest_overdue_stage<n>(edit self, plan: Plan, queues: Queues, now: Ticks) -> u8 {
   var oldest = exit, oldest_stamp = Int.max_value(), soonest = now + @shortest_limit
   @waiting.each_stage(stage => {
@@ -235,7 +243,21 @@ inline fn Cohorts.oldest_overdue_stage<n>(edit self, plan: Plan, queues: Queues,
     }
   })
 
-  @looked_until = soonest
   if oldest == exit { @quiet_until = soonest }
   oldest
+}
+
+// Returns the first time at which a task that's older than all of this stage's is overdue. No task
+// that's queued later can change that.
+inline fn Cohorts.next_overdue_ahead_of<n>(self, plan: Plan, queues: Queues, stage: u8) -> Ticks {
+  own_stamp = queues.front(stage).stamp
+  var soonest = never_due
+  @waiting.each_stage(other => {
+    stamp = queues.front(other).stamp
+    if stamp < own_stamp {
+      soonest = min(soonest, first_tick(stamp) + plan.wait_limit[other] + ticks_per_nano)
+    }
+  })
+
+  soonest
 }

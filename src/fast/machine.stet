@@ -23,6 +23,10 @@ pub trait Scheduler {
   // Gives a free core its next cohort, and returns its first task and its stage.
   start_cohort(edit self, plan: Plan, edit queues: Queues, core: u8, now: Ticks) -> (Request, u8)?
 
+  // When to offer work again to a core that was refused, if no task has finished and no request has
+  // arrived by then. It's `never_due` if only those could make a difference.
+  retry_time(self) -> Ticks
+
   // A short cut for a light load. It does the work of those three, if they'd only send the core on
   // to its request's `next` stage, and leave nothing for another core. Otherwise it returns false.
   go_straight_on(edit self, plan: Plan, queues: Queues, core: u8, ran: u8, next: u8) -> Bool
@@ -40,7 +44,7 @@ pub data OutOfRange {}
 // Arrivals are served this many at a time.
 const batch_size = 256
 
-// The stamp of an arrival that's only a time to stop at.
+// The stamp of an arrival that's only a time to stop at. Stopping mustn't change the outcome.
 const pause = -1
 
 // `c` and `s` are the numbers of rows in the timeline and in each cache.
@@ -167,6 +171,11 @@ simd fn Machine.serve<S: Scheduler, c, s>(edit self, arrivals: [Task]) {
       }
 
       due = @timeline.first
+      if @scheduler.retry_time() < min(first_tick(due), until) {
+        (now, may_start) = (@scheduler.retry_time(), true)
+        continue
+      }
+
       if first_tick(due) > until { break }
       now = first_tick(due)
       may_start = @finish_task(due, is_last_event: min(@timeline.second, until) > last_tick(due))

@@ -6,6 +6,7 @@
 import ./machine { Scheduler }
 import ./plan { Plan, Request, Ticks, exit }
 import ./queues { Queues, Task }
+import ./timeline { never_due }
 
 const line = exit - 1
 
@@ -53,6 +54,8 @@ pub RoundRobin is Scheduler {
     @overdue_count += Int(now - task.stamp > plan.wait_limit[stage])
     (task.request, stage)
   }
+
+  inline fn retry_time(self) -> Ticks { never_due }
 
   inline fn go_straight_on(
     edit self,

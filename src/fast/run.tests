@@ -87,7 +87,7 @@ test "a sweep tells a full cohort from one that's a task short, on both sides of
 }
 
 // A core is free from 100, but the task that came at 2 is overdue and locked out until 1,000. The
-// one that came at 1 is overdue by 300, when the next request arrives.
+// one that came at 1 is overdue from 202, which may be just when the next request arrives.
 test "a core that waits for a locked stage takes an older task that has since become overdue" {
   service = service_file.parse("""
     machine cores=2 cache=1 line=1 miss=0ns
@@ -98,9 +98,8 @@ test "a core that waits for a locked stage takes an older task that has since be
     path only_open open
     """)
 
-  arrivals =
-    [(0, 0), (0, 1), (1, 1), (2, 0), (300, 1)].map(((time, path)) => Arrival { time, path })
-  check_same_outcome(service, arrivals)
+  arrivals = [(0, 0), (0, 1), (1, 1), (2, 0), (each(201, 202, 203, 300), 1)]
+  check_same_outcome(service, arrivals.map(((time, path)) => Arrival { time, path }))
 }
 
 // With 32 cores and three exclusive stages, tasks that were packed still have to start oldest
@@ -155,4 +154,20 @@ test "it takes a service that just fits its tables, and refuses one that doesn't
   ] {
     expect is_refused(service, arrivals)
   }
+}
+
+// The wait is hours long, so a simulation that stepped through it would never end.
+test "a long wait for a locked stage costs nothing, whatever the limits" {
+  service = service_file.parse("""
+    machine cores=2 cache=1 line=1 miss=0ns
+    cohort max=1 wait={each(horizon / 16, 2 * horizon, Int.max_value())}ns
+    stage locked code=0 work={horizon / 8}ns wait=0ns exclusive
+    stage open code=0 work=100ns
+    path only_locked locked
+    path only_open open
+    """)
+
+  start = horizon - 2
+  arrivals = [(start, 0), (start, 1), (start + 1, 1), (start + 2, 0)]
+  check_same_outcome(service, arrivals.map(((time, path)) => Arrival { time, path }))
 }
