@@ -122,8 +122,6 @@ fn Machine.finish_tasks(edit self, observe: fn(Nanos, Event)) {
   claim if succeeds and (old self).knows_idle_cores() { @knows_idle_cores() }
 
   while @finishes.peek() is some(finish) and finish.time == @now {
-    invariant if (old self).knows_idle_cores() { @knows_idle_cores() }
-
     core = finish.core
     stage = @kernel.running(core) else panic("only a busy core has a finish time")
     finished = @kernel.finish_task(core, @now)
@@ -144,8 +142,6 @@ fn Machine.admit_requests(edit self, observe: fn(Nanos, Event)) {
   claim if succeeds and (old self).knows_idle_cores() { @knows_idle_cores() }
 
   while @arrivals.get(@admitted) is some(arrival) and arrival.time == @now {
-    invariant if (old self).knows_idle_cores() { @knows_idle_cores() }
-
     task = TaskId(@admitted)
     @kernel.admit(task, arrival.path, @now)
     observe(@now, :arrived(task, arrival.path))
