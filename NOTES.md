@@ -1,30 +1,33 @@
 # Notes
 
 ## Open questions about the spec
-- **May a core work while the oldest overdue task can't start?** That happens when the task waits at
-  an exclusive stage that another core is running. The spec allows no new cohort ahead of it, so
-  free cores stay idle until that stage is released, even if other work is waiting.
-- **Does "on one core" tie an exclusive stage to one core for good?** It's taken to mean one core at
-  a time, as the spec's rule says. A core holds the stage for a whole cohort.
-- **What makes a task older?** A task is one request's visit to one stage, so its age and its
-  waiting limit count from when it joined that stage's queue, and not from when the request
-  arrived. Of two that joined in the same nanosecond, the one that was queued first is older.
+None.
 
 ## Rules that must always hold
 1. Every request visits exactly its declared stages, in order. None is lost, and none runs twice.
 2. An exclusive stage never runs on two cores at once.
 3. Once a task has passed its waiting limit, no new cohort starts ahead of it, except one that holds
    an older overdue task.
-4. No core sits idle while there's a task that rules 2 and 3 would let it start.
+4. At no nanosecond is a core idle while there's a task that rules 2 and 3 would let it start.
 5. Queueing and scheduling a task never allocates memory.
 6. The comparison is fair: both schedulers get the same requests at the same times, on the same
    machine, and the same command always prints the same numbers, on any number of threads.
 7. The fast simulation gives exactly the plain one's figures, or else leaves the run to it. So a
    change to how tasks are scheduled has to be made in both.
+8. Every figure in a row of the table is what that run's trace comes to.
 
 ## Other rules
-- A task is overdue once it has waited longer than its limit, and not when it has just reached it.
-  Its wait ends when its cohort starts.
+- A task's age and its waiting limit count from when it joined its stage's queue, and not from when
+  its request arrived. Of two that joined in the same nanosecond, the one queued first is older.
+- A task is overdue from the first nanosecond at which it has waited longer than its limit. Its wait
+  ends when its cohort starts.
+- Exclusive means one core at a time, and not the same core for good. A core holds the stage for a
+  whole cohort.
+- While the oldest overdue task's exclusive stage is in use, free cores wait, even if there's other
+  work. A task that becomes overdue meanwhile only goes first if it's older.
+- A free core starts a cohort in the first nanosecond at which the rules allow one, even if nothing
+  finishes or arrives then. If several cores can, they all do.
+- A limit so long that it never passes changes nothing, and gets no run refused.
 - The waiting limit decides who goes next, and isn't a deadline. A cohort is never interrupted, and
   under overload, tasks wait far longer.
 - No core is kept idle to let a cohort gather. With cores to spare, cohorts have one task, and the

@@ -55,7 +55,8 @@ times in `ns`, `us`, `ms` or `s`.
 A task is one request's visit to one stage. A full cohort is one core's share of all the waiting
 tasks, up to `max`, so cohorts grow with the load. A free core takes up to that many from the first
 of these that there is:
-1. the stage of the oldest overdue task. If it's exclusive and in use, the core waits.
+1. the stage of the oldest overdue task. If it's exclusive and in use, the core waits until it's
+   released, or until an older task becomes overdue.
 2. the stage that it has just run.
 3. the next stage with a full cohort, sweeping forward through the stages and then back.
 4. the next stage with any task.
@@ -94,8 +95,12 @@ arrivals and finishes:
 - An exclusive stage never runs on two cores at once.
 - The cohort scheduler starts no cohort ahead of an overdue task, unless it holds an older one
   that's overdue too.
-- A free core is only refused work if those two rules hold back every waiting task.
+- A free core is only refused work if those two rules hold back every waiting task. The refusal says
+  when to ask again, and no task that's waiting could start sooner, unless another finishes first.
 - The queues are first in, first out. Admitting, scheduling and finishing a task never allocate.
+
+The plain simulation, which prints the trace, is proved to ask in time. At no nanosecond of a run
+does it leave a core without a cohort while those two rules would let a task start.
 
 The table usually comes from the fast simulation, which doesn't use that kernel. All that's proved
 of it is that queueing, scheduling and finishing its tasks never allocate.
@@ -104,9 +109,11 @@ of it is that queueing, scheduling and finishing its tasks never allocate.
 - That the fast simulation has the plain one's outcome, and so keeps the rules above. The two are
   compared on the examples, on random services of each size and at the edges of what fits. The
   built program's tables are compared with ones that the plain simulation made.
-- That the figures don't depend on how the runs are shared among threads.
-- The simulation that drives the kernel, and that every run ends. Runs of random services, and long
-  traces from the built program, are audited against the rules by code that doesn't use the kernel.
+- That each figure in a row is what its trace comes to, on random services with long backlogs.
+- That the figures don't depend on how the runs are shared among threads, or when they pause.
+- The rest of the plain simulation, and that every run ends. Runs of random services are audited
+  against the rules, a nanosecond at a time, by code that doesn't use the kernel. Long traces from
+  the built program are audited for the stages' order, exclusive stages and overdue tasks.
 - The sweep's order, the cohorts' sizes, round robin's order, and that both schedulers get the same
   requests.
 - The cache, which is compared with a line-by-line model, and the file format, the traffic and the
