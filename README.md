@@ -96,7 +96,7 @@ arrivals and finishes:
 - The cohort scheduler starts no cohort ahead of an overdue task, unless it holds an older one
   that's overdue too.
 - A free core is only refused work if those two rules hold back every waiting task. The refusal says
-  when to ask again, and no task that's waiting could start sooner, unless another finishes first.
+  when to ask again, and nothing could start sooner unless a task finishes or a request arrives.
 - The queues are first in, first out. Admitting, scheduling and finishing a task never allocate.
 
 The plain simulation, which prints the trace, is proved to ask in time. At no nanosecond of a run
