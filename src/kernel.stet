@@ -47,6 +47,10 @@ pub type Kernel {
   claim @queues.task_count() == @requests.size
     and @queues.queue_count() == @holders.size + @cores.size
   claim @backlog == @queues.tasks_below(@holders.size)
+  // A core is busy, and holds its exclusive stage, for just as long as its cohort has a task.
+  claim every id, core in @cores { (core.running is none) == (@cohort_of(id).size == 0) }
+  // The waiting limit depends on the policy, so nothing may change that or the service.
+  claim every method { @policy == old @policy and @service == old @service }
   // A task only ever waits at, or runs, the next stage of its request's path.
   claim @has_valid_places()
   // An exclusive stage never runs on two cores at once.
@@ -109,28 +113,30 @@ pub fn Kernel.start_cohort(edit self, core: CoreId, now: Nanos) -> Cohort {
     1 <= result.size <= @service.max_cohort and @running(core) == result.stage
   }
 
+  // The cohort's figures are those of the tasks that moved, from the front of their stage's queue.
+  claim if succeeds {
+    @cohort_of(core).size == result.size
+      and (old @queues).tasks_in(result.stage) == @cohort_of(core) + @queues.tasks_in(result.stage)
+      and result.overdue_tasks == @cohort_of(core).count(task => (old self).is_overdue(task, now))
+  }
+
+  claim if fails { identical(self, old self) }
+
   if @backlog == 0 { fail Refusal {} }
   full_size = @full_cohort_size()
   stage = @choose_stage(core, full_size, now)
+  size = min(@queues.length(stage), full_size)
+  overdue_time = now - @service.stages[stage].wait_limit
+
+  // This is the member that the claim about overdue tasks needs.
+  spec leader = @queues.front(stage)
+  overdue_tasks = @queues.move(stage, @cohort_queue(core), size, now, count_before: overdue_time)
+  @backlog -= size
   @cores[core].sweep.move_to(stage)
   @cores[core].running = stage
   if @service.stages[stage].is_exclusive { @holders[stage] = core }
 
-  // This is the member that the claim about overdue tasks needs.
-  spec leader = @queues.front(stage)
-  size = min(@queues.length(stage), full_size)
-  var overdue_tasks = 0
-  for moved in 0..size {
-    invariant if moved == 0 { identical(@queues, old @queues) } else { @is_in_cohort(leader, core) }
-    invariant @backlog == @queues.tasks_below(@holders.size)
-    invariant @has_valid_places()
-    invariant @keeps_requests_except(old self, none)
-
-    overdue_tasks += Int(@has_overdue_task(stage, now))
-    @queues.push(@cohort_queue(core), @queues.pop(stage), now)
-    @backlog -= 1
-  }
-
+  prove @is_in_cohort(leader, core)
   Cohort { stage, size, overdue_tasks }
 }
 
@@ -138,7 +144,11 @@ pub fn Kernel.start_cohort(edit self, core: CoreId, now: Nanos) -> Cohort {
 pub fn Kernel.running(self, core: CoreId) -> StageId? { @cores[core].running }
 
 // Returns the task that a busy core is to run now.
-pub fn Kernel.current_task(self, core: CoreId) -> TaskId { @queues.front(@cohort_queue(core)) }
+pub fn Kernel.current_task(self, core: CoreId) -> TaskId {
+  claim @cohort_of(core).first() == result
+
+  @queues.front(@cohort_queue(core))
+}
 
 // Sends a core's current task on to its next stage, without waiting for the rest of its cohort.
 // The core is free once the cohort's last task has finished.
@@ -154,11 +164,14 @@ pub fn Kernel.finish_task(edit self, core: CoreId, now: Nanos) -> Finished {
   claim result.ends_request == (@visited(result.task) == @route(result.task))
   claim @is_queued(result.task) == not result.ends_request
   claim result.ends_request or @queues.stamp(result.task).time == now
+  claim (old self).cohort_of(core) == [result.task] + @cohort_of(core)
+  claim @running(core) == if @cohort_of(core).size == 0 { none } else { (old self).running(core) }
   claim @keeps_requests_except(old self, result.task) and @keeps_cores_except(old self, core)
 
   stage = @running(core) else panic("only a busy core finishes a task")
-  task = @queues.pop(@cohort_queue(core))
-  if @queues.length(@cohort_queue(core)) == 0 {
+  cohort = @cohort_queue(core)
+  task = @queues.pop(cohort)
+  if @queues.length(cohort) == 0 {
     @cores[core].running = none
     @holders[stage] = none
   }

@@ -57,6 +57,11 @@ pub spec fn is_older(a: Stamp, b: Stamp) -> Bool { a.ticket < b.ticket and a.tim
 pub spec fn Queues.task_count(self) -> Int { @links.size }
 pub spec fn Queues.queue_count(self) -> Int { @queues.size }
 
+// A queue's tasks, from front to back.
+pub spec fn Queues.tasks_in(self, queue: Int) -> [TaskId] {
+  if 0 <= queue < @members.size { @members[queue] } else { [] }
+}
+
 // How many tasks the first `count` queues hold.
 pub spec fn Queues.tasks_below(self, count: Int) -> Int {
   if 0 <= count <= @queues.size { @queues[..count].sum(queue => queue.length) } else { 0 }
@@ -108,6 +113,9 @@ pub fn Queues.push(edit self, queue: QueueId, task: TaskId, now: Nanos) {
   claim never allocates
   claim @queue_of(task) == queue and @stamp(task).time == now and @differs_only_in(old self, task)
   claim @members[queue] == (old @members)[queue] + [task]
+  claim every other in 0..@queues.size {
+    other == queue or @members[other] == (old @members)[other]
+  }
 
   @links[task] = Link { queue: u32(queue), stamp: Stamp { ..@next_stamp, time: now } }
   @next_stamp = Stamp { ticket: @next_stamp.ticket + 1, time: now }
@@ -123,6 +131,9 @@ pub fn Queues.pop(edit self, queue: QueueId) -> TaskId {
   claim result == (old self).front(queue)
   claim @queue_of(result) is none and @differs_only_in(old self, result)
   claim @members[queue] == (old @members)[queue][1..]
+  claim every other in 0..@queues.size {
+    other == queue or @members[other] == (old @members)[other]
+  }
 
   task = @front(queue)
   @queues[queue].first = @links[task].next
@@ -130,4 +141,54 @@ pub fn Queues.pop(edit self, queue: QueueId) -> TaskId {
   @links[task].queue = none
   @members = proof_only(@members.with_item_at(queue, @members[queue][1..]))
   task
+}
+
+// Moves the first tasks of one queue to the back of another, and returns how many of them had
+// joined before a given time.
+pub fn Queues.move(
+  edit self,
+  from: QueueId,
+  to: QueueId,
+  count: Size,
+  now: Nanos,
+  count_before: Int,
+) -> Size {
+  require from != to, count <= @length(from), to < @queues.size
+  spec group = (old @members)[from][..count]
+  claim never allocates
+  claim @has_moved(old self, from, to, count)
+  claim result == group.count(task => (old @links)[task].stamp.time < count_before)
+
+  var found = 0
+  for moved in 0..count {
+    invariant @has_moved(old self, from, to, moved)
+    invariant found == group[..moved].count(task => (old @links)[task].stamp.time < count_before)
+
+    task = @pop(from)
+    found += Int(@stamp(task).time < count_before)
+    @push(to, task, now)
+  }
+
+  found
+}
+
+spec fn Queues.has_moved(self, before: Queues, from: Int, to: Int, count: Int) -> Bool {
+  @links.size == before.links.size
+    and @queues.size == before.queues.size
+    and 0 <= count <= before.tasks_in(from).size
+    and @tasks_in(from) == before.tasks_in(from)[count..]
+    and @tasks_in(to) == before.tasks_in(to) + before.tasks_in(from)[..count]
+    and (every other in 0..@queues.size {
+      other == from or other == to or @tasks_in(other) == before.tasks_in(other)
+    })
+    and (every task in 0..@links.size {
+      (@queue_of(task) == before.queue_of(task) and @links[task].stamp == before.links[task].stamp)
+        or (before.queue_of(task) == from and @queue_of(task) == to)
+    })
+    and every limit in 0..=@queues.size {
+      @tasks_below(limit)
+        == before.tasks_below(limit)
+          - (if from < limit { count } else { 0 })
+          + if to < limit { count } else { 0 }
+    }
 }

@@ -1,6 +1,6 @@
 type SmallQueueId = Int where 0 <= it < 3
 type SmallTaskId = TaskId where it < 6
-type Step = push(SmallQueueId, SmallTaskId) | pop(SmallQueueId)
+type Step = push(SmallQueueId, SmallTaskId) | pop(SmallQueueId) | move_all(SmallQueueId)
 
 test "the queues agree with plain lists" (steps: List<Step>) {
   var queues = Queues(6, 3), model = List.filled(3, List<(TaskId, Stamp)>()), pushes = 0
@@ -13,6 +13,15 @@ test "the queues agree with plain lists" (steps: List<Step>) {
       }
       :pop(queue) => if not model[queue].is_empty() {
         expect queues.pop(queue) == model[queue].remove(0).0
+      }
+      :move_all(from) => {
+        (to, group) = ((from + 1) % 3, replace(edit model[from], []))
+        expect queues.move(from, to, group.size, now, count_before: now - 2)
+          == group.count(((_, stamp)) => stamp.time < now - 2)
+        for (task, _) in group {
+          model[to].push((task, Stamp { ticket: pushes, time: now }))
+          pushes += 1
+        }
       }
     }
 

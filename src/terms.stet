@@ -46,8 +46,15 @@ spec fn Kernel.keeps_requests_except(self, before: Kernel, changed: TaskId?) -> 
 
 // Whether every other core is as it was.
 spec fn Kernel.keeps_cores_except(self, before: Kernel, changed: CoreId?) -> Bool {
-  @cores.size == before.cores.size
-    and every id, core in @cores { changed == id or core.running == before.cores[id].running }
+  @cores.size == before.cores.size and every id, core in @cores {
+    changed == id
+      or (core.running == before.cores[id].running and @cohort_of(id) == before.cohort_of(id))
+  }
+}
+
+// The tasks that a core has yet to finish, in the order that it runs them.
+spec fn Kernel.cohort_of(self, core: Int) -> [TaskId] {
+  @queues.tasks_in(@service.stages.size + core)
 }
 
 spec fn Kernel.is_in_cohort(self, task: Int, core: Int) -> Bool {
