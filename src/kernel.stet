@@ -25,15 +25,15 @@ type Progress { path: PathId = 0, step: Size = 0 }
 type Core { running: StageId? = none, sweep: Sweep = Sweep {} }
 
 pub type Kernel {
-  service: Service,
-  policy: Policy,
+  pub readonly service: Service,
+  pub readonly policy: Policy,
   queues: Queues,  // Each stage has the queue with its number, and after those, each core has one.
   requests: List<Progress>,
   cores: List<Core>,
   holders: List<CoreId?>,  // For each stage that's exclusive, the core that's running it.
   backlog: Size = 0,       // The tasks in all the stages' queues.
 }
-  claim @holders.size == @service.stages.size
+  claim @holders.size == @service.stages.size and @cores.size == @service.cores
   claim every id, core in @cores {
     if core.running is some(stage) {
       stage < @holders.size and (not @service.stages[stage].is_exclusive or @holders[stage] == id)
@@ -65,6 +65,7 @@ pub type Kernel {
 // All the memory that the kernel will ever use is allocated here.
 pub fn Kernel.new(take service: Service, policy: Policy, request_count: Size) -> Kernel {
   claim result.service == old service and result.policy == policy
+  claim result.queued_count() == 0 and every task: TaskId { not result.is_queued(task) }
 
   Kernel {
     queues: Queues(request_count, service.stages.size + service.cores),
@@ -80,7 +81,7 @@ pub fn Kernel.new(take service: Service, policy: Policy, request_count: Size) ->
 pub fn Kernel.admit(edit self, task: TaskId, path: PathId, now: Nanos) {
   claim never allocates
   claim @is_queued(task) and @route(task) == @service.paths[path].route and @visited(task) == []
-  claim @queues.stamp(task).time == now
+  claim @queues.stamp(task).time == now and @queued_count() == (old self).queued_count() + 1
   claim @keeps_requests_except(old self, task) and @keeps_cores_except(old self, none)
 
   @requests[task] = Progress { path }
@@ -93,6 +94,7 @@ pub fn Kernel.start_cohort(edit self, core: CoreId, now: Nanos) -> Cohort {
   require @running(core) is none
   claim never allocates
   claim @keeps_requests_except(old self, none) and @keeps_cores_except(old self, core)
+  claim @queued_count() == (old self).queued_count()
 
   // No cohort starts ahead of an overdue task, unless it holds one that's overdue and older.
   claim if @policy is :cohort and succeeds {
@@ -162,7 +164,8 @@ pub fn Kernel.finish_task(edit self, core: CoreId, now: Nanos) -> Finished {
   claim (old self).running(core) is some(ran)
     and @visited(result.task) == (old self).visited(result.task) + [ran]
   claim result.ends_request == (@visited(result.task) == @route(result.task))
-  claim @is_queued(result.task) == not result.ends_request
+  claim (old self).is_queued(result.task) and @is_queued(result.task) == not result.ends_request
+  claim @queued_count() == (old self).queued_count() - Int(result.ends_request)
   claim result.ends_request or @queues.stamp(result.task).time == now
   claim (old self).cohort_of(core) == [result.task] + @cohort_of(core)
   claim @running(core) == if @cohort_of(core).size == 0 { none } else { (old self).running(core) }

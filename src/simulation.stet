@@ -5,6 +5,8 @@ import ./kernel { Cohort, Kernel, Policy }
 import ./queues { TaskId }
 import ./service { CoreId, Lines, Nanos, PathId, Service, StageId }
 
+part simulation_terms
+
 pub data Arrival { time: Nanos, path: PathId }
 
 // A request's number is its position among the arrivals.
@@ -49,12 +51,9 @@ type Machine {
   now: Nanos = 0,
   outcome: Outcome,
 }
-
-spec fn Machine.knows_idle_cores(self) -> Bool {
-  every core: CoreId {
-    if @kernel.is_idle(core) { @free_cores.has(core) }
+  claim every method {
+    @kernel.policy == old @kernel.policy and @service == old @service and @arrivals == old @arrivals
   }
-}
 
 // Serves every request, and tells `observe` of each event as it happens. Within one nanosecond,
 // tasks finish, then requests arrive, and then cohorts start.
@@ -65,10 +64,14 @@ pub fn run(
   observe: fn(Nanos, Event),
 ) -> Outcome {
   require every i in 1..arrivals.size { arrivals[i - 1].time <= arrivals[i].time }
+  claim if succeeds { result.delays.count == arrivals.size }
 
   var machine = Machine(service, policy, arrivals)
   while machine.next_event_time() is some(time) {
-    invariant machine.knows_idle_cores()
+    invariant machine.is_consistent()
+    invariant machine.kernel.policy == policy
+      and machine.service == service
+      and machine.arrivals == arrivals
     invariant machine.free_cores.is_empty()
       or machine.kernel.is_held_up_until(machine.now, machine.retry_time)
 
@@ -78,11 +81,20 @@ pub fn run(
     machine.start_cohorts(observe)
   }
 
-  Outcome { ..take machine.outcome, end_time: machine.now }
+  prove machine.kernel.is_idle(0)
+  proof kernel.idle_kernel_is_empty(machine.kernel, machine.now)
+  machine.into_outcome()
+}
+
+fn Machine.into_outcome(take self) -> Outcome {
+  // When a run is over, every request has been admitted, and has ended.
+  proved require every task in 0..@arrivals.size { @has_ended(task) }
+
+  Outcome { ..take @outcome, end_time: @now }
 }
 
 fn Machine.new(service: Service, policy: Policy, arrivals: [Arrival]) -> Machine {
-  claim result.knows_idle_cores() and result.kernel.is_held_up_until(result.now, result.retry_time)
+  claim result.is_consistent() and result.kernel.is_held_up_until(result.now, result.retry_time)
 
   free_cores = List<CoreId>.filled_by(service.cores, i => service.cores - 1 - i)
   prove every core in 0..service.cores { free_cores[service.cores - 1 - core] == core }
@@ -119,9 +131,12 @@ fn Machine.advance_to(edit self, time: Nanos) {
 }
 
 fn Machine.finish_tasks(edit self, observe: fn(Nanos, Event)) {
-  claim if succeeds and (old self).knows_idle_cores() { @knows_idle_cores() }
+  proved require @is_consistent()
+  claim if succeeds { @is_consistent() }
 
   while @finishes.peek() is some(finish) and finish.time == @now {
+    invariant @is_consistent() and @kernel.policy == old @kernel.policy
+
     core = finish.core
     stage = @kernel.running(core) else panic("only a busy core has a finish time")
     finished = @kernel.finish_task(core, @now)
@@ -139,9 +154,12 @@ fn Machine.finish_tasks(edit self, observe: fn(Nanos, Event)) {
 }
 
 fn Machine.admit_requests(edit self, observe: fn(Nanos, Event)) {
-  claim if succeeds and (old self).knows_idle_cores() { @knows_idle_cores() }
+  proved require @is_consistent()
+  claim if succeeds { @is_consistent() }
 
   while @arrivals.get(@admitted) is some(arrival) and arrival.time == @now {
+    invariant @is_consistent() and @kernel.policy == old @kernel.policy
+
     task = TaskId(@admitted)
     @kernel.admit(task, arrival.path, @now)
     observe(@now, :arrived(task, arrival.path))
@@ -150,14 +168,15 @@ fn Machine.admit_requests(edit self, observe: fn(Nanos, Event)) {
 }
 
 fn Machine.start_cohorts(edit self, observe: fn(Nanos, Event)) {
-  claim if succeeds and (old self).knows_idle_cores() { @knows_idle_cores() }
+  proved require @is_consistent()
+  claim if succeeds { @is_consistent() }
   claim if succeeds {
     @free_cores.is_empty() or @kernel.is_held_up_until(@now, @retry_time)
   }
 
   @retry_time = none
   while @free_cores.last() is some(core) {
-    invariant if (old self).knows_idle_cores() { @knows_idle_cores() }
+    invariant @is_consistent() and @kernel.policy == old @kernel.policy
 
     cohort = @kernel.start_cohort(core, @now) catch refusal {
       @retry_time = refusal.retry_time

@@ -2,17 +2,20 @@
 part of kernel
 
 // Whether a task is waiting at a stage, or is in a core's cohort.
-spec fn Kernel.is_queued(self, task: Int) -> Bool { @queues.queue_of(task) is not none }
+pub spec fn Kernel.is_queued(self, task: Int) -> Bool { @queues.queue_of(task) is not none }
+
+// How many are.
+pub spec fn Kernel.queued_count(self) -> Int { @queues.tasks_below(@queues.queue_count()) }
 
 // The stages that a request's path declares.
-spec fn Kernel.route(self, task: Int) -> [StageId] {
+pub spec fn Kernel.route(self, task: Int) -> [StageId] {
   progress = @requests.get(task) else return []
   path = @service.paths.get(progress.path) else return []
   path.route
 }
 
 // The stages that a request has finished.
-spec fn Kernel.visited(self, task: Int) -> [StageId] {
+pub spec fn Kernel.visited(self, task: Int) -> [StageId] {
   progress = @requests.get(task) else return []
   @route(task).first_items(progress.step)
 }
@@ -103,6 +106,10 @@ pub spec fn Kernel.is_held_up_until(self, now: Nanos, until: Nanos?) -> Bool {
   }
 }
 
+pub spec fn Kernel.is_busy(self, core: Int) -> Bool {
+  0 <= core < @cores.size and @cores[core].running is not none
+}
+
 pub spec fn Kernel.is_idle(self, core: Int) -> Bool {
   0 <= core < @cores.size and @cores[core].running is none
 }
@@ -116,4 +123,13 @@ spec fn Kernel.is_oldest_overdue(self, found: StageId?, count: Int, now: Nanos) 
           and (stage == other or is_older(@oldest_stamp(stage), @oldest_stamp(other)))
       }
     }
+}
+
+// The rules can't hold a task up unless some core is busy, so no task is ever stranded.
+pub proof fn idle_kernel_is_empty(kernel: Kernel, now: Nanos) {
+  require kernel.is_held_up(now), every core: CoreId { not kernel.is_busy(core) }
+  claim every task: TaskId { not kernel.is_queued(task) }
+  claim kernel.queued_count() == 0
+
+  prove every queue in 0..kernel.queues.queue_count() { kernel.queues.tasks_in(queue).size == 0 }
 }

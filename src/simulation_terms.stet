@@ -1,0 +1,46 @@
+// The terms in which the plain simulation's claims are written. None of this is compiled.
+part of simulation
+
+spec fn Machine.knows_idle_cores(self) -> Bool {
+  every core: CoreId {
+    if @kernel.is_idle(core) { @free_cores.has(core) }
+  }
+}
+
+// A busy core's task will finish.
+spec fn Machine.knows_busy_cores(self) -> Bool {
+  every core: CoreId {
+    if @kernel.is_busy(core) {
+      any finish in @finishes.items() { finish.core == core }
+    }
+  }
+}
+
+// Whether a request has visited exactly the stages that its path declares, in order, and left.
+spec fn Machine.has_ended(self, task: Int) -> Bool {
+  not @kernel.is_queued(task)
+    and @is_on_its_path(task)
+    and @kernel.visited(task) == @kernel.route(task)
+}
+
+spec fn Machine.is_on_its_path(self, task: Int) -> Bool {
+  arrival = @arrivals.get(task) else return false
+  path = @service.paths.get(arrival.path) else return false
+  @kernel.route(task) == path.route
+}
+
+// Each request so far is in the kernel, or else has ended and has had its delay counted.
+spec fn Machine.accounts_for_requests(self) -> Bool {
+  @kernel.service == @service
+    and @admitted <= @arrivals.size
+    and @outcome.delays.count + @kernel.queued_count() == @admitted
+    and every task in 0..@admitted {
+      task <= u32.max_value()
+        and @is_on_its_path(task)
+        and (@kernel.is_queued(task) or @has_ended(task))
+    }
+}
+
+spec fn Machine.is_consistent(self) -> Bool {
+  @knows_idle_cores() and @knows_busy_cores() and @accounts_for_requests()
+}
