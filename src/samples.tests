@@ -1,5 +1,6 @@
 // Services for the other modules' tests.
 import random
+import ./fast/plan { most_cores, most_stages }
 import ./service { CacheModel, RequestPath, Service, Stage }
 import ./service_file
 import ./simulation { Arrival }
@@ -63,6 +64,33 @@ pub fn service_with_bottleneck(edit rng: random.Rng, longest_wait: Int) -> Servi
   })
 
   Service { ..service, cores: rng.between(2, 5), stages, paths }
+}
+
+// The sizes are those at which one of the fast simulation's machines gives way to the next.
+pub fn wide_service(edit rng: random.Rng) -> Service {
+  stage_count = rng.choice([2, 32, 33, 64, 65, 129, most_stages]) else panic("there's a choice")
+  (longest_work, longest_wait, exclusive_share) =
+    (rng.between(1, 300), 1 << rng.below(16), rng.float() / 3.0)
+  stages = List.filled_by(stage_count, id => Stage {
+    name: "stage{id}",
+    code_lines: rng.below(8),
+    work: rng.between(1, longest_work),
+    wait_limit: rng.below(longest_wait),
+    is_exclusive: rng.chance(exclusive_share),
+  })
+
+  paths = List.filled_by(rng.between(1, 12), id => RequestPath {
+    name: "path{id}",
+    weight: 1,
+    route: List.filled_by(
+      rng.between(1, 4),
+      _ => min(rng.below(stage_count * 9 / 8), stage_count - 1),
+    ),
+  })
+
+  cores = rng.choice([1, 2, 10, 11, 34, 35, most_cores]) else panic("there's a choice")
+  max_cohort = rng.choice([1, 3, 64, 255, 256, 1 << 30]) else panic("there's a choice")
+  Service { cache: random_service(edit rng).cache, cores, max_cohort, stages, paths }
 }
 
 // Times are a few nanoseconds apart, so that many events coincide.

@@ -59,6 +59,10 @@ pub fn compare(
   seed: Int,
   chunk_size: Count = 16_384,
 ) -> List<Summary> {
+  // The fast simulation, however it's driven here, changes no figure and refuses no more runs.
+  spec plain = plain_compare(service, rates, requests, seed)
+  tested claim if succeeds { plain succeeds and result == plain } else { plain fails TooLong {} }
+
   study = Study { service, requests, chunk_size }
   finished = parallel.work_through(
     Agenda(study, rates, seed),
@@ -78,6 +82,12 @@ pub fn compare(
   }
 
   summaries
+}
+
+fn plain_compare(service: Service, rates: [Rate], requests: Count, seed: Int) -> List<Summary> {
+  rates.flat_map(
+    rate => Policy.all.map(policy => plain_summary(service, policy, rate, requests, seed))
+  )
 }
 
 // This needs memory for every request, so only one runs at a time.

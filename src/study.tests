@@ -1,12 +1,6 @@
 import random
-import ./samples { four_stages, random_service, service_with_bottleneck }
+import ./samples { four_stages, random_service, service_with_bottleneck, wide_service }
 import ./simulation { TooLong }
-
-fn plain_compare(service: Service, rates: [Rate], requests: Count, seed: Int) -> List<Summary> {
-  rates.flat_map(
-    rate => Policy.all.map(policy => plain_summary(service, policy, rate, requests, seed))
-  )
-}
 
 fn random_rates(edit rng: random.Rng, service: Service) -> List<Rate> {
   List.filled_by(rng.between(1, 12), _ => Rate((0.1 + 2.0 * rng.float()) * service.ideal_rate()))
@@ -18,6 +12,25 @@ test "a study has the plain simulation's figures, however it's cut into chunks" 
   (rates, requests) = (random_rates(edit rng, service), rng.between(1, 60))
   expect compare(service, rates, requests, seed, chunk_size: rng.between(1, 20))
     == plain_compare(service, rates, requests, seed)
+}
+
+// Each run is made in several pieces, and all but the first few reuse an earlier one's queues.
+test "so does a study of a wide service, with backlogs of several blocks" (seed: Int) {
+  var rng = random.new(seed)
+  service = wide_service(edit rng)
+  rates = List.filled_by(2, _ => Rate(0.1 * F64(1 << rng.below(10)) * service.ideal_rate()))
+  requests = rng.between(1, 900)
+  expect compare(service, rates, requests, seed, chunk_size: rng.between(200, 600))
+    == plain_compare(service, rates, requests, seed)
+}
+
+// A study that left every run to the plain simulation would have the right figures too.
+test "a study makes the runs that fit on the fast simulation" {
+  service = four_stages(each(1, 11, 256))
+  study = Study { service, requests: 20, chunk_size: 7 }
+  var agenda = Agenda(study, [1e6, 1e9], 1)
+  while agenda.take_job() is some(job) { agenda.add(study.perform(job)) }
+  expect agenda.rows.all(row => row is not none)
 }
 
 // Works out a row from the events that `--trace` prints, and nothing else that the run returns.

@@ -1,10 +1,10 @@
 // One run of the fast simulation, on the smallest machine that the service fits.
 import ../kernel { Policy }
-import ../service { Count, Service }
-import ../simulation { Arrival, Outcome, TooLong }
+import ../service { Service }
+import ../simulation { Arrival, Outcome }
 import ./caches
 import ./cohorts { Cohorts }
-import ./machine { Machine, OutOfRange, Scheduler }
+import ./machine { Machine, Scheduler }
 import ./plan { Plan }
 import ./queues { Queues }
 import ./round_robin { RoundRobin }
@@ -88,28 +88,4 @@ pub fn Run.finish(take self, service: Service) -> (Outcome, Queues) {
     :medium_cohort(machine) => (take machine.value).finish(service)
     :large_cohort(machine) => (take machine.value).finish(service)
   }
-}
-
-// Makes a whole run as a study does, with its requests in chunks, so that a claim can say what it
-// comes to. Returns none if the run is beyond the fast simulation.
-pub fn outcome_of(
-  service: Service,
-  policy: Policy,
-  arrivals: [Arrival],
-  chunk_size: Count = 1000,
-) -> Outcome? {
-  require every i in 1..arrivals.size { arrivals[i - 1].time <= arrivals[i].time }
-  require every arrival in arrivals { arrival.path < service.paths.size }
-  tested claim result is none or result == plain_outcome(service, policy, arrivals)
-
-  var run = try Run.of(service, policy, arrivals.size)
-  for chunk in arrivals.chunks(chunk_size) {
-    run.admit(chunk) catch OutOfRange {} { return none }
-  }
-
-  run.finish(service).0
-}
-
-fn plain_outcome(service: Service, policy: Policy, arrivals: [Arrival]) -> Outcome? {
-  simulation.run(service, policy, arrivals, (_, _) => {}) catch TooLong {} { none }
 }

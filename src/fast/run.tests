@@ -1,14 +1,41 @@
 // These compare the fast simulation with the plain one, whose kernel is proved.
 import random
-import ../samples { four_stages, random_arrivals, random_service, service_with_bottleneck }
-import ../service { RequestPath, Stage }
+import ../samples {
+  four_stages, random_arrivals, random_service, service_with_bottleneck, wide_service,
+}
+import ../service { Count }
 import ../service_file
-import ../simulation
+import ../simulation { TooLong }
 import ../traffic
 import ./cohorts { long_length }
-import ./plan { horizon, ticks_per_nano, most_cores, most_stages }
+import ./machine { OutOfRange }
+import ./plan { horizon, ticks_per_nano, most_cores }
 
 const examples = embed "../../examples/"
+
+// Makes a whole run of any arrivals, which a study can't be given. Returns none if the run is
+// beyond the fast simulation.
+fn outcome_of(
+  service: Service,
+  policy: Policy,
+  arrivals: [Arrival],
+  chunk_size: Count = 1000,
+) -> Outcome? {
+  require every i in 1..arrivals.size { arrivals[i - 1].time <= arrivals[i].time }
+  require every arrival in arrivals { arrival.path < service.paths.size }
+  tested claim result is none or result == plain_outcome(service, policy, arrivals)
+
+  var run = try Run.of(service, policy, arrivals.size)
+  for chunk in arrivals.chunks(chunk_size) {
+    run.admit(chunk) catch OutOfRange {} { return none }
+  }
+
+  run.finish(service).0
+}
+
+fn plain_outcome(service: Service, policy: Policy, arrivals: [Arrival]) -> Outcome? {
+  simulation.run(service, policy, arrivals, (_, _) => {}) catch TooLong {} { none }
+}
 
 fn check_same_outcome(service: Service, arrivals: [Arrival]) {
   for policy in Policy.all {
@@ -41,33 +68,6 @@ test "so do those whose cores often wait for an exclusive stage" (seed: Int) {
   var rng = random.new(seed)
   service = service_with_bottleneck(edit rng, longest_wait: 100)
   check_same_outcome(service, random_arrivals(edit rng, service))
-}
-
-// The sizes are those at which one machine gives way to the next.
-fn wide_service(edit rng: random.Rng) -> Service {
-  stage_count = rng.choice([2, 32, 33, 64, 65, 129, most_stages]) else panic("there's a choice")
-  (longest_work, longest_wait, exclusive_share) =
-    (rng.between(1, 300), 1 << rng.below(16), rng.float() / 3.0)
-  stages = List.filled_by(stage_count, id => Stage {
-    name: "stage{id}",
-    code_lines: rng.below(8),
-    work: rng.between(1, longest_work),
-    wait_limit: rng.below(longest_wait),
-    is_exclusive: rng.chance(exclusive_share),
-  })
-
-  paths = List.filled_by(rng.between(1, 12), id => RequestPath {
-    name: "path{id}",
-    weight: 1,
-    route: List.filled_by(
-      rng.between(1, 4),
-      _ => min(rng.below(stage_count * 9 / 8), stage_count - 1),
-    ),
-  })
-
-  cores = rng.choice([1, 2, 10, 11, 34, 35, most_cores]) else panic("there's a choice")
-  max_cohort = rng.choice([1, 3, 64, 255, 256, 1 << 30]) else panic("there's a choice")
-  Service { cache: random_service(edit rng).cache, cores, max_cohort, stages, paths }
 }
 
 test "so do wide ones, with backlogs of several blocks" (seed: Int) {
