@@ -15,13 +15,94 @@ pub type Timeline<n> {
   pub readonly first: Int = never_due,
   pub readonly second: Int = never_due,
   rows: [Row; n],
+  pub readonly times: ProofOnly<List<Int>> = proof_only([]),  // All of them, from first to last.
+}
+  claim @times.size <= 2 + lanes * n
+  claim every time in @times { 0 <= time < never_due }
+  claim every j in 0..@times.size {
+    every i in 0..j { @times[i] < @times[j] }
+  }
+  claim @first == time_at(@times, 0) and @second == time_at(@times, 1)
+  claim holds_times(@rows, @times, 0, n)
+
+pub spec fn time_at(times: [Int], at: Int) -> Int {
+  if 0 <= at < times.size { times[at] } else { never_due }
 }
 
-pub fn Timeline.new<n>() -> Timeline<n> { Timeline { rows: [[never_due; lanes]; n] } }
+// Whether these are the times from before, and one more.
+pub spec fn is_one_more(times: [Int], before: [Int], due: Int) -> Bool {
+  times.size == before.size + 1
+    and time_at(times, 0) == min(time_at(before, 0), due)
+    and times.has(due)
+    and (every time in before { times.has(time) })
+    and every time in times { time == due or before.has(time) }
+}
+
+// Whether some of the rows have their share of these times.
+spec fn holds_times(rows: [Row], times: [Int], from: Int, to: Int) -> Bool {
+  0 <= from and to <= rows.size and every at in from..to {
+    every k in 0..lanes { rows[at][k] == time_at(times, 2 + lanes * at + k) }
+  }
+}
+
+// Where a new time belongs among some that are in order.
+spec fn place_for(times: [Int], due: Int) -> Int {
+  claim 0 <= result <= times.size
+
+  times.find_where(time => time > due) else times.size
+}
+
+spec fn with_time(times: [Int], due: Int) -> [Int] {
+  opaque
+
+  claim result.size == times.size + 1
+
+  times[..place_for(times, due)] + [due] + times[place_for(times, due)..]
+}
+
+// Adding a time keeps the order, and each place's new time follows from its own and the one before.
+proof fn adding_a_time(times: [Int], due: Int) {
+  require 0 <= due < never_due, every time in times { 0 <= time < never_due and time != due }
+  require every j in 0..times.size {
+    every i in 0..j { times[i] < times[j] }
+  }
+
+  spec after = with_time(times, due)
+  claim every j in 0..after.size {
+    every i in 0..j { after[i] < after[j] }
+  }
+
+  claim every time in after { time == due or times.has(time) }
+  claim after.has(due) and every time in times { after.has(time) }
+  claim time_at(after, 0) == min(time_at(times, 0), due)
+  claim every at: Int {
+    if at > 0 {
+      time_at(after, at) == min(time_at(times, at), max(time_at(times, at - 1), due))
+    }
+  }
+
+  unfold with_time(times, due)
+  place = place_for(times, due)
+  prove after[place] == due
+  prove every i in 0..times.size {
+    after[if i < place { i } else { i + 1 }] == times[i]
+  }
+}
+
+pub fn Timeline.new<n>() -> Timeline<n> {
+  claim result.times == []
+
+  Timeline { rows: [[never_due; lanes]; n] }
+}
 
 pub fn capacity(row_count: Int) -> Int { 2 + lanes * row_count }
 
 pub inline fn Timeline.insert<n>(edit self, due: Int) {
+  proved require 0 <= due < never_due, not @times.has(due), @times.size < 2 + lanes * n
+  claim is_one_more(@times, old @times, due)
+
+  proof adding_a_time(@times, due)
+  spec after = with_time(@times, due)
   later = max(@first, due)
   latest = max(@second, later)
   @first = min(@first, due)
@@ -29,43 +110,68 @@ pub inline fn Timeline.insert<n>(edit self, due: Int) {
 
   var before = [0; lanes]
   for at in 0..n {
+    invariant holds_times(@rows, after, 0, at) and holds_times(@rows, old @times, at, n)
+    invariant before[lanes - 1] == if at == 0 { 0 } else { time_at(old @times, 1 + lanes * at) }
+
     row = @rows[at]
     var merged = shift_up(before, row)
     for k in 0..lanes { merged[k] = min(row[k], max(merged[k], latest)) }
     @rows[at] = merged
     before = row
   }
+
+  @times = proof_only(after)
 }
 
 pub inline fn Timeline.remove_first<n>(edit self) {
+  proved require @times.size > 0
+  claim @times == (old @times)[1..]
+
+  spec after = @times[1..]
   @first = @second
   @second = @rows[0][0]
-  for at in 0..n { @rows[at] = @shifted_down(at) }
+  for at in 0..n {
+    invariant holds_times(@rows, after, 0, at) and holds_times(@rows, old @times, at, n)
+
+    @rows[at] = shifted_down(@rows, at)
+  }
+
+  @times = proof_only(after)
 }
 
 pub inline fn Timeline.replace_first<n>(edit self, due: Int) {
+  proved require @times.size > 0, 0 <= due < never_due, not @times[1..].has(due)
+  claim is_one_more(@times, (old @times)[1..], due)
+
+  proof adding_a_time(@times[1..], due)
+  spec after = with_time(@times[1..], due)
+
   // This is a branch and not a `min`, so that the processor can start on the next event before it
   // knows how long this task will take.
   if due < @second {
-    @first = due
+    (@first, @times) = (due, proof_only(after))
     return
   }
 
   @first = @second
   @second = min(due, @rows[0][0])
   for at in 0..n {
+    invariant holds_times(@rows, after, 0, at) and holds_times(@rows, old @times, at, n)
+
     row = @rows[at]
-    var merged = @shifted_down(at)
+    var merged = shifted_down(@rows, at)
     for k in 0..lanes { merged[k] = min(merged[k], max(row[k], due)) }
     @rows[at] = merged
   }
+
+  @times = proof_only(after)
 }
 
 // Returns what a row would hold if every time moved one place towards the front.
-inline fn Timeline.shifted_down<n>(self, at: Int) -> Row {
-  row = @rows[at]
+inline fn shifted_down<n>(rows: [Row; n], at: Int) -> Row {
+  row = rows[at]
   var next = [never_due; lanes], shifted = [0; lanes]
-  if at + 1 < n { next = @rows[at + 1] }
+  if at + 1 < n { next = rows[at + 1] }
   for k in 0..lanes {
     shifted[k] = if k < lanes - 1 { row[(k + 1) % lanes] } else { next[0] }
   }
