@@ -232,31 +232,26 @@ inline fn Cohorts.full_stages<n>(self, full_size: Int) -> StageSet<n> {
 
 // Returns the exit if no task is overdue, and then notes how soon one could be.
 inline fn Cohorts.oldest_overdue_stage<n>(edit self, plan: Plan, queues: Queues, now: Ticks) -> u8 {
-  var oldest = exit, oldest_stamp = Int.max_value(), soonest = now + @shortest_limit
-  @waiting.each_stage(stage => {
+  // An overdue task's stamp is before now, so it ranks ahead of any other task's deadline.
+  (stage, rank) = @waiting.least((exit, now + @shortest_limit), stage => {
     stamp = queues.front(stage).stamp
     deadline = stamp + plan.wait_limit[stage]
-    if now <= deadline {
-      soonest = min(soonest, deadline)
-    } else if stamp < oldest_stamp {
-      (oldest, oldest_stamp) = (stage, stamp)
-    }
+    if now > deadline { stamp } else { deadline }
   })
 
-  if oldest == exit { @quiet_until = soonest }
-  oldest
+  if rank < now { return stage }
+  @quiet_until = rank
+  exit
 }
 
 // Returns the first time at which a task that's older than all of this stage's is overdue. No task
 // that's queued later can change that.
 inline fn Cohorts.next_overdue_ahead_of<n>(self, plan: Plan, queues: Queues, stage: u8) -> Ticks {
   own_stamp = queues.front(stage).stamp
-  var soonest = never_due
-  @waiting.each_stage(other => {
+  (_, soonest) = @waiting.least((exit, never_due), other => {
     stamp = queues.front(other).stamp
-    if stamp < own_stamp {
-      soonest = min(soonest, first_tick(stamp) + plan.wait_limit[other] + ticks_per_nano)
-    }
+    if stamp >= own_stamp { return never_due }
+    first_tick(stamp) + plan.wait_limit[other] + ticks_per_nano
   })
 
   soonest
