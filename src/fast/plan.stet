@@ -2,7 +2,7 @@
 //
 // That keeps time in *ticks*, 4,096 to a nanosecond. Events only happen at whole nanoseconds, which
 // leaves the low bits of a time free for a small number.
-import ../service { Nanos, Service }
+import ../service { Nanos, Service, Stage, StageId }
 
 pub type Ticks = Int
 
@@ -28,6 +28,7 @@ pub data Plan {
   stage_at: [u8; ticks_per_nano] = [exit; ticks_per_nano],
 
   // These are for each stage.
+  stage_count: u8,
   cold_time: [Ticks; 256] = [0; 256],  // What a task takes with none of its code in the cache.
   warm_time: [Ticks; 256] = [0; 256],  // What it takes straight after another at the same stage.
   wait_limit: [Ticks; 256] = [0; 256],
@@ -39,8 +40,56 @@ pub data Plan {
   slowest_path: Ticks,  // What it takes with nothing in the cache.
 }
 
+// Whether a time is a whole number of nanoseconds.
+pub spec fn is_whole(time: Int) -> Bool { time % ticks_per_nano == 0 }
+
+// Whether each step is at a stage or the exit, and each task takes a nanosecond or more.
+pub spec fn Plan.is_valid(self) -> Bool {
+  @stage_count <= most_stages
+    and @miss_time >= 0
+    and is_whole(@miss_time)
+    and (every stage in @stage_at { stage == exit or stage < @stage_count })
+    and (every step in @first_steps { step < ticks_per_nano })
+    and every stage in 0..@stage_count { @has_valid_times(stage) }
+}
+
+spec fn Plan.has_valid_times(self, stage: Int) -> Bool {
+  0 <= stage < 256
+    and is_whole(@cold_time[stage])
+    and is_whole(@warm_time[stage])
+    and is_whole(@wait_limit[stage])
+    and @wait_limit[stage] >= 0
+    and @warm_time[stage] > 0
+    and @warm_time[stage] == @cold_time[stage] - @kept_lines[stage] * @miss_time
+}
+
+// Whether the tables have the service's exclusive stages, waiting limits and paths.
+pub spec fn Plan.describes(self, service: Service) -> Bool {
+  @stage_count == service.stages.size
+    and service.cores <= most_cores
+    and (every id, stage in service.stages { @has_stage(id, stage) })
+    and @first_steps.size == service.paths.size
+    and every id, path in service.paths { has_route(@stage_at, @first_steps[id], path.route) }
+}
+
+spec fn Plan.has_stage(self, id: Int, stage: Stage) -> Bool {
+  0 <= id < 256
+    and @is_exclusive[id] == stage.is_exclusive
+    and @wait_limit[id] == ticks_per_nano * min(stage.wait_limit, 2 * horizon)
+}
+
+// Whether the steps from this one on are at a route's stages, and then at the exit.
+spec fn has_route(stage_at: [u8], first_step: Int, route: [StageId]) -> Bool {
+  0 <= first_step
+    and first_step + route.size < stage_at.size
+    and stage_at[first_step + route.size] == exit
+    and every at, stage in route { stage_at[first_step + at] == stage }
+}
+
 // Returns none if the service doesn't fit the tables, or so many requests might not fit the clock.
 pub fn Plan.of(service: Service, request_count: Size) -> Plan? {
+  claim if result is some(plan) { plan.is_valid() and plan.describes(service) }
+
   step_count = service.paths.sum(path => path.route.size + 1)
   if service.cores > most_cores or service.stages.size > most_stages { return none }
   if step_count > ticks_per_nano { return none }
@@ -52,12 +101,17 @@ pub fn Plan.of(service: Service, request_count: Size) -> Plan? {
   if slowest_path * max(request_count, 1) > horizon { return none }
 
   var plan = Plan {
+    stage_count: u8(service.stages.size),
     cache_lines: try u16.of(service.cache.lines),
     miss_time: to_ticks(miss_time),
     slowest_path: to_ticks(Int(slowest_path)),
   }
 
   for id, stage in service.stages {
+    invariant every done in 0..id {
+      plan.has_valid_times(done) and plan.has_stage(done, service.stages[done])
+    }
+
     plan.kept_lines[id] = u16(min(stage.code_lines, plan.cache_lines))
     plan.cold_time[id] = to_ticks(Int(cold_times[id]))
     plan.warm_time[id] = plan.cold_time[id] - plan.kept_lines[id] * plan.miss_time
@@ -66,7 +120,18 @@ pub fn Plan.of(service: Service, request_count: Size) -> Plan? {
   }
 
   var first_step = 0
-  for path in service.paths {
+  for id, path in service.paths {
+    invariant first_step == service.paths[..id].sum(done => done.route.size + 1)
+    invariant plan.first_steps.size == id
+    invariant every step, stage in plan.stage_at {
+      stage == exit or (step < first_step and stage < plan.stage_count)
+    }
+
+    invariant every done, step in plan.first_steps {
+      step + service.paths[done].route.size < first_step
+        and has_route(plan.stage_at, step, service.paths[done].route)
+    }
+
     plan.first_steps.push(u16(first_step))
     for at, stage in path.route { plan.stage_at[first_step + at] = u8(stage) }
     first_step += path.route.size + 1  // One more step is left for the exit.
@@ -76,6 +141,8 @@ pub fn Plan.of(service: Service, request_count: Size) -> Plan? {
 }
 
 pub inline fn Plan.stage_of(self, request: Request) -> u8 {
+  claim result == @stage_at[request.floor_mod(ticks_per_nano)]
+
   @stage_at[request & (ticks_per_nano - 1)]
 }
 
