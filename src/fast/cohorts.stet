@@ -3,7 +3,7 @@
 import ../service { Count, Service }
 import ./machine { Scheduler }
 import ./plan { Plan, Request, Ticks, exit, first_tick, most_cores, ticks_per_nano }
-import ./queues { Cursor, Queues, Task }
+import ./queues { Queues, Task }
 import ./stage_set { StageSet }
 import ./timeline { never_due }
 
@@ -27,9 +27,8 @@ pub type Cohorts<n> {
   waiting: StageSet<n>,  // The stages that have tasks.
   locked: StageSet<n>,
 
-  // For each core, the tasks of its cohort that are still to start, and its sweep.
-  next_tasks: [Cursor; most_cores] = [0; most_cores],
-  tasks_left: [Int; most_cores] = [0; most_cores],
+  // Each core's sweep. The tasks of its cohort that are still to start are the group with its
+  // number.
   sweep_stages: [u8; most_cores] = [0; most_cores],
   is_forward: [Bool; most_cores] = [true; most_cores],
 
@@ -77,10 +76,7 @@ pub Cohorts<n> is Scheduler {
   }
 
   inline fn continue_cohort(edit self, edit queues: Queues, core: u8, ran: u8) -> Request? {
-    if @tasks_left[core] > 0 {
-      return @read_task(edit queues, core, @next_tasks[core], @tasks_left[core])
-    }
-
+    if queues.has_unread(core) { return queues.read_next(core) }
     @locked = @locked.difference(@itself[ran])
     none
   }
@@ -124,8 +120,8 @@ pub Cohorts<n> is Scheduler {
     @backlog -= size
     @locked = @locked.union(@lock_of[stage])
     @cohort_count += 1
-    first = queues.detach(stage, size)
-    (@read_task(edit queues, core, first, size), stage)
+    queues.detach(stage, size, core)
+    (queues.read_next(core), stage)
   }
 
   inline fn retry_time(self) -> Ticks { @blocked_until }
@@ -133,12 +129,12 @@ pub Cohorts<n> is Scheduler {
   inline fn go_straight_on(
     edit self,
     _plan: Plan,
-    _queues: Queues,
+    queues: Queues,
     core: u8,
     ran: u8,
     next: u8,
   ) -> Bool {
-    if @backlog > 0 or @itself[next].difference(@locked).is_empty() or @tasks_left[core] > 0 {
+    if @backlog > 0 or @itself[next].difference(@locked).is_empty() or queues.has_unread(core) {
       return false
     }
 
@@ -159,19 +155,6 @@ pub Cohorts<n> is Scheduler {
 // multiplying by 2^63 / cores, whose error is far too small to change the answer.
 inline fn Cohorts.full_size<n>(self) -> Int {
   min(Int(u64(2 * @backlog - 2).mul_high(@per_core)) + 1, @max_cohort)
-}
-
-inline fn Cohorts.read_task<n>(
-  edit self,
-  edit queues: Queues,
-  core: u8,
-  at: Cursor,
-  left: Int,
-) -> Request {
-  (request, next) = queues.read_at(at)
-  @next_tasks[core] = next
-  @tasks_left[core] = left - 1
-  request
 }
 
 inline fn Cohorts.is_locked<n>(self, stage: u8) -> Bool {

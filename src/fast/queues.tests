@@ -29,8 +29,8 @@ test "popped queues agree with plain ones" (seed: Int) {
 
 test "a detached group keeps its tasks, while later ones come and go" (seed: Int) {
   var rng = random.new(seed), queues = Queues(20 * 3 * block_size), pushes = 0, detached = 0
-  var groups = List<(Cursor, Int, Int)>()  // The next task's position and number, and the end.
-  for _ in 0..20 {
+  var groups = List<(GroupId, Int, Int)>()  // Each has the number of its next task, and its end.
+  for step in 0..20 {
     for _ in 0..any_count(edit rng) {
       queues.push(0, numbered(pushes))
       pushes += 1
@@ -39,18 +39,19 @@ test "a detached group keeps its tasks, while later ones come and go" (seed: Int
     count = min(any_count(edit rng), pushes - detached)
     older = rng.between(0, count + 1)
     expect queues.count_before(0, count, detached + older) == min(older, count)
-    groups.push((queues.detach(0, count), detached, detached + count))
+    queues.detach(0, count, GroupId(step))
+    groups.push((GroupId(step), detached, detached + count))
     detached += count
     expect queues.is_empty(0) == (detached == pushes)
 
-    var (at, number, end) = groups.swap_remove(rng.below(groups.size))
+    var (group, number, end) = groups.swap_remove(rng.below(groups.size))
     for _ in 0..min(any_count(edit rng), end - number) {
-      (request, next) = queues.read_at(at)
-      expect request == -number
-      (at, number) = (next, number + 1)
+      expect queues.read_next(group) == -number
+      number += 1
     }
 
-    groups.push((at, number, end))
+    expect queues.has_unread(group) == (number < end)
+    groups.push((group, number, end))
   }
 }
 
@@ -59,7 +60,8 @@ test "blocks are used again, so a short backlog touches few of them" {
   for number in 0..20 * block_size {
     queues.push(0, numbered(number))
     queues.push(1, queues.pop(0))
-    expect queues.read_at(queues.detach(1, 1)).0 == -number
+    queues.detach(1, 1, 0)
+    expect queues.read_next(0) == -number
   }
 
   expect queues.pool.used <= queue_count + 2
@@ -69,8 +71,8 @@ test "cleared queues are as good as new, even if a block was partly read" {
   var queues = Queues(2 * block_size)
   for _ in 0..2 {
     for number in 0..block_size + 5 { queues.push(0, numbered(number)) }
-    var at = queues.detach(0, block_size + 3)
-    for _ in 0..block_size + 3 { at = queues.read_at(at).1 }
+    queues.detach(0, block_size + 3, 0)
+    for _ in 0..block_size + 3 { _ = queues.read_next(0) }
     queues.clear()
     expect queues.pool.blocks == Queues(2 * block_size).pool.blocks
     expect queues.is_empty(0) and queues.pool.used == queue_count and queues.pool.free_count == 0
