@@ -8,35 +8,11 @@ import ../service { Service }
 import ../simulation { Arrival, Outcome }
 import ./caches { Caches }
 import ./plan {
-  Plan, Request, Ticks, exit, first_tick, horizon, last_tick, most_cores, to_nanos, to_ticks,
+  Plan, Request, Ticks, first_tick, horizon, last_tick, most_cores, to_nanos, to_ticks,
 }
 import ./queues { Queues, Task }
+import ./scheduler { Scheduler }
 import ./timeline { Timeline }
-
-pub trait Scheduler {
-  // Queues a task at a stage, or a request that has ended at the exit.
-  enqueue(edit self, edit queues: Queues, stage: u8, task: Task)
-
-  // Returns the next task of a core's cohort, or else frees the stage that the core `ran`.
-  continue_cohort(edit self, edit queues: Queues, core: u8, ran: u8) -> Request?
-
-  // Gives a free core its next cohort, and returns its first task and its stage.
-  start_cohort(edit self, plan: Plan, edit queues: Queues, core: u8, now: Ticks) -> (Request, u8)?
-
-  // When to offer work again to a core that was refused, if no task has finished and no request has
-  // arrived by then. It's `never_due` if only those could make a difference.
-  retry_time(self) -> Ticks
-
-  // A short cut for a light load. It does the work of those three, if they'd only send the core on
-  // to its request's `next` stage, and leave nothing for another core. Otherwise it returns false.
-  go_straight_on(edit self, plan: Plan, queues: Queues, core: u8, ran: u8, next: u8) -> Bool
-
-  // Called now and then, to shrink a long backlog.
-  pack(self, edit queues: Queues, now: Ticks)
-
-  cohorts(self, tasks: Int) -> Int
-  overdue_tasks(self) -> Int
-}
 
 // A request came too late for the clock, or too many came in one nanosecond for the stamps.
 pub data OutOfRange {}
@@ -71,13 +47,14 @@ pub type Machine<S, c, s> {
   delays: Delays,
 }
 
-// The queues are empty, and have room for every request.
+// The queues have room for every request.
 pub fn Machine.new<S: Scheduler, c, s>(
   service: Service,
   take plan: Plan,
   take scheduler: S,
   take queues: Queues,
 ) -> Machine<S, c, s> {
+  scheduler.clear(edit queues)
   var free_cores = [u8(0); most_cores]
   for at in 0..service.cores { free_cores[at] = u8(service.cores - 1 - at) }
   Machine {
@@ -137,13 +114,11 @@ pub fn Machine.finish<S: Scheduler, c, s>(take self, service: Service) -> (Outco
     reload_time: to_nanos(@busy_time) - work_time,
   }
 
-  @queues.clear()
   (outcome, take @queues)
 }
 
 fn Machine.tidy<S: Scheduler, c, s>(edit self) {
-  while not @queues.is_empty(exit) {
-    ended = @queues.pop(exit)
+  while @scheduler.take_ended(edit @queues) is some(ended) {
     @delays.add(to_nanos(ended.stamp) - to_nanos(ended.request))
     @end_time = ended.stamp
   }

@@ -53,7 +53,7 @@ pub spec fn Plan.is_valid(self) -> Bool {
     and every stage in 0..@stage_count { @has_valid_times(stage) }
 }
 
-spec fn Plan.has_valid_times(self, stage: Int) -> Bool {
+pub spec fn Plan.has_valid_times(self, stage: Int) -> Bool {
   0 <= stage < 256
     and is_whole(@cold_time[stage])
     and is_whole(@warm_time[stage])
@@ -140,8 +140,17 @@ pub fn Plan.of(service: Service, request_count: Size) -> Plan? {
   plan
 }
 
+// The stage that a request is to visit next, or the exit.
+pub spec fn Plan.stage_for(self, request: Int) -> u8 {
+  opaque
+
+  claim if @is_valid() { result == exit or result < @stage_count }
+
+  @stage_at[request.floor_mod(ticks_per_nano)]
+}
+
 pub inline fn Plan.stage_of(self, request: Request) -> u8 {
-  claim result == @stage_at[request.floor_mod(ticks_per_nano)]
+  claim result == @stage_for(request)
 
   @stage_at[request & (ticks_per_nano - 1)]
 }

@@ -4,10 +4,11 @@ import ../service { Service }
 import ../simulation { Arrival, Outcome }
 import ./caches
 import ./cohorts { Cohorts }
-import ./machine { Machine, Scheduler }
+import ./machine { Machine }
 import ./plan { Plan }
 import ./queues { Queues }
 import ./round_robin { RoundRobin }
+import ./scheduler { Scheduler }
 import ./timeline
 
 type MachineSize = small | medium | large
