@@ -18,6 +18,8 @@ pub fn stage_capacity(row_count: Int) -> Int { lanes * row_count }
 // Runs a stage's code once, and returns how many of its lines were in the cache. `kept` is the size
 // of its code, or the capacity if that's less.
 pub inline fn Caches.run<n>(edit self, core: u8, stage: u8, kept: u16) -> u16 {
+  claim result <= kept
+
   edit rows = @rooms[core]
   room = rows[Int(stage / lanes)][Int(stage % lanes)]
 

@@ -58,13 +58,11 @@ spec fn Cohorts.knows_quiet_time<n>(self, queues: Queues) -> Bool {
   @quiet_until <= @last_tick + @shortest_limit and is_quiet(@given_plan, queues, @quiet_until)
 }
 
-spec fn last_nano_before(time: Int) -> Int { time - 1 - (time - 1).floor_mod(ticks_per_nano) }
-
 // Whether no task that's older than this one is overdue in any nanosecond before a given time.
 spec fn is_oldest_until(plan: Plan, queues: Queues, own: Task, until: Int) -> Bool {
   every stage in 0..exit {
     every task in queues.members[stage] {
-      if task.stamp < own.stamp { not is_overdue(plan, task, last_nano_before(until)) }
+      if task.stamp < own.stamp { not is_overdue(plan, task, start_of_nano(until - 1)) }
     }
   }
 }
@@ -72,7 +70,7 @@ spec fn is_oldest_until(plan: Plan, queues: Queues, own: Task, until: Int) -> Bo
 spec fn Cohorts.knows_blocker<n>(self, queues: Queues) -> Bool {
   if @blocker == exit { return @blocked_until == never_due }
   blocker = queues.members[@blocker].first() else return false
-  is_overdue(@given_plan, blocker, last_nano_before(@last_tick + 1))
+  is_overdue(@given_plan, blocker, start_of_nano(@last_tick))
     and is_oldest_until(@given_plan, queues, blocker, @blocked_until)
 }
 
@@ -89,7 +87,7 @@ proof fn blocker_holds_up<n>(scheduler: Cohorts<n>, queues: Queues, now: Int) {
   prove every time in now..until {
     if is_whole(time) { scheduler.is_held_up(queues, time) }
   } by {
-    prove time <= last_nano_before(until)
+    prove time <= start_of_nano(until - 1)
     unfold scheduler.is_held_up(queues, time)
   }
 }

@@ -2,7 +2,9 @@
 // stages, and only looks at their queues when a task might be overdue.
 import ../kernel { Policy }
 import ../service { Count, Service }
-import ./plan { Plan, Request, Ticks, exit, first_tick, is_whole, most_cores, ticks_per_nano }
+import ./plan {
+  Plan, Request, Ticks, exit, first_tick, is_whole, most_cores, start_of_nano, ticks_per_nano,
+}
 import ./queues { Queues, Task, Usage }
 import ./scheduler { Scheduler, goes_first, is_overdue }
 import ./stage_set { StageSet }

@@ -8,9 +8,7 @@ fn outcome_with_pauses(service: Service, arrivals: [Arrival], pauses: [Int]) -> 
   scheduler = Cohorts.new<1>(service, plan)
   var machine = Machine.new<Cohorts<1>, 1, 1>(service, plan, scheduler, Queues(arrivals.size))
   machine.admit(arrivals)
-  for time in pauses {
-    machine.serve([Task { request: to_ticks(time), stamp: pause }])
-  }
+  for time in pauses { machine.run_until(to_ticks(time)) }
 
   machine.finish(service).0
 }

@@ -155,9 +155,28 @@ pub inline fn Plan.stage_of(self, request: Request) -> u8 {
   @stage_at[request & (ticks_per_nano - 1)]
 }
 
+// What a task takes if this many lines of its code are in the cache.
+pub inline fn Plan.task_time(self, stage: u8, cached: u16) -> Ticks {
+  proved require @is_valid(), stage < @stage_count, cached <= @kept_lines[stage]
+  claim result > 0 and is_whole(result)
+
+  @cold_time[stage] - cached * @miss_time
+}
+
 pub inline fn to_ticks(time: Nanos) -> Ticks { time * ticks_per_nano }
 pub inline fn to_nanos(time: Ticks) -> Nanos { time >> tick_bits }
 
 // The first and last ticks of the nanosecond that this one is in.
-pub inline fn first_tick(time: Ticks) -> Ticks { time & ~(ticks_per_nano - 1) }
-pub inline fn last_tick(time: Ticks) -> Ticks { time | (ticks_per_nano - 1) }
+pub inline fn first_tick(time: Ticks) -> Ticks {
+  claim result == start_of_nano(time)
+
+  time & ~(ticks_per_nano - 1)
+}
+
+pub inline fn last_tick(time: Ticks) -> Ticks {
+  claim result == start_of_nano(time) + ticks_per_nano - 1
+
+  time | (ticks_per_nano - 1)
+}
+
+pub spec fn start_of_nano(time: Int) -> Int { time - time.floor_mod(ticks_per_nano) }

@@ -14,13 +14,29 @@ import ./timeline
 type MachineSize = small | medium | large
 
 // The sizes are part of the types, so that a machine's loops are unrolled and need no guards.
-pub type Run =
+type AnyMachine =
   | small_round_robin(Box<Machine<RoundRobin, 1, 1>>)
   | medium_round_robin(Box<Machine<RoundRobin, 4, 2>>)
   | large_round_robin(Box<Machine<RoundRobin, 32, 8>>)
   | small_cohort(Box<Machine<Cohorts<1>, 1, 1>>)
   | medium_cohort(Box<Machine<Cohorts<1>, 4, 2>>)
   | large_cohort(Box<Machine<Cohorts<4>, 32, 8>>)
+
+// However a run is driven, its machine keeps the rules, for the service and policy it was made for.
+pub type Run {
+  machine: AnyMachine,
+  pub readonly service: ProofOnly<Service>,
+  pub readonly policy: ProofOnly<Policy>,
+}
+  claim match @machine {
+    :small_round_robin(machine) => machine.value.simulates(@service, @policy)
+    :medium_round_robin(machine) => machine.value.simulates(@service, @policy)
+    :large_round_robin(machine) => machine.value.simulates(@service, @policy)
+    :small_cohort(machine) => machine.value.simulates(@service, @policy)
+    :medium_cohort(machine) => machine.value.simulates(@service, @policy)
+    :large_cohort(machine) => machine.value.simulates(@service, @policy)
+  }
+  claim every method { @service == old @service and @policy == old @policy }
 
 // Returns none if the run is beyond the fast simulation. It can use the queues of an earlier run of
 // as many requests.
@@ -30,6 +46,8 @@ pub fn Run.of(
   request_count: Size,
   take spare: Queues? = none,
 ) -> Run? {
+  claim if result is some(run) { run.service == service and run.policy == policy }
+
   plan = try Plan.of(service, request_count)
   queues = take spare else Queues(request_count)
   size = if fits(service, 1, 1) {
@@ -40,18 +58,17 @@ pub fn Run.of(
     :large
   }
 
-  match (policy, size) {
-    (:round_robin, :small) => Run.small_round_robin(boxed(service, plan, RoundRobin(plan), queues))
-    (:round_robin, :medium) =>
-      Run.medium_round_robin(boxed(service, plan, RoundRobin(plan), queues))
-    (:round_robin, :large) => Run.large_round_robin(boxed(service, plan, RoundRobin(plan), queues))
-    (:cohort, :small) =>
-      Run.small_cohort(boxed(service, plan, Cohorts.new<1>(service, plan), queues))
+  machine: AnyMachine = match (policy, size) {
+    (:round_robin, :small) => :small_round_robin(boxed(service, plan, RoundRobin(plan), queues))
+    (:round_robin, :medium) => :medium_round_robin(boxed(service, plan, RoundRobin(plan), queues))
+    (:round_robin, :large) => :large_round_robin(boxed(service, plan, RoundRobin(plan), queues))
+    (:cohort, :small) => :small_cohort(boxed(service, plan, Cohorts.new<1>(service, plan), queues))
     (:cohort, :medium) =>
-      Run.medium_cohort(boxed(service, plan, Cohorts.new<1>(service, plan), queues))
-    (:cohort, :large) =>
-      Run.large_cohort(boxed(service, plan, Cohorts.new<4>(service, plan), queues))
+      :medium_cohort(boxed(service, plan, Cohorts.new<1>(service, plan), queues))
+    (:cohort, :large) => :large_cohort(boxed(service, plan, Cohorts.new<4>(service, plan), queues))
   }
+
+  Run { machine, service: proof_only(service), policy: proof_only(policy) }
 }
 
 fn fits(service: Service, timeline_rows: Int, cache_rows: Int) -> Bool {
@@ -65,12 +82,16 @@ fn boxed<S: Scheduler, c, s>(
   take scheduler: S,
   take queues: Queues,
 ) -> Box<Machine<S, c, s>> {
+  proved require plan.is_valid(), plan.describes(service), service.cores <= timeline.capacity(c)
+  proved require scheduler.is_new(), scheduler.plan() == plan
+  claim result.value.simulates(service, scheduler.policy())
+
   Box.of(Machine.new<S, c, s>(service, plan, scheduler, queues))
 }
 
 // Takes the run's next requests, in order. If it fails, the run is of no more use.
 pub fn Run.admit(edit self, arrivals: [Arrival]) {
-  match edit self {
+  match edit @machine {
     :small_round_robin(machine) => machine.value.admit(arrivals)
     :medium_round_robin(machine) => machine.value.admit(arrivals)
     :large_round_robin(machine) => machine.value.admit(arrivals)
@@ -81,7 +102,7 @@ pub fn Run.admit(edit self, arrivals: [Arrival]) {
 }
 
 pub fn Run.finish(take self, service: Service) -> (Outcome, Queues) {
-  match take self {
+  match take @machine {
     :small_round_robin(machine) => (take machine.value).finish(service)
     :medium_round_robin(machine) => (take machine.value).finish(service)
     :large_round_robin(machine) => (take machine.value).finish(service)

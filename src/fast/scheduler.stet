@@ -18,13 +18,16 @@ pub trait Scheduler {
   // Whether its own records are true of these queues.
   spec agrees_with(self, queues: Queues) -> Bool
 
+  spec is_new(self) -> Bool
+
   // Empties the queues, for a new run.
   clear(self, edit queues: Queues)
     proved require @is_new()
     claim @agrees_with(queues) and queues.task_count() == 0
     claim every group in queues.groups { group.size == 0 }
-
-  spec is_new(self) -> Bool
+    claim @clock() == 0
+      and @retry_time() == never_due
+      and every stage in 0..exit { not @holds(stage) }
 
   // Queues a task at a stage, or a request that has ended at the exit.
   enqueue(edit self, edit queues: Queues, stage: u8, task: Task)
