@@ -109,7 +109,7 @@ pub Cohorts<n> is Scheduler {
 
   fn clear(self, edit queues: Queues) { queues.clear(usage) }
 
-  inline fn enqueue(edit self, edit queues: Queues, stage: u8, task: Task) {
+  inline fn enqueue(edit self, edit queues: Queues, stage: u8, task: Task, _now: Ticks) {
     queues.push(stage, task)
     @set_length(stage, @lengths[stage] + 1)
     @waiting = @waiting.union(@itself[stage])
@@ -243,6 +243,8 @@ inline fn Cohorts.take_cohort<n>(
     and queues.has_gained(old queues, -1, result)
   claim queues.groups
     == (old queues).groups.with_item_at(core, (old queues).members[stage][1..size])
+  claim queues.members
+    == (old queues).members.with_item_at(stage, (old queues).members[stage][size..])
   claim every task in queues.groups[core] { @given_plan.stage_for(task.request) == stage }
 
   length = @lengths[stage]

@@ -10,8 +10,8 @@ import ../simulation { Arrival, Outcome }
 import ./caches { Caches }
 import ./cores { Cores, core_of, free_count_is_right }
 import ./plan {
-  Plan, Request, Ticks, exit, first_tick, horizon, is_whole, last_tick, most_cores, start_of_nano,
-  ticks_per_nano, to_nanos, to_ticks,
+  Plan, Request, Ticks, exit, first_tick, horizon, is_whole, last_tick, latest_time, most_cores,
+  start_of_nano, ticks_per_nano, to_nanos, to_ticks,
 }
 import ./queues { Queues, Task }
 import ./scheduler { Scheduler }
@@ -27,9 +27,6 @@ const batch_size = 256
 
 // The stamp of an arrival that's only a time to stop at. Stopping mustn't change the outcome.
 const pause = -1
-
-// No run gets this far, as its arrivals, its work and its last pause each fit in the horizon.
-const latest_time = 4 * horizon * ticks_per_nano
 
 // Each request as it arrived, at each step whose task has finished, and as it ended.
 spec data History { arrived: List<Int> = [], finished: List<Int> = [], ended: List<Int> = [] }
@@ -265,16 +262,19 @@ inline fn Machine.advance<S: Scheduler, c, s>(self, _now: Ticks, time: Ticks) ->
   time
 }
 
-inline fn Machine.add_request<S: Scheduler, c, s>(edit self, arrival: Task, _now: Ticks) {
-  proved require @is_consistent(), @is_at(_now), @has_finished_tasks(_now)
-  proved require @scheduler.clock() < arrival.stamp < _now + ticks_per_nano
+inline fn Machine.add_request<S: Scheduler, c, s>(edit self, arrival: Task, now: Ticks) {
+  proved require @is_consistent(), @is_at(now), @has_finished_tasks(now)
+  proved require @scheduler.clock() < arrival.stamp
+
+  // A request is queued in the nanosecond when it arrives.
+  proved require start_of_nano(arrival.request) == now, start_of_nano(arrival.stamp) == now
   claim @is_consistent()
-    and @is_at(_now)
-    and @has_finished_tasks(_now)
+    and @is_at(now)
+    and @has_finished_tasks(now)
     and @scheduler.clock() == arrival.stamp
   claim @history.arrived == old @history.arrived + [arrival.request]
 
-  @scheduler.enqueue(edit @queues, @plan.stage_of(arrival.request), arrival)
+  @scheduler.enqueue(edit @queues, @plan.stage_of(arrival.request), arrival, now)
   @history = proof_only(History { ..@history, arrived: @history.arrived + [arrival.request] })
 }
 
@@ -321,7 +321,7 @@ inline fn Machine.finish_task<S: Scheduler, c, s>(
     return false
   }
 
-  @scheduler.enqueue(edit @queues, next, Task { request: onward, stamp: due })
+  @scheduler.enqueue(edit @queues, next, Task { request: onward, stamp: due }, now)
   if @scheduler.continue_cohort(edit @queues, core, ran) is some(request) {
     @cores.restart_first(due + @occupy(core, request, @plan.warm_time[ran]), request)
   } else if is_last_event

@@ -16,6 +16,10 @@ pub const ticks_per_nano = 1 << tick_bits
 // ends with room to spare in an Int of ticks. It's about 78 hours.
 pub const horizon = 1 << 48
 
+// No run gets further, as its arrivals, its work and its last pause each fit in the horizon.
+const longest_run = 3 * horizon
+pub const latest_time = longest_run * ticks_per_nano
+
 // Cores and stages are numbered in a byte, and the last two numbers aren't for stages.
 pub const most_cores = 256
 pub const most_stages = 254
@@ -75,7 +79,7 @@ pub spec fn Plan.describes(self, service: Service) -> Bool {
 spec fn Plan.has_stage(self, id: Int, stage: Stage) -> Bool {
   0 <= id < 256
     and @is_exclusive[id] == stage.is_exclusive
-    and @wait_limit[id] == ticks_per_nano * min(stage.wait_limit, 2 * horizon)
+    and @wait_limit[id] == ticks_per_nano * min(stage.wait_limit, longest_run)
 }
 
 // Whether the steps from this one on are at a route's stages, and then at the exit.
@@ -115,7 +119,7 @@ pub fn Plan.of(service: Service, request_count: Size) -> Plan? {
     plan.kept_lines[id] = u16(min(stage.code_lines, plan.cache_lines))
     plan.cold_time[id] = to_ticks(Int(cold_times[id]))
     plan.warm_time[id] = plan.cold_time[id] - plan.kept_lines[id] * plan.miss_time
-    plan.wait_limit[id] = to_ticks(min(stage.wait_limit, 2 * horizon))  // No run lasts longer.
+    plan.wait_limit[id] = to_ticks(min(stage.wait_limit, longest_run))
     plan.is_exclusive[id] = stage.is_exclusive
   }
 

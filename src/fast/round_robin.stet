@@ -104,7 +104,7 @@ pub RoundRobin is Scheduler {
 
   fn clear(self, edit queues: Queues) { queues.clear(usage) }
 
-  inline fn enqueue(edit self, edit queues: Queues, stage: u8, task: Task) {
+  inline fn enqueue(edit self, edit queues: Queues, stage: u8, task: Task, _now: Ticks) {
     queues.push(max(stage, line), task)  // That's the line for all but the exit.
     @last_tick = proof_only(task.stamp)
   }

@@ -156,6 +156,12 @@ test "it takes a service that just fits its tables, and refuses one that doesn't
   }
 }
 
+// The last request is still running at the first pause, so the second is nearly three horizons in.
+test "the longest run's last pause is within the clock" {
+  service = one_stage("cores=1 cache=4 miss=1ns", "code=0 work={horizon / 257}ns")
+  check_same_outcome(service, List.filled(257, Arrival { time: horizon, path: 0 }))
+}
+
 // The wait is hours long, so a simulation that stepped through it would never end.
 test "a long wait for a locked stage costs nothing, whatever the limits" {
   service = service_file.parse("""

@@ -1,6 +1,7 @@
 // What the fast simulation's machine asks of a scheduler, and the rules that each has to keep.
 import ../kernel { Policy }
-import ./plan { Plan, Request, Ticks, exit, is_whole, ticks_per_nano }
+import ../service { Service }
+import ./plan { Plan, Request, Ticks, exit, is_whole, latest_time, start_of_nano, ticks_per_nano }
 import ./queues { Queues, Task, Usage }
 import ./timeline { never_due }
 
@@ -30,14 +31,19 @@ pub trait Scheduler {
       and every stage in 0..exit { not @holds(stage) }
 
   // Queues a task at a stage, or a request that has ended at the exit.
-  enqueue(edit self, edit queues: Queues, stage: u8, task: Task)
+  enqueue(edit self, edit queues: Queues, stage: u8, task: Task, now: Ticks)
     proved require @agrees_with(queues), stage == @plan().stage_for(task.request)
-    proved require task.stamp > @clock()
+    // A task's wait counts from now, and it's younger than any that was queued before it.
+    proved require start_of_nano(task.stamp) == now, task.stamp > @clock()
     claim @agrees_with(queues)
       and @clock() == task.stamp
       and @retry_time() == (old self).retry_time()
     claim queues.has_gained(old queues, 1, task.request) and queues.groups == old queues.groups
     claim @has_passed_lock(old self, exit, exit)
+    claim if @policy() is :cohort {
+      queues.members
+        == (old queues).members.with_item_at(stage, (old queues).members[stage] + [task])
+    }
 
   // Returns the next task of a core's cohort, or else frees the stage that the core `ran`.
   continue_cohort(edit self, edit queues: Queues, core: u8, ran: u8) -> Request?
@@ -46,6 +52,7 @@ pub trait Scheduler {
       and @clock() == (old self).clock()
       and @retry_time() == (old self).retry_time()
     claim @has_passed_lock(old self, if result is none { ran } else { exit }, exit)
+    claim queues.members == old queues.members
     claim if result is some(request) {
       (old queues).groups[core].first()?.request == request
         and queues.groups == (old queues).groups.with_item_at(core, (old queues).groups[core][1..])
@@ -74,11 +81,23 @@ pub trait Scheduler {
         and not (old self).holds(stage)
         and @has_passed_lock(old self, exit, stage)
     }
-    // If any task is overdue, the cohort starts with one that is, and none that is is older.
+    // If any task is overdue, the cohort starts with one that is, and no overdue task is older.
     claim if @policy() is :cohort and result is some((request, stage)) {
       (old queues).members[stage].first() is some(leader)
         and leader.request == request
         and goes_first(plan, old queues, leader, now)
+    }
+    // The cohort comes off the front of its stage's queue, and the tasks that are left keep their
+    // ages.
+    claim if @policy() is :cohort {
+      if result is some((_, stage)) {
+        (waiting, size) = ((old queues).members[stage], 1 + queues.groups[core].size)
+        size <= waiting.size
+          and queues.groups[core] == waiting[1..size]
+          and queues.members == (old queues).members.with_item_at(stage, waiting[size..])
+      } else {
+        queues.members == old queues.members
+      }
     }
     // A core is only refused while the rules keep every waiting task from starting.
     claim if result is none {
@@ -116,6 +135,7 @@ pub trait Scheduler {
   take_ended(self, edit queues: Queues) -> Task?
     proved require @agrees_with(queues)
     claim @agrees_with(queues) and queues.groups == old queues.groups
+    claim every queue in 0..exit { queues.members[queue] == (old queues).members[queue] }
     claim if result is some(task) {
       @plan().stage_for(task.request) == exit and queues.has_gained(old queues, -1, task.request)
     } else {
@@ -125,9 +145,8 @@ pub trait Scheduler {
   // Called now and then, to shrink a long backlog.
   pack(self, edit queues: Queues, now: Ticks)
     proved require @agrees_with(queues)
-    claim @agrees_with(queues)
-      and queues.groups == old queues.groups
-      and queues.has_gained(old queues, 0, 0)
+    claim @agrees_with(queues) and queues.has_gained(old queues, 0, 0)
+    claim queues.members == old queues.members and queues.groups == old queues.groups
 
   cohorts(self, tasks: Int) -> Int
   overdue_tasks(self) -> Int
@@ -147,9 +166,20 @@ pub spec fn Scheduler.has_passed_lock(self, before: Self, left: u8, entered: u8)
   }
 }
 
-// `now` is a whole nanosecond, so the ticks that break ties between stamps make no difference.
 pub spec fn is_overdue(plan: Plan, task: Task, now: Int) -> Bool {
   now > task.stamp + plan.wait_limit[plan.stage_for(task.request)]
+}
+
+// In any nanosecond of a run, that's to have waited for more of them than the service's own limit.
+// Neither the ticks that break ties nor the plan's cap on limits makes a difference.
+pub proof fn overdue_is_as_declared(plan: Plan, service: Service, task: Task, now: Ticks) {
+  spec stage = plan.stage_for(task.request)
+
+  require plan.describes(service), stage < service.stages.size
+  require 0 <= task.stamp, 0 <= now <= latest_time, is_whole(now)
+
+  claim is_overdue(plan, task, now)
+    == (now / ticks_per_nano - task.stamp / ticks_per_nano > service.stages[stage].wait_limit)
 }
 
 // Whether starting this task would pass no overdue task, unless it's overdue too and no younger.
