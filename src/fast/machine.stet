@@ -69,6 +69,7 @@ pub fn Machine.new<S: Scheduler, c, s>(
   proved require plan.is_valid(), plan.describes(service), service.cores <= capacity(c)
   proved require scheduler.is_new(), scheduler.plan() == plan
   claim result.is_open() and result.plan == plan and result.cores.running.size == service.cores
+  claim result.arrived() == []
 
   scheduler.clear(edit queues)
   Machine {
@@ -86,15 +87,21 @@ pub fn Machine.new<S: Scheduler, c, s>(
 pub fn Machine.admit<S: Scheduler, c, s>(edit self, arrivals: [Arrival]) {
   proved require @is_open()
   claim @is_open()
+  claim if succeeds {
+    @arrived() == (old self).arrived() + new_requests(@plan, arrivals)
+  }
 
-  var tasks = [Task {}; batch_size]
-  for batch in arrivals.chunks(batch_size) {
-    invariant @is_open()
+  var tasks = [Task {}; batch_size], start: Size = 0
+  while start < arrivals.size {
+    invariant @is_open() and start <= arrivals.size
+    invariant @history.arrived == old @history.arrived + new_requests(@plan, arrivals[..start])
 
+    batch = arrivals[start..].first_items(batch_size)
     spec after = @last_stamp
     for at, arrival in batch {
       invariant are_stamped(tasks[..at], after) and after <= @last_stamp
       invariant every task in tasks[..at] { task.stamp <= @last_stamp }
+      invariant every done in 0..at { tasks[done].request == @plan.new_request(batch[done]) }
 
       if arrival.time > horizon { fail OutOfRange {} }
       time = to_ticks(arrival.time)
@@ -104,7 +111,9 @@ pub fn Machine.admit<S: Scheduler, c, s>(edit self, arrivals: [Arrival]) {
       tasks[at] = Task { request: time | @plan.first_steps[arrival.path], stamp: @last_stamp }
     }
 
+    prove tasks[..batch.size].map(task => task.request) == new_requests(@plan, batch)
     @serve(tasks[..batch.size])
+    start += batch.size
     @request_count += batch.size
     @tidy()
   }
@@ -113,7 +122,7 @@ pub fn Machine.admit<S: Scheduler, c, s>(edit self, arrivals: [Arrival]) {
 // Runs until every request has ended, and gives back the queues.
 pub fn Machine.finish<S: Scheduler, c, s>(take self, service: Service) -> (Outcome, Queues) {
   proved require @is_open()
-  claim result.0.delays.count == @request_count
+  claim result.0.delays.count == @arrived().size
 
   // It pauses often, so that requests don't pile up at the exit.
   between_pauses = min(@request_count, batch_size) * @plan.slowest_path

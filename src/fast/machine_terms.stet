@@ -112,6 +112,14 @@ spec fn Machine.is_open<S: Scheduler, c, s>(self) -> Bool {
     and max(@now, @scheduler.clock()) <= @last_stamp
 }
 
+// The requests that it has been given, as they arrived.
+pub spec fn Machine.arrived<S, c, s>(self) -> [Int] { @history.arrived }
+
+spec fn new_requests(plan: Plan, arrivals: [Arrival]) -> [Int] {
+  arrivals.map(arrival => plan.new_request(arrival))
+}
+
+// Whether it's keeping the rules for this service and policy, and can take more arrivals.
 pub spec fn Machine.simulates<S: Scheduler, c, s>(self, service: Service, policy: Policy) -> Bool {
   @is_open()
     and @plan.describes(service)

@@ -3,6 +3,7 @@
 // That keeps time in *ticks*, 4,096 to a nanosecond. Events only happen at whole nanoseconds, which
 // leaves the low bits of a time free for a small number.
 import ../service { Nanos, Service, Stage, StageId }
+import ../simulation { Arrival }
 
 pub type Ticks = Int
 
@@ -69,7 +70,7 @@ pub spec fn Plan.has_valid_times(self, stage: Int) -> Bool {
 
 // Whether the tables have the service's exclusive stages, waiting limits and paths.
 pub spec fn Plan.describes(self, service: Service) -> Bool {
-  @stage_count == service.stages.size
+  @stage_count == service.stages.size <= most_stages
     and service.cores <= most_cores
     and (every id, stage in service.stages { @has_stage(id, stage) })
     and @first_steps.size == service.paths.size
@@ -151,6 +152,20 @@ pub spec fn Plan.stage_for(self, request: Int) -> u8 {
   claim if @is_valid() { result == exit or result < @stage_count }
 
   @stage_at[request.floor_mod(ticks_per_nano)]
+}
+
+// A request that has just arrived.
+pub spec fn Plan.new_request(self, arrival: Arrival) -> Int {
+  arrival.time * ticks_per_nano + (@first_steps.get(arrival.path) else 0)
+}
+
+// Counting up from a new request leads through exactly its path's stages, and then to the exit.
+pub proof fn steps_follow_the_path(plan: Plan, service: Service, arrival: Arrival) {
+  require plan.describes(service), arrival.path < service.paths.size
+
+  spec (first, route) = (plan.new_request(arrival), service.paths[arrival.path].route)
+  claim every at, stage in route { plan.stage_for(first + at) == stage and stage != exit }
+  claim plan.stage_for(first + route.size) == exit
 }
 
 pub inline fn Plan.stage_of(self, request: Request) -> u8 {

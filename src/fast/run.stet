@@ -38,6 +38,18 @@ pub type Run {
   }
   claim every method { @service == old @service and @policy == old @policy }
 
+// How many requests it has been given.
+pub spec fn Run.request_count(self) -> Int {
+  match @machine {
+    :small_round_robin(machine) => machine.value.arrived().size
+    :medium_round_robin(machine) => machine.value.arrived().size
+    :large_round_robin(machine) => machine.value.arrived().size
+    :small_cohort(machine) => machine.value.arrived().size
+    :medium_cohort(machine) => machine.value.arrived().size
+    :large_cohort(machine) => machine.value.arrived().size
+  }
+}
+
 // Returns none if the run is beyond the fast simulation. It can use the queues of an earlier run of
 // as many requests.
 pub fn Run.of(
@@ -46,7 +58,9 @@ pub fn Run.of(
   request_count: Size,
   take spare: Queues? = none,
 ) -> Run? {
-  claim if result is some(run) { run.service == service and run.policy == policy }
+  claim if result is some(run) {
+    run.service == service and run.policy == policy and run.request_count() == 0
+  }
 
   plan = try Plan.of(service, request_count)
   queues = take spare else Queues(request_count)
@@ -84,13 +98,17 @@ fn boxed<S: Scheduler, c, s>(
 ) -> Box<Machine<S, c, s>> {
   proved require plan.is_valid(), plan.describes(service), service.cores <= timeline.capacity(c)
   proved require scheduler.is_new(), scheduler.plan() == plan
-  claim result.value.simulates(service, scheduler.policy())
+  claim result.value.simulates(service, scheduler.policy()) and result.value.arrived() == []
 
   Box.of(Machine.new<S, c, s>(service, plan, scheduler, queues))
 }
 
 // Takes the run's next requests, in order. If it fails, the run is of no more use.
 pub fn Run.admit(edit self, arrivals: [Arrival]) {
+  claim if succeeds {
+    @request_count() == (old self).request_count() + arrivals.size
+  }
+
   match edit @machine {
     :small_round_robin(machine) => machine.value.admit(arrivals)
     :medium_round_robin(machine) => machine.value.admit(arrivals)
@@ -102,6 +120,8 @@ pub fn Run.admit(edit self, arrivals: [Arrival]) {
 }
 
 pub fn Run.finish(take self, service: Service) -> (Outcome, Queues) {
+  claim result.0.delays.count == @request_count()
+
   match take @machine {
     :small_round_robin(machine) => (take machine.value).finish(service)
     :medium_round_robin(machine) => (take machine.value).finish(service)
