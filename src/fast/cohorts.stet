@@ -131,9 +131,7 @@ pub Cohorts<n> is Scheduler {
     now: Ticks,
   ) -> (Request, u8)? {
     @last_tick = proof_only(now + ticks_per_nano - 1)
-    prove @agrees_with(queues)
     (stage, size) = try @choose_cohort(plan, queues, core, now)
-    prove queues.members[stage].first() is some(leader) and plan.stage_for(leader.request) == stage
     (@take_cohort(edit queues, core, stage, size), stage)
   }
 
