@@ -130,6 +130,4 @@ pub proof fn idle_kernel_is_empty(kernel: Kernel, now: Nanos) {
   require kernel.is_held_up(now), every core: CoreId { not kernel.is_busy(core) }
   claim every task: TaskId { not kernel.is_queued(task) }
   claim kernel.queued_count() == 0
-
-  prove every queue in 0..kernel.queues.queue_count() { kernel.queues.tasks_in(queue).size == 0 }
 }

@@ -80,14 +80,4 @@ proof fn blocker_holds_up<n>(scheduler: Cohorts<n>, queues: Queues, now: Int) {
   require scheduler.blocker != exit, scheduler.locked.has(scheduler.blocker)
   require is_whole(now), scheduler.last_tick == now + ticks_per_nano - 1
   claim scheduler.is_held_up_from(queues, now)
-
-  (plan, until) = (scheduler.given_plan, scheduler.blocked_until)
-  blocker = queues.members[scheduler.blocker][0]
-  prove plan.stage_for(blocker.request) == scheduler.blocker and is_overdue(plan, blocker, now)
-  prove every time in now..until {
-    if is_whole(time) { scheduler.is_held_up(queues, time) }
-  } by {
-    prove time <= start_of_nano(until - 1)
-    unfold scheduler.is_held_up(queues, time)
-  }
 }

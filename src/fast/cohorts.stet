@@ -206,7 +206,6 @@ inline fn Cohorts.choose_cohort<n>(
     stage = @oldest_overdue_stage(plan, queues, now)
     if @is_locked(stage) {
       (@blocker, @blocked_until) = (stage, @next_overdue_ahead_of(plan, queues, stage))
-      proof blocker_holds_up(self, queues, now)
       return none
     }
 

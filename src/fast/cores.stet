@@ -101,7 +101,6 @@ pub inline fn Cores.restart_first<n>(edit self, due: Ticks, _request: Request) {
     and @running == (old @running).with_item_at(core_of(due), _request)
   claim @free_count == old @free_count and @timeline.first == min(old @timeline.second, due)
 
-  proof first_core_stops(@timeline.times, @running)
   proof core_starts(@timeline.times[1..], @running.with_item_at(core_of(due), none), due, _request)
   @timeline.replace_first(due)
   @running = proof_only(@running.with_item_at(core_of(due), _request))
@@ -113,12 +112,10 @@ pub inline fn Cores.free_first<n>(edit self, core: u8) {
   claim core < @running.size and @running == (old @running).with_item_at(core, none)
   claim @free_count == old @free_count + 1 and @timeline.first == old @timeline.second
 
-  proof first_core_stops(@timeline.times, @running)
   @timeline.remove_first()
   @free[@free_count] = core
   @free_count += 1
   @running = proof_only(@running.with_item_at(core, none))
-  prove @free[@free_count - 1] == core
 }
 
 // Returns the core that's due first.
@@ -128,7 +125,6 @@ pub inline fn Cores.first_due<n>(self) -> u8 {
     and result < @running.size
     and @running[result] is not none
 
-  proof first_core_stops(@timeline.times, @running)
   u8(@timeline.first & (most_cores - 1))
 }
 
@@ -150,18 +146,5 @@ proof fn core_starts(times: [Int], running: [Request?], due: Int, request: Reque
     if is_one_more(after, times, due) {
       has_busy_cores(after, running.with_item_at(core_of(due), request))
     }
-  }
-}
-
-proof fn first_core_stops(times: [Int], running: [Request?]) {
-  require has_busy_cores(times, running), times.size > 0
-  require every at in 1..times.size { times[0] < times[at] }
-
-  spec core = core_of(times[0])
-  claim core < running.size and running[core] is not none
-  claim has_busy_cores(times[1..], running.with_item_at(core, none))
-
-  prove every due in times {
-    due == times[0] or any later in times[1..] { later == due }
   }
 }

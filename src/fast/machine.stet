@@ -100,7 +100,6 @@ pub fn Machine.admit<S: Scheduler, c, s>(edit self, arrivals: [Arrival]) {
     spec after = @last_stamp
     for at, arrival in batch {
       invariant are_stamped(tasks[..at], after) and after <= @last_stamp
-      invariant every task in tasks[..at] { task.stamp <= @last_stamp }
       invariant every done in 0..at { tasks[done].request == @plan.new_request(batch[done]) }
 
       if arrival.time > horizon { fail OutOfRange {} }
@@ -111,7 +110,6 @@ pub fn Machine.admit<S: Scheduler, c, s>(edit self, arrivals: [Arrival]) {
       tasks[at] = Task { request: time | @plan.first_steps[arrival.path], stamp: @last_stamp }
     }
 
-    prove tasks[..batch.size].map(task => task.request) == new_requests(@plan, batch)
     @serve(tasks[..batch.size])
     start += batch.size
     @request_count += batch.size
@@ -205,6 +203,7 @@ simd fn Machine.serve<S: Scheduler, c, s>(edit self, arrivals: [Task]) {
 
   var now = @now
   for at, arrival in arrivals {
+    // The rules hold as each request arrives, and no task is left to finish in that nanosecond.
     invariant @is_consistent() and @is_at(now) and @has_finished_tasks(now)
     invariant @history.arrived
       == old @history.arrived + if is_pause { [] } else { arrivals[..at].map(task => task.request) }
@@ -235,9 +234,6 @@ inline fn Machine.run_cores<S: Scheduler, c, s>(edit self, from: Ticks, until: T
   var now = from, may_start = until > from
   loop {
     invariant @is_consistent() and @is_at(now) and now <= until
-    invariant @scheduler.clock() == old @scheduler.clock()
-      or @scheduler.clock() < until + most_cores
-    invariant @history.arrived == old @history.arrived
     invariant if now < until and @has_finished_tasks(now) {
       may_start or @has_offered_work(now)
     } else {

@@ -140,6 +140,7 @@ spec fn are_stamped(arrivals: [Task], after: Int) -> Bool {
     }
 }
 
+// Whether a core now knows where this request goes next, and the others are as they were.
 spec fn Machine.is_occupied<S, c, s>(
   self,
   before: Machine<S, c, s>,

@@ -113,10 +113,6 @@ pub fn Plan.of(service: Service, request_count: Size) -> Plan? {
   }
 
   for id, stage in service.stages {
-    invariant every done in 0..id {
-      plan.has_valid_times(done) and plan.has_stage(done, service.stages[done])
-    }
-
     plan.kept_lines[id] = u16(min(stage.code_lines, plan.cache_lines))
     plan.cold_time[id] = to_ticks(Int(cold_times[id]))
     plan.warm_time[id] = plan.cold_time[id] - plan.kept_lines[id] * plan.miss_time

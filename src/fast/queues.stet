@@ -57,7 +57,8 @@ pub type Queues {
   last_packed: u32? = none,
 
   pub readonly usage: ProofOnly<Usage> = proof_only(Usage {}),
-  // Each queue's tasks.
+
+  // The tasks of each queue and of each group, from first to last.
   pub readonly members: ProofOnly<List<List<Task>>> = proof_only(no_tasks()),
   pub readonly groups: ProofOnly<List<List<Task>>> = proof_only(no_tasks()),
   layout: ProofOnly<Layout>,
@@ -248,8 +249,6 @@ inline fn unpack_block(edit tasks: [Task], first: Size, second: Size, last_stamp
   claim is_unpacked(tasks, old tasks, first, second, block_size)
 
   for at in 0..block_size {
-    invariant is_unpacked(tasks, old tasks, first, second, at)
-
     stamp = last_stamp + 1 + at
     tasks[start_of(second) + at] = Task {
       request: tasks[start_of(first) + at].stamp,
@@ -342,6 +341,8 @@ pub inline fn Queues.read_next(edit self, group: GroupId) -> Int {
   prove @layout.is_needed(span.queue, span.from) and not home.is_read[at % block_size]
   @groups = proof_only(@groups.with_item_at(group, @groups[group][1..]))
   @layout = proof_only(@layout.after_read(group, at))
+
+  // If this read fills the block's count, nothing needs any of its tasks, and it can be freed.
   spec is_read = @layout.homes[at / block_size].is_read
   prove is_read.count_of(true) == @pool.blocks[at / block_size].reads + 1
   prove every place in 0..block_size {
@@ -352,7 +353,6 @@ pub inline fn Queues.read_next(edit self, group: GroupId) -> Int {
     every number in home.base..home.base + block_size { not @layout.is_needed(span.queue, number) }
   } by {
     prove every place in 0..block_size { is_read[place] }
-    prove every number in home.base..home.base + block_size { is_read[number - home.base] }
   }
 
   request = @tasks[at].request

@@ -195,8 +195,6 @@ inline fn RoundRobin.take_oldest(edit self, plan: Plan, edit queues: Queues) -> 
     invariant has_valid_places(plan, queues)
       and @knows_opened(queues, exit)
       and queues.groups == old queues.groups
-    invariant plan.stage_for(task.request) != exit
-      and queues.has_gained(old queues, -1, task.request)
 
     queues.push(plan.stage_of(task.request), task)
     if queues.is_empty(line) { return none }

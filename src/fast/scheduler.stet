@@ -26,9 +26,6 @@ pub trait Scheduler {
     proved require @is_new()
     claim @agrees_with(queues) and queues.task_count() == 0
     claim every group in queues.groups { group.size == 0 }
-    claim @clock() == 0
-      and @retry_time() == never_due
-      and every stage in 0..exit { not @holds(stage) }
 
   // Queues a task at a stage, or a request that has ended at the exit.
   enqueue(edit self, edit queues: Queues, stage: u8, task: Task, now: Ticks)

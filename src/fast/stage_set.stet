@@ -45,9 +45,6 @@ pub inline fn StageSet.is_empty<n>(self) -> Bool {
 
   var bits: u64 = 0
   for at in 0..n { bits |= @words[at] }
-  prove every at in 0..n {
-    @words[at] == 0 or @has(64 * at + masks.first_set_bit(@words[at]))
-  }
 
   bits == 0
 }

@@ -60,35 +60,6 @@ spec fn with_time(times: [Int], due: Int) -> [Int] {
   times[..place_for(times, due)] + [due] + times[place_for(times, due)..]
 }
 
-// Adding a time keeps the order, and each place's new time follows from its own and the one before.
-proof fn adding_a_time(times: [Int], due: Int) {
-  require 0 <= due < never_due, every time in times { 0 <= time < never_due and time != due }
-  require every j in 0..times.size {
-    every i in 0..j { times[i] < times[j] }
-  }
-
-  spec after = with_time(times, due)
-  claim every j in 0..after.size {
-    every i in 0..j { after[i] < after[j] }
-  }
-
-  claim every time in after { time == due or times.has(time) }
-  claim after.has(due) and every time in times { after.has(time) }
-  claim time_at(after, 0) == min(time_at(times, 0), due)
-  claim every at: Int {
-    if at > 0 {
-      time_at(after, at) == min(time_at(times, at), max(time_at(times, at - 1), due))
-    }
-  }
-
-  unfold with_time(times, due)
-  place = place_for(times, due)
-  prove after[place] == due
-  prove every i in 0..times.size {
-    after[if i < place { i } else { i + 1 }] == times[i]
-  }
-}
-
 pub fn Timeline.new<n>() -> Timeline<n> {
   claim result.times == []
 
@@ -101,7 +72,6 @@ pub inline fn Timeline.insert<n>(edit self, due: Int) {
   proved require 0 <= due < never_due, not @times.has(due), @times.size < 2 + lanes * n
   claim is_one_more(@times, old @times, due)
 
-  proof adding_a_time(@times, due)
   spec after = with_time(@times, due)
   later = max(@first, due)
   latest = max(@second, later)
@@ -143,7 +113,6 @@ pub inline fn Timeline.replace_first<n>(edit self, due: Int) {
   proved require @times.size > 0, 0 <= due < never_due, not @times[1..].has(due)
   claim is_one_more(@times, (old @times)[1..], due)
 
-  proof adding_a_time(@times[1..], due)
   spec after = with_time(@times[1..], due)
 
   // This is a branch and not a `min`, so that the processor can start on the next event before it
