@@ -67,6 +67,31 @@ test "blocks are used again, so a short backlog touches few of them" {
   expect queues.pool.used <= queue_count + 2
 }
 
+// No proof says that the pool is large enough. Here four tasks of each queue keep four blocks.
+test "the pool has room when each queue and each group straddles two blocks" {
+  last = queue_count - 1
+  var queues = Queues(4 * last + block_size)
+  for queue in 0..last {
+    for is_group in [true, false] {
+      // These leave the next two tasks on either side of a block's edge.
+      skipped = if is_group { block_size - 1 } else { 2 * block_size - 2 }
+      for _ in 0..skipped {
+        queues.push(QueueId(queue), Task {})
+        queues.detach(QueueId(queue), 1, GroupId(last))
+        _ = queues.read_next(GroupId(last))
+      }
+
+      for _ in 0..2 { queues.push(QueueId(queue), numbered(queue)) }
+      if is_group { queues.detach(QueueId(queue), 2, GroupId(queue)) }
+    }
+  }
+
+  expect queues.pool.used - queues.pool.free_count == 4 * last + 1
+  for group in 0..last {
+    for _ in 0..2 { expect queues.read_next(GroupId(group)) == -group }
+  }
+}
+
 test "cleared queues are as good as new, even if a block was partly read" {
   var queues = Queues(2 * block_size)
   for _ in 0..2 {
