@@ -240,7 +240,7 @@ inline fn Machine.run_cores<S: Scheduler, c, s>(edit self, from: Ticks, until: T
       not may_start
     }
 
-    if may_start { @start_cohorts(now) }
+    if @cores.free_count > 0 and may_start { @start_cohorts(now) }
     proof free_count_is_right(@cores)
     due = @cores.timeline.first
     if @scheduler.retry_time() < min(first_tick(due), until) {
