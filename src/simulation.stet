@@ -94,6 +94,7 @@ fn Machine.into_outcome(take self) -> Outcome {
 }
 
 fn Machine.new(service: Service, policy: Policy, arrivals: [Arrival]) -> Machine {
+  claim result.kernel.policy == policy and result.service == service and result.arrivals == arrivals
   claim result.is_consistent() and result.kernel.is_held_up_until(result.now, result.retry_time)
 
   free_cores = List<CoreId>.filled_by(service.cores, i => service.cores - 1 - i)
