@@ -68,8 +68,8 @@ A task takes its stage's `work`, plus `miss` for each line of its code that isn'
 cache. The code that ran longest ago is evicted first.
 
 ## Speed and memory
-There are two simulations, which give the same figures. The plain one drives the proved kernel. The
-fast one, in src/fast/, makes the table, on all of the computer's cores (`STET_CORES` sets fewer).
+There are two simulations, which give the same figures. The plain one drives the kernel. The fast
+one, in src/fast/, makes the table, on all of the computer's cores (`STET_CORES` sets fewer).
 
 | The default table, with `-n 1000000` | Four cores | One core | Memory |
 |-|-|-|-|
@@ -89,35 +89,49 @@ It makes one run at a time, in about 60 bytes for each request. A task takes it 
 stages, and 1 µs with 300.
 
 ## What's proved
-These hold for the kernel (src/kernel.stet and src/queues.stet), for any service and any order of
-arrivals and finishes:
-- A request only ever runs the next stage of its path, and leaves exactly when it has run them all.
+These hold for both simulations, so for the table as well as the trace, for any service and any
+arrivals:
+- A request only ever runs the next stage of its path. When a run is over, every request that it was
+  given has visited all of its stages, each once, and has had one delay counted.
 - An exclusive stage never runs on two cores at once.
 - The cohort scheduler starts no cohort ahead of an overdue task, unless it holds an older one
   that's overdue too.
-- A free core is only refused work if those two rules hold back every waiting task. The refusal says
-  when to ask again, and nothing could start sooner unless a task finishes or a request arrives.
-- The queues are first in, first out. Admitting, scheduling and finishing a task never allocate.
+- At no nanosecond is a core left without a cohort while those two rules would let a task start. A
+  core only counts as busy, and its exclusive stage as in use, while it has a task.
+- A run keeps the scheduler and the service that it was started with.
+- The queues are first in, first out. Queueing, scheduling and finishing a task never allocate.
 
-The plain simulation, which prints the trace, is proved to ask in time. At no nanosecond of a run
-does it leave a core without a cohort while those two rules would let a task start.
+Of the plain simulation's kernel, it's also proved that a cohort's size and its count of overdue
+tasks are those of the tasks that moved.
 
-The table usually comes from the fast simulation, which doesn't use that kernel. All that's proved
-of it is that queueing, scheduling and finishing its tasks never allocate.
+The claims are in src/kernel.stet and src/simulation.stet, and for the fast simulation, in
+scheduler.stet, machine.stet and run.stet in src/fast/. The files with `terms` in their names define
+the words that those use.
+
+The proofs stop here:
+- They start from a service and its arrivals, and end before the figures and the trace's lines.
+- They say nothing of a run that panics, is refused or never ends.
+- They say who may start, and not how long a task then takes.
+- The fast simulation knows a request by its arrival time and its path. If several share both, its
+  claims count how many are at each stage, and don't tell them apart.
 
 ## What's only tested
-- That the fast simulation has the plain one's outcome, and so keeps the rules above. The two are
-  compared on the examples, on random services of each size and at the edges of what fits. The
-  built program's tables are compared with ones that the plain simulation made.
+- That the fast simulation has the plain one's figures. It's a tested claim on `study.compare`,
+  which makes the table, so it also covers how each run is given its requests. The two are compared
+  on the examples, on random services of each size and at the edges of what fits. The built
+  program's tables are compared with ones that the plain simulation made.
 - That each figure in a row is what its trace comes to, on random services with long backlogs.
 - That the figures don't depend on how the runs are shared among threads, or when they pause.
-- The rest of the plain simulation, and that every run ends. Runs of random services are audited
-  against the rules, a nanosecond at a time, by code that doesn't use the kernel. Long traces from
-  the built program are audited for the stages' order, exclusive stages and overdue tasks.
-- The sweep's order, the cohorts' sizes, round robin's order, and that both schedulers get the same
-  requests.
-- The cache, which is compared with a line-by-line model, and the file format, the traffic and the
-  report's numbers.
+- That the trace tells what the plain simulation did, and that every run ends. Traces of random
+  services are audited against the rules, a nanosecond at a time, by code that doesn't use the
+  kernel. Long ones from the built program are audited for the stages' order, exclusive stages and
+  overdue tasks.
+- The sweep's order, how large a cohort should be, round robin's order, and that both schedulers get
+  the same requests.
+- The tasks' times and the cache, which is compared with a line-by-line model, and the file format,
+  the traffic and the report's numbers.
 
-The kernel checks at run time that its caller doesn't queue a task twice, or at an earlier time than
-the last, and doesn't give a cohort to a busy core.
+## What's checked at run time
+The kernel checks that its caller doesn't queue a task twice, or at an earlier time than the last,
+and doesn't give a cohort to a busy core. The fast simulation checks that its queues have room, and
+that its clock stays within 234 hours. Only a bug could fail one of these, and it would panic.

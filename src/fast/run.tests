@@ -1,4 +1,4 @@
-// These compare the fast simulation with the plain one, whose kernel is proved.
+// These compare the fast simulation with the plain one, since no proof says that they agree.
 import random
 import ../samples {
   four_stages, random_arrivals, random_service, service_with_bottleneck, wide_service,
