@@ -57,7 +57,7 @@ tasks, up to `max`, so cohorts grow with the load. A free core takes up to that 
 of these that there is:
 1. the stage of the oldest overdue task. If it's exclusive and in use, the core waits until it's
    released, or until an older task becomes overdue.
-2. the stage that it has just run.
+2. the stage that it ran last, or the file's first stage if it has yet to run any.
 3. the next stage with a full cohort, sweeping forward through the stages and then back.
 4. the next stage with any task.
 
@@ -126,10 +126,10 @@ The proofs stop here:
   services are audited against the rules, a nanosecond at a time, by code that doesn't use the
   kernel. Long ones from the built program are audited for the stages' order, exclusive stages and
   overdue tasks.
-- The sweep's order, how large a cohort should be, round robin's order, and that both schedulers get
-  the same requests.
-- The tasks' times and the cache, which is compared with a line-by-line model, and the file format,
-  the traffic and the report's numbers.
+- The sweep's order, how large a cohort should be, round robin's order, which free core is used, the
+  tasks' times and the cache. The audit checks these too, and models each cache line by line.
+- That both schedulers get the same requests, and the file format, the traffic and the report's
+  numbers.
 
 ## What's checked at run time
 The kernel checks that its caller doesn't queue a task twice, or at an earlier time than the last,

@@ -1,10 +1,17 @@
-// Checks a run's events against the rules in NOTES.md. It calls none of the kernel's code.
+// Checks a run's events against the rules in NOTES.md and README.md. It calls none of the kernel's
+// code, or the cache's.
 import ./kernel { Policy }
 import ./service { Service }
 import ./simulation { Arrival, Event }
 
 type Waiter { task: Int, stage: Int, since: Int }
-type Batch { stage: Int, tasks: List<Int>, is_running: Bool = false }
+type Batch { stage: Int, tasks: List<Int>, finish_time: Int? = none }
+
+// `cache` has the stage of each line, beginning with the one that ran longest ago.
+type Core { stage: Int = 0, is_forward: Bool = true, cache: List<Int> = [] }
+
+// The parts of a nanosecond, in order.
+type Phase = finishing | arriving | starting
 
 type Audit {
   service: Service,
@@ -13,7 +20,10 @@ type Audit {
   visited: List<List<Int>>,
   waiters: List<Waiter> = [],        // All the stages share this list, which has the oldest first.
   batches: Map<Int, Batch> = Map(),  // The busy cores.
+  cores: List<Core> = [],            // Those that have been used.
+  freed: List<Int> = [],
   now: Int = 0,
+  phase: Phase = :finishing,
 }
 
 pub fn check_rules(service: Service, policy: Policy, arrivals: [Arrival], events: [(Int, Event)]) {
@@ -25,6 +35,7 @@ pub fn check_rules(service: Service, policy: Policy, arrivals: [Arrival], events
     while audit.now < time {
       audit.check_no_core_is_wasted()
       audit.now += 1
+      audit.phase = :finishing
     }
 
     audit.follow(event)
@@ -39,34 +50,90 @@ pub fn check_rules(service: Service, policy: Policy, arrivals: [Arrival], events
 fn Audit.follow(edit self, event: Event) {
   match event {
     :arrived(task, path) => {
+      @enter(:arriving)
       expect @arrivals[task] == Arrival { time: @now, path }
       @wait_at_next_stage(task)
     }
     :cohort_started(core, cohort) => {
+      @enter(:starting)
       expect core < @service.cores and not @batches.has(core)
-      expect 1 <= cohort.size <= if @policy is :cohort { @service.max_cohort } else { 1 }
+      expect core == @take_free_core()
       expect not @is_locked(cohort.stage)
       at_stage = @waiters.filter(waiter => waiter.stage == cohort.stage)
+      expect 1 <= cohort.size and cohort.size == min(at_stage.size, @full_size())
+      if @policy is :cohort { @follow_sweep(core, cohort.stage) }
       members = at_stage[..cohort.size].map(waiter => waiter.task)
       expect cohort.overdue_tasks == at_stage[..cohort.size].count(waiter => @is_overdue(waiter))
       @check_nobody_is_overtaken(members)
       @waiters.retain(waiter => not members.has(waiter.task))
       @batches[core] = Batch { stage: cohort.stage, tasks: members }
     }
-    :task_started(core, stage, task, _) => {
+    :task_started(core, stage, task, missed) => {
+      expect missed == @load_code(core, stage)
       edit batch = @batches.get(core) else panic("a task started outside a cohort")
-      expect not batch.is_running and stage == batch.stage and task == batch.tasks[0]
-      batch.is_running = true
+      expect batch.finish_time is none and stage == batch.stage and task == batch.tasks[0]
+      batch.finish_time = @now + @service.stages[stage].work + missed * @service.cache.miss_time
     }
     :task_finished(core, stage, task) => {
+      @enter(:finishing)
       edit batch = @batches.get(core) else panic("a task finished outside a cohort")
-      expect batch.is_running and stage == batch.stage and task == batch.tasks.remove(0)
-      batch.is_running = false
-      if batch.tasks.is_empty() { _ = @batches.swap_remove(core) }
+      expect batch.finish_time == @now and stage == batch.stage and task == batch.tasks.remove(0)
+      batch.finish_time = none
+      if batch.tasks.is_empty() {
+        _ = @batches.swap_remove(core)
+        @freed.push(core)
+      }
+
       @visited[task].push(stage)
       @wait_at_next_stage(task)
     }
   }
+}
+
+fn Audit.enter(edit self, phase: Phase) {
+  expect Int(@phase) <= Int(phase)
+  @phase = phase
+}
+
+// Returns the core that was freed last, or else the first that has never been used.
+fn Audit.take_free_core(edit self) -> Int {
+  if @freed.pop() is some(core) { return core }
+  @cores.push(Core {})
+  @cores.size - 1
+}
+
+fn Audit.full_size(self) -> Int {
+  if @policy is :round_robin { return 1 }
+  min(@waiters.size.ceil_div(@service.cores), @service.max_cohort)
+}
+
+// Unless a task is overdue, the stage has to be the one that the core's sweep comes to.
+fn Audit.follow_sweep(edit self, core: Int, stage: Int) {
+  own = @cores[core].stage
+  if not @waiters.any(waiter => @is_overdue(waiter)) {
+    later = List.filled_by(@service.stages.size - own - 1, at => own + 1 + at)
+    earlier = List.filled_by(own, at => own - 1 - at)
+    way = if @cores[core].is_forward { [own] + later + earlier } else { [own] + earlier + later }
+    ready = way.filter(next => @queue_length(next) > 0 and not @is_locked(next))
+    worthy = ready.filter(next => next == own or @queue_length(next) >= @full_size())
+    expect (worthy + ready).first() == stage
+  }
+
+  if stage != own { @cores[core].is_forward = stage > own }
+  @cores[core].stage = stage
+}
+
+fn Audit.queue_length(self, stage: Int) -> Int { @waiters.count(waiter => waiter.stage == stage) }
+
+// Returns how many of the stage's lines weren't in the core's cache.
+fn Audit.load_code(edit self, core: Int, stage: Int) -> Int {
+  code_lines = @service.stages[stage].code_lines
+  edit cache = @cores[core].cache
+  missed = code_lines - cache.count(owner => owner == stage)
+  cache.retain(owner => owner != stage)
+  cache.grow_by(code_lines, stage)
+  while cache.size > @service.cache.lines { _ = cache.remove(0) }
+  missed
 }
 
 fn Audit.wait_at_next_stage(edit self, task: Int) {
@@ -97,7 +164,7 @@ fn Audit.check_nobody_is_overtaken(self, members: [Int]) {
 }
 
 fn Audit.check_no_core_is_wasted(self) {
-  expect @batches.all((_, batch) => batch.is_running)
+  expect @batches.all((_, batch) => batch.finish_time is not none)
   if @batches.size == @service.cores { return }
 
   if @policy is :cohort and @waiters.first_where(waiter => @is_overdue(waiter)) is some(oldest) {
