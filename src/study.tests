@@ -1,4 +1,5 @@
 import random
+import tasks
 import ./samples { four_stages, random_service, service_with_bottleneck, wide_service }
 import ./simulation { TooLong }
 
@@ -113,4 +114,14 @@ test "a run that's beyond the fast simulation, from the start or partway, still 
 
 test "one run that's too long for the clock fails the study" {
   expect compare(four_stages(2), [1e7, 1e-20], 10, 1) fails TooLong {}
+}
+
+// A study of a few requests needs a few megabytes.
+const small_study = tasks.Limits { memory: 32 << 20 }
+
+// The requests all arrive at time 0. Each gets a core of its own, and loads its one stage.
+test "the most cores that a service may have can serve a few requests" {
+  service = Service { ..four_stages(1 << 30), paths: four_stages(1).paths[..3] }
+  rows = tasks.isolated(limits: small_study, () => compare(service, [1e12], 3, 1))
+  expect rows.map(row => (row.max_delay, row.served_rate)) == [(50, 6e7), (50, 6e7)]
 }
