@@ -93,6 +93,33 @@ pub fn wide_service(edit rng: random.Rng) -> Service {
   Service { cache: random_service(edit rng).cache, cores, max_cohort, stages, paths }
 }
 
+// It has few stages and paths, but any number in it may be vast. Only the tasks' times are held
+// back, so that a few requests fit the clock.
+pub fn vast_service(edit rng: random.Rng) -> Service {
+  small = random_service(edit rng)
+  stages = small.stages.map(stage => Stage {
+    ..stage,
+    code_lines: maybe_vast(edit rng, stage.code_lines, 1 << 32),
+    work: maybe_vast(edit rng, stage.work, 1 << 50),
+    wait_limit: maybe_vast(edit rng, stage.wait_limit),
+  })
+
+  paths = small.paths.map(path => RequestPath { ..path, weight: maybe_vast(edit rng, path.weight) })
+  cache = CacheModel {
+    lines: maybe_vast(edit rng, small.cache.lines),
+    line_bytes: 1,
+    miss_time: maybe_vast(edit rng, small.cache.miss_time, 1 << 18),
+  }
+
+  cores = maybe_vast(edit rng, small.cores, 1 << 30)
+  max_cohort = maybe_vast(edit rng, small.max_cohort, 1 << 30)
+  Service { cores, cache, max_cohort, stages, paths }
+}
+
+fn maybe_vast(edit rng: random.Rng, usual: Int, largest: Int = Int.max_value()) -> Int {
+  if rng.chance(0.3) { largest >> rng.below(4) } else { usual }
+}
+
 // Times are a few nanoseconds apart, so that many events coincide.
 pub fn random_arrivals(edit rng: random.Rng, service: Service) -> List<Arrival> {
   widest_gap = rng.between(0, 20)

@@ -1,6 +1,8 @@
 import random
 import tasks
-import ./samples { four_stages, random_service, service_with_bottleneck, wide_service }
+import ./samples {
+  four_stages, random_service, service_with_bottleneck, vast_service, wide_service,
+}
 import ./simulation { TooLong }
 
 fn random_rates(edit rng: random.Rng, service: Service) -> List<Rate> {
@@ -36,7 +38,7 @@ test "a study makes the runs that fit on the fast simulation" {
 
 // Works out a row from the events that `--trace` prints, and nothing else that the run returns.
 fn summary_of_trace(service: Service, policy: Policy, rate: Rate, arrivals: [Arrival]) -> Summary {
-  var arrived_at = List<Int>(), delays = List<Int>(), started_at = List.filled(service.cores, 0)
+  var arrived_at = List<Int>(), delays = List<Int>(), started_at = Map<Int, Int>()
   var end_time = 0, cohorts = 0, tasks = 0, overdue_tasks = 0, busy_time = 0, reload_time = 0
   _ = simulation.run(service, policy, arrivals, (time, event) => match event {
     :arrived(_, _) => {
@@ -53,14 +55,14 @@ fn summary_of_trace(service: Service, policy: Policy, rate: Rate, arrivals: [Arr
       reload_time += missed * service.cache.miss_time
     }
     :task_finished(core, _, task) => {
-      busy_time += time - started_at[core]
+      busy_time += time - (started_at.get(core) else panic("the task has started"))
       delays[task] = time - arrived_at[task]
       end_time = time
     }
   })
 
   delays.sort()
-  core_time = end_time * service.cores
+  core_time = i128(end_time) * service.cores
   Summary {
     policy,
     offered_rate: rate,
@@ -124,4 +126,22 @@ test "the most cores that a service may have can serve a few requests" {
   service = Service { ..four_stages(1 << 30), paths: four_stages(1).paths[..3] }
   rows = tasks.isolated(limits: small_study, () => compare(service, [1e12], 3, 1))
   expect rows.map(row => (row.max_delay, row.served_rate)) == [(50, 6e7), (50, 6e7)]
+}
+
+test "a few requests get their table and traces in little memory, whatever a service's numbers" (
+  seed: Int,
+) {
+  var rng = random.new(seed)
+  (service, requests) = (vast_service(edit rng), rng.between(1, 8))
+  rate = Rate(0.5 * F64(1 << rng.below(6)) * service.ideal_rate())
+  arrivals = traffic.generate(service, rate, requests, seed)
+  (rows, traced) = tasks.isolated(
+    limits: small_study,
+    () => (
+      compare(service, [rate], requests, seed),
+      Policy.all.map(policy => summary_of_trace(service, policy, rate, arrivals)),
+    ),
+  )
+
+  expect report.format_table(rows) == report.format_table(traced)
 }
