@@ -85,8 +85,9 @@ with more than:
 - 78 simulated hours of arrivals, or of work if each request took the slowest path, uncached.
 - 3,840 arrivals in one nanosecond.
 
-It makes one run at a time, in about 60 bytes for each request. A task takes it about 70 ns with 7
-stages, and 1 µs with 300.
+It makes one run at a time, in about 60 bytes for each request and as much for each core. Cores
+beyond the number of requests cost nothing, as they'd never get a task. A task takes it about 70 ns
+with 7 stages, and 1 µs with 300.
 
 ## What's proved
 These hold for both simulations, so for the table as well as the trace, for any service and any

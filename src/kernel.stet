@@ -29,11 +29,11 @@ pub type Kernel {
   pub readonly policy: Policy,
   queues: Queues,  // Each stage has the queue with its number, and after those, each core has one.
   requests: List<Progress>,
-  cores: List<Core>,
+  cores: List<Core>,       // No more than the requests, as the rest would never get a task.
   holders: List<CoreId?>,  // For each stage that's exclusive, the core that's running it.
   backlog: Size = 0,       // The tasks in all the stages' queues.
 }
-  claim @holders.size == @service.stages.size and @cores.size == @service.cores
+  claim @holders.size == @service.stages.size and @cores.size == min(@service.cores, @requests.size)
   claim every id, core in @cores {
     if core.running is some(stage) {
       stage < @holders.size and (not @service.stages[stage].is_exclusive or @holders[stage] == id)
@@ -67,15 +67,19 @@ pub fn Kernel.new(take service: Service, policy: Policy, request_count: Size) ->
   claim result.service == old service and result.policy == policy
   claim result.queued_count() == 0 and every task: TaskId { not result.is_queued(task) }
 
+  core_count = min(service.cores, request_count)
   Kernel {
-    queues: Queues(request_count, service.stages.size + service.cores),
+    queues: Queues(request_count, service.stages.size + core_count),
     requests: List.filled(request_count, Progress {}),
-    cores: List.filled(service.cores, Core {}),
+    cores: List.filled(core_count, Core {}),
     holders: List.filled(service.stages.size, none),
     service,
     policy,
   }
 }
+
+// How many of the service's cores may be offered a cohort. The rest are spare.
+pub fn Kernel.core_count(self) -> Size { @cores.size }
 
 // Queues a new request at the first stage of its path.
 pub fn Kernel.admit(edit self, task: TaskId, path: PathId, now: Nanos) {

@@ -6,7 +6,7 @@ part of kernel
 fn Kernel.full_cohort_size(self) -> Size {
   match @policy {
     :round_robin => 1
-    :cohort => min(@backlog.ceil_div(@cores.size), @service.max_cohort)
+    :cohort => min(@backlog.ceil_div(@service.cores), @service.max_cohort)
   }
 }
 

@@ -67,6 +67,15 @@ pub spec fn Queues.tasks_below(self, count: Int) -> Int {
   if 0 <= count <= @queues.size { @queues[..count].sum(queue => queue.length) } else { 0 }
 }
 
+// If none of some queues is empty, they hold at least one task each.
+pub proof fn tasks_are_no_fewer_than_queues(queues: Queues, first: Size, count: Size) {
+  require first + count <= queues.queue_count()
+  require every queue in first..first + count { queues.tasks_in(queue).size > 0 }
+  claim queues.tasks_below(first + count) >= queues.tasks_below(first) + count
+
+  if count > 0 { tasks_are_no_fewer_than_queues(queues, first, count - 1) }
+}
+
 pub spec fn Queues.queue_of(self, task: Int) -> Int? {
   if 0 <= task < @links.size and @links[task].queue is some(queue) { Int(queue) } else { none }
 }

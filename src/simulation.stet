@@ -72,8 +72,7 @@ pub fn run(
     invariant machine.kernel.policy == policy
       and machine.service == service
       and machine.arrivals == arrivals
-    invariant machine.free_cores.is_empty()
-      or machine.kernel.is_held_up_until(machine.now, machine.retry_time)
+    invariant machine.has_offered_work()
 
     machine.advance_to(time)
     machine.finish_tasks(observe)
@@ -97,14 +96,16 @@ fn Machine.new(service: Service, policy: Policy, arrivals: [Arrival]) -> Machine
   claim result.kernel.policy == policy and result.service == service and result.arrivals == arrivals
   claim result.is_consistent() and result.kernel.is_held_up_until(result.now, result.retry_time)
 
-  free_cores = List<CoreId>.filled_by(service.cores, i => service.cores - 1 - i)
-  prove every core in 0..service.cores { free_cores[service.cores - 1 - core] == core }
+  kernel = Kernel(service, policy, arrivals.size)
+  core_count = kernel.core_count()
+  free_cores = List<CoreId>.filled_by(core_count, i => core_count - 1 - i)
+  prove every core in 0..core_count { free_cores[core_count - 1 - core] == core }
 
   Machine {
     service,
     arrivals,
-    kernel: Kernel(service, policy, arrivals.size),
-    caches: List.filled(service.cores, Cache(service.cache.lines)),
+    kernel,
+    caches: List.filled(core_count, Cache(service.cache.lines)),
     free_cores,
     outcome: Outcome { delays: Delays() },
   }
@@ -170,10 +171,7 @@ fn Machine.admit_requests(edit self, observe: fn(Nanos, Event)) {
 
 fn Machine.start_cohorts(edit self, observe: fn(Nanos, Event)) {
   proved require @is_consistent()
-  claim if succeeds { @is_consistent() }
-  claim if succeeds {
-    @free_cores.is_empty() or @kernel.is_held_up_until(@now, @retry_time)
-  }
+  claim if succeeds { @is_consistent() and @has_offered_work() }
 
   @retry_time = none
   while @free_cores.last() is some(core) {
@@ -190,6 +188,11 @@ fn Machine.start_cohorts(edit self, observe: fn(Nanos, Event)) {
     first = @start_task(core, cohort.stage, observe)
     @finishes.push(first, is_sooner)
     _ = @free_cores.pop()
+  }
+
+  // If there are spare cores, each request is now on a core of its own.
+  prove @has_offered_work() by {
+    if @kernel.core_count() < @service.cores { kernel.busy_cores_have_every_task(@kernel) }
   }
 }
 

@@ -95,3 +95,11 @@ test "so do those whose cores often wait for an exclusive stage" (seed: Int) {
   service = service_with_bottleneck(edit rng, longest_wait: 100)
   audit_run(service, :cohort, random_arrivals(edit rng, service))
 }
+
+test "so do those with about as many cores as requests" (seed: Int, policy: Policy) {
+  var rng = random.new(seed)
+  service = random_service(edit rng)
+  arrivals = random_arrivals(edit rng, service)
+  cores = rng.between(1, 9)
+  audit_run(Service { ..service, cores }, policy, arrivals.first_items(rng.between(1, 6)))
+}

@@ -2,9 +2,10 @@
 part of simulation
 
 spec fn Machine.knows_idle_cores(self) -> Bool {
-  every core: CoreId {
-    if @kernel.is_idle(core) { @free_cores.has(core) }
-  }
+  @kernel.core_count() == min(@service.cores, @arrivals.size)
+    and every core in 0..@kernel.core_count() {
+      if @kernel.is_idle(core) { @free_cores.has(core) }
+    }
 }
 
 // A busy core's task will finish.
@@ -43,4 +44,11 @@ spec fn Machine.accounts_for_requests(self) -> Bool {
 
 spec fn Machine.is_consistent(self) -> Bool {
   @knows_idle_cores() and @knows_busy_cores() and @accounts_for_requests()
+}
+
+// Whether no core will be wasted from now until the next event, not even a spare one.
+spec fn Machine.has_offered_work(self) -> Bool {
+  every core: CoreId {
+    if @kernel.is_idle(core) { @kernel.is_held_up_until(@now, @retry_time) }
+  }
 }

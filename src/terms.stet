@@ -110,8 +110,9 @@ pub spec fn Kernel.is_busy(self, core: Int) -> Bool {
   0 <= core < @cores.size and @cores[core].running is not none
 }
 
+// A spare core is always idle.
 pub spec fn Kernel.is_idle(self, core: Int) -> Bool {
-  0 <= core < @cores.size and @cores[core].running is none
+  0 <= core < @service.cores and not @is_busy(core)
 }
 
 // Whether this is where the oldest overdue task is, of those at the first `count` stages.
@@ -130,4 +131,13 @@ pub proof fn idle_kernel_is_empty(kernel: Kernel, now: Nanos) {
   require kernel.is_held_up(now), every core: CoreId { not kernel.is_busy(core) }
   claim every task: TaskId { not kernel.is_queued(task) }
   claim kernel.queued_count() == 0
+}
+
+// Each busy core has a task. So if no more are queued than there are busy cores, none is waiting.
+pub proof fn busy_cores_have_every_task(kernel: Kernel) {
+  require kernel.queued_count() <= kernel.core_count()
+  require every core in 0..kernel.core_count() { kernel.is_busy(core) }
+  claim every time: Int { kernel.is_held_up(time) }
+
+  queues.tasks_are_no_fewer_than_queues(kernel.queues, kernel.holders.size, kernel.cores.size)
 }
