@@ -95,6 +95,8 @@ arrivals:
 - A request only ever runs the next stage of its path. When a run is over, every request that it was
   given has visited all of its stages, each once, and has had one delay counted.
 - An exclusive stage never runs on two cores at once.
+- A request is queued in the nanosecond when it arrives. The cohort scheduler counts a task's wait
+  from then, or from when its request left the stage before.
 - The cohort scheduler starts no cohort ahead of an overdue task, unless it holds an older one
   that's overdue too.
 - At no nanosecond is a core left without a cohort while those two rules would let a task start. A

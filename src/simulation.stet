@@ -1,7 +1,7 @@
 // Runs the kernel on simulated cores, jumping from one event to the next.
 import ./cache { Cache }
 import ./delays { Delays }
-import ./kernel { Cohort, Kernel, Policy }
+import ./kernel { Cohort, Finished, Kernel, Policy }
 import ./queues { TaskId }
 import ./service { CoreId, Lines, Nanos, PathId, Service, StageId }
 
@@ -129,6 +129,9 @@ fn Machine.advance_to(edit self, time: Nanos) {
     }
   }
 
+  // Nor is a request's arrival passed over.
+  proved require @arrivals.get(@admitted) is not some(next) or time <= next.time
+
   @now = time
 }
 
@@ -141,7 +144,7 @@ fn Machine.finish_tasks(edit self, observe: fn(Nanos, Event)) {
 
     core = finish.core
     stage = @kernel.running(core) else panic("only a busy core has a finish time")
-    finished = @kernel.finish_task(core, @now)
+    finished = @finish_task(core)
     observe(@now, :task_finished(core, stage, finished.task))
     if finished.ends_request { @outcome.delays.add(@now - @arrivals[finished.task].time) }
 
@@ -155,6 +158,13 @@ fn Machine.finish_tasks(edit self, observe: fn(Nanos, Event)) {
   }
 }
 
+inline fn Machine.finish_task(edit self, core: CoreId) -> Finished {
+  // The wait for a request's next stage counts from when it finishes this one.
+  claim result.ends_request or @kernel.waiting_since(result.task) == @now
+
+  @kernel.finish_task(core, @now)
+}
+
 fn Machine.admit_requests(edit self, observe: fn(Nanos, Event)) {
   proved require @is_consistent()
   claim if succeeds { @is_consistent() }
@@ -163,10 +173,18 @@ fn Machine.admit_requests(edit self, observe: fn(Nanos, Event)) {
     invariant @is_consistent() and @kernel.policy == old @kernel.policy
 
     task = TaskId(@admitted)
-    @kernel.admit(task, arrival.path, @now)
+    @admit(task, arrival)
     observe(@now, :arrived(task, arrival.path))
     @admitted += 1
   }
+}
+
+inline fn Machine.admit(edit self, task: TaskId, arrival: Arrival) {
+  // A request is queued in the nanosecond when it arrives, and its wait counts from then.
+  proved require @arrivals.get(task) == arrival and arrival.time == @now
+  claim @kernel.waiting_since(task) == arrival.time
+
+  @kernel.admit(task, arrival.path, @now)
 }
 
 fn Machine.start_cohorts(edit self, observe: fn(Nanos, Event)) {

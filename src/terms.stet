@@ -70,6 +70,11 @@ spec fn Kernel.waiting_at(self, task: Int) -> StageId? {
   if queue < @service.stages.size { queue } else { none }
 }
 
+// When a task began to wait, if it's waiting at a stage.
+pub spec fn Kernel.waiting_since(self, task: TaskId) -> Int? {
+  if @waiting_at(task) is none { none } else { @queues.stamp(task).time }
+}
+
 spec fn Kernel.is_overdue(self, task: TaskId, now: Int) -> Bool {
   @waiting_at(task) is some(stage)
     and now > @queues.stamp(task).time + @service.stages[stage].wait_limit
