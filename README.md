@@ -102,7 +102,8 @@ arrivals:
 - At no nanosecond is a core left without a cohort while those two rules would let a task start. A
   core only counts as busy, and its exclusive stage as in use, while it has a task.
 - A run keeps the scheduler and the service that it was started with.
-- The queues are first in, first out. Queueing, scheduling and finishing a task never allocate.
+- The queues are first in, first out. Putting a task in one, choosing a cohort, taking its tasks out
+  and packing a backlog never allocate.
 
 Of the plain simulation's kernel, it's also proved that a cohort's size and its count of overdue
 tasks are those of the tasks that moved.
@@ -115,6 +116,8 @@ The proofs stop here:
 - They start from a service and its arrivals, and end before the figures and the trace's lines.
 - They say nothing of a run that panics, is refused or never ends.
 - They say who may start, and not how long a task then takes.
+- The bookkeeping around the scheduler does allocate: the tally of delays, and in the plain
+  simulation, the caches and the list of finish times.
 - The fast simulation knows a request by its arrival time and its path. If several share both, its
   claims count how many are at each stage, and don't tell them apart.
 

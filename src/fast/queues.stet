@@ -201,6 +201,7 @@ pub inline fn Queues.pop(edit self, queue: QueueId) -> Task {
 // queue.
 pub fn Queues.pack(edit self, queue: QueueId, old_stamp: Int) {
   proved require queue == @usage.packed and queue >= @usage.detached_below
+  claim never allocates
   claim @members == old @members and @groups == old @groups and @has_gained(old self, 0, 0)
 
   tail_block = @tails[queue] / block_size
