@@ -69,6 +69,8 @@ pub fn run(
   var machine = Machine(service, policy, arrivals)
   while machine.next_event_time() is some(time) {
     invariant machine.is_consistent()
+
+    // The rules are kept for the policy, the service and the requests that the caller gave.
     invariant machine.kernel.policy == policy
       and machine.service == service
       and machine.arrivals == arrivals

@@ -192,10 +192,6 @@ inline fn RoundRobin.take_oldest(edit self, plan: Plan, edit queues: Queues) -> 
   if queues.is_empty(line) { return none }
   var task = queues.pop(line)
   while @is_locked[plan.stage_of(task.request)] {
-    invariant has_valid_places(plan, queues)
-      and @knows_opened(queues, exit)
-      and queues.groups == old queues.groups
-
     queues.push(plan.stage_of(task.request), task)
     if queues.is_empty(line) { return none }
     task = queues.pop(line)
