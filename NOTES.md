@@ -1,7 +1,13 @@
 # Notes
 
 ## Open questions about the spec
-None.
+1. Should a path be refused if its name is also a stage's? The first word that isn't a setting is
+   the name. So `path weight=9 parse format`, whose name was left out, is read as a path named
+   `parse` that only visits `format`, and the table looks normal. Refusing it would catch that slip,
+   but would also refuse `path commit parse commit`, which works today.
+2. Should very low rates be printed with more digits? A rate under 100 gets three decimals, so one
+   under 0.0005 a second is printed as `0.000`. The alternative is to keep three significant digits,
+   which would change the table's form.
 
 ## Rules that must always hold
 1. Every request visits exactly its declared stages, in order. None is lost, and none runs twice.
@@ -33,7 +39,8 @@ None.
 - No core is kept idle to let a cohort gather. With cores to spare, cohorts have one task, and the
   two schedulers do about equally well.
 - No task joins a cohort that has started. Each moves on to its next stage as soon as it finishes.
-- Of several free cores, the one that was freed last is used first, under both schedulers.
+- Of several free cores, the one that was freed last is used first, under both schedulers. Cores
+  that have never been used come after those, from the lowest number up.
 - Within one nanosecond, tasks finish, then requests arrive, and then cohorts start.
 - Caches start empty. Code is rounded up to whole lines, and stages share none. A stage that's larger
   than the cache loads its excess for every task. Scheduling itself takes no simulated time.

@@ -29,8 +29,8 @@ and `idle` are shares of the cores' time.
 | `--seed N` | Chooses the requests' paths and their random arrival times. |
 | `--trace cohort`, `--trace round-robin` | Prints each event of one run at one `--rate`, with its time in nanoseconds. |
 
-The exit code is 1 for a mistake in the service or a run too long for the clock, and 2 for a bad
-option or a file that can't be read.
+The exit code is 1 for a mistake in the service or a run too long for the clock, 2 for a bad option
+or a file that can't be read, and 101 if the output can't be written.
 
 ## Describing a service
 Name a file like this one, or `-` for standard input.
@@ -77,7 +77,9 @@ one, in src/fast/, makes the table, on all of the computer's cores (`STET_CORES`
 | examples/shop.service: 32 cores, 40 stages | 0.39 s | 1.5 s | 32 MB |
 
 A task takes about 17 ns to simulate. Memory goes by the requests that are waiting, at 8 to 16 bytes
-each, in all the runs that are under way. That's up to ten runs for the default table.
+each, in all the runs that are under way. That's up to ten runs for the default table. A request
+whose delay is 1,000 seconds or more also takes at least 8 bytes until its run is over. Choosing a
+request's path takes about a nanosecond for each path in the service.
 
 The plain simulation prints `--trace`, and makes any run that doesn't fit the fast one. That's one
 with more than:
