@@ -24,12 +24,12 @@
 =Machine_into_outcome#8a85dc12 7048136d 4 0001801b748d27908d1b7491eddc907c0e8dba3680
 =Machine_into_outcome#9e9bbe76 7048136d 4 0001801b748d27908d1b7491eddc907c0e8dba3680
 =Machine_into_outcome#fededa67 7048136d 4 0001801b74892790891b7490eddc907c0e89ba3680
-=Machine_serve#15fa787f ceb3eaa2 1024 0001801b74902c79901b749400029000018d1b748ee8de8eaec08c1b74920001921b749c1b749c72518f00019ca37b9c00018cbb349cbb3492a25f8c1b74960001961b749c1b749c70309b000196bb349c0001961b749c9c969cbb349643af8c00018d37a3940001019f7494a3b890519c90bb34908b14933e8093aec08d1b74930001931b749d1b749d72519100019da37b9d00018dbb349dbb3493cea98d585b6a10308d1b7497345097bb34970001971b749d1b749dc9d09c000197bb349d0001971b749d9c969dbb3497585b8d585b8d8251931e3591585b6a1030911b749b34509bbb349b00019b1b74a11b74a0c9d0a000019bbb34a000019b1b74a19c96a1bb349b585b91585b91000291abc391aec0911b74970001961b74a01b74a07251930001a0a37ba0000191bb34a0bb3496cea991585b711030911b749b34509abb349a00019a1b74a11b74a0c9d0a000019abb34a000019a1b74a19c96a0bb349a585b91585b9100019300018c1b7496345096bb34960001961b749c1b749cc9d09b000196bb349cbb3496d54c8c000193000193000080
-=Machine_serve#3a3db8ff 73e7f00b 4096 0001801b74902c79901b749500029000018c1b748ee8de8de3338b1b748d00018b1b74961b749572518d000195a37b9500018bbb3495bb348ba25f8b1b748d00018b1b74921b749170309100018bbb349100018b1b74929c9691bb348b43af8b00018c37a3950001019f7495a3b890519c90bb34908b14953e8095e3338f1b749100018f1b749a1b7499725192000199a37b9900018fbb3499bb348fcea98f585b8b10308f1b749134508fbb340100018f1b74951b7495c9d09400018fbb349500018f1b74959c9695bb348f585b8f585b8f8251941e3593585b8d1030921b7494345092bb34010001921b74981b7498c9d098000192bb34980001921b74999c9698bb3492585b92585b93000292abc392e333921b74940001921b749c1b749c72519200019ca37b9c000192bb349cbb3492cea992585b8c1030911b7493345091bb34010001911b74981b7497c9d097000191bb34970001911b74989c9697bb3491585b91585b9200019400018b1b748d34508bbb340100018b1b74921b7491c9d09100018bbb3491bb348bd54c8b000195000195000080
-=Machine_serve#527f8618 73e7f00b 4096 0001801b74902c79901b74970002930001921b7492e8de92e3338d1b749000018f1b74991b749972518f000199a37b9900018dbb3499bb348fa25f8d1b74910001911b74971b7497703096000191bb34970001911b74979c9697bb349143af8d00019237a3970001019f7497a3b890519c90bb34908b14963e8096e333901b74930001921b749c1b749c72519300019ca37b9c000190bb349cbb3492cea990585b751030901b7495345094bb34930001941b749b1b749ac9d09a000194bb349a0001941b749b9c969abb3494585b90585b908251961e3594585b811030941b7498345098bb34970001981b749e1b749ec9d09d000198bb349e0001981b749e9c969ebb3498585b94585b94000295abc394e333941b74970001961b74a01b74a07251960001a0a37ba0000194bb34a0bb3496cea994585b881030941b7499345098bb34970001981b749f1b749ec9d09e000198bb349e0001981b749f9c969ebb3498585b94585b9400019600018d1b7491345091bb34900001911b74971b7497c9d096000191bb3497bb3491d54c8d000196000196000080
-=Machine_serve#6db84a1c ceb3eaa2 1024 0001801b74902c79901b749400029000018c1b748ee8de8eaec08c1b74920001921b749c1b749c72519000019ca37b9c00018cbb349cbb3492a25f8c1b74960001961b749c1b749c70309b000196bb349c0001961b749c9c969cbb349643af8c00018c37a3940001019f7494a3b890519c90bb34908b14933e8093aec08d1b74940001931b749d1b749d72519100019da37b9d00018dbb349dbb3493cea98d585b0110308d1b7497345097bb34970001971b749e1b749dc9d09d000197bb349d0001971b749e9c969dbb3497585b8d585b8d8251931e3501585b011030011b7401345001bb34010001011b74011b7401c9d001000101bb34010001011b74019c9601bb3401585b01585b01000293abc393aec0921b74990001981b74a11b74a17251960001a1a37ba1000192bb34a1bb3498cea992585b011030921b749c34509cbb349c00019c1b74a21b74a2c9d0a200019cbb34a200019c1b74a29c96a2bb349c585b92585b9200019200018c1b7496345096bb34960001961b749c1b749cc9d09b000196bb349cbb3496d54c8c000193000193000080
-=Machine_serve#998a7f6f 73e7f00b 4096 0001801b74902c79901b749500029000018c1b748de8de8de3338b1b748d00018b1b74951b749572518d000195a37b9500018bbb3495bb348ba25f8b1b748d00018b1b74911b749170309000018bbb349100018b1b74919c9691bb348b43af8b00018c37a3950001019f7495a3b890519c90bb34908b14943e8094e3338f1b749100018f1b74991b7499725191000199a37b9900018fbb3499bb348fcea98f585b8a10308e1b749034508ebb340100018e1b74951b7494c9d09400018ebb349400018e1b74959c9694bb348e585b8e585b8f8251941e3501585b011030011b7401345001bb34010001011b74011b7401c9d001000101bb34010001011b74019c9601bb3401585b01585b01000294abc394e333941b74960001941b749c1b749c72519400019ca37b9c000194bb349cbb3494cea994585b8f1030941b7496345094bb34010001941b749a1b7499c9d099000194bb34990001941b749a9c969abb3494585b94585b9400019400018b1b748d34508bbb340100018b1b74911b7491c9d09000018bbb3491bb348bd54c8b000195000195000080
-=Machine_serve#d50cc37e 73e7f00b 4096 0001801b74902c79901b749700029300018e1b7490e8de8fe3338c1b749000018e1b74981b749872518e000198a37b9800018cbb3498bb348ea25f8c1b74910001901b74971b7496703096000190bb34960001901b74979c9696bb349043af8c00018e37a3970001019f7497a3b890519c90bb34908b14963e8096e333921b74950001941b749e1b749e72519400019ea37b9e000192bb349ebb3494cea992585b761030921b7497345096bb34950001961b749c1b749cc9d09b000196bb349c0001961b749c9c969cbb3496585b92585b928251961e3501585b011030011b7401345001bb34010001011b74011b7401c9d001000101bb34010001011b74019c9601bb3401585b01585b01000296abc396e333951b74990001971b74a11b74a17251970001a1a37ba1000196bb34a1bb3498cea996585b8b1030961b749a345099bb349900019a1b749f1b749fc9d09f000199bb349f0001991b74a09c969fbb3499585b96585b9600019600018c1b7491345090bb34900001901b74971b7496c9d096000190bb3496bb3490d54c8c000196000196000080
+=Machine_serve#15fa787f ceb3eaa2 1024 0001801b74902c79901b749400029000018d1b748ee8de8eaec08c1b74920001921b749c1b749c72518f00019ca37b9c00018cbb349cbb3492a25f8c1b74960001961b749c1b749c70309b000196bb349c0001961b749c9c969cbb349643af8c00018d37a3940001019f7494a3b890519c90bb34908b14933e8093aec08d1b74930001931b749d1b749d72519100019da37b9d00018dbb349dbb3493cea98d585b6a10308d1b7497345097bb34970001971b749d1b749dc9d09c000197bb349d0001971b749d9c969dbb3497585b8d585b8d8251931e3591585b6a1030911b749b34509bbb349a00019b1b74a11b74a1c9d0a000019bbb34a100019b1b74a19c96a1bb349b585b91585b91000291abc391aec0911b74970001971b74a01b74a07251930001a0a37ba0000191bb34a0bb3497cea991585b711030911b749a34509abb349a00019a1b74a01b74a0c9d0a000019abb34a000019a1b74a19c96a0bb349a585b91585b9100019300018c1b7496345096bb34960001961b749c1b749cc9d09b000196bb349cbb3496d54c8c000193000193000080
+=Machine_serve#3a3db8ff 73e7f00b 4096 0001801b74902c79901b749500029000018c1b748ee8de8de3338b1b748d00018b1b74961b749572518d000195a37b9500018bbb3495bb348ba25f8b1b748d00018b1b74921b749170309100018bbb349100018b1b74929c9691bb348b43af8b00018c37a3950001019f7495a3b890519c90bb34908b14953e8095e3338f1b749100018f1b749a1b7499725192000199a37b9900018fbb3499bb348fcea98f585b8b10308f1b749134508fbb340100018f1b74951b7495c9d09400018fbb349500018f1b74959c9695bb348f585b8f585b8f8251941e3593585b8d1030921b7494345092bb34010001921b74981b7498c9d098000192bb34980001921b74989c9698bb3492585b92585b93000292abc392e333921b74940001921b749c1b749c72519200019ca37b9c000192bb349cbb3492cea992585b8c1030911b7493345091bb34010001911b74981b7497c9d097000191bb34970001911b74989c9697bb3491585b91585b9200019400018b1b748d34508bbb340100018b1b74921b7491c9d09100018bbb3491bb348bd54c8b000195000195000080
+=Machine_serve#527f8618 73e7f00b 4096 0001801b74902c79901b74970002930001921b7492e8de92e3338d1b749000018f1b74991b749972518f000199a37b9900018dbb3499bb348fa25f8d1b74910001911b74971b7497703096000191bb34970001911b74979c9697bb349143af8d00019237a3970001019f7497a3b890519c90bb34908b14963e8096e333901b74930001921b749c1b749c72519300019ca37b9c000190bb349cbb3492cea990585b751030901b7495345094bb34930001941b749b1b749ac9d09a000194bb349a0001941b749b9c969abb3494585b90585b908251961e3594585b811030941b7498345098bb34970001981b749e1b749ec9d09d000198bb349e0001981b749e9c969ebb3498585b94585b94000295abc395e333941b74970001961b74a01b74a07251960001a0a37ba0000194bb34a0bb3496cea994585b881030941b7499345098bb34970001981b749e1b749ec9d09e000198bb349e0001981b749f9c969ebb3498585b94585b9400019600018d1b7491345091bb34900001911b74971b7497c9d096000191bb3497bb3491d54c8d000196000196000080
+=Machine_serve#6db84a1c ceb3eaa2 1024 0001801b74902c79901b749400029000018c1b748ee8de8eaec08c1b74920001921b749c1b749c72519000019ca37b9c00018cbb349cbb3492a25f8c1b74960001961b749c1b749c70309b000196bb349c0001961b749c9c969cbb349643af8c00018c37a3940001019f7494a3b890519c90bb34908b14933e8093aec08d1b74940001931b749d1b749d72519100019da37b9d00018dbb349dbb3493cea98d585b0110308d1b7497345097bb34970001971b749e1b749dc9d09d000197bb349d0001971b749e9c969dbb3497585b8d585b8d8251931e3501585b011030011b7401345001bb34010001011b74011b7401c9d001000101bb34010001011b74019c9601bb3401585b01585b01000293abc393aec0921b74990001981b74a11b74a17251960001a1a37ba1000192bb34a1bb3498cea992585b011030921b749c34509cbb349c00019c1b74a21b74a2c9d0a200019cbb34a200019c1b74a39c96a2bb349c585b92585b9200019200018c1b7496345096bb34960001961b749c1b749cc9d09b000196bb349cbb3496d54c8c000193000193000080
+=Machine_serve#998a7f6f 73e7f00b 4096 0001801b74902c79901b749500029000018c1b748de8de8de3338b1b748d00018b1b74951b749572518d000195a37b9500018bbb3495bb348ba25f8b1b748d00018b1b74911b749170309000018bbb349100018b1b74919c9691bb348b43af8b00018c37a3950001019f7495a3b890519c90bb34908b14953e8094e3338f1b749100018f1b74991b7499725191000199a37b9900018fbb3499bb348fcea98f585b8a10308e1b749034508ebb340100018e1b74951b7494c9d09400018ebb349400018e1b74959c9694bb348e585b8e585b8f8251941e3501585b011030011b7401345001bb34010001011b74011b7401c9d001000101bb34010001011b74019c9601bb3401585b01585b01000294abc394e333941b74960001941b749c1b749c72519400019ca37b9c000194bb349cbb3494cea994585b8f1030941b7496345094bb34010001941b749a1b7499c9d099000194bb34990001941b749a9c969abb3494585b94585b9400019400018b1b748d34508bbb340100018b1b74911b7491c9d09000018bbb3491bb348bd54c8b000195000195000080
+=Machine_serve#d50cc37e 73e7f00b 4096 0001801b74902c79901b749700029300018e1b7490e8de8fe3338c1b749000018e1b74981b749872518e000198a37b9800018cbb3498bb348ea25f8c1b74910001901b74971b7496703096000190bb34960001901b74979c9696bb349043af8c00018e37a3970001019f7497a3b890519c90bb34908b14963e8096e333921b74950001941b749e1b749e72519400019ea37b9e000192bb349ebb3494cea992585b761030921b7497345096bb34950001961b749c1b749cc9d09b000196bb349c0001961b749c9c969cbb3496585b92585b928251961e3501585b011030011b7401345001bb34010001011b74011b7401c9d001000101bb34010001011b74019c9601bb3401585b01585b01000295abc395e333951b74980001971b74a11b74a17251970001a1a37ba1000196bb34a1bb3498cea996585b8b1030961b749a345099bb34990001991b749f1b749fc9d09f00019abb349f00019a1b74a09c969fbb3499585b96585b9600019600018c1b7491345090bb34900001901b74971b7496c9d096000190bb3496bb3490d54c8c000196000196000080
 =Machine_tidy#2f419bca 7bfd0a25 4096 000180abc3907a71902163901b74900001011b7490629d8f1b748b629d8b629d0115d6900001010001900000012a3280
 =Machine_tidy#4bc0d771 7bfd0a25 4096 000180abc3907a71902163901b74900001011b7490629d8d1b748e629d8e629d8a15d6900001010001900000012a3280
 =Machine_tidy#65ee1378 7bfd0a25 1024 000180abc3907a71902163901b74900001011b7490629d8c1b748f629d8f629d0115d6900001010001900000012a3280
@@ -37,7 +37,7 @@
 =Machine_tidy#96768d70 7bfd0a25 1024 000180abc3907a71902163901b74900001011b7490629d901b7401629d01629d0115d6900001010001900000012a3280
 =Machine_tidy#fa670c50 7bfd0a25 4096 000180abc3907a71902163901b74900001011b7490629d8f1b748b629d8b629d0115d6900001010001900000012a3280
 @./src/fast/plan
-=Plan_of#c2ebd5da 2ab4793a 32 0001801b748b77918b1b74801b747f00007c1b747f00000100017f1b748ba4de8b1b747f00017f1b748b1b748b000101bb348b00017f00027f00000100017f1b748a00018a1b748feddc8ebb348a10dd7f000101cb107f585b7c00017e1b7486000286000101000286cdcb017d9786000286000181bb348600017e10dd7f6fd17f000001909d7fcb107f00017f00010110dd7fc93b7f00010110dd7f001d7f1b748b7d708b00017f1b748afc728a1b748ffe698e4e1d8a00007f000001000001
+=Plan_of#c2ebd5da 2ab4793a 32 0001801b748a77918a1b74801b747f00007c1b747f00000100017f1b748aa4de8a1b747f00017f1b748a1b748a000101bb348a00017f00027f00000100017f1b748a00018a1b748feddc8ebb348a10dd7f000101cb107f585b7c00017e1b7486000286000101000286cdcb017d9786000286000181bb348600017e10dd7f6fd17f000001909d7fcb107f00017f00010110dd7fc93b7f00010110dd7f001d7f1b748a7d708a00017f1b748afc728a1b748ffe698e4e1d8a00007f000001000001
 @./src/fast/queues
 =Queues_count_before#9c048ff3 c74ffb27 32768 c93b801b748cd0788c00007a31298cbb348c190d7cbb348c000080
 =Queues_leave_block#69e025a7 13bd0e47 65536 8f7a80c93b7c1b748c90988c67f77c10dd7c00016b00007c07407fa4b77f000001
@@ -53,7 +53,7 @@
 =Scheduler_continue_cohort#8ab0c8e8 6fa4ca49 16777216 ea0780594e7a000080
 =Scheduler_enqueue#54c62996 a74f8127 16777216 ebf88010dd7010dd670000017e3467918c6700000144b8706ce8702a3280
 =Scheduler_enqueue#621d42d2 5b979e00 1048576 ae3e8010dd7010dd640000017e3464918c6400000144b8706ce8706ad0801b74850001841b748f28418f00018fbb348fbb3484c93b801b7485e040843b9d80
-=Scheduler_enqueue#fc9e47f4 5b979e00 16777216 ae3e8010dd7010dd5e0000017e345e918c5e00000144b8706ce8706ad0801b74820001801b748c28418c00018bbb348cbb3480c93b801b7482e040803b9d80
+=Scheduler_enqueue#fc9e47f4 5b979e00 16777216 ae3e8010dd7010dd5e0000017e345e918c5e00000144b8706ce8706ad0801b74820001801b748c28418c00018cbb348cbb3480c93b801b7482e040803b9d80
 =Scheduler_go_straight_on#07cf9010 2c9671f3 16777216 1b7480c93b7b1b747d34417b00017b1b747de0407b10dd7baf207a000180c93b7a1b747c34417ac93b7a1b747ce0407a84817a000080
 =Scheduler_go_straight_on#20743b49 2c9671f3 1048576 1b7480c93b7b1b747f34417f00017b1b747fe0407f10dd7baf207a000180c93b7a1b747e34417ec93b7a1b747ee0407e84817a000080
 =Scheduler_go_straight_on#ece215b9 93c5c017 16777216 cad980d2607ccad97b1b747bb1767b00016900017f000080
@@ -76,7 +76,7 @@
 =Kernel_current_task#484fc2a8 8459d918 1048576 1d2d80
 =Kernel_find_overdue#cb4244b6 807a70c5 1048576 0001801b7489abc38875c28110dd671b7401000167000167fb2681000181bb3488ed7e803e8080000180000101000180000101000080
 =Kernel_finish_task#63a7a5d0 626f3e04 1048576 abc380fd0980988c7f93d6801f71801b748000017f00017c10dd80909d7faf207fcc127fcdcb7f000001000001fcdf80000001000001
-=Kernel_full_cohort_size#448b54f5 c87b7343 2097152 00038000007e15d77ecb107ecb107ebaff7e1b7401a0d001dbd301a2197e000001
+=Kernel_full_cohort_size#448b54f5 28f3016f 2097152 00038000007ecb107ecb107ecb107ebaff7e1b7401a0d001dbd301a2197e000001
 =Kernel_has_overdue_task#182934f9 a81dc231 2097152 1216808c2580000001
 =Kernel_is_locked#a9272233 1468a595 2097152 2b2380
 =Kernel_is_ready#43948f4f 64915165 33554432 1216809daa79000080
@@ -111,7 +111,7 @@
 =Machine_advance_to#2ffb270f 00000000 2097152 000080
 =Machine_finish_tasks#4d9ea088 17e75b19 524288 0001801b748200018200015d10dd8200018200015d10dd8210dd82abc38055f5802cdf7b21637b1b747b0001011b747b629d7b1b7401629d01629d0115d67b00010100017b000001abc380585b7cabc37f585b7f000180000001000001000080
 =Machine_finish_tasks#78ea2cde c3349d8d 1048576 0001801b748200018200016510dd8200018200016510dd8210dd82abc37f3e807f2cdf7c21637c1b747c0001011b747c629d7c1b7401629d01629d0115d67c00010100017c000001abc37f585b7fabc301585b0100017f000001000001000080
-=Machine_new#ee05e186 27067611 8 0001801b7490227390396880
+=Machine_new#ee05e186 4b3ad3f2 8 43af801b7490227390a11280
 =Machine_next_event_time#9c425249 86e70537 2097152 cb10801b74800001800001691b748000018000015e10dd8000018000015e10dd8000018000015e30fd80
 =Machine_start_cohorts#767c0cb4 0f382e33 1048576 0001801b7482bccc82874e7f12167ff0807f00010100017f000001000080000001
 =Machine_start_cohorts#e705fe29 4d23b3d4 524288 0001801b7481bccc7c5d487c12167cf0807c00010100017c000001000068000080
@@ -123,7 +123,7 @@
 =run#720acff1 ebdfdc16 8 585b80abc3a38251a38251a30001a30000010000012a3280
 @./src/study
 =Agenda_add#69363867 5d590d18 512 016980585b7b585b7fabc378988c780001740001780001803e8080abc37b93a27bcdcb7b000001000174000080000001
-=Agenda_take_job#0ed82ac3 2836c375 512 0001801b74813450817d977f00028110dd7c10dd7c00007b00017910dd8100017e0001801b7482000281000281cdcb017d9781000281000281bb348100018010dd8170f6801b748093a27ff0807d00017d10dd7f54c87ff0807f00010110dd7f10dd7f1b7478f0807100017800017800017f00007f000001bb347f000079
+=Agenda_take_job#0ed82ac3 2836c375 512 0001801b74813450817d977f00028110dd7c10dd7c00007b00017a10dd8100017e0001801b7483000281000281cdcb017d9781000281000281bb348100018010dd8170f6801b748093a27ff0807d00017d10dd7f54c87ff0807f00010110dd7f10dd7f1b7478f0807200017800017800017f00007f000001bb347f000079
 =Study_advance#6e085318 e130ae3c 256 10dd80000180abc379000178abc38093a280a80180000080b27978000001000001000075
 =Study_chunk_count#a08085ba cc51e421 256 cb1080cb1080cb1080baff801b7401a0d001dbd301000080
 =Study_perform#1e9f2308 b132792a 512 000380585b7b585b7f000080000001
@@ -164,9 +164,9 @@
 =Map_find#7f8be516 8c3a0502 128 1b748000017c1b748000027f000101bb347f00017c00007c78a57f10dd7f585b7f43af0100017fabc301585b0143af0178a501abc30100010100010100000124e77fd26001c93b01000101a3b87f00010100017f00047f00000100007f825101000101000101000001000001
 =Map_find#87160e34 eb2b450b 512 1b74800001801b748210dd82000180bb347f00017500008078a50110dd01585b0143af01000101abc301585b0143af0178a501abc30100010100010100000124e701cad901c93b01000101a3b801000101000101000401000001000001825101000101000101000001000001
 =Map_find#af745c27 8c3a0502 512 1b74800001801b748100027d000177bb347c00018000008078a50110dd01585b0143af01000101abc301585b0143af0178a501abc30100010100010100000124e701d26001c93b01000101a3b801000101000101000401000001000001825101000101000101000001000001
-=Map_find#b965e8a3 8c3a0502 512 1b74800001791b747e00027d000177bb347d00017700007978a58010dd80585b8043af01000180abc301585b0143af0178a501abc30100010100010100000124e780d2607fc93b7f000101a3b87b00017100017b00048000007f00007b82517100017000016d000071000001
+=Map_find#b965e8a3 8c3a0502 512 1b74800001791b747e00027d000177bb347d00017700007978a58010dd80585b8043af01000180abc301585b0143af0178a501abc30100010100010100000124e780d2607fc93b7f000101a3b87b00016f00017b00048000007f00007b82516f00010100016f00006f000001
 =Map_keys#9b924882 320fb825 256 0001801b7480bb3401000080
-=Map_set#6c84a518 ab9f33e2 128 cb10802a32011b748000017c1b7480000280000101bb348000017c10dd7c0001011b747c00017c78a57f10dd7f585b7f43af0124e77fd26001c93b01000101a3b87f00017100017f10dd7f00010110dd7f1b747f000201c4537f64520100027f00017fa38f780001010001780005800001018cf57f00bd78000180000080000001000001
+=Map_set#6c84a518 ab9f33e2 128 cb10802a32011b748000017c1b7480000280000101bb348000017c10dd7c0001011b747c00017c78a57f10dd7f585b7f43af0124e77fd26001c93b01000101a3b87f00017300017f10dd7f00010110dd7f1b747f000201c4537f64520100027f00017fa38f780001010001780005800001018cf57f00bd78000180000080000001000001
 =Map_set#b5456763 ab9f33e2 256 cb10802a32011b74800001801b748100027e000101bb347e00018010dd800001011b748000018078a50110dd01585b0143af0124e701d26001c93b01000101a3b80100010100010110dd0100010110dd011b7401000201c45301645201000201000101a38f010001010001010005800001018cf50100bd01000180000080000001000001
 =Map_set#f554d538 ab9f33e2 128 cb10802a32011b748000017c1b748000027f000101bb347f00017c10dd7c0001011b747c00017b78a57f10dd7f585b7f43af0124e77fd26001c93b01000101a3b87f00010100017f10dd7f00010110dd7f1b747f000201c4537f64520100027f00017fa38f780001010001780005800001018cf57f00bd78000180000080000001000001
 =Map_set#fb5d570a cbac47ef 256 cb10802a32011b74800001801b748310dd83000180bb348200010110dd800001801b740100010178a50110dd01585b0143af0124e701cad901c93b01000101a3b80100010100010110dd0100010110dd011b7401000201c45301645201000201000101a38f010001010001010005800001808cf50100bd01000101000080000001000001
