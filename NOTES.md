@@ -1,26 +1,22 @@
 # Notes
 
 ## Open questions about the spec
-1. Should a path be refused if its name is also a stage's? The first word that isn't a setting is
-   the name. So `path weight=9 parse format`, whose name was left out, is read as a path named
-   `parse` that only visits `format`, and the table looks normal. Refusing it would catch that slip,
-   but would also refuse `path commit parse commit`, which works today.
-2. Should very low rates be printed with more digits? A rate under 100 gets three decimals, so one
-   under 0.0005 a second is printed as `0.000`. The alternative is to keep three significant digits,
-   which would change the table's form.
+None.
 
 ## Rules that must always hold
 1. Every request visits exactly its declared stages, in order. None is lost, and none runs twice.
 2. An exclusive stage never runs on two cores at once.
 3. Once a task has passed its waiting limit, no new cohort starts ahead of it, except one that holds
-   an older overdue task.
-4. At no nanosecond is a core idle while there's a task that rules 2 and 3 would let it start.
+   an older overdue task. Only round robin ignores the limits.
+4. At no nanosecond is a core idle while there's a task that rules 2 and 3 would let it start. Only
+   gathering may idle beyond that, and never while its three steps give a stage.
 5. Queueing and scheduling a task never allocates memory.
-6. The comparison is fair: both schedulers get the same requests at the same times, on the same
+6. The comparison is fair: all the schedulers get the same requests at the same times, on the same
    machine, and the same command always prints the same numbers, on any number of threads.
 7. The fast simulation gives exactly the plain one's figures, or else leaves the run to it. So a
    change to how tasks are scheduled has to be made in both.
 8. Every figure in a row of the table is what that run's trace comes to.
+9. Under gathering, a stage that's neither ripe nor overdue only starts on a warm core.
 
 ## Other rules
 - A task's age and its waiting limit count from when it joined its stage's queue, and not from when
@@ -36,16 +32,23 @@
 - A limit so long that it never passes changes nothing, and gets no run refused.
 - The waiting limit decides who goes next, and isn't a deadline. A cohort is never interrupted, and
   under overload, tasks wait far longer.
-- No core is kept idle to let a cohort gather. With cores to spare, cohorts have one task, and the
-  two schedulers do about equally well.
+- The cohort scheduler keeps no core idle to let a cohort gather. With cores to spare, its cohorts
+  have one task, and it does about as well as round robin.
+- Gathering leaves cores idle even when no more requests will come, and that time counts as `idle`.
+  A gather time isn't a waiting limit: a task that outlasts one is ripe, and not overdue.
+- A run that would wait past the clock's end is refused as too long. A gather time that no task
+  waits out gets no run refused.
 - No task joins a cohort that has started. Each moves on to its next stage as soon as it finishes.
-- Of several free cores, the one that was freed last is used first, under both schedulers. Cores
+- Under round robin and the cohort scheduler, the free core that was freed last is used first. Cores
   that have never been used come after those, from the lowest number up.
+- Cores that never get a task cost no memory.
 - Within one nanosecond, tasks finish, then requests arrive, and then cohorts start.
 - Caches start empty. Code is rounded up to whole lines, and stages share none. A stage that's larger
   than the cache loads its excess for every task. Scheduling itself takes no simulated time.
 - No request is dropped. `served/s` counts from time 0 until the last request ends, so under
   overload it includes draining the backlog, and the delays grow with `--requests`.
+- A path may share a stage's name. The first word on its line that isn't a setting is its name.
+- A rate under 100 is printed with three decimals, so one under 0.0005 a second is `0.000`.
 - A percentile is a delay that some request had: the least one that covers that share of them.
 - `cores`, `max` and `--requests` go up to 2^30, since tasks and queues are numbered in 32 bits. The
   clock goes up to 2^63 - 1 nanoseconds.
