@@ -20,6 +20,7 @@ pub data Stage {
   code_lines: Lines,
   work: Positive,  // The nanoseconds that one task takes if all of the code is in the cache.
   wait_limit: Nanos,
+  gather_time: Nanos? = none,  // Under gathering, this replaces the scheduler's own.
   is_exclusive: Bool,
 }
 

@@ -124,9 +124,15 @@ fn Draft.add_stage(edit self, edit line: Line) {
   code_lines = line.take_amount("code", :bytes).ceil_div(cache.line_bytes)
   work = line.take_positive("work", :time)
   wait_limit = if line.settings.has("wait") { line.take_amount("wait", :time) } else { usual_limit }
+  gather_time: Nanos? = if line.settings.has("gather") {
+    line.take_amount("gather", :time)
+  } else {
+    none
+  }
+
   is_exclusive = line.take_flag("exclusive")
   @stage_ids[name] = @stages.size
-  @stages.push(Stage { name, code_lines, work, wait_limit, is_exclusive })
+  @stages.push(Stage { name, code_lines, work, wait_limit, gather_time, is_exclusive })
 }
 
 fn Draft.add_path(edit self, edit line: Line) {

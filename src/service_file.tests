@@ -11,7 +11,7 @@ test "every part of the format is read" {
       # A comment, and then a blank line.
 
       stage parse code=65 work=3us  # Code is rounded up to whole lines.
-      stage log exclusive wait=2s work=800ns code=1M
+      stage log exclusive wait=2s work=800ns code=1M gather=0ns
       path get weight=9 parse log parse
       path ping log
       """
@@ -34,6 +34,7 @@ test "every part of the format is read" {
         code_lines: 16384,
         work: 800,
         wait_limit: 2_000_000_000,
+        gather_time: 0,
         is_exclusive: true,
       },
     ],
@@ -76,10 +77,19 @@ test "a bad stage or path is refused" {
   expect mistake_in(start + "stage b code=1K work=0us") == "line 4: work can't be 0"
   expect mistake_in(start + "stage b code=1K work=1us exclusiv")
     == "line 4: unexpected word exclusiv"
+  expect mistake_in(start + "stage b code=1K work=1us gather=5")
+    == "line 4: gather must be a time such as 800ns or 3us"
+  expect mistake_in(start + "stage b code=1K work=1us gather=9999999999s")
+    == "line 4: gather is too large"
   expect mistake_in(start + "path p") == "line 4: the path p has no stages"
   expect mistake_in(start + "path p a b") == "line 4: no stage above is named b"
   expect mistake_in(start + "path p weight=0 a") == "line 4: weight can't be 0"
   expect mistake_in(start + "path p a\npath p a") == "line 5: there's already a path named p"
+}
+
+test "a path may share a stage's name" {
+  parsed = parse(header + "stage a code=0 work=1us\nstage b code=0 work=1us\npath a b")
+  expect parsed.paths == [RequestPath { name: "a", weight: 1, route: [1] }]
 }
 
 test "damaged text is read or refused, without a panic" (position: u16, inserted: Text) {
