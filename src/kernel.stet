@@ -29,11 +29,11 @@ pub type Kernel {
   pub readonly policy: Policy,
   queues: Queues,  // Each stage has the queue with its number, and after those, each core has one.
   requests: List<Progress>,
-  cores: List<Core>,       // No more than the requests, as the rest would never get a task.
+  cores: List<Core>,       // Those that have been added. The service's others are spare.
   holders: List<CoreId?>,  // For each stage that's exclusive, the core that's running it.
   backlog: Size = 0,       // The tasks in all the stages' queues.
 }
-  claim @holders.size == @service.stages.size and @cores.size == min(@service.cores, @requests.size)
+  claim @holders.size == @service.stages.size and 1 <= @cores.size <= @service.cores
   claim every id, core in @cores {
     if core.running is some(stage) {
       stage < @holders.size and (not @service.stages[stage].is_exclusive or @holders[stage] == id)
@@ -62,16 +62,16 @@ pub type Kernel {
     }
   }
 
-// All the memory that the kernel will ever use is allocated here.
+// All the memory that tasks will ever use is allocated here. There's one core to begin with.
 pub fn Kernel.new(take service: Service, policy: Policy, request_count: Size) -> Kernel {
   claim result.service == old service and result.policy == policy
+  claim result.core_count() == 1 and result.is_idle(0)
   claim result.queued_count() == 0 and every task: TaskId { not result.is_queued(task) }
 
-  core_count = min(service.cores, request_count)
   Kernel {
-    queues: Queues(request_count, service.stages.size + core_count),
+    queues: Queues(request_count, service.stages.size + 1),
     requests: List.filled(request_count, Progress {}),
-    cores: List.filled(core_count, Core {}),
+    cores: [Core {}],
     holders: List.filled(service.stages.size, none),
     service,
     policy,
@@ -80,6 +80,18 @@ pub fn Kernel.new(take service: Service, policy: Policy, request_count: Size) ->
 
 // How many of the service's cores may be offered a cohort. The rest are spare.
 pub fn Kernel.core_count(self) -> Size { @cores.size }
+
+// Makes room for one of the spare cores, and returns its number. It's free.
+pub fn Kernel.add_core(edit self) -> CoreId {
+  require @core_count() < @service.cores
+  claim result == (old self).core_count() and @core_count() == result + 1
+  claim every core: CoreId { @is_busy(core) == (old self).is_busy(core) }
+  claim @keeps_requests_except(old self, none) and @queued_count() == (old self).queued_count()
+
+  @queues.add_queue()
+  @cores.push(Core {})
+  @cores.size - 1
+}
 
 // Queues a new request at the first stage of its path.
 pub fn Kernel.admit(edit self, task: TaskId, path: PathId, now: Nanos) {

@@ -3,6 +3,7 @@ import ./samples { four_stages }
 // Admits a request for each path at time 0, numbered in order.
 fn kernel_with(service: Service, paths: [PathId], policy: Policy = :cohort) -> Kernel {
   var kernel = Kernel(service, policy, 20)
+  for _ in 1..service.cores { _ = kernel.add_core() }
   for task, path in paths { kernel.admit(TaskId(task), path, 0) }
   kernel
 }
@@ -94,7 +95,7 @@ test "a refusal lasts until an older task is overdue, even in the clock's last n
   var service = four_stages(2, max_cohort: 1)
   service.stages[3].wait_limit = 0
   start = each(0, Int.max_value() - 1001)
-  var kernel = Kernel(service, :cohort, 3)
+  var kernel = kernel_with(service, [])
   kernel.admit(0, 3, start)
   expect kernel.start_cohort(0, start).stage == 3
   kernel.admit(1, 0, start)

@@ -67,15 +67,6 @@ pub spec fn Queues.tasks_below(self, count: Int) -> Int {
   if 0 <= count <= @queues.size { @queues[..count].sum(queue => queue.length) } else { 0 }
 }
 
-// If none of some queues is empty, they hold at least one task each.
-pub proof fn tasks_are_no_fewer_than_queues(queues: Queues, first: Size, count: Size) {
-  require first + count <= queues.queue_count()
-  require every queue in first..first + count { queues.tasks_in(queue).size > 0 }
-  claim queues.tasks_below(first + count) >= queues.tasks_below(first) + count
-
-  if count > 0 { tasks_are_no_fewer_than_queues(queues, first, count - 1) }
-}
-
 pub spec fn Queues.queue_of(self, task: Int) -> Int? {
   if 0 <= task < @links.size and @links[task].queue is some(queue) { Int(queue) } else { none }
 }
@@ -100,6 +91,15 @@ pub fn Queues.new(task_count: Size, queue_count: Size) -> Queues {
     queues: List.filled(queue_count, Queue {}),
     members: proof_only(range_list(0, queue_count).map(_ => List<TaskId>())),
   }
+}
+
+// The new queue is the last, and is empty. Only this and `new` allocate.
+pub fn Queues.add_queue(edit self) {
+  claim @links == old @links and @queues == old @queues + [Queue {}]
+  claim @members == old @members + [List<TaskId>()]
+
+  @queues.push(Queue {})
+  @members = proof_only(@members + [List<TaskId>()])
 }
 
 pub fn Queues.length(self, queue: QueueId) -> Size { @queues[queue].length }

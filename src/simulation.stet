@@ -98,17 +98,12 @@ fn Machine.new(service: Service, policy: Policy, arrivals: [Arrival]) -> Machine
   claim result.kernel.policy == policy and result.service == service and result.arrivals == arrivals
   claim result.is_consistent() and result.kernel.is_held_up_until(result.now, result.retry_time)
 
-  kernel = Kernel(service, policy, arrivals.size)
-  core_count = kernel.core_count()
-  free_cores = List<CoreId>.filled_by(core_count, i => core_count - 1 - i)
-  prove every core in 0..core_count { free_cores[core_count - 1 - core] == core }
-
   Machine {
     service,
     arrivals,
-    kernel,
-    caches: List.filled(core_count, Cache(service.cache.lines)),
-    free_cores,
+    kernel: Kernel(service, policy, arrivals.size),
+    caches: [Cache(service.cache.lines)],
+    free_cores: [0],
     outcome: Outcome { delays: Delays() },
   }
 }
@@ -208,12 +203,15 @@ fn Machine.start_cohorts(edit self, observe: fn(Nanos, Event)) {
     first = @start_task(core, cohort.stage, observe)
     @finishes.push(first, is_sooner)
     _ = @free_cores.pop()
+    if core + 1 == @kernel.core_count() < @service.cores { @add_core() }
   }
+}
 
-  // If there are spare cores, each request is now on a core of its own.
-  prove @has_offered_work() by {
-    if @kernel.core_count() < @service.cores { kernel.busy_cores_have_every_task(@kernel) }
-  }
+// Cores that have never been used are all alike, and are taken from the lowest number up. So the
+// machine only keeps the first of them, and adds the next when that one gets a cohort.
+fn Machine.add_core(edit self) {
+  @caches.push(Cache(@service.cache.lines))
+  @free_cores.push(@kernel.add_core())
 }
 
 fn Machine.start_task(

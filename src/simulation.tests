@@ -71,6 +71,14 @@ test "a run that would overflow the clock is refused" {
   expect outcome_of(four_stages(1), [(Int.max_value() - 49, 0)]) fails TooLong {}
 }
 
+test "a run keeps only the cores that it has used, and one more" {
+  (service, arrivals) = (four_stages(1 << 30), List.filled(100, Arrival { time: 0, path: 3 }))
+  var machine = Machine(service, each(Policy.all), arrivals)
+  machine.admit_requests((_, _) => {})
+  machine.start_cohorts((_, _) => {})
+  expect machine.kernel.core_count() == 2 and machine.caches.size == 2
+}
+
 fn audit_run(service: Service, policy: Policy, arrivals: [Arrival]) {
   var events = List<(Int, Event)>()
   outcome = run(service, policy, arrivals, (time, event) => events.push((time, event)))

@@ -1,8 +1,9 @@
 // The terms in which the plain simulation's claims are written. None of this is compiled.
 part of simulation
 
+// While there are spare cores, the last one that was added is idle, and stands for them all.
 spec fn Machine.knows_idle_cores(self) -> Bool {
-  @kernel.core_count() == min(@service.cores, @arrivals.size)
+  (@kernel.core_count() == @service.cores or @kernel.is_idle(@kernel.core_count() - 1))
     and every core in 0..@kernel.core_count() {
       if @kernel.is_idle(core) { @free_cores.has(core) }
     }

@@ -137,12 +137,3 @@ pub proof fn idle_kernel_is_empty(kernel: Kernel, now: Nanos) {
   claim every task: TaskId { not kernel.is_queued(task) }
   claim kernel.queued_count() == 0
 }
-
-// Each busy core has a task. So if no more are queued than there are busy cores, none is waiting.
-pub proof fn busy_cores_have_every_task(kernel: Kernel) {
-  require kernel.queued_count() <= kernel.core_count()
-  require every core in 0..kernel.core_count() { kernel.is_busy(core) }
-  claim every time: Int { kernel.is_held_up(time) }
-
-  queues.tasks_are_no_fewer_than_queues(kernel.queues, kernel.holders.size, kernel.cores.size)
-}
