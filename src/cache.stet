@@ -1,10 +1,10 @@
 // One core's instruction cache. It keeps the code of the stages that ran most recently.
 import ./service { Lines, Positive, StageId }
 
-type Resident { stage: StageId, lines: Positive }
+pub data Resident { stage: StageId, lines: Positive }
 
 // `residents` begins with the stage that ran longest ago.
-pub type Cache { capacity: Positive, free_lines: Lines, residents: List<Resident> }
+pub type Cache { capacity: Positive, free_lines: Lines, pub readonly residents: List<Resident> }
 
 pub fn Cache.new(capacity: Positive) -> Cache {
   Cache { capacity, free_lines: capacity, residents: [] }

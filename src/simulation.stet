@@ -1,5 +1,5 @@
 // Runs the kernel on simulated cores, jumping from one event to the next.
-import ./cache { Cache }
+import ./caches { Caches }
 import ./delays { Delays }
 import ./kernel { Cohort, Finished, Kernel, Policy }
 import ./queues { TaskId }
@@ -42,7 +42,7 @@ type Machine {
   service: read Service,
   arrivals: [Arrival],
   kernel: Kernel,
-  caches: List<Cache>,
+  caches: Caches,
   free_cores: List<CoreId>,  // The last was freed most recently, and is the first to be used again.
   finishes: Heap<Finish> = Heap(),
   // When to offer work to the free cores again, if nothing happens first.
@@ -98,11 +98,13 @@ fn Machine.new(service: Service, policy: Policy, arrivals: [Arrival]) -> Machine
   claim result.kernel.policy == policy and result.service == service and result.arrivals == arrivals
   claim result.is_consistent() and result.kernel.is_held_up_until(result.now, result.retry_time)
 
+  var caches = Caches(service.cache.lines, service.stages.size)
+  caches.add_core()
   Machine {
     service,
     arrivals,
     kernel: Kernel(service, policy, arrivals.size),
-    caches: [Cache(service.cache.lines)],
+    caches,
     free_cores: [0],
     outcome: Outcome { delays: Delays() },
   }
@@ -210,7 +212,7 @@ fn Machine.start_cohorts(edit self, observe: fn(Nanos, Event)) {
 // Cores that have never been used are all alike, and are taken from the lowest number up. So the
 // machine only keeps the first of them, and adds the next when that one gets a cohort.
 fn Machine.add_core(edit self) {
-  @caches.push(Cache(@service.cache.lines))
+  @caches.add_core()
   @free_cores.push(@kernel.add_core())
 }
 
@@ -220,7 +222,7 @@ fn Machine.start_task(
   stage: StageId,
   observe: fn(Nanos, Event),
 ) -> Finish {
-  missed = @caches[core].run(stage, @service.stages[stage].code_lines)
+  missed = @caches.run(core, stage, @service.stages[stage].code_lines)
   observe(@now, :task_started(core, stage, @kernel.current_task(core), missed))
   work_time = @service.stages[stage].work
   reload_time = i128(missed) * @service.cache.miss_time

@@ -76,7 +76,7 @@ test "a run keeps only the cores that it has used, and one more" {
   var machine = Machine(service, each(Policy.all), arrivals)
   machine.admit_requests((_, _) => {})
   machine.start_cohorts((_, _) => {})
-  expect machine.kernel.core_count() == 2 and machine.caches.size == 2
+  expect machine.kernel.core_count() == 2 and machine.caches.core_count() == 2
 }
 
 fn audit_run(service: Service, policy: Policy, arrivals: [Arrival]) {
