@@ -8,7 +8,7 @@ type Waiter { task: Int, stage: Int, since: Int }
 type Batch { stage: Int, tasks: List<Int>, finish_time: Int? = none }
 
 // `cache` has the stage of each line, beginning with the one that ran longest ago.
-type Core { stage: Int = 0, is_forward: Bool = true, cache: List<Int> = [] }
+type Core { stage: Int = 0, is_forward: Bool = true, cache: List<Int> = [], freed_at: Int = -1 }
 
 // The parts of a nanosecond, in order.
 type Phase = finishing | arriving | starting
@@ -57,7 +57,13 @@ fn Audit.follow(edit self, event: Event) {
     :cohort_started(core, cohort) => {
       @enter(:starting)
       expect core < @service.cores and not @batches.has(core)
-      expect core == @take_free_core()
+      if @policy is :gather(_) {
+        expect cohort.stage == @gathered_stage()
+        expect core == @take_fullest_core(cohort.stage)
+      } else {
+        expect core == @take_free_core()
+      }
+
       expect not @is_locked(cohort.stage)
       at_stage = @waiters.filter(waiter => waiter.stage == cohort.stage)
       expect 1 <= cohort.size and cohort.size == min(at_stage.size, @full_size())
@@ -82,6 +88,7 @@ fn Audit.follow(edit self, event: Event) {
       if batch.tasks.is_empty() {
         _ = @batches.swap_remove(core)
         @freed.push(core)
+        @cores[core].freed_at = @now
       }
 
       @visited[task].push(stage)
@@ -102,8 +109,52 @@ fn Audit.take_free_core(edit self) -> Int {
   @cores.size - 1
 }
 
+// Of the cores that have never been used, it has just the first, as no other could come before it.
+fn Audit.free_cores(self) -> List<(Int, Core)> {
+  unused: List<(Int, Core)> = if @cores.size < @service.cores {
+    [(@cores.size, Core {})]
+  } else {
+    []
+  }
+
+  @freed.map(id => (id, @cores[id])) + unused
+}
+
+fn Audit.take_fullest_core(edit self, stage: Int) -> Int {
+  ranks = @free_cores().map(((id, core)) => (-core.lines_of(stage), core.freed_at, id))
+  (_, _, chosen) = ranks.min() else panic("a cohort started with no core free")
+  @freed.retain(id => id != chosen)
+  if chosen == @cores.size { @cores.push(Core {}) }
+  chosen
+}
+
+fn Core.lines_of(self, stage: Int) -> Int { @cache.count(owner => owner == stage) }
+
+// Returns the stage that gathering's three steps give, if there's a free core.
+fn Audit.gathered_stage(self) -> Int? {
+  if @waiters.first_where(waiter => @is_overdue(waiter)) is some(oldest) {
+    return if @is_locked(oldest.stage) { none } else { oldest.stage }
+  }
+
+  open = @waiters.map(waiter => waiter.stage).filter(stage => not @is_locked(stage))
+  open.first_where(stage => @has_warm_core(stage)) else open.first_where(stage => @is_ripe(stage))
+}
+
+fn Audit.has_warm_core(self, stage: Int) -> Bool {
+  enough = [@service.stages[stage].code_lines, @service.cache.lines]
+  @free_cores().any(((_, core)) => enough.has(core.lines_of(stage)))
+}
+
+fn Audit.is_ripe(self, stage: Int) -> Bool {
+  :gather(usual) = @policy else return false
+  time = @service.stages[stage].gather_time else usual.nanos
+  @queue_length(stage) >= @service.max_cohort
+    or @waiters.any(waiter => waiter.stage == stage and @now - waiter.since >= time)
+}
+
 fn Audit.full_size(self) -> Int {
   if @policy is :round_robin { return 1 }
+  if @policy is :gather(_) { return @service.max_cohort }
   min(@waiters.size.ceil_div(@service.cores), @service.max_cohort)
 }
 
@@ -155,7 +206,7 @@ fn Audit.check_nobody_is_overtaken(self, members: [Int]) {
   match @policy {
     :round_robin =>
       expect members[0] == @waiters.first_where(waiter => not @is_locked(waiter.stage))?.task
-    :cohort => for at, waiter in @waiters {
+    :cohort | :gather(_) => for at, waiter in @waiters {
       if @is_overdue(waiter) and not members.has(waiter.task) {
         expect @waiters[..at].any(older => @is_overdue(older) and members.has(older.task))
       }
@@ -167,7 +218,10 @@ fn Audit.check_no_core_is_wasted(self) {
   expect @batches.all((_, batch) => batch.finish_time is not none)
   if @batches.size == @service.cores { return }
 
-  if @policy is :cohort and @waiters.first_where(waiter => @is_overdue(waiter)) is some(oldest) {
+  if @policy is :gather(_) {
+    expect @gathered_stage() is none
+  } else if @policy is :cohort
+      and @waiters.first_where(waiter => @is_overdue(waiter)) is some(oldest) {
     expect @is_locked(oldest.stage)
   } else {
     expect @waiters.all(waiter => @is_locked(waiter.stage))

@@ -2,13 +2,20 @@
 //
 // It has no clock and runs no code. Its caller says when a request arrives, when a core is free and
 // when a task has finished. A request has one task at a time, and the two share a number.
+import ./caches { Caches }
 import ./queues { QueueId, Queues, Stamp, TaskId, is_older }
-import ./service { CoreId, Nanos, PathId, Service, StageId }
+import ./service { CoreId, Nanos, PathId, Service, StageId, earlier }
 import ./sweep { Sweep }
 
-part policy, terms
+part gathering, policy, terms
 
-pub type Policy = round_robin | cohort
+pub type Policy = round_robin | cohort | gather(GatherTime)
+
+// How long tasks are left to gather at a stage that has no time of its own, and how that was typed.
+pub data GatherTime { nanos: Nanos, typed: Text }
+
+// Every study has these two, and the fast simulation has no others.
+pub const usual_policies: [Policy; 2] = [:round_robin, :cohort]
 
 // Tasks that were waiting at one stage, which one core runs back to back.
 pub data Cohort { stage: StageId, size: Size, overdue_tasks: Size }
@@ -63,8 +70,8 @@ pub type Kernel {
   }
 
 // All the memory that tasks will ever use is allocated here. There's one core to begin with.
-pub fn Kernel.new(take service: Service, policy: Policy, request_count: Size) -> Kernel {
-  claim result.service == old service and result.policy == policy
+pub fn Kernel.new(take service: Service, take policy: Policy, request_count: Size) -> Kernel {
+  claim result.service == old service and result.policy == old policy
   claim result.core_count() == 1 and result.is_idle(0)
   claim result.queued_count() == 0 and every task: TaskId { not result.is_queued(task) }
 
@@ -107,13 +114,47 @@ pub fn Kernel.admit(edit self, task: TaskId, path: PathId, now: Nanos) {
 
 // Gives a free core its next cohort, or fails with a Refusal.
 pub fn Kernel.start_cohort(edit self, core: CoreId, now: Nanos) -> Cohort {
-  require @running(core) is none
+  require @running(core) is none, @policy is not :gather(_)
   claim never allocates
-  claim @keeps_requests_except(old self, none) and @keeps_cores_except(old self, core)
-  claim @queued_count() == (old self).queued_count()
+  claim if succeeds { @has_started(old self, core, result) } else { identical(self, old self) }
+
+  // A core is only left idle while the rules keep every waiting task from starting.
+  claim if fails Refusal(refusal) { @is_held_up_until(now, refusal.retry_time) }
+
+  if @backlog == 0 { fail Refusal {} }
+  full_size = @full_cohort_size()
+  @hand_over(@choose_stage(core, full_size, now), core, full_size, now)
+}
+
+// Gathering chooses a stage first, and then one of the cores that are on offer. It doesn't withdraw
+// that core. If it fails with a Refusal, they all stay idle.
+pub fn Kernel.start_gathered_cohort(edit self, caches: Caches, now: Nanos) -> (CoreId, Cohort) {
+  require caches.has_offer(), @policy is :gather(_)
+  claim never allocates
+
+  if @backlog == 0 { fail Refusal {} }
+  stage = @choose_gathered_stage(caches, now)
+  core = caches.best_core(stage)
+  (core, @hand_over(stage, core, @full_cohort_size(), now))
+}
+
+// Every cohort starts here, whichever scheduler chose it.
+fn Kernel.hand_over(
+  edit self,
+  stage: StageId,
+  core: CoreId,
+  full_size: Size,
+  now: Nanos,
+) -> Cohort {
+  require @running(core) is none
+  proved require stage < @holders.size
+    and @is_ready(stage)
+    and 1 <= full_size <= @service.max_cohort
+  proved require @policy is :round_robin or @may_go_first(stage, now)
+  claim @has_started(old self, core, result) and result.stage == stage
 
   // No cohort starts ahead of an overdue task, unless it holds one that's overdue and older.
-  claim if @policy is :cohort and succeeds {
+  claim if @policy is not :round_robin {
     every passed: TaskId {
       if (old self).is_overdue(passed, now) and not @is_in_cohort(passed, core) {
         any member: TaskId {
@@ -125,24 +166,11 @@ pub fn Kernel.start_cohort(edit self, core: CoreId, now: Nanos) -> Cohort {
     }
   }
 
-  // A core is only left idle while the rules keep every waiting task from starting.
-  claim if fails Refusal(refusal) { @is_held_up_until(now, refusal.retry_time) }
-  claim if succeeds {
-    1 <= result.size <= @service.max_cohort and @running(core) == result.stage
-  }
-
   // The cohort's figures are those of the tasks that moved, from the front of their stage's queue.
-  claim if succeeds {
-    @cohort_of(core).size == result.size
-      and (old @queues).tasks_in(result.stage) == @cohort_of(core) + @queues.tasks_in(result.stage)
-      and result.overdue_tasks == @cohort_of(core).count(task => (old self).is_overdue(task, now))
-  }
+  claim @cohort_of(core).size == result.size
+    and (old @queues).tasks_in(stage) == @cohort_of(core) + @queues.tasks_in(stage)
+    and result.overdue_tasks == @cohort_of(core).count(task => (old self).is_overdue(task, now))
 
-  claim if fails { identical(self, old self) }
-
-  if @backlog == 0 { fail Refusal {} }
-  full_size = @full_cohort_size()
-  stage = @choose_stage(core, full_size, now)
   size = min(@queues.length(stage), full_size)
   overdue_time = now - @service.stages[stage].wait_limit
 

@@ -18,11 +18,16 @@ data Options {
   rates: List<Rate>,
   requests: Count = 100_000,  // how many requests each run serves
   seed: Int = 1,              // chooses the requests' paths and arrival times
-  traced: Policy?,            // print one scheduler's every event, in place of the table
+  traced: Traced?,            // print one scheduler's every event, in place of the table
 } where traced is none or rates.size == 1, "--trace needs exactly one --rate"
 
 Options is cli.Cli {
   service as "SERVICE", rates as "-r --rate N", requests as "-n --requests", traced as "--trace"
+}
+
+table Traced  | policy: Policy {
+  round_robin | :round_robin
+  cohort      | :cohort
 }
 
 // The rates that are tried by default, as shares of the service's ideal rate.
@@ -59,8 +64,8 @@ fn print_trace(service: Service, policy: Policy, options: Options) {
 
 fn run(options: Options) {
   service = read_service(options.service.path())
-  if options.traced is some(policy) {
-    print_trace(service, policy, options)
+  if options.traced is some(traced) {
+    print_trace(service, traced.policy, options)
   } else {
     compare(service, options)
   }

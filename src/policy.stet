@@ -7,24 +7,19 @@ fn Kernel.full_cohort_size(self) -> Size {
   match @policy {
     :round_robin => 1
     :cohort => min(@backlog.ceil_div(@service.cores), @service.max_cohort)
+    :gather(_) => @service.max_cohort
   }
 }
 
 fn Kernel.choose_stage(self, core: CoreId, full_size: Size, now: Nanos) -> StageId {
   claim if succeeds { result < @holders.size and @is_ready(result) }
-  claim if @policy is :cohort and succeeds {
-    every task: TaskId {
-      if @is_overdue(task, now) and task != @queues.front(result) {
-        @is_overdue(@queues.front(result), now)
-          and is_older(@oldest_stamp(result), @queues.stamp(task))
-      }
-    }
-  }
-
+  claim if @policy is :cohort and succeeds { @may_go_first(result, now) }
   claim if fails Refusal(refusal) { @is_held_up_until(now, refusal.retry_time) }
 
   match @policy {
-    :round_robin => @oldest_ready_stage() else fail Refusal {}
+    // Taking the oldest task each time is round robin: a request runs for one stage, and then goes
+    // to the back of the line.
+    :round_robin => @oldest_ready_stage(_ => true) else fail Refusal {}
     :cohort => {
       (oldest, next_overdue_time) = @find_overdue(now)
       overdue = oldest
@@ -35,6 +30,7 @@ fn Kernel.choose_stage(self, core: CoreId, full_size: Size, now: Nanos) -> Stage
       if @is_locked(overdue) { fail Refusal { retry_time: next_overdue_time } }
       overdue
     }
+    :gather(_) => panic("gathering chooses a stage before it has a core")
   }
 }
 
@@ -70,9 +66,9 @@ fn Kernel.find_overdue(self, now: Nanos) -> (StageId?, Nanos?) {
   for stage in 0..@service.stages.size {
     invariant @is_oldest_overdue(oldest, stage, now) and least_left >= 0
     invariant if oldest is some(found) { oldest_ticket == @oldest_stamp(found).ticket }
-    invariant every earlier in 0..stage {
-      if @queues.length(earlier) > 0 and not @has_overdue_task(earlier, now) {
-        now + least_left <= @oldest_stamp(earlier).time + @service.stages[earlier].wait_limit
+    invariant every prior in 0..stage {
+      if @queues.length(prior) > 0 and not @has_overdue_task(prior, now) {
+        now + least_left <= @oldest_stamp(prior).time + @service.stages[prior].wait_limit
       }
     }
 
@@ -88,10 +84,13 @@ fn Kernel.find_overdue(self, now: Nanos) -> (StageId?, Nanos?) {
   (oldest, Nanos.of(i128(now) + least_left + 1))
 }
 
-// Taking the oldest task each time is round robin: a request runs for one stage, and then goes to
-// the back of the line.
-fn Kernel.oldest_ready_stage(self) -> StageId? {
-  @lowest_stage(stage => if @is_ready(stage) { @oldest_stamp(stage).ticket } else { none })
+// Of the stages that are ready and pass a test, returns the one with the oldest task.
+inline fn Kernel.oldest_ready_stage(self, passes: fn(StageId) -> Bool) -> StageId? {
+  @lowest_stage(stage => if @is_ready(stage) and passes(stage) {
+    @oldest_stamp(stage).ticket
+  } else {
+    none
+  })
 }
 
 // A core stays at its stage while there's work there, since that code is already loaded. Then it
@@ -111,8 +110,8 @@ inline fn Kernel.lowest_stage(self, rank_of: fn(StageId) -> Int?) -> StageId? {
   var best: StageId? = none, best_rank = 0
   for stage in 0..@service.stages.size {
     invariant if best is some(found) { found < stage and rank_of(found) == best_rank }
-    invariant every earlier in 0..stage {
-      if rank_of(earlier) is some(rank) { best is not none and best_rank <= rank }
+    invariant every prior in 0..stage {
+      if rank_of(prior) is some(rank) { best is not none and best_rank <= rank }
     }
 
     if rank_of(stage) is some(rank) and (best is none or rank < best_rank) {

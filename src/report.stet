@@ -39,9 +39,12 @@ pub fn summarize(policy: Policy, offered_rate: F64, cores: Count, outcome: Outco
   }
 }
 
-table policy_title(policy: Policy) -> Str {
-  :round_robin => "round robin"
-  :cohort      => "cohort"
+fn policy_title(policy: Policy) -> Text {
+  match policy {
+    :round_robin => "round robin"
+    :cohort => "cohort"
+    :gather(time) => "gather {time.typed}"
+  }
 }
 
 const headings: List<Text> = [

@@ -1,6 +1,7 @@
 // Services for the other modules' tests.
 import random
 import ./fast/plan { most_cores, most_stages }
+import ./kernel { GatherTime, Policy }
 import ./service { CacheModel, RequestPath, Service, Stage }
 import ./service_file
 import ./simulation { Arrival }
@@ -25,6 +26,13 @@ pub fn four_stages(cores: Int, max_cohort: Int = 8) -> Service {
   }
 }
 
+pub fn gather(nanos: Int) -> Policy { :gather(GatherTime { nanos, typed: "{nanos}ns" }) }
+
+// Its gather time is about as long as a random service's waiting limits.
+pub fn each_policy(edit rng: random.Rng) -> List<Policy> {
+  [:round_robin, :cohort, gather(0), gather(rng.below(50))]
+}
+
 // The numbers are small, so that cores compete for stages and tasks pass their waiting limits.
 pub fn random_service(edit rng: random.Rng) -> Service {
   stages = List.filled_by(rng.between(1, 5), id => Stage {
@@ -32,6 +40,7 @@ pub fn random_service(edit rng: random.Rng) -> Service {
     code_lines: rng.below(8),
     work: rng.between(1, 5),
     wait_limit: rng.below(40),
+    gather_time: if rng.chance(0.3) { rng.below(50) } else { none },
     is_exclusive: rng.chance(0.4),
   })
 

@@ -4,6 +4,11 @@ pub type Nanos = Int where it >= 0
 pub type Lines = Int where it >= 0
 pub type Positive = Int where it >= 1
 
+// A time of none never comes.
+pub fn earlier(a: Nanos?, b: Nanos?) -> Nanos? {
+  if (a, b) is (some(x), some(y)) { min(x, y) } else { a else b }
+}
+
 // Tasks and queues are numbered in 32 bits, which keeps the queues' links small.
 pub type Count = Int where 1 <= it <= 1 << 30
 

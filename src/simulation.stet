@@ -1,9 +1,9 @@
 // Runs the kernel on simulated cores, jumping from one event to the next.
-import ./caches { Caches }
+import ./caches { Caches, never_used }
 import ./delays { Delays }
 import ./kernel { Cohort, Finished, Kernel, Policy }
 import ./queues { TaskId }
-import ./service { CoreId, Lines, Nanos, PathId, Service, StageId }
+import ./service { CoreId, Lines, Nanos, PathId, Service, StageId, earlier }
 
 part simulation_terms
 
@@ -43,7 +43,9 @@ type Machine {
   arrivals: [Arrival],
   kernel: Kernel,
   caches: Caches,
-  free_cores: List<CoreId>,  // The last was freed most recently, and is the first to be used again.
+  // The last was freed most recently, and is the first to be used again. Under gathering this stays
+  // empty, and free cores are on offer in `caches`.
+  free_cores: List<CoreId> = [],
   finishes: Heap<Finish> = Heap(),
   // When to offer work to the free cores again, if nothing happens first.
   retry_time: Nanos? = none,
@@ -82,6 +84,9 @@ pub fn run(
     machine.start_cohorts(observe)
   }
 
+  // Tasks that are still gathering would have to wait past the clock's end.
+  if policy is :gather(_) and machine.outcome.delays.count < arrivals.size { fail TooLong {} }
+
   prove machine.kernel.is_idle(0)
   proof kernel.idle_kernel_is_empty(machine.kernel, machine.now)
   machine.into_outcome()
@@ -100,23 +105,21 @@ fn Machine.new(service: Service, policy: Policy, arrivals: [Arrival]) -> Machine
 
   var caches = Caches(service.cache.lines, service.stages.size)
   caches.add_core()
-  Machine {
+  var machine = Machine {
     service,
     arrivals,
     kernel: Kernel(service, policy, arrivals.size),
     caches,
-    free_cores: [0],
     outcome: Outcome { delays: Delays() },
   }
+
+  machine.release(0, never_used)
+  machine
 }
 
 fn Machine.next_event_time(self) -> Nanos? {
   arrival_or_finish = earlier(@arrivals.get(@admitted)?.time, @finishes.peek()?.time)
   earlier(arrival_or_finish, @retry_time)
-}
-
-fn earlier(a: Nanos?, b: Nanos?) -> Nanos? {
-  if (a, b) is (some(x), some(y)) { min(x, y) } else { a else b }
 }
 
 // The kernel stays as it is through the nanoseconds that the clock passes over.
@@ -149,7 +152,7 @@ fn Machine.finish_tasks(edit self, observe: fn(Nanos, Event)) {
 
     if @kernel.running(core) is none {
       @finishes.pop(is_sooner)
-      @free_cores.push(core)
+      @release(core, @now)
     } else {
       next = @start_task(core, stage, observe)
       @finishes.replace_first(next, is_sooner)
@@ -191,10 +194,10 @@ fn Machine.start_cohorts(edit self, observe: fn(Nanos, Event)) {
   claim if succeeds { @is_consistent() and @has_offered_work() }
 
   @retry_time = none
-  while @free_cores.last() is some(core) {
+  while @free_cores.size > 0 or @caches.has_offer() {
     invariant @is_consistent() and @kernel.policy == old @kernel.policy
 
-    cohort = @kernel.start_cohort(core, @now) catch refusal {
+    (core, cohort) = @assign_cohort() catch refusal {
       @retry_time = refusal.retry_time
       return
     }
@@ -204,8 +207,29 @@ fn Machine.start_cohorts(edit self, observe: fn(Nanos, Event)) {
     @outcome.overdue_tasks += cohort.overdue_tasks
     first = @start_task(core, cohort.stage, observe)
     @finishes.push(first, is_sooner)
-    _ = @free_cores.pop()
     if core + 1 == @kernel.core_count() < @service.cores { @add_core() }
+  }
+}
+
+// Gives the next cohort to one of the free cores, or fails with a Refusal.
+inline fn Machine.assign_cohort(edit self) -> (CoreId, Cohort) {
+  if @kernel.policy is :gather(_) {
+    (core, cohort) = @kernel.start_gathered_cohort(@caches, @now)
+    @caches.withdraw(core)
+    return (core, cohort)
+  }
+
+  core = @free_cores[@free_cores.size - 1]
+  cohort = @kernel.start_cohort(core, @now)
+  _ = @free_cores.pop()
+  (core, cohort)
+}
+
+inline fn Machine.release(edit self, core: CoreId, free_since: Int) {
+  if @kernel.policy is :gather(_) {
+    @caches.offer(core, free_since)
+  } else {
+    @free_cores.push(core)
   }
 }
 
@@ -213,7 +237,7 @@ fn Machine.start_cohorts(edit self, observe: fn(Nanos, Event)) {
 // machine only keeps the first of them, and adds the next when that one gets a cohort.
 fn Machine.add_core(edit self) {
   @caches.add_core()
-  @free_cores.push(@kernel.add_core())
+  @release(@kernel.add_core(), never_used)
 }
 
 fn Machine.start_task(

@@ -1,6 +1,8 @@
 import random
 import ./audit { check_rules }
-import ./samples { four_stages, random_arrivals, random_service, service_with_bottleneck }
+import ./samples {
+  each_policy, four_stages, gather, random_arrivals, random_service, service_with_bottleneck,
+}
 
 fn outcome_of(
   service: Service,
@@ -71,9 +73,27 @@ test "a run that would overflow the clock is refused" {
   expect outcome_of(four_stages(1), [(Int.max_value() - 49, 0)]) fails TooLong {}
 }
 
+// Each stage takes 10ns on a warm core, and 50ns on a cold one.
+test "gathering waits for a warm core, a full cohort, the gather time or the waiting limit" {
+  expect delays_of(four_stages(2), [(0, 0), (60, 0)], gather(20)) == [70, 20]
+  expect delays_of(four_stages(2, max_cohort: 2), [(0, 0), (5, 0)], gather(20)) == [55, 60]
+  expect delays_of(four_stages(2), [(0, 1)], gather(500)) == [151]
+}
+
+test "gathering is refused only if a task would wait or run past the clock's end" {
+  last = Int.max_value()
+  var service = four_stages(2, max_cohort: 2)
+  service.stages[0].wait_limit = last
+  expect outcome_of(service, [(0, 0)], gather(last - 50)).end_time == last
+  expect outcome_of(service, [(each(0, 1, 50), 0)], gather(each(last - 49, last))) fails TooLong {}
+
+  // The first two fill a cohort, the next finds a warm core, and the last becomes overdue.
+  expect delays_of(service, [(7, 0), (7, 0), (900, 0), (900, 1)], gather(last)) == [50, 60, 10, 151]
+}
+
 test "a run keeps only the cores that it has used, and one more" {
   (service, arrivals) = (four_stages(1 << 30), List.filled(100, Arrival { time: 0, path: 3 }))
-  var machine = Machine(service, each(Policy.all), arrivals)
+  var machine = Machine(service, each(Policy.round_robin, :cohort, gather(0)), arrivals)
   machine.admit_requests((_, _) => {})
   machine.start_cohorts((_, _) => {})
   expect machine.kernel.core_count() == 2 and machine.caches.core_count() == 2
@@ -92,22 +112,31 @@ fn audit_run(service: Service, policy: Policy, arrivals: [Arrival]) {
   expect outcome.delays == Delays.of(delays)
 }
 
-test "random services keep the rules, from light load to overload" (seed: Int, policy: Policy) {
+test "random services keep the rules, from light load to overload" (seed: Int) {
   var rng = random.new(seed)
   service = random_service(edit rng)
-  audit_run(service, policy, random_arrivals(edit rng, service))
+  arrivals = random_arrivals(edit rng, service)
+  for policy in each_policy(edit rng) { audit_run(service, policy, arrivals) }
 }
 
 test "so do those whose cores often wait for an exclusive stage" (seed: Int) {
   var rng = random.new(seed)
   service = service_with_bottleneck(edit rng, longest_wait: 100)
-  audit_run(service, :cohort, random_arrivals(edit rng, service))
+  arrivals = random_arrivals(edit rng, service)
+  for policy in [:cohort, gather(rng.below(100))] { audit_run(service, policy, arrivals) }
 }
 
-test "so do those with about as many cores as requests" (seed: Int, policy: Policy) {
+test "so do those with about as many cores as requests" (seed: Int) {
   var rng = random.new(seed)
   service = random_service(edit rng)
   arrivals = random_arrivals(edit rng, service)
   cores = rng.between(1, 9)
-  audit_run(Service { ..service, cores }, policy, arrivals.first_items(rng.between(1, 6)))
+  few = arrivals.first_items(rng.between(1, 6))
+  for policy in each_policy(edit rng) { audit_run(Service { ..service, cores }, policy, few) }
+}
+
+test "so do those that gather on more cores than they have tasks" (seed: Int) {
+  var rng = random.new(seed)
+  service = Service { ..random_service(edit rng), cores: 1 << 30 }
+  audit_run(service, gather(rng.below(50)), random_arrivals(edit rng, service).first_items(20))
 }

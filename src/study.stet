@@ -8,7 +8,7 @@ import parallel
 import ./fast/machine { OutOfRange }
 import ./fast/queues { Queues }
 import ./fast/run { Run }
-import ./kernel { Policy }
+import ./kernel { Policy, usual_policies }
 import ./report { Summary }
 import ./service { Count, Service }
 import ./simulation { Arrival, TooLong }
@@ -74,7 +74,7 @@ pub fn compare(
 
   var summaries = List<Summary>()
   for rate in rates {
-    for policy in Policy.all {
+    for policy in usual_policies {
       summary =
         finished.rows[summaries.size] else plain_summary(service, policy, rate, requests, seed)
       summaries.push(summary)
@@ -86,7 +86,7 @@ pub fn compare(
 
 fn plain_compare(service: Service, rates: [Rate], requests: Count, seed: Int) -> List<Summary> {
   rates.flat_map(
-    rate => Policy.all.map(policy => plain_summary(service, policy, rate, requests, seed))
+    rate => usual_policies.map(policy => plain_summary(service, policy, rate, requests, seed))
   )
 }
 
@@ -106,9 +106,9 @@ fn plain_summary(
 // Round robin goes first, so that its long backlogs drain while there's other work to do.
 fn Agenda.new(study: Study, rates: [Rate], seed: Int) -> Agenda {
   var convoys = List<Convoy>()
-  for policy in Policy.all {
+  for place, policy in usual_policies {
     members = List.filled_by(rates.size, at => Member {
-      row: at * Policy.all.size + Int(policy),
+      row: at * usual_policies.size + place,
       policy,
       rate: rates[at],
     })
@@ -125,7 +125,7 @@ fn Agenda.new(study: Study, rates: [Rate], seed: Int) -> Agenda {
   Agenda {
     convoys,
     chunk_count: study.chunk_count(),
-    rows: List.filled(rates.size * Policy.all.size, none),
+    rows: List.filled(rates.size * usual_policies.size, none),
   }
 }
 

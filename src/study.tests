@@ -85,7 +85,7 @@ test "each figure in a row is what its trace comes to, however long the backlog"
   rate = Rate(0.5 * F64(1 << rng.below(6)) * service.ideal_rate())
   arrivals = traffic.generate(service, rate, requests, seed)
   expect report.format_table(compare(service, [rate], requests, seed)) == report.format_table(
-    Policy.all.map(policy => summary_of_trace(service, policy, rate, arrivals))
+    usual_policies.map(policy => summary_of_trace(service, policy, rate, arrivals))
   )
 }
 
@@ -139,7 +139,7 @@ test "a few requests get their table and traces in little memory, whatever a ser
     limits: small_study,
     () => (
       compare(service, [rate], requests, seed),
-      Policy.all.map(policy => summary_of_trace(service, policy, rate, arrivals)),
+      usual_policies.map(policy => summary_of_trace(service, policy, rate, arrivals)),
     ),
   )
 

@@ -55,6 +55,16 @@ spec fn Kernel.keeps_cores_except(self, before: Kernel, changed: CoreId?) -> Boo
   }
 }
 
+// Whether one free core has been given this cohort since `before`, and nothing else has changed.
+spec fn Kernel.has_started(self, before: Kernel, core: CoreId, cohort: Cohort) -> Bool {
+  core < @cores.size
+    and @cores[core].running == cohort.stage
+    and 1 <= cohort.size <= @service.max_cohort
+    and @keeps_requests_except(before, none)
+    and @keeps_cores_except(before, core)
+    and @queued_count() == before.queued_count()
+}
+
 // The tasks that a core has yet to finish, in the order that it runs them.
 spec fn Kernel.cohort_of(self, core: Int) -> [TaskId] {
   @queues.tasks_in(@service.stages.size + core)
@@ -80,6 +90,16 @@ spec fn Kernel.is_overdue(self, task: TaskId, now: Int) -> Bool {
     and now > @queues.stamp(task).time + @service.stages[stage].wait_limit
 }
 
+// Whether a stage's oldest task is overdue and older than any other that is, or no other is.
+spec fn Kernel.may_go_first(self, stage: StageId, now: Int) -> Bool {
+  leader = @queues.tasks_in(stage).first() else return false
+  every task: TaskId {
+    if @is_overdue(task, now) and task != leader {
+      @is_overdue(leader, now) and is_older(@queues.stamp(leader), @queues.stamp(task))
+    }
+  }
+}
+
 // Whether a task is waiting at an exclusive stage that some core is running.
 spec fn Kernel.is_locked_out(self, task: TaskId) -> Bool {
   @waiting_at(task) is some(stage)
@@ -90,7 +110,7 @@ spec fn Kernel.is_locked_out(self, task: TaskId) -> Bool {
 // Whether a task is locked out, or would be starting ahead of an overdue task that is.
 spec fn Kernel.must_wait(self, task: TaskId, now: Int) -> Bool {
   @is_locked_out(task)
-    or (@policy is :cohort and any blocker: TaskId {
+    or (@policy is not :round_robin and any blocker: TaskId {
       @is_overdue(blocker, now)
         and @is_locked_out(blocker)
         and not (@is_overdue(task, now) and is_older(@queues.stamp(task), @queues.stamp(blocker)))

@@ -50,8 +50,8 @@ pub spec fn Run.request_count(self) -> Int {
   }
 }
 
-// Returns none if the run is beyond the fast simulation. It can use the queues of an earlier run of
-// as many requests.
+// Returns none if the run is beyond the fast simulation, as any that gathers is. It can use the
+// queues of an earlier run of as many requests.
 pub fn Run.of(
   service: Service,
   policy: Policy,
@@ -80,6 +80,7 @@ pub fn Run.of(
     (:cohort, :medium) =>
       :medium_cohort(boxed(service, plan, Cohorts.new<1>(service, plan), queues))
     (:cohort, :large) => :large_cohort(boxed(service, plan, Cohorts.new<4>(service, plan), queues))
+    (:gather(_), _) => return none
   }
 
   Run { machine, service: proof_only(service), policy: proof_only(policy) }

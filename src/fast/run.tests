@@ -1,7 +1,8 @@
 // These compare the fast simulation with the plain one, since no proof says that they agree.
 import random
+import ../kernel { usual_policies }
 import ../samples {
-  four_stages, random_arrivals, random_service, service_with_bottleneck, wide_service,
+  four_stages, gather, random_arrivals, random_service, service_with_bottleneck, wide_service,
 }
 import ../service { Count }
 import ../service_file
@@ -38,14 +39,14 @@ fn plain_outcome(service: Service, policy: Policy, arrivals: [Arrival]) -> Outco
 }
 
 fn check_same_outcome(service: Service, arrivals: [Arrival]) {
-  for policy in Policy.all {
+  for policy in usual_policies {
     expect outcome_of(service, policy, arrivals)
       == simulation.run(service, policy, arrivals, (_, _) => {})
   }
 }
 
 fn is_refused(service: Service, arrivals: [Arrival]) -> Bool {
-  Policy.all.all(policy => outcome_of(service, policy, arrivals) is none)
+  usual_policies.all(policy => outcome_of(service, policy, arrivals) is none)
 }
 
 test "the examples have the plain outcomes, from light load to overload" {
@@ -118,6 +119,10 @@ test "so does a backlog that's long and old enough to be packed" {
     """)
 
   check_same_outcome(service, traffic.generate(service, 4.0 * service.ideal_rate(), 4000, 1))
+}
+
+test "a run that gathers is left to the plain simulation" {
+  expect outcome_of(four_stages(2), gather(5), [Arrival { time: 0, path: 0 }]) is none
 }
 
 test "a run with no requests is empty" { check_same_outcome(four_stages(2), []) }
