@@ -3,6 +3,7 @@
 // It has no clock and runs no code. Its caller says when a request arrives, when a core is free and
 // when a task has finished. A request has one task at a time, and the two share a number.
 import ./caches { Caches }
+import ./gather_time { GatherTime }
 import ./queues { QueueId, Queues, Stamp, TaskId, is_older }
 import ./service { CoreId, Nanos, PathId, Service, StageId, earlier }
 import ./sweep { Sweep }
@@ -10,9 +11,6 @@ import ./sweep { Sweep }
 part gathering, policy, terms
 
 pub type Policy = round_robin | cohort | gather(GatherTime)
-
-// How long tasks are left to gather at a stage that has no time of its own, and how that was typed.
-pub data GatherTime { nanos: Nanos, typed: Text }
 
 // Every study has these two, and the fast simulation has no others.
 pub const usual_policies: [Policy; 2] = [:round_robin, :cohort]

@@ -1,8 +1,9 @@
-// The command: reads a service's file, simulates it under both schedulers, and prints the results.
+// The command: reads a service's file, simulates it under each scheduler, and prints the results.
 import cli
 import io
 import system
 import ./event_log
+import ./gather_time { GatherTime }
 import ./kernel { Policy }
 import ./report
 import ./service { Count, Service }
@@ -18,17 +19,25 @@ data Options {
   rates: List<Rate>,
   requests: Count = 100_000,  // how many requests each run serves
   seed: Int = 1,              // chooses the requests' paths and arrival times
-  traced: Traced?,            // print one scheduler's every event, in place of the table
-} where traced is none or rates.size == 1, "--trace needs exactly one --rate"
+  // also try letting tasks wait this long for company or for a warm core
+  gather_times: List<GatherTime>,
+  traced: Traced?,  // print one scheduler's every event, in place of the table
+}
+  where traced is not some(:gather) or gather_times.size == 1,
+    "--trace gather needs exactly one --gather",
+    traced is none or traced == :gather or gather_times.is_empty(),
+    "--gather can only be traced with --trace gather",
+    traced is none or rates.size == 1, "--trace needs exactly one --rate"
 
 Options is cli.Cli {
-  service as "SERVICE", rates as "-r --rate N", requests as "-n --requests", traced as "--trace"
+  service as "SERVICE",
+  rates as "-r --rate N",
+  requests as "-n --requests",
+  gather_times as "--gather TIME",
+  traced as "--trace"
 }
 
-table Traced  | policy: Policy {
-  round_robin | :round_robin
-  cohort      | :cohort
-}
+type Traced = round_robin | cohort | gather
 
 // The rates that are tried by default, as shares of the service's ideal rate.
 const default_loads = [0.2, 0.4, 0.6, 0.8, 1.0]
@@ -48,14 +57,20 @@ fn compare(service: Service, options: Options) {
     options.rates
   }
 
-  summaries = study.compare(service, rates, options.requests, options.seed)
+  summaries = study.compare(service, rates, options.requests, options.seed, options.gather_times)
   Console.print(
     "With no cache misses, the limit would be {report.format_rate(ideal_rate)} requests a second.\n"
   )
   Console.print(report.format_table(summaries).trim_end())
 }
 
-fn print_trace(service: Service, policy: Policy, options: Options) {
+fn print_trace(service: Service, traced: Traced, options: Options) {
+  policy: Policy = match traced {
+    :round_robin => :round_robin
+    :cohort => :cohort
+    :gather => :gather(options.gather_times[0])
+  }
+
   arrivals = traffic.generate(service, options.rates[0], options.requests, options.seed)
   _ = simulation.run(service, policy, arrivals, (time, event) => {
     Console.print(event_log.line(service, time, event))
@@ -65,7 +80,7 @@ fn print_trace(service: Service, policy: Policy, options: Options) {
 fn run(options: Options) {
   service = read_service(options.service.path())
   if options.traced is some(traced) {
-    print_trace(service, traced.policy, options)
+    print_trace(service, traced, options)
   } else {
     compare(service, options)
   }

@@ -382,3 +382,65 @@ test "a row serves requests at the rate that its trace shows" with scenarios {
     expect table_text.lines().last()?.words().get(2) == report.format_rate(2000.0 * 1e9 / end_time)
   })
 }
+
+test "--trace gather needs exactly one --gather, and the other traces take none" with scenarios {
+  with_tool(() => {
+    for times in ["", "--gather 1us --gather 1us"] {
+      expect run_command("service --rate 1000 --trace gather {times}")
+        == refusal(2, "--trace gather needs exactly one --gather (see --help)")
+    }
+
+    for scheduler in ["cohort", "round-robin"] {
+      expect run_command("service --rate 1000 --trace {scheduler} --gather 1us")
+        == refusal(2, "--gather can only be traced with --trace gather (see --help)")
+    }
+
+    expect run_command("service --trace gather --gather 1us")
+      == refusal(2, "--trace needs exactly one --rate (see --help)")
+  })
+}
+
+test "a gather time that's malformed or oversized is a bad option" with scenarios {
+  with_tool(() => {
+    for time in [
+      "", "5", "us", "-5us", "+5us", "1.5us", "5m", "5µs", "9223372036854775808ns", "9223372037s",
+    ] {
+      expect run_command("service --gather={time}")
+        == refusal(2, "--gather must be a time such as 800ns or 3us, within 292 years (see --help)")
+    }
+  })
+}
+
+test "a gather row's title keeps the time's spelling" with scenarios {
+  with_tool(() => {
+    rows = run_command("service -n 9 --rate 1000 --gather 05000ns --gather 5us").stdout.lines()
+    expect rows[5..].map(row => row[..14]) == ["gather 05000ns", "gather 5us    "]
+    expect rows[5][14..] == rows[6][14..]
+  })
+}
+
+test "a stage's own gather time adds no row, and the other schedulers ignore it" with scenarios {
+  with_tool(() => {
+    for options in ["-n 50", "-n 50 --rate 300000 --trace cohort"] {
+      expect run_command(
+        "- {options}",
+        input: two_stages.replace("work=1us", "work=1us gather=9us"),
+      ) == run_command("service {options}")
+    }
+  })
+}
+
+test "a run that would gather past the clock's end is refused" with scenarios {
+  service = """
+    machine cores=2 cache=32K line=64 miss=10ns
+    cohort max=8 wait=9223372036854775807ns
+    stage parse code=24K work=3us
+    stage format code=24K work=2us
+    path get parse format
+    """
+
+  with_tool(() => {
+    expect run_command("- --rate 1000 --requests 2 --gather 9223372036854775807ns", input: service)
+      == refusal(1, "the run would last more than 292 simulated years")
+  })
+}

@@ -43,7 +43,7 @@ fn policy_title(policy: Policy) -> Text {
   match policy {
     :round_robin => "round robin"
     :cohort => "cohort"
-    :gather(time) => "gather {time.typed}"
+    :gather(time) => "gather {time}"
   }
 }
 

@@ -1,7 +1,8 @@
 // Services for the other modules' tests.
 import random
 import ./fast/plan { most_cores, most_stages }
-import ./kernel { GatherTime, Policy }
+import ./gather_time { GatherTime }
+import ./kernel { Policy }
 import ./service { CacheModel, RequestPath, Service, Stage }
 import ./service_file
 import ./simulation { Arrival }
@@ -26,7 +27,9 @@ pub fn four_stages(cores: Int, max_cohort: Int = 8) -> Service {
   }
 }
 
-pub fn gather(nanos: Int) -> Policy { :gather(GatherTime { nanos, typed: "{nanos}ns" }) }
+pub fn gather_time(nanos: Int) -> GatherTime { GatherTime { nanos, typed: "{nanos}ns" } }
+
+pub fn gather(nanos: Int) -> Policy { :gather(gather_time(nanos)) }
 
 // Its gather time is about as long as a random service's waiting limits.
 pub fn each_policy(edit rng: random.Rng) -> List<Policy> {

@@ -164,6 +164,15 @@ fn Line.take_flag(edit self, flag: Str) -> Bool {
 // Returns the setting in bytes or nanoseconds, if it has a unit.
 fn Line.take_amount(edit self, key: Str, quantity: Quantity) -> Int {
   value = @settings.swap_remove(key) else fail Mistake { message: "{key}= is missing" }
+  read_amount(key, value, quantity)
+}
+
+// Reads a time as a file writes it. Returns none if it's malformed or too large.
+pub fn parse_time(text: Str) -> Nanos? {
+  read_amount("time", text, :time) catch _ { none }
+}
+
+fn read_amount(key: Str, value: Str, quantity: Quantity) -> Int {
   digit_count = value.skip(0, digits)
   malformed = Mistake { message: "{key} must be {quantity.hint}" }
   if digit_count == 0 { fail malformed }

@@ -1,4 +1,5 @@
-// Runs both schedulers at each of several rates, on all of the computer's cores.
+// Runs the schedulers at each of several rates. Those that the fast simulation has are run on all
+// of the computer's cores.
 //
 // A seed gives the same requests at every rate, apart from their pace. So a few runs travel in a
 // *convoy*, which draws the requests a chunk at a time, and drops a chunk when they've all had it.
@@ -8,6 +9,7 @@ import parallel
 import ./fast/machine { OutOfRange }
 import ./fast/queues { Queues }
 import ./fast/run { Run }
+import ./gather_time { GatherTime }
 import ./kernel { Policy, usual_policies }
 import ./report { Summary }
 import ./service { Count, Service }
@@ -23,7 +25,8 @@ const window = 4
 // What every job needs to know.
 type Study { service: read Service, requests: Count, chunk_size: Count }
 
-// A run's `row` is its place in the table. It has no machine until it gets its first chunk.
+// A run's `row` is its place in the table, not counting the rows that gather. It has no machine
+// until it gets its first chunk.
 type Member { row: Size, policy: Policy, rate: Rate, chunks_had: Size = 0, run: Run? = none }
 
 // A job takes its source or its member away from the convoy, and gives it back when it's done.
@@ -51,16 +54,17 @@ type Work = draw(Source) | advance(Member, Frozen<List<Draw>>, spare: Queues?)
 type Done { convoy: Size, result: Result }
 type Result = drawn(Source, List<Draw>) | advanced(Member) | over(row: Size, (Summary, Queues)?)
 
-// Returns a summary for each rate, and within that, for each scheduler.
+// Returns a summary for each rate, and within that, for each usual scheduler and gather time.
 pub fn compare(
   service: Service,
   rates: [Rate],
   requests: Count,
   seed: Int,
+  gather_times: [GatherTime] = [],
   chunk_size: Count = 16_384,
 ) -> List<Summary> {
   // The fast simulation, however it's driven here, changes no figure and refuses no more runs.
-  spec plain = plain_compare(service, rates, requests, seed)
+  spec plain = plain_compare(service, rates, requests, seed, gather_times)
   tested claim if succeeds { plain succeeds and result == plain } else { plain fails TooLong {} }
 
   study = Study { service, requests, chunk_size }
@@ -73,20 +77,30 @@ pub fn compare(
   )
 
   var summaries = List<Summary>()
-  for rate in rates {
-    for policy in usual_policies {
-      summary =
-        finished.rows[summaries.size] else plain_summary(service, policy, rate, requests, seed)
-      summaries.push(summary)
+  for at, rate in rates {
+    for place, policy in usual_policies {
+      row = finished.rows[at * usual_policies.size + place]
+      summaries.push(row else plain_summary(service, policy, rate, requests, seed))
+    }
+
+    for time in gather_times {
+      summaries.push(plain_summary(service, :gather(time), rate, requests, seed))
     }
   }
 
   summaries
 }
 
-fn plain_compare(service: Service, rates: [Rate], requests: Count, seed: Int) -> List<Summary> {
+fn plain_compare(
+  service: Service,
+  rates: [Rate],
+  requests: Count,
+  seed: Int,
+  gather_times: [GatherTime] = [],
+) -> List<Summary> {
+  policies = usual_policies[..] + gather_times.map(time => Policy.gather(time))
   rates.flat_map(
-    rate => usual_policies.map(policy => plain_summary(service, policy, rate, requests, seed))
+    rate => policies.map(policy => plain_summary(service, policy, rate, requests, seed))
   )
 }
 

@@ -1,7 +1,7 @@
 import random
 import tasks
 import ./samples {
-  four_stages, random_service, service_with_bottleneck, vast_service, wide_service,
+  four_stages, gather_time, random_service, service_with_bottleneck, vast_service, wide_service,
 }
 import ./simulation { TooLong }
 
@@ -15,6 +15,17 @@ test "a study has the plain simulation's figures, however it's cut into chunks" 
   (rates, requests) = (random_rates(edit rng, service), rng.between(1, 60))
   expect compare(service, rates, requests, seed, chunk_size: rng.between(1, 20))
     == plain_compare(service, rates, requests, seed)
+}
+
+test "each rate's gather rows follow its other rows, in the order given, and don't change them" {
+  (service, times) = (four_stages(each(2, 300)), [30, 0, 30].map(gather_time))
+  rates: List<Rate> = [1e7, 4e7]
+  by_rate = compare(service, rates, 40, 1, times).chunks(5).map(rows => copy rows)
+  expect by_rate.flat_map(rows => copy rows[..2]) == compare(service, rates, 40, 1)
+  for at, rows in by_rate {
+    expect rows[2..].map(row => (row.policy, row.offered_rate))
+      == times.map(time => (Policy.gather(time), F64(rates[at])))
+  }
 }
 
 // Each run is made in several pieces, and all but the first few reuse an earlier one's queues.
@@ -78,15 +89,19 @@ fn summary_of_trace(service: Service, policy: Policy, rate: Rate, arrivals: [Arr
   }
 }
 
+fn policies_with(time: GatherTime) -> List<Policy> { [:round_robin, :cohort, :gather(time)] }
+
 test "each figure in a row is what its trace comes to, however long the backlog" (seed: Int) {
   var rng = random.new(seed)
   requests = rng.between(1, 2000)
   service = service_with_bottleneck(edit rng, longest_wait: 20 * requests)
   rate = Rate(0.5 * F64(1 << rng.below(6)) * service.ideal_rate())
   arrivals = traffic.generate(service, rate, requests, seed)
-  expect report.format_table(compare(service, [rate], requests, seed)) == report.format_table(
-    usual_policies.map(policy => summary_of_trace(service, policy, rate, arrivals))
-  )
+  time = gather_time(rng.below(1 << rng.below(12)))
+  expect report.format_table(compare(service, [rate], requests, seed, [time]))
+    == report.format_table(
+      policies_with(time).map(policy => summary_of_trace(service, policy, rate, arrivals))
+    )
 }
 
 // A test has one thread, so this plays the part of several.
@@ -135,11 +150,12 @@ test "a few requests get their table and traces in little memory, whatever a ser
   (service, requests) = (vast_service(edit rng), rng.between(1, 8))
   rate = Rate(0.5 * F64(1 << rng.below(6)) * service.ideal_rate())
   arrivals = traffic.generate(service, rate, requests, seed)
+  time = gather_time(rng.below(1 << rng.below(50)))
   (rows, traced) = tasks.isolated(
     limits: small_study,
     () => (
-      compare(service, [rate], requests, seed),
-      usual_policies.map(policy => summary_of_trace(service, policy, rate, arrivals)),
+      compare(service, [rate], requests, seed, [time]),
+      policies_with(time).map(policy => summary_of_trace(service, policy, rate, arrivals)),
     ),
   )
 
