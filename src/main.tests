@@ -444,3 +444,239 @@ test "a run that would gather past the clock's end is refused" with scenarios {
       == refusal(1, "the run would last more than 292 simulated years")
   })
 }
+
+test "each gather time adds a row at each rate, titled as it was typed" with scenarios {
+  service = """
+    machine cores=4 cache=32K line=64 miss=15ns
+    cohort max=64 wait=300us
+    stage read      code=12K work=1500ns
+    stage parse     code=24K work=3us
+    stage authorize code=16K work=1500ns
+    stage lookup    code=20K work=2500ns
+    stage commit    code=12K work=4us exclusive wait=150us
+    stage format    code=24K work=2500ns
+    stage log       code=8K  work=500ns exclusive
+    path get     weight=7 read parse lookup format log
+    path private weight=2 read parse authorize lookup format log
+    path put     weight=1 read parse authorize lookup commit format log
+    """
+
+  check_output(
+    service,
+    "--rate 100000 --rate 200000 --requests 3000 --gather 5us --gather 0ns --gather 20us",
+    """
+      With no cache misses, the limit would be 368,664 requests a second.
+
+      scheduler    offered/s  served/s    mean     p50      p99      max  cohort  overdue  reload   idle
+      round robin    100,000   103,505  40.2us  36.5us   82.9us  113.0us     1.0     0.0%   48.2%  23.7%
+      cohort         100,000   103,520  37.4us  35.8us   62.2us   91.4us     1.0     0.0%   48.4%  23.4%
+      gather 5us     100,000   103,613  15.1us  12.4us   44.1us   60.2us     1.1     0.0%    1.1%  70.7%
+      gather 0ns     100,000   103,560  26.7us  26.7us   49.7us   65.2us     1.1     0.0%   30.0%  41.8%
+      gather 20us    100,000   103,620  15.4us  12.1us   58.6us  131.1us     1.0     0.0%    0.2%  71.6%
+      round robin    200,000   159,696   4.3ms   4.7ms    8.2ms    8.4ms     1.0    83.4%   56.2%   0.4%
+      cohort         200,000   206,589  54.3us  51.2us  114.7us  165.0us     1.6     0.0%   42.6%   1.2%
+      gather 5us     200,000   206,596  37.0us  35.3us   85.4us  106.9us     1.5     0.0%   14.4%  29.3%
+      gather 0ns     200,000   206,710  41.5us  40.1us   77.7us  107.7us     1.6     0.0%   39.1%   4.7%
+      gather 20us    200,000   206,991  18.1us  15.3us   67.7us  146.7us     1.1     0.0%    0.1%  43.6%
+      """,
+  )
+}
+
+test "a task waits out the gather time, unless a warm core comes free" with scenarios {
+  service = """
+    machine cores=2 cache=32K line=64 miss=10ns
+    cohort max=8 wait=300us
+    stage parse code=24K work=3us
+    stage format code=24K work=2us
+    path get parse format
+    """
+
+  check_output(
+    service,
+    "--rate 100000 --requests 4 --gather 5us --trace gather",
+    """
+      12137 arrive request=0 path=get
+      17137 cohort core=0 stage=parse size=1 overdue=0
+      17137 start core=0 stage=parse request=0 misses=384
+      20673 arrive request=1 path=get
+      23977 finish core=0 stage=parse request=0
+      23977 cohort core=0 stage=parse size=1 overdue=0
+      23977 start core=0 stage=parse request=1 misses=0
+      26977 finish core=0 stage=parse request=1
+      28977 cohort core=1 stage=format size=2 overdue=0
+      28977 start core=1 stage=format request=0 misses=384
+      32619 arrive request=2 path=get
+      32619 cohort core=0 stage=parse size=1 overdue=0
+      32619 start core=0 stage=parse request=2 misses=0
+      33356 arrive request=3 path=get
+      34817 finish core=1 stage=format request=0
+      34817 start core=1 stage=format request=1 misses=0
+      35619 finish core=0 stage=parse request=2
+      35619 cohort core=0 stage=parse size=1 overdue=0
+      35619 start core=0 stage=parse request=3 misses=0
+      36817 finish core=1 stage=format request=1
+      36817 cohort core=1 stage=format size=1 overdue=0
+      36817 start core=1 stage=format request=2 misses=0
+      38619 finish core=0 stage=parse request=3
+      38817 finish core=1 stage=format request=2
+      38817 cohort core=1 stage=format size=1 overdue=0
+      38817 start core=1 stage=format request=3 misses=0
+      40817 finish core=1 stage=format request=3
+      """,
+  )
+}
+
+test "a full cohort is ripe at once, and a stage goes to the core that holds most of it"
+    with scenarios {
+  service = """
+    machine cores=3 cache=32K line=64 miss=10ns
+    cohort max=2 wait=300us
+    stage parse code=24K work=10us
+    stage format code=24K work=2us
+    path get parse format
+    """
+
+  check_output(
+    service,
+    "--rate 1e12 --requests 5 --gather 8us --trace gather",
+    """
+      0 arrive request=0 path=get
+      0 arrive request=1 path=get
+      0 arrive request=2 path=get
+      0 arrive request=3 path=get
+      0 arrive request=4 path=get
+      0 cohort core=0 stage=parse size=2 overdue=0
+      0 start core=0 stage=parse request=0 misses=384
+      0 cohort core=1 stage=parse size=2 overdue=0
+      0 start core=1 stage=parse request=2 misses=384
+      8000 cohort core=2 stage=parse size=1 overdue=0
+      8000 start core=2 stage=parse request=4 misses=384
+      13840 finish core=0 stage=parse request=0
+      13840 start core=0 stage=parse request=1 misses=0
+      13840 finish core=1 stage=parse request=2
+      13840 start core=1 stage=parse request=3 misses=0
+      21840 finish core=2 stage=parse request=4
+      21840 cohort core=2 stage=format size=2 overdue=0
+      21840 start core=2 stage=format request=0 misses=384
+      23840 finish core=0 stage=parse request=1
+      23840 finish core=1 stage=parse request=3
+      23840 cohort core=0 stage=format size=2 overdue=0
+      23840 start core=0 stage=format request=4 misses=384
+      27680 finish core=2 stage=format request=0
+      27680 start core=2 stage=format request=2 misses=0
+      29680 finish core=0 stage=format request=4
+      29680 start core=0 stage=format request=1 misses=0
+      29680 finish core=2 stage=format request=2
+      29680 cohort core=2 stage=format size=1 overdue=0
+      29680 start core=2 stage=format request=3 misses=0
+      31680 finish core=0 stage=format request=1
+      31680 finish core=2 stage=format request=3
+      """,
+  )
+}
+
+test "an overdue task needn't be ripe, and a stage's own gather time replaces the option's"
+    with scenarios {
+  service = """
+    machine cores=3 cache=32K line=64 miss=0ns
+    cohort max=2 wait=50us
+    stage parse code=24K work=10us
+    stage commit code=12K work=30us exclusive wait=5us
+    stage format code=24K work=2us gather=1us
+    path put parse commit format
+    """
+
+  check_output(
+    service,
+    "--rate 1e12 --requests 3 --gather 1ms --trace gather",
+    """
+      0 arrive request=0 path=put
+      0 arrive request=1 path=put
+      0 arrive request=2 path=put
+      0 cohort core=0 stage=parse size=2 overdue=0
+      0 start core=0 stage=parse request=0 misses=384
+      10000 finish core=0 stage=parse request=0
+      10000 start core=0 stage=parse request=1 misses=0
+      15001 cohort core=1 stage=commit size=1 overdue=1
+      15001 start core=1 stage=commit request=0 misses=192
+      20000 finish core=0 stage=parse request=1
+      20000 cohort core=0 stage=parse size=1 overdue=0
+      20000 start core=0 stage=parse request=2 misses=0
+      30000 finish core=0 stage=parse request=2
+      45001 finish core=1 stage=commit request=0
+      45001 cohort core=1 stage=commit size=2 overdue=2
+      45001 start core=1 stage=commit request=1 misses=0
+      46001 cohort core=2 stage=format size=1 overdue=0
+      46001 start core=2 stage=format request=0 misses=384
+      48001 finish core=2 stage=format request=0
+      75001 finish core=1 stage=commit request=1
+      75001 start core=1 stage=commit request=2 misses=0
+      75001 cohort core=2 stage=format size=1 overdue=0
+      75001 start core=2 stage=format request=1 misses=0
+      77001 finish core=2 stage=format request=1
+      105001 finish core=1 stage=commit request=2
+      105001 cohort core=2 stage=format size=1 overdue=0
+      105001 start core=2 stage=format request=2 misses=0
+      107001 finish core=2 stage=format request=2
+      """,
+  )
+}
+
+test "a core that's full of a stage is warm, as any is for a stage with no code" with scenarios {
+  service = """
+    machine cores=1073741824 cache=16K line=64 miss=10ns
+    cohort max=4 wait=300us
+    stage scan code=24K work=3us
+    stage pass code=0 work=1us
+    stage format code=8K work=2us
+    path get scan pass format scan
+    """
+
+  check_output(
+    service,
+    "--rate 1000 --requests 1 --gather 5us --trace gather",
+    """
+      1213759 arrive request=0 path=get
+      1218759 cohort core=0 stage=scan size=1 overdue=0
+      1218759 start core=0 stage=scan request=0 misses=384
+      1225599 finish core=0 stage=scan request=0
+      1225599 cohort core=1 stage=pass size=1 overdue=0
+      1225599 start core=1 stage=pass request=0 misses=0
+      1226599 finish core=1 stage=pass request=0
+      1231599 cohort core=2 stage=format size=1 overdue=0
+      1231599 start core=2 stage=format request=0 misses=128
+      1234879 finish core=2 stage=format request=0
+      1234879 cohort core=0 stage=scan size=1 overdue=0
+      1234879 start core=0 stage=scan request=0 misses=128
+      1239159 finish core=0 stage=scan request=0
+      """,
+  )
+}
+
+test "gathering leaves a slow exclusive stage its core, and that time counts as idle"
+    with scenarios {
+  service = """
+    machine cores=16 cache=32K line=64 miss=15ns
+    cohort max=64 wait=300us
+    stage parse code=24K work=3us
+    stage lookup code=20K work=3us
+    stage commit code=12K work=100us exclusive wait=150us gather=0ns
+    stage format code=24K work=3us
+    path get weight=99 parse lookup format
+    path put weight=1 parse lookup commit format
+    """
+
+  check_output(
+    service,
+    "--rate 800000 --requests 3000 --gather 5us --gather 1s",
+    """
+      With no cache misses, the limit would be 1,000,000 requests a second.
+
+      scheduler    offered/s  served/s    mean     p50      p99      max  cohort  overdue  reload   idle
+      round robin    800,000   794,785  35.6us  31.1us   77.2us  431.4us     1.0     0.1%   46.1%   4.5%
+      cohort         800,000   799,383  25.3us  22.3us   91.3us  409.7us     1.0     0.1%   40.7%   9.7%
+      gather 5us     800,000   804,353  12.9us   9.0us  103.8us  386.5us     1.1     0.0%    0.1%  49.9%
+      gather 1s      800,000   803,083  79.0us  14.2us  485.1us  652.6us     1.5     0.0%    0.1%  50.0%
+      """,
+  )
+}
