@@ -4,15 +4,28 @@ import ./service { Lines, Positive, StageId }
 pub data Resident { stage: StageId, lines: Positive }
 
 // `residents` begins with the stage that ran longest ago.
-pub type Cache { capacity: Positive, free_lines: Lines, pub readonly residents: List<Resident> }
+pub type Cache {
+  pub readonly capacity: Positive,
+  free_lines: Lines,
+  pub readonly residents: List<Resident>,
+}
 
 pub fn Cache.new(capacity: Positive) -> Cache {
   Cache { capacity, free_lines: capacity, residents: [] }
 }
 
+// Whether it holds all of a stage's code, or is full of it.
+pub spec fn Cache.is_warm(self, stage: Int, code_lines: Int) -> Bool {
+  code_lines == 0 or any resident in @residents {
+    resident.stage == stage and (resident.lines >= code_lines or resident.lines >= @capacity)
+  }
+}
+
 // Runs a stage's code once, and returns how many of its lines had to be loaded. A stage that's
 // larger than the cache fills it, and loads the rest of its code on every run.
 pub fn Cache.run(edit self, stage: StageId, code_lines: Lines) -> Lines {
+  claim @capacity == old @capacity
+
   if code_lines == 0 { return 0 }
 
   // After a cohort's first task, its stage is already the most recent, and nothing changes.

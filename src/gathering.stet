@@ -4,6 +4,21 @@ part of kernel
 
 // These are the three steps in README.md.
 fn Kernel.choose_gathered_stage(self, caches: Caches, now: Nanos) -> StageId {
+  proved require @policy is :gather(_)
+  claim if succeeds {
+    result < @holders.size and @is_ready(result) and @may_go_first(result, now)
+  }
+
+  claim if succeeds {
+    not @is_too_soon(result, caches, caches.best_core(result), now)
+  }
+
+  claim if fails Refusal(refusal) {
+    every core: CoreId {
+      if caches.is_on_offer(core) { @has_nothing_until(caches, core, now, refusal.retry_time) }
+    }
+  }
+
   (oldest, next_overdue_time) = @find_overdue(now)
   if oldest is some(overdue) {
     if @is_locked(overdue) { fail Refusal { retry_time: next_overdue_time } }

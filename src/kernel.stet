@@ -129,6 +129,24 @@ pub fn Kernel.start_cohort(edit self, core: CoreId, now: Nanos) -> Cohort {
 pub fn Kernel.start_gathered_cohort(edit self, caches: Caches, now: Nanos) -> (CoreId, Cohort) {
   require caches.has_offer(), @policy is :gather(_)
   claim never allocates
+  claim if succeeds {
+    @has_started(old self, result.0, result.1)
+  } else {
+    identical(self, old self)
+  }
+
+  // A stage that's neither ripe nor overdue only starts on a warm core.
+  claim if succeeds {
+    caches.is_on_offer(result.0)
+      and not (old self).is_too_soon(result.1.stage, caches, result.0, now)
+  }
+
+  // No core is left idle while the three steps give a stage.
+  claim if fails Refusal(refusal) {
+    every core: CoreId {
+      if caches.is_on_offer(core) { @has_nothing_until(caches, core, now, refusal.retry_time) }
+    }
+  }
 
   if @backlog == 0 { fail Refusal {} }
   stage = @choose_gathered_stage(caches, now)

@@ -84,12 +84,23 @@ pub fn run(
     machine.start_cohorts(observe)
   }
 
-  // Tasks that are still gathering would have to wait past the clock's end.
-  if policy is :gather(_) and machine.outcome.delays.count < arrivals.size { fail TooLong {} }
+  if policy is :gather(_) and machine.outcome.delays.count < arrivals.size {
+    fail machine.give_up()
+  }
 
   prove machine.kernel.is_idle(0)
   proof kernel.idle_kernel_is_empty(machine.kernel, machine.now)
   machine.into_outcome()
+}
+
+// Tasks are still gathering, and would have to wait past the clock's end.
+fn Machine.give_up(self) -> TooLong {
+  proved require @kernel.queued_count() > 0 and @admitted == @arrivals.size
+  proved require every core in 0..@service.cores {
+    @kernel.is_idle(core) and @kernel.has_nothing_until(@caches, core, @now, none)
+  }
+
+  TooLong {}
 }
 
 fn Machine.into_outcome(take self) -> Outcome {
@@ -127,7 +138,7 @@ fn Machine.advance_to(edit self, time: Nanos) {
   // At no nanosecond is a core left idle while the rules would let a task start.
   proved require every passed in @now..time {
     every core: CoreId {
-      if @kernel.is_idle(core) { @kernel.is_held_up(passed) }
+      if @kernel.is_idle(core) { @kernel.has_nothing_for(@caches, core, passed) }
     }
   }
 
@@ -213,6 +224,11 @@ fn Machine.start_cohorts(edit self, observe: fn(Nanos, Event)) {
 
 // Gives the next cohort to one of the free cores, or fails with a Refusal.
 inline fn Machine.assign_cohort(edit self) -> (CoreId, Cohort) {
+  // A stage that's neither ripe nor overdue only starts on a warm core.
+  claim if succeeds {
+    not (old @kernel).is_too_soon(result.1.stage, @caches, result.0, @now)
+  }
+
   if @kernel.policy is :gather(_) {
     (core, cohort) = @kernel.start_gathered_cohort(@caches, @now)
     @caches.withdraw(core)

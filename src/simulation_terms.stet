@@ -3,10 +3,15 @@ part of simulation
 
 // While there are spare cores, the last one that was added is idle, and stands for them all.
 spec fn Machine.knows_idle_cores(self) -> Bool {
-  (@kernel.core_count() == @service.cores or @kernel.is_idle(@kernel.core_count() - 1))
+  @caches.core_count() == @kernel.core_count()
+    and (@kernel.core_count() == @service.cores or @kernel.is_idle(@kernel.core_count() - 1))
     and every core in 0..@kernel.core_count() {
-      if @kernel.is_idle(core) { @free_cores.has(core) }
+      if @kernel.is_idle(core) { @is_listed_free(core) }
     }
+}
+
+spec fn Machine.is_listed_free(self, core: CoreId) -> Bool {
+  if @kernel.policy is :gather(_) { @caches.is_on_offer(core) } else { @free_cores.has(core) }
 }
 
 // A busy core's task will finish.
@@ -50,6 +55,6 @@ spec fn Machine.is_consistent(self) -> Bool {
 // Whether no core will be wasted from now until the next event, not even a spare one.
 spec fn Machine.has_offered_work(self) -> Bool {
   every core: CoreId {
-    if @kernel.is_idle(core) { @kernel.is_held_up_until(@now, @retry_time) }
+    if @kernel.is_idle(core) { @kernel.has_nothing_until(@caches, core, @now, @retry_time) }
   }
 }

@@ -131,6 +131,48 @@ pub spec fn Kernel.is_held_up_until(self, now: Nanos, until: Nanos?) -> Bool {
   }
 }
 
+// Whether a stage has a full cohort waiting, or a task that has waited out its gather time. Only
+// gathering waits for that.
+pub spec fn Kernel.is_ripe(self, stage: StageId, time: Int) -> Bool {
+  :gather(usual) = @policy else return true
+  gather_time = @service.stages.get(stage)?.gather_time else usual.nanos
+  @queues.tasks_in(stage).size >= @service.max_cohort or any task: TaskId {
+    @waiting_at(task) == stage and time >= @queues.stamp(task).time + gather_time
+  }
+}
+
+// Whether a stage is neither ripe nor overdue, and a core isn't warm for it.
+pub spec fn Kernel.is_too_soon(self, stage: StageId, caches: Caches, core: Int, time: Int) -> Bool {
+  stage < @service.stages.size
+    and not @is_ripe(stage, time)
+    and not caches.is_warm(core, stage, @service.stages[stage].code_lines)
+    and every task: TaskId { not (@waiting_at(task) == stage and @is_overdue(task, time)) }
+}
+
+// Whether no task that's waiting could start on a core. Except under gathering, that's the same as
+// being held up.
+pub spec fn Kernel.has_nothing_for(self, caches: Caches, core: Int, time: Int) -> Bool {
+  every task: TaskId {
+    if @waiting_at(task) is some(stage) {
+      @must_wait(task, time) or @is_too_soon(stage, caches, core, time)
+    }
+  }
+}
+
+pub spec fn Kernel.has_nothing_until(
+  self,
+  caches: Caches,
+  core: Int,
+  now: Nanos,
+  until: Nanos?,
+) -> Bool {
+  (until is not some(end) or now < end) and every time: Nanos {
+    if now <= time and (until is not some(end) or time < end) {
+      @has_nothing_for(caches, core, time)
+    }
+  }
+}
+
 pub spec fn Kernel.is_busy(self, core: Int) -> Bool {
   0 <= core < @cores.size and @cores[core].running is not none
 }
