@@ -17,9 +17,9 @@ for name, route in PATHS.items():
     SERVICE += f"path {name} {' '.join(route)}\n"
 
 
-def audit(rate):
+def audit(rate, scheduler):
     """Returns how many cohorts started while an overdue task was left waiting."""
-    options = f"- --requests {REQUESTS} --rate {rate} --trace cohort".split()
+    options = f"- --requests {REQUESTS} --rate {rate} --trace {scheduler}".split()
     trace = subprocess.check_output([os.environ["PROGRAM"], *options], input=SERVICE, text=True)
     stages_left = {}
     queues = {stage: collections.deque() for stage in LIMITS}  # Each item is (line number, time).
@@ -53,6 +53,8 @@ def audit(rate):
     return contested
 
 
-audit(50_000)
-audit(350_000)
-assert audit(900_000) > 100, "the overloaded run should put the waiting limit to the test"
+for scheduler in ["cohort", "gather --gather 5us", "gather --gather 1s"]:
+    audit(50_000, scheduler)
+    audit(350_000, scheduler)
+    contested = audit(900_000, scheduler)
+    assert contested > 100, "the overloaded run should put the waiting limit to the test"
