@@ -15,6 +15,7 @@ wide() {
 
 tmp/main examples/store.service --requests 300000
 tmp/main examples/shop.service --requests 300000
+tmp/main examples/shop.service --requests 20000 --gather 0ns --gather 5us
 wide 100 100 | tmp/main -
 wide 300 20 | tmp/main - --requests 50000  # This is beyond the fast simulation.
 tmp/main examples/store.service --rate 300000 --trace cohort > /dev/null
