@@ -9,6 +9,9 @@ pub type Cache {
   free_lines: Lines,
   pub readonly residents: List<Resident>,
 }
+  claim every j in 0..@residents.size {
+    every i in 0..j { @residents[i].stage != @residents[j].stage }
+  }
 
 pub fn Cache.new(capacity: Positive) -> Cache {
   Cache { capacity, free_lines: capacity, residents: [] }
@@ -43,6 +46,8 @@ pub fn Cache.run(edit self, stage: StageId, code_lines: Lines) -> Lines {
 
 // Returns how many of the stage's lines were in the cache.
 fn Cache.remove(edit self, stage: StageId) -> Lines {
+  claim every resident in @residents { resident.stage != stage }
+
   at = @residents.find_last_where(resident => resident.stage == stage) else return 0
   lines = @residents.remove(at).lines
   @free_lines += lines
@@ -51,6 +56,10 @@ fn Cache.remove(edit self, stage: StageId) -> Lines {
 
 // Evicts the oldest code, and no more of it than it has to.
 fn Cache.make_room(edit self, lines: Lines) {
+  claim every kept in @residents {
+    any resident in old @residents { resident.stage == kept.stage }
+  }
+
   while @free_lines < lines {
     evicted = min(lines - @free_lines, @residents[0].lines)
     @free_lines += evicted

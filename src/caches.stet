@@ -1,55 +1,50 @@
 // Every core's cache, and an index of the cores that are on offer to the gathering scheduler.
 //
-// A core's cache can't change while it's on offer, so it's listed once under each stage that it
+// A core's cache can't change while it's on offer, so it's ranked once under each stage that it
 // holds. Choosing a core then takes no search, however many are free.
-import sorted { SortedMap }
-import ./cache { Cache, Resident }
+import ./cache { Cache }
+import ./ranking { Rank, Ranking }
 import ./service { CoreId, Lines, Positive, StageId }
 
 // A core that has never been used has been free since before the clock began.
 pub const never_used = -1
 
-// The least is the best: the lines are negated, and then come when the core was freed, and its
-// number.
-type Rank = (Int, Int, CoreId)
-
-type Core { cache: Cache, free_since: Int? = none }
+type Core { cache: Cache, is_on_offer: Bool = false }
 
 pub type Caches {
   capacity: Positive,
+  is_indexed: Bool,  // If not, no core can be offered, and the index takes no room.
   cores: List<Core> = [],
-  holders: List<SortedMap<Rank, ()>>,  // By stage, the cores on offer that hold any of its code.
-  on_offer: SortedMap<(Int, CoreId), ()> = SortedMap.new(),
+  holders: List<Ranking>,  // By stage, the cores on offer that hold any of its code.
+  on_offer: Ranking,       // All of them, ranked as if they held nothing.
 }
   claim every core in @cores { core.cache.capacity == @capacity }
-  // The indexes list just the cores on offer, with what their caches hold now.
-  claim @on_offer.is_valid() and every ranks in @holders { ranks.is_valid() }
+  // The rankings have just the cores on offer, with what their caches hold now.
+  claim every core: CoreId { (@on_offer.rank_of(core) is not none) == @is_on_offer(core) }
   claim every id, core in @cores {
-    if core.free_since is some(since) {
-      @on_offer.has((since, id)) and every resident in core.cache.residents {
-        resident.stage < @holders.size
-          and @holders[resident.stage].has(rank_of(resident, since, id))
+    if core.is_on_offer {
+      every resident in core.cache.residents { is_ranked(@holders, id, resident) }
+    }
+  }
+  claim has_true_ranks(@holders, @cores)
+
+spec fn is_ranked(holders: [Ranking], core: CoreId, resident: cache.Resident) -> Bool {
+  resident.stage < holders.size and holders[resident.stage].rank_of(core)?.lines == resident.lines
+}
+
+// Whether each rank is that of a core that's on offer, and holds that many of the stage's lines.
+spec fn has_true_ranks(holders: [Ranking], cores: [Core]) -> Bool {
+  every stage, ranks in holders {
+    every core: CoreId {
+      if ranks.rank_of(core) is some(rank) {
+        core < cores.size
+          and cores[core].is_on_offer
+          and any resident in cores[core].cache.residents {
+            resident.stage == stage and resident.lines == rank.lines
+          }
       }
     }
   }
-  claim every entry in @on_offer.entries() {
-    entry.key.1 < @cores.size and @cores[entry.key.1].free_since == entry.key.0
-  }
-  claim every stage, ranks in @holders {
-    every entry in ranks.entries() { describes(@cores, stage, entry.key) }
-  }
-
-fn rank_of(resident: Resident, free_since: Int, core: CoreId) -> Rank {
-  (-resident.lines, free_since, core)
-}
-
-// Whether a rank is that of a core that's on offer, and holds that many of the stage's lines.
-spec fn describes(cores: [Core], stage: Int, rank: Rank) -> Bool {
-  rank.2 < cores.size
-    and cores[rank.2].free_since == rank.1
-    and any resident in cores[rank.2].cache.residents {
-      resident.stage == stage and -resident.lines == rank.0
-    }
 }
 
 // Whether a core is warm for a stage. One that has yet to be added has an empty cache.
@@ -61,91 +56,83 @@ pub spec fn Caches.is_warm(self, core: Int, stage: Int, code_lines: Int) -> Bool
   }
 }
 
-// Whether every other core is on offer just if it was.
+// Whether there are as many cores as before, and every other one is on offer just if it was.
 pub spec fn Caches.keeps_offers_except(self, before: Caches, changed: CoreId?) -> Bool {
-  every core: CoreId {
+  @cores.size == before.cores.size and every core: CoreId {
     changed == core or @is_on_offer(core) == before.is_on_offer(core)
   }
 }
 
-pub fn Caches.new(capacity: Positive, stage_count: Size) -> Caches {
+pub fn Caches.new(capacity: Positive, stage_count: Size, is_indexed: Bool) -> Caches {
   claim result.core_count() == 0
 
-  Caches { capacity, holders: List.filled_by(stage_count, _ => SortedMap.new()) }
+  Caches { capacity, is_indexed, holders: List.filled(stage_count, Ranking()), on_offer: Ranking() }
 }
 
 pub fn Caches.core_count(self) -> Size { @cores.size }
 
 // Its cache is empty, and it isn't on offer yet.
 pub fn Caches.add_core(edit self) {
-  claim @core_count() == (old self).core_count() + 1 and @keeps_offers_except(old self, none)
+  claim @core_count() == (old self).core_count() + 1
+  claim every core: CoreId { @is_on_offer(core) == (old self).is_on_offer(core) }
 
+  if @is_indexed { @on_offer.join(@cores.size) }
   @cores.push(Core { cache: Cache(@capacity) })
 }
 
 pub fn Caches.is_on_offer(self, core: CoreId) -> Bool {
-  core < @cores.size and @cores[core].free_since is not none
+  core < @cores.size and @cores[core].is_on_offer
 }
 
 // Runs a stage's code once, and returns how many of its lines had to be loaded.
 pub fn Caches.run(edit self, core: CoreId, stage: StageId, code_lines: Lines) -> Lines {
   require not @is_on_offer(core)
-  claim @core_count() == (old self).core_count() and @keeps_offers_except(old self, none)
+  claim @keeps_offers_except(old self, none)
 
-  @cores[core].cache.run(stage, code_lines)
+  missed = @cores[core].cache.run(stage, code_lines)
+
+  // The index grows along with the cache, when a core first loads a stage.
+  if @is_indexed and missed > 0 { @holders[stage].join(core) }
+  missed
 }
 
 pub fn Caches.offer(edit self, core: CoreId, free_since: Int) {
-  require not @is_on_offer(core)
-  claim @core_count() == (old self).core_count()
+  require @is_indexed, not @is_on_offer(core)
+  claim never allocates
   claim @is_on_offer(core) and @keeps_offers_except(old self, core)
 
-  @cores[core].free_since = free_since
-  _ = @on_offer.put((free_since, core), ())
+  @cores[core].is_on_offer = true
+  @on_offer.set(core, Rank { lines: 0, free_since, core })
   for at, resident in @cores[core].cache.residents {
-    invariant @holders.size == (old @holders).size and every ranks in @holders { ranks.is_valid() }
-    invariant every stage, ranks in @holders {
-      every entry in ranks.entries() { describes(@cores, stage, entry.key) }
-    }
+    invariant has_true_ranks(@holders, @cores) and keeps_ranks_except(@holders, old @holders, core)
+    invariant every done in @cores[core].cache.residents[..at] { is_ranked(@holders, core, done) }
 
-    invariant every stage, ranks in old @holders {
-      every rank: Rank {
-        if ranks.has(rank) { @holders[stage].has(rank) }
-      }
-    }
-
-    invariant every listed in @cores[core].cache.residents[..at] {
-      listed.stage < @holders.size and @holders[listed.stage].has(rank_of(listed, free_since, core))
-    }
-
-    _ = @holders[resident.stage].put(rank_of(resident, free_since, core), ())
+    @holders[resident.stage].set(core, Rank { lines: resident.lines, free_since, core })
   }
 }
 
 pub fn Caches.withdraw(edit self, core: CoreId) {
-  claim @core_count() == (old self).core_count()
+  claim never allocates
   claim not @is_on_offer(core) and @keeps_offers_except(old self, core)
 
-  free_since = @cores[core].free_since.take() else panic("only a core on offer is withdrawn")
-  _ = @on_offer.remove((free_since, core))
+  @on_offer.set(core, none)
   for at, resident in @cores[core].cache.residents {
-    invariant @holders.size == (old @holders).size and every ranks in @holders { ranks.is_valid() }
-    invariant every stage, ranks in @holders {
-      every entry in ranks.entries() { describes(old @cores, stage, entry.key) }
+    invariant has_true_ranks(@holders, @cores) and keeps_ranks_except(@holders, old @holders, core)
+    invariant every done in @cores[core].cache.residents[..at] {
+      done.stage < @holders.size and @holders[done.stage].rank_of(core) is none
     }
 
-    invariant every stage, ranks in old @holders {
-      every rank: Rank {
-        if ranks.has(rank) and rank.2 != core { @holders[stage].has(rank) }
-      }
-    }
+    @holders[resident.stage].set(core, none)
+  }
 
-    invariant every removed in @cores[core].cache.residents[..at] {
-      removed.stage < @holders.size
-        and not @holders[removed.stage].has(rank_of(removed, free_since, core))
-    }
+  @cores[core].is_on_offer = false
+}
 
-    _ = @holders[resident.stage].remove(rank_of(resident, free_since, core))
+spec fn keeps_ranks_except(holders: [Ranking], before: [Ranking], changed: CoreId) -> Bool {
+  holders.size == before.size and every stage, ranks in holders {
+    every core: CoreId {
+      core == changed or ranks.rank_of(core) == before[stage].rank_of(core)
+    }
   }
 }
 
@@ -154,7 +141,7 @@ pub fn Caches.has_offer(self) -> Bool {
     every core: CoreId { not @is_on_offer(core) }
   }
 
-  @on_offer.first() is not none
+  @on_offer.best() is not none
 }
 
 // Whether a core on offer holds all of a stage's code, or is full of it.
@@ -168,7 +155,7 @@ pub fn Caches.offers_warm_core(self, stage: StageId, code_lines: Lines) -> Bool 
   claim if result { @is_warm(@best_core(stage), stage, code_lines) }
 
   if code_lines == 0 { return @has_offer() }
-  @holders[stage].first() is some(best) and best.key.0 <= -min(code_lines, @capacity)
+  @holders[stage].best() is some(best) and best.lines >= min(code_lines, @capacity)
 }
 
 // Returns the core on offer that holds the most lines of a stage. Ties go to the one that has been
@@ -176,6 +163,8 @@ pub fn Caches.offers_warm_core(self, stage: StageId, code_lines: Lines) -> Bool 
 pub fn Caches.best_core(self, stage: StageId) -> CoreId {
   claim @is_on_offer(result)
 
-  if @holders[stage].first() is some(best) { return best.key.2 }
-  @on_offer.first()?.key.1 else panic("a core is only chosen when one is on offer")
+  best = @holders[stage].best()
+    else @on_offer.best()
+    else panic("a core is only chosen when one is on offer")
+  best.core
 }

@@ -2,7 +2,7 @@ import random
 
 // Each core has 10 lines of cache, runs its stages, which have 7 lines each, and is then offered.
 fn caches_after(runs: [(List<StageId>, Int)]) -> Caches {
-  var caches = Caches(10, 3)
+  var caches = Caches(10, 3, is_indexed: true)
   for core, (stages, free_since) in runs {
     caches.add_core()
     for stage in stages { _ = caches.run(core, stage, 7) }
@@ -32,7 +32,7 @@ test "the index agrees with a search of single lines, however many cores are on 
   var rng = random.new(seed)
   (capacity, core_count) = (rng.between(1, 10), 1 << rng.below(7))
   code_lines = List.filled_by(4, _ => rng.below(12))
-  var caches = Caches(capacity, 4), free_since = Map<Int, Int>()
+  var caches = Caches(capacity, 4, is_indexed: true), free_since = Map<Int, Int>()
   var line_owners = List.filled(core_count, List<Int>())
   for _ in 0..core_count { caches.add_core() }
 

@@ -84,12 +84,15 @@ pub fn run(
     machine.start_cohorts(observe)
   }
 
-  if policy is :gather(_) and machine.outcome.delays.count < arrivals.size {
-    fail machine.give_up()
+  if policy is :gather(_) {
+    if machine.outcome.delays.count < arrivals.size { fail machine.give_up() }
+    proof kernel.none_is_queued(machine.kernel)
+  } else {
+    prove machine.kernel.is_idle(0)
+    prove machine.kernel.has_nothing_for(machine.caches, 0, machine.now)
+    proof kernel.idle_kernel_is_empty(machine.kernel, machine.now)
   }
 
-  prove machine.kernel.is_idle(0)
-  proof kernel.idle_kernel_is_empty(machine.kernel, machine.now)
   machine.into_outcome()
 }
 
@@ -114,7 +117,7 @@ fn Machine.new(service: Service, policy: Policy, arrivals: [Arrival]) -> Machine
   claim result.kernel.policy == policy and result.service == service and result.arrivals == arrivals
   claim result.is_consistent() and result.kernel.is_held_up_until(result.now, result.retry_time)
 
-  var caches = Caches(service.cache.lines, service.stages.size)
+  var caches = Caches(service.cache.lines, service.stages.size, is_indexed: policy is :gather(_))
   caches.add_core()
   var machine = Machine {
     service,

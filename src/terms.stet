@@ -199,3 +199,8 @@ pub proof fn idle_kernel_is_empty(kernel: Kernel, now: Nanos) {
   claim every task: TaskId { not kernel.is_queued(task) }
   claim kernel.queued_count() == 0
 }
+
+pub proof fn none_is_queued(kernel: Kernel) {
+  require kernel.queued_count() == 0
+  claim every task: TaskId { not kernel.is_queued(task) }
+}
