@@ -64,13 +64,7 @@ pub fn Ranking.set(edit self, core: CoreId, rank: Rank?) {
 
   var at = @places.get(core) else panic("only a core that has joined is ranked")
   @nodes[at].own = rank
-  spec changed = @nodes
   loop {
-    invariant at < @nodes.size == changed.size
-    invariant every i, node in @nodes {
-      node.core == changed[i].core and node.own == changed[i].own
-    }
-
     invariant every i, node in @nodes { i == at or node.best == best_from(@nodes, i) }
 
     best = best_from(@nodes, at)
