@@ -1,21 +1,20 @@
 @
-=equal#442e5ae1 d84f7ce0 1048576 10dd8010dd80000080000001000001
-=equal#b6484789 9022b33e 2097152 10dd8010dd8010dd80000080000001000001000077
+=equal#16aa3568 9022b33e 4194304 10dd8010dd7f10dd7e00007e00006b00007c00007b
+=equal#5f2c9401 2e2d257a 16777216 10dd8000027b3e807b00007a00007900007f
 =routine_is_boundary_of_row#d3adf804 5eeb9c6b 512 174f80b5b67efcdf7e
 @./src/cache
 =Cache_make_room#7d40ae8c b30e7d82 1048576 0001801b7483a1618100017ff0807f000181000080
 =Cache_remove#9daf7b9f e4d84156 1048576 0001801b7484f5788400017c00017f10dd80b2a97c00007f
 =Cache_run#f6692bed 50a581d9 2097152 10dd800000011b7480f57880fc987e07c07e
 @./src/caches
-=Caches_best_core#52beb05b 2dd53580 1048576 8d268000018000017b10dd80000080abc37b00017b00010110dd7b00007b000001
-=Caches_has_offer#a349ad80 9dc2cfd0 4194304 abc38000017f00017cfcdf80
-=Caches_is_on_offer#d8a977d2 3cf83e44 4194304 1b7480fcdf80000001
-=Caches_new#fd7c434f 2f6aee9c 16 0001801b748ac6418a2a3280
-=Caches_offer#e6fbae40 8c3e4377 1048576 a311801b7484db8783000080
-=Caches_offers_warm_core#e008442a 8b64e3d2 8388608 10dd802a32018d268000017c00017f10dd8099c67c00007f
-=Caches_run#d8413d95 3c3980c7 2097152 ce7f80
-=Caches_withdraw#597f842c af2fe491 1048576 9e6580585b801b7484db8783000080000001
-=rank_of#22a6ad29 b8fe6473 4194304 42c980
+=Caches_add_core#c7385bcf 59affd7f 512 000280585b7d2a3280
+=Caches_best_core#52beb05b 91b41ae9 1048576 8d2680000180abc37b00017b000080000001
+=Caches_has_offer#a349ad80 2f671a1d 4194304 1a7080
+=Caches_is_on_offer#d8a977d2 902ba414 4194304 1b7480000080000001
+=Caches_offer#e6fbae40 32d2b4eb 1048576 a311801b748410df83000080
+=Caches_offers_warm_core#e008442a 85a8b9a0 8388608 10dd802a32018d26809d6c7c00007f
+=Caches_run#d8413d95 048c0547 2097152 9f8c801b747ea31178000080
+=Caches_withdraw#597f842c 0ec70961 1048576 abe4801b748410df83000080
 @./src/delays
 =Delays_percentile#bc61d362 6a749d0c 64 d71080cb1080cb1080baff801b7401a0d001dbd301f11f8029ae018218800001011b7480629d7f1b747d629d7c629d76000180cb1096e40b962a32801b7496f08096000001
 =delay_in#bb23bf90 2cffcc01 64 1b7480000001b77880cb10011b740100010100010100010110dd80cb10011b740100010100010100010110dd809f7f7595b87500010100017510dd809f7f0195b80100010110dd019f7f0195b801000101000101000101585b8010dd802ca480dbd301fc9880000001
@@ -41,11 +40,11 @@
 =Machine_into_outcome#9e9bbe76 7048136d 4 0001801b748d27908d1b7491eddc907c0e8dba3680
 =Machine_into_outcome#fededa67 7048136d 8 0001801b74892790891b7490eddc907c0e89ba3680
 =Machine_serve#15fa787f ceb3eaa2 1024 0001801b74902c79901b749400029000018d1b748ee8de8eaec08c1b74920001921b749c1b749c72518f00019ca37b9c00018cbb349cbb3492a25f8c1b74960001961b749c1b749c70309b000196bb349c0001961b749c9c969cbb349643af8c00018d37a3940001019f7494a3b890519c90bb34908b14933e8093aec08d1b74930001931b749d1b749d72519100019da37b9d00018dbb349dbb3493cea98d585b6a10308d1b7497345097bb34970001971b749d1b749dc9d09c000197bb349d0001971b749d9c969dbb3497585b8d585b8d8251931e3591585b6a1030911b749b34509bbb349b00019b1b74a11b74a0c9d0a000019bbb34a000019b1b74a19c96a0bb349b585b91585b91000291abc391aec0911b74970001971b74a01b74a07251930001a0a37ba0000191bb34a0bb3496cea991585b711030911b749b34509abb349a00019a1b74a11b74a0c9d0a000019abb34a000019a1b74a19c96a0bb349a585b91585b9100019300018c1b7496345096bb34960001961b749c1b749cc9d09b000196bb349cbb3496d54c8c000193000193000080
-=Machine_serve#3a3db8ff 73e7f00b 4096 0001801b74902c79901b749500029000018c1b748ee8de8de3338b1b748d00018b1b74961b749572518d000195a37b9500018bbb3495bb348ba25f8b1b748d00018b1b74921b749170309100018bbb349100018b1b74929c9691bb348b43af8b00018c37a3950001019f7495a3b890519c90bb34908b14953e8095e3338f1b749100018f1b749a1b7499725192000199a37b9900018fbb3499bb348fcea98f585b8b10308f1b749134508fbb340100018f1b74951b7495c9d09400018fbb349500018f1b74959c9695bb348f585b8f585b8f8251941e3593585b8d1030921b7494345092bb34010001921b74981b7498c9d098000192bb34980001921b74989c9698bb3492585b92585b93000292abc392e333921b74940001921b749c1b749c72519200019ca37b9c000192bb349cbb3492cea992585b8c1030911b7493345091bb34010001911b74981b7497c9d097000191bb34970001911b74989c9697bb3491585b91585b9200019400018b1b748d34508bbb340100018b1b74921b7491c9d09100018bbb3491bb348bd54c8b000195000195000080
+=Machine_serve#3a3db8ff 73e7f00b 4096 0001801b74902c79901b749500029000018c1b748ee8de8de3338b1b748d00018b1b74951b749572518d000195a37b9500018bbb3495bb348ba25f8b1b748d00018b1b74921b749170309100018bbb349100018b1b74929c9691bb348b43af8b00018c37a3950001019f7495a3b890519c90bb34908b14953e8095e3338f1b749100018f1b749a1b7499725192000199a37b9900018fbb3499bb348fcea98f585b8b10308f1b749134508fbb340100018f1b74951b7495c9d09400018fbb349500018f1b74959c9695bb348f585b8f585b8f8251941e3593585b8d1030921b7494345092bb34010001921b74981b7498c9d098000192bb34980001921b74989c9698bb3492585b92585b93000292abc392e333921b74940001921b749c1b749c72519200019ca37b9c000192bb349cbb3492cea992585b8c1030911b7493345091bb34010001911b74981b7497c9d097000191bb34970001911b74989c9697bb3491585b91585b9200019400018b1b748d34508bbb340100018b1b74921b7491c9d09100018bbb3491bb348bd54c8b000195000195000080
 =Machine_serve#527f8618 73e7f00b 4096 0001801b74902c79901b74970002930001921b7492e8de92e3338d1b749000018f1b74991b749972518f000199a37b9900018dbb3499bb348fa25f8d1b74910001911b74971b7497703096000191bb34970001911b74979c9697bb349143af8d00019237a3970001019f7497a3b890519c90bb34908b14963e8096e333901b74930001921b749c1b749c72519300019ca37b9c000190bb349cbb3492cea990585b751030901b7495345094bb34930001941b749b1b749ac9d09a000194bb349a0001941b749b9c969abb3494585b90585b908251961e3594585b811030941b7498345098bb34970001981b749e1b749ec9d09d000198bb349e0001981b749e9c969ebb3498585b94585b94000294abc394e333941b74970001961b74a01b74a07251960001a0a37ba0000194bb34a0bb3496cea994585b881030941b7499345098bb34970001981b749f1b749ec9d09e000198bb349e0001981b749f9c969ebb3498585b94585b9400019600018d1b7491345091bb34900001911b74971b7497c9d096000191bb3497bb3491d54c8d000196000196000080
 =Machine_serve#6db84a1c ceb3eaa2 1024 0001801b74902c79901b749400029000018c1b748ee8de8eaec08c1b74920001921b749c1b749c72519000019ca37b9c00018cbb349cbb3492a25f8c1b74960001961b749c1b749c70309b000196bb349c0001961b749c9c969cbb349643af8c00018c37a3940001019f7494a3b890519c90bb34908b14933e8093aec08d1b74940001931b749d1b749d72519100019da37b9d00018dbb349dbb3493cea98d585b0110308d1b7497345097bb34970001971b749e1b749dc9d09d000197bb349d0001971b749e9c969dbb3497585b8d585b8d8251931e3501585b011030011b7401345001bb34010001011b74011b7401c9d001000101bb34010001011b74019c9601bb3401585b01585b01000293abc393aec0921b74990001981b74a21b74a27251960001a2a37ba2000192bb34a2bb3498cea992585b011030921b749c34509cbb349c00019c1b74a21b74a2c9d0a200019cbb34a200019c1b74a19c96a1bb349c585b92585b9200019200018c1b7496345096bb34960001961b749c1b749cc9d09b000196bb349cbb3496d54c8c000193000193000080
-=Machine_serve#998a7f6f 73e7f00b 4096 0001801b74902c79901b749500029000018c1b748de8de8de3338b1b748d00018b1b74951b749572518d000195a37b9500018bbb3495bb348ba25f8b1b748d00018b1b74911b749170309000018bbb349100018b1b74919c9691bb348b43af8b00018c37a3950001019f7495a3b890519c90bb34908b14943e8094e3338f1b749100018f1b74991b7499725191000199a37b9900018fbb3499bb348fcea98f585b8a10308e1b749034508ebb340100018e1b74951b7494c9d09400018ebb349400018e1b74959c9694bb348e585b8e585b8f8251941e3501585b011030011b7401345001bb34010001011b74011b7401c9d001000101bb34010001011b74019c9601bb3401585b01585b01000294abc394e333941b74960001941b749c1b749c72519400019ca37b9c000194bb349cbb3494cea994585b8f1030941b7496345094bb34010001941b749a1b749ac9d099000194bb349a0001941b749a9c969abb3494585b94585b9400019400018b1b748d34508bbb340100018b1b74911b7491c9d09000018bbb3491bb348bd54c8b000194000195000080
-=Machine_serve#d50cc37e 73e7f00b 4096 0001801b74902c79901b749700029300018e1b7490e8de8fe3338c1b749000018e1b74981b749872518e000198a37b9800018cbb3498bb348ea25f8c1b74910001901b74971b7496703096000190bb34960001901b74979c9696bb349043af8c00018e37a3970001019f7497a3b890519c90bb34908b14963e8096e333921b74950001941b749e1b749e72519400019ea37b9e000192bb349ebb3494cea992585b761030921b7497345096bb34950001961b749c1b749cc9d09b000196bb349c0001961b749c9c969cbb3496585b92585b928251961e3501585b011030011b7401345001bb34010001011b74011b7401c9d001000101bb34010001011b74019c9601bb3401585b01585b01000296abc396e333951b74990001971b74a01b74a07251970001a0a37ba0000196bb34a0bb3497cea996585b8b1030951b749a345099bb34990001991b749f1b749fc9d09f000199bb349f0001991b74a09c969fbb3499585b96585b9600019600018c1b7491345090bb34900001901b74971b7496c9d096000190bb3496bb3490d54c8c000196000196000080
+=Machine_serve#998a7f6f 73e7f00b 4096 0001801b74902c79901b749500029000018c1b748de8de8de3338b1b748d00018b1b74951b749572518d000195a37b9500018bbb3495bb348ba25f8b1b748d00018b1b74911b749170309000018bbb349100018b1b74919c9691bb348b43af8b00018c37a3950001019f7495a3b890519c90bb34908b14943e8094e3338f1b749100018f1b74991b7499725191000199a37b9900018fbb3499bb348fcea98f585b8a10308e1b749034508ebb340100018e1b74951b7494c9d09400018ebb349400018e1b74959c9694bb348e585b8e585b8f8251941e3501585b011030011b7401345001bb34010001011b74011b7401c9d001000101bb34010001011b74019c9601bb3401585b01585b01000294abc394e333931b74960001931b749c1b749c72519400019ca37b9c000194bb349cbb3494cea994585b8f1030941b7496345094bb34010001941b749a1b749ac9d099000194bb349a0001941b749a9c969abb3494585b94585b9400019400018b1b748d34508bbb340100018b1b74911b7491c9d09000018bbb3491bb348bd54c8b000194000194000080
+=Machine_serve#d50cc37e 73e7f00b 4096 0001801b74902c79901b749700029300018e1b7490e8de8fe3338c1b749000018e1b74981b749872518e000198a37b9800018cbb3498bb348ea25f8c1b74910001901b74971b7496703096000190bb34960001901b74979c9696bb349043af8c00018e37a3970001019f7497a3b890519c90bb34908b14963e8096e333921b74950001941b749e1b749e72519400019ea37b9e000192bb349ebb3494cea992585b761030921b7497345096bb34950001961b749c1b749cc9d09b000196bb349c0001961b749c9c969cbb3496585b92585b928251961e3501585b011030011b7401345001bb34010001011b74011b7401c9d001000101bb34010001011b74019c9601bb3401585b01585b01000295abc395e333951b74980001971b74a01b74a07251970001a0a37ba0000196bb34a0bb3497cea996585b8b1030951b749a345099bb34990001991b749f1b749fc9d09e000199bb349f0001991b74a09c969fbb3499585b96585b9600019600018c1b7491345090bb34900001901b74971b7496c9d096000190bb3496bb3490d54c8c000196000196000080
 =Machine_tidy#2f419bca 7bfd0a25 4096 000180abc3907a71902163901b74900001011b7490629d8f1b748b629d8b629d0115d6900001010001900000012a3280
 =Machine_tidy#4bc0d771 7bfd0a25 4096 000180abc3907a71902163901b74900001011b7490629d8d1b748e629d8e629d8a15d6900001010001900000012a3280
 =Machine_tidy#65ee1378 7bfd0a25 1024 000180abc3907a71902163901b74900001011b7490629d8c1b748f629d8f629d0115d6900001010001900000012a3280
@@ -53,7 +52,7 @@
 =Machine_tidy#96768d70 7bfd0a25 1024 000180abc3907a71902163901b74900001011b7490629d901b7401629d01629d0115d6900001010001900000012a3280
 =Machine_tidy#fa670c50 7bfd0a25 4096 000180abc3907a71902163901b74900001011b7490629d8f1b748b629d8b629d0115d6900001010001900000012a3280
 @./src/fast/plan
-=Plan_of#c2ebd5da 2ab4793a 32 0001801b748a77918a1b74801b747f00007b1b747f00000100017f1b748ba4de8a1b747f00017f1b748b1b748a000101bb348a00017f00027f00000100017f1b748a00018a1b748feddc8ebb348a10dd7f000101cb107f585b7b00017f1b7487000287000101000287cdcb017d9787000287000182bb348700017f10dd7f6fd17f000001909d7fcb107f00017f00010110dd7fc93b7f00010110dd7f001d7f1b748b7d708a00017f1b748afc728a1b748ffe698e4e1d8a00007f000001000001
+=Plan_of#c2ebd5da 2ab4793a 32 0001801b748a77918a1b74801b747f00007b1b747f00000100017f1b748ba4de8b1b747f00017f1b748b1b748b000101bb348b00017f00027f00000100017f1b748a00018a1b748feddc8fbb348a10dd7f000101cb107f585b7b00017f1b7487000287000101000287cdcb017d9787000287000182bb348700017f10dd7f6fd17f000001909d7fcb107f00017f00010110dd7fc93b7f00010110dd7f001d7f1b748b7d708b00017f1b748afc728a1b748ffe698f4e1d8a00007f000001000001
 @./src/fast/queues
 =Queues_count_before#9c048ff3 c74ffb27 32768 c93b801b748cd0788c00007a31298cbb348c190d7cbb348c000080
 =Queues_leave_block#69e025a7 13bd0e47 65536 8f7a80c93b7c1b748c90988c67f77c10dd7c00016c00007c07407fa4b77f000001
@@ -68,7 +67,7 @@
 =Scheduler_continue_cohort#38e538ea cdb1ddb0 1048576 af208042607ebb347e190d6e98b97e44bb6ef13e6e00000100017ec93b7e1b748334418200017e000080
 =Scheduler_continue_cohort#8ab0c8e8 6fa4ca49 16777216 ea0780594e7a000080
 =Scheduler_enqueue#54c62996 a74f8127 16777216 ebf88010dd7010dd670000017e3467918c6700000144b8706ce8702a3280
-=Scheduler_enqueue#621d42d2 5b979e00 1048576 ae3e8010dd7010dd640000017e3464918c6400000144b8706ce8706ad0801b74850001841b749028419000018fbb348fbb3484c93b801b7485e040843b9d80
+=Scheduler_enqueue#621d42d2 5b979e00 1048576 ae3e8010dd7010dd640000017e3464918c6400000144b8706ce8706ad0801b74850001841b749028419000018fbb3490bb3484c93b801b7485e040843b9d80
 =Scheduler_enqueue#fc9e47f4 5b979e00 16777216 ae3e8010dd7010dd5f0000017e345f918c5f00000144b8706ce8706ad0801b74820001801b748c28418c00018cbb348cbb3480c93b801b7482e040803b9d80
 =Scheduler_go_straight_on#07cf9010 2c9671f3 16777216 1b7480c93b7b1b747d34417b00017b1b747de0407b10dd7baf207a000180c93b7a1b747c34417ac93b7a1b747ce0407a84817a000080
 =Scheduler_go_straight_on#20743b49 2c9671f3 1048576 1b7480c93b7b1b747f34417f00017b1b747fe0407f10dd7baf207a000180c93b7a1b747e34417ec93b7a1b747ee0407e84817a000080
@@ -76,7 +75,7 @@
 =Scheduler_pack#851b9dec 4f99c18e 1024 2a3280
 =Scheduler_pack#d8354e8a 4f99c18e 8192 2a3280
 =Scheduler_pack#e3c8b5d9 4f99c18e 8192 2a3280
-=Scheduler_start_cohort#896cb847 ffe25d11 16777216 1216801b74799e0e592e2f79585b69143279000179cad980000179e9687f585b7014327f00017f4bd580cbdb7910dd6910dd5f0000017e345f918c5f00000144b8696ce869cad979000174e96879585b6914327900017900017f10dd80d3dc80000179000080
+=Scheduler_start_cohort#896cb847 ffe25d11 16777216 1216801b74799e0e592e2f79585b69143279000179cad980000179e9687f585b7014327f00017f4bd580cbdb7910dd6910dd600000017e3460918c6000000144b8696ce869cad979000174e96879585b6914327900017900017f10dd80d3dc80000179000080
 =Scheduler_start_cohort#c005fefb 285890be 8388608 585b801b74823441800001801b7482e0408010dd8000017c4c417f1b7476c93b761b7478ca85760001761b7478e04076a3b87600017581eb721b7474000172a3b87afc937a0001790001771b747a000174440c7abb34721b7472000171000170c93b721b7474ca85720001721b7474e04072a3b8724039661b7468000166a3b8701cff70000170fca1011b7470000101440c70bb3466000166a3b872706c7000017210dd7faf207fcb107c00497c1b747e00017c1b74881b748838b980e04088bb347c00017c585b011b7401000101a3b801449301c93b011b7401e04001000101440c01bb3401000101c93b7c1b747ee0407c00017c1b747eca857c00017c1b747ee0407c253e7c1b747e4de37c00017cc93b7f1b7481ca857f125d7f1b748134417f00017f1b7481e0407fa04e7f1b7481e0407ff4227f1b7481bb897f65287f2afd7f10dd806c097f1b748100017f1b748b28418b00018bbb348bbb347fe4087f1b74814de37f00017f1b748134417ff3d37f1b7481e0407ff03d7f5432711b74735725713eb87129947fbb347f190d6f98b97f44bb6ff13e6f00000100017f00017c000080
 =Scheduler_start_cohort#dcc576de 8d96f385 524288 585b801b74853441840001801b7485e0408410dd8000017c4c417f1b746cc93b6c1b7470ca857000016c1b7470e04070a3b86c00016881eb6b1b747000016fa3b877fc93770001670001771b747700016f440c77bb346f1b746b00016700016ac93b6b1b7470ca856f00016b1b7470e0406fa3b86b4039581b745d00015ca3b8661cff65000165fca1011b7465000101440c65bb345c000158a3b86b706c6700016b10dd7faf207fcb107d00497d1b74810001811b748d1b748d38b987e0408dbb348100017d585b011b7401000101a3b801449301c93b011b7401e04001000101440c01bb3401000101c93b7d1b7481e0408100017d1b7481ca858100017d1b7481e04081253e7d1b74814de38100017dc93b7f1b7484ca8583125d7f1b748434418300017f1b7484e04083a04e7f1b7484e04083f4227f1b7484f661834d0b80a3b883304680bb3483f49c7f2afd7f10dd806c097f1b74840001831b748f28418f00018fbb348fbb3483e4087f1b74844de38300017f1b7484344183f3d37f1b7484e04083f03d7f5432711b74735725713eb87129947fbb347f190d6f98b97f44bb6ef13e6e00000100017f00017c000080
 =Scheduler_take_ended#52da8294 88665a41 2097152 cad980000170e96880585b70143280000180000080
@@ -115,6 +114,11 @@
 =Queues_pop#16327973 0112ad9f 4194304 18af80
 =Queues_push#54806616 d151588e 4194304 95a98000017f40397c93a2806f9480000001
 =Queues_stamp#366af573 d46542e1 33554432 321180
+@./src/ranking
+=Ranking_best#dde96019 45e3ff50 8388608 1b748010dd8000007e00007e
+=Ranking_join#59b52dc2 28170a05 131072 abc3800000802a3277
+=Ranking_set#7ed2170b 0a71b1c6 8388608 abc380988c80b56e831b748310dd83000180000182b56e831b748310dd8300017f00018210dd8310dd803e807c00017a00017a10dd8300017f00018200018310dd8310dd7f3e807c00017a00017810dd8300017e0001830001833e808300007d10dd8300007fee0082000001
+=is_better#c1d45705 5c00bc02 4194304 1b748010dd801b747f10dd7d7d976c00017d00017f000180000080
 @./src/service
 =Nanos_where#8dd57b17 afdcce09 4194304 b78280
 =Service_ideal_rate#4eeb1504 651ceef1 4 0001801b748a27898a1b748f583b8fbb348a0001801b748b3f7e8bcfc7801b748b00028b9d6982bb348b5b1680
@@ -147,7 +151,7 @@
 =run#720acff1 10a6fa54 16 585b80abc3a38251a38251a30001a300000100000110dd801b747e2a32012a3280
 @./src/study
 =Agenda_add#69363867 5d590d18 512 016980585b7b585b7fabc379988c780001740001790001803e8080abc37b93a27bcdcb7b000001000175000080000001
-=Agenda_take_job#0ed82ac3 2836c375 512 0001801b74813450817d978000028110dd7c10dd7c00007b00017a10dd8100017e0001801b7483000281000281cdcb017d9781000281000281bb348100018010dd8170f6801b748093a27ff0807d00017e10dd7f54c87ff0807f00010110dd7f10dd7f1b7479f0807300017800017900017f00007f000001bb347f000079
+=Agenda_take_job#0ed82ac3 2836c375 512 0001801b74813450817d978000028110dd7c10dd7c00007b00017a10dd8100017e0001801b7483000281000281cdcb017d9781000281000281bb348100018010dd8170f6801b748093a27ff0807d00017d10dd7f54c87ff0807f00010110dd7f10dd7f1b7479f0807200017800017900017f00007f000001bb347f000079
 =Study_advance#6e085318 e130ae3c 256 10dd80000180abc379000179abc38093a280a80180000080b27979000001000001000075
 =Study_chunk_count#a08085ba cc51e421 256 cb1080cb1080cb1080baff801b7401a0d001dbd301000080
 =Study_perform#1e9f2308 b132792a 512 000380585b7b585b7f000080000001
@@ -163,42 +167,15 @@
 =Rng_float#71634827 d217d169 4194304 88b580
 =Rng_next#03f6e91c d55b39b0 4194304 04ae80
 =Rng_weighted#e0f99d04 016af3bd 2097152 0001801b74891b7489bb3489bb34891b7480458b80000280e7bd801b74861b748654c886000080bb34860001011b740154c801000101000101000001000001
-@sorted/sorted
-=SortedMap_count_one_more#27873383 527ba7cf 1048576 cb1080000001f9e580
-=SortedMap_count_one_more#b257b6d7 527ba7cf 2097152 cb1080000001f9e580
-=SortedMap_end_of_last_block#494fb5f7 7a6bb2e5 2097152 54c88000007f1b747d1b747d77b47d00027d00007c000078
-=SortedMap_end_of_last_block#adef434f 7a6bb2e5 1048576 54c88000007c1b747f1b747f77b47f00027f00007f000001
-=SortedMap_find#aa504363 210c05a6 2097152 a3b880585b01585b8010dd801b74803e8080000080000001000001
-=SortedMap_find#d3e77ac4 210c05a6 1048576 a3b880585b01585b8010dd801b74803e8080000080000001000001
-=SortedMap_first#4535a771 92b55784 8388608 10dd8010dd7d00007f00007d
-=SortedMap_first#e988cfe5 92b55784 4194304 10dd8010dd7f00007c00007f
-=SortedMap_is_before_first#2870977d 08763b8d 2097152 10dd8010dd7d3e807d000079000080
-=SortedMap_is_before_first#5f9634dc 08763b8d 1048576 10dd8010dd7f3e807f000067000080
-=SortedMap_locate#822f5079 cf20a311 1048576 abc380000080254778
-=SortedMap_locate#c542743a cf20a311 262144 abc380000080254701
-=SortedMap_put#d52fae83 c03c66dc 2097152 3e80802a3279abc38000017cabc37f0001771b747d3e80770000017da67d1fdf7d1b747d00017d1b74010001011b74010001010001011b747d0002011b530100007d2a327f
-=SortedMap_put#eda7de25 c03c66dc 1048576 3e80802a3267abc38000017fabc37c0001011b747f3e80010000017da67f1fdf7f1b747f00017f1b74010001011b74010001010001011b747f0002011b530100007f2a327c
-=SortedMap_put_first#6dd8d19b 40437448 131072 abc3801b7401cdcb010002801b7480000080000201000001000001
-=SortedMap_put_in_new_block#6bb84c20 4f99c18e 1048576 2a3280
-=SortedMap_put_in_new_block#8f2b3a1f 4f99c18e 262144 2a3280
-=SortedMap_remove#64a73298 7f79be37 1048576 1b748010dd01585b01abc3802a3280000001
-=SortedMap_remove#c1b5a7a3 7f79be37 2097152 1b748010dd01585b01abc3802a3280000001
-=SortedMap_remove_at#08410111 e4606d08 2097152 37058000017f1b747d3e800177b40100017d000080
-=SortedMap_remove_at#f0f68d29 e4606d08 1048576 37058000017c1b747f3e800177b40100017f000080
-=count_preceding#03901ed5 8a2b39bc 2097152 000280000101345001f90201bb0101585b01000201bb34010001011b7401000201bb0101585b01000201bb34010001010000010001801b7483e78881bb0101585b813e808137767c000181000080
-=count_preceding#e5c26a1b 8a2b39bc 1048576 000280000101345001f90201bb0101585b01000201bb34010001011b7401000201bb0101585b01000201bb34010001010000010001801b7484e78884bb0101585b843e8084377682000184000080
-=count_preceding_blocks#d7481ce6 8a0fa72a 262144 cb10800001801b7480e48801e76b01bb0101585b010001010001013e80013776010001010000800001011b74016be9010dfc0177b40100010168f80194c30177b4010001011b7401e76b01bb0101585b01000101000101000201bb3401000101000001
-=count_preceding_blocks#f3b8dfb2 8a0fa72a 1048576 cb10800001801b7480e48878e76b78bb0101585b780001780001013e80783776010001780000800001011b74016be9010dfc0177b40100010168f80194c30177b4010001011b7401e76b01bb0101585b01000101000101000201bb3401000101000001
-=lt#5745fd3c 7890d2d2 4194304 10dd8000017f7d977c10dd8000017c10dd7f00017e7d977c10dd7f00017c00027ecdcb017d977e00017e000080
-=lt#be402251 7ee9e6b8 4194304 10dd8000017b7d977f10dd8000017f00027bcdcb017d977b00017b000080
 @std/cli
 =Row_entry#54037e07 b00bc958 64 3e80802a327b585b7f1b7482bb34803e807f00017f00010100027f585b7f00007f
 @std/cli_syntax
 =scope_of#5d7ef603 deac5313 16 000180cb108010dd80cb10011b740110dd010001010002800001801b748610dd850002850001851b7487bb348610dd85000101000185bb34851b7480bb3401000080
 @std/hint
+=cold_path#9b73da66 00000000 2048 000080
 =no_inline#bdc64ade 00000000 2097152 000080
 @std/parallel
-=Progress__assign#040bfe0b e51b707c 512 abc3800002807d978070db78253e80f391800002800002801b7472abc3781b5f78000278585b75000078cb108010dd75abc380000080000001ed0375b78275000001
+=Progress__assign#040bfe0b e51b707c 512 abc3800002807d978070db78253e80f391800002800002801b7474abc3781b5f78000278585b75000078cb108010dd75abc380000080000001ed0375b78275000001
 =Worker__run_jobs#b20fe4e9 845ca2f8 32 585b80abc3878078870001800001871b7489abc387c64187000180cacf8700007f585b8700007c000001
 @std/prelude
 =Bytes_find#318fd9d7 304e1fde 2048 1b74801b747f10dd7c00016fee007c7fbb7d00017f1b748710dd8738b97de04087cad97f00017ea8bc7b71fc74ae927b00017fbb34801b748810dd8838b97be040885f7b8031057bf5787f00017bbc7f7e702701000101000101000080
@@ -216,16 +193,20 @@
 =Heap_pop_value#b529bd64 0ab6dd31 2097152 1b7480f0808000010110dd8010dd80000068000180f4b384e4d784f4b380bc93790001801b74800cfd8000017a000080000001
 =Heap_push_value#f15a7f63 e0d95fd5 2097152 f080801b74810cfd8100017d000080
 =Heap_replace_first#466866ac 24baf5a5 524288 000180f4b384f4b383e4d783bc937c3e808300018300017d00017f000080
-=Map_all#3083431a 3cf6e3e1 512 0001801b74831b7482bb348100007f00007b
-=Map_find#7f8be516 8c3a0502 128 1b748000017c1b7480000280000101bb348000017c00007c78a57f10dd7f585b7f43af0100017fabc301585b0143af0178a501abc30100010100010100000124e77fd26001c93b01000101a3b87f00017300017f00047f00000100007f825173000101000173000073000001
-=Map_find#87160e34 eb2b450b 512 1b74800001801b748210dd82000180bb347f00017500008078a50110dd01585b0143af01000101abc301585b0143af0178a501abc30100010100010100000124e701cad901c93b01000101a3b801000101000101000401000001000001825101000101000101000001000001
+=List_filled_with_copies#6ffcc40d 320fb825 16 0001801b748abb348a000080
+=Map_all#3083431a 3cf6e3e1 512 0001801b74821b7482bb348100007f00007b
+=Map_find#7f8be516 8c3a0502 128 1b748000017c1b7480000280000101bb348000017c00007c78a57f10dd7f585b7f43af0100017fabc301585b0143af0178a501abc30100010100010100000124e77fd26001c93b01000101a3b87f00017500017f00047f00000100007f825175000101000175000075000001
+=Map_find#87160e34 eb2b450b 512 1b74800001801b748110dd81000180bb347e00017500008078a50110dd01585b0143af01000101abc301585b0143af0178a501abc30100010100010100000124e701cad901c93b01000101a3b801000101000101000401000001000001825101000101000101000001000001
 =Map_find#af745c27 8c3a0502 1024 1b74800001801b748100027c000177bb347c00018000008078a50110dd01585b0143af01000101abc301585b0143af0178a501abc30100010100010100000124e701d26001c93b01000101a3b801000101000101000401000001000001825101000101000101000001000001
-=Map_find#b965e8a3 8c3a0502 1024 1b74800001791b747d00027d000176bb347c00017700007978a58010dd80585b8043af01000180abc301585b0143af0178a501abc30100010100010100000124e780d2607fc93b7f000101a3b87b00017000017b00048000007f00007b82517000016f00016c000070000001
+=Map_find#b965e8a3 8c3a0502 1024 1b74800001791b747d00027d000176bb347c00017700007978a58010dd80585b8043af01000180abc301585b0143af0178a501abc30100010100010100000124e780d2607fc93b7f000101a3b87b00016f00017b00048000007f00007b82516f00010100016f00006f000001
+=Map_find#cd17a09e eb2b450b 8388608 1b748000017b1b747e10dd7e00017bbb347c00016900007b78a57f10dd7f585b7f43af0100017fabc301585b0143af0178a501abc30100010100010100000124e77fcad97fc93b7f000101a3b86b00010100016b00047f00007f00006b825101000101000101000001000001
+=Map_find_room_by_probing#00056a88 83fbf4f0 512 0f7880585b8078a580585b8043af014a6d8078a57e46ba7e00007eabc37eabc301585b0143af01585b0100047e00000100007e2a3201000001
 =Map_keys#9b924882 320fb825 256 0001801b7480bb3401000080
-=Map_set#6c84a518 ab9f33e2 128 cb10802a32011b748000017c1b7480000280000101bb348000017c10dd7c0001011b747c00017c78a57f10dd7f585b7f43af0124e77fd26001c93b01000101a3b87f00017100017f10dd7f00010110dd7f1b747f000201c4537f64520100027f00017fa38f780001010001780005800001018cf57f00bd78000180000080000001000001
+=Map_probe#98022bdd 0bb2b497 256 43af801b7480aad68078a5800001011030801b7480000080000001cad9013f52013f7e01000001
+=Map_set#6c84a518 ab9f33e2 128 cb10802a32011b748000017c1b7480000280000101bb348000017c10dd7c0001011b747c00017c78a57f10dd7f585b7f43af0124e77fd26001c93b01000101a3b87f00017400017f10dd7f00010110dd7f1b747f000201c4537f64520100027f00017fa38f780001010001780005800001018cf57f00bd78000180000080000001000001
 =Map_set#b5456763 ab9f33e2 512 cb10802a32011b74800001801b748100027e000101bb347e00018010dd800001011b748000018078a50110dd01585b0143af0124e701d26001c93b01000101a3b80100010100010110dd0100010110dd011b7401000201c45301645201000201000101a38f010001010001010005800001018cf50100bd01000180000080000001000001
-=Map_set#f554d538 ab9f33e2 128 cb10802a32011b748000017c1b7480000280000101bb348000017c10dd7c0001011b747c00017c78a57f10dd7f585b7f43af0124e77fd26001c93b01000101a3b87f00017300017f10dd7f00010110dd7f1b747f000201c4537f64520100027f00017fa38f780001010001780005800001018cf57f00bd78000180000080000001000001
-=Map_set#fb5d570a cbac47ef 256 cb10802a32011b74800001801b748310dd83000180bb348200010110dd800001801b740100010178a50110dd01585b0143af0124e701cad901c93b01000101a3b80100010100010110dd0100010110dd011b7401000201c45301645201000201000101a38f010001010001010005800001808cf50100bd01000101000080000001000001
+=Map_set#f554d538 ab9f33e2 128 cb10802a32011b748000017c1b7480000280000101bb348000017c10dd7c0001011b747c00017c78a57f10dd7f585b7f43af0124e77fd26001c93b01000101a3b87f00017500017f10dd7f00010110dd7f1b747f000201c4537f64520100027f00017fa38f790001010001790005800001018cf57f00bd79000180000080000001000001
+=Map_set#fb5d570a cbac47ef 8192 cb10802a32011b748000017d1b748110dd81000177bb348100017d10dd7d0001771b747d00017c78a57f10dd7f585b7f43af0124e77fcad901c93b01000101a3b87f00010100017f10dd7f00010110dd7f1b747f000201c4537f64520100027f00017fa38f780001010001780005800001778cf57f00bd78000180000080000001000001
 =Map_swap_remove#c1aff847 9085ede6 512 1b74800001801b7480000280000180bb347600010110dd8054c880f0808000010110dd800000800000010000012a3201
 =Slice_all#3fda7500 3cf6e3e1 128 0001801b74851b7485bb3485000001000080
 =Slice_all#ce7b913b 6e84096d 2048 0001801b7486cb10857d9785000101000285bb3485000001000080
@@ -244,13 +225,14 @@
 =Wide__f#eda47ef6 04ab9798 256 892580b17680bb2a01ea7480039401000080
 =Wide__fit#50366f34 2fecc563 4194304 2a728000018000010110dd807ffb80000001
 =WordParts_list#fbe7c2b9 1abea02a 256 0001800001851b748710dd8610dd8410dd8410dd84253e84000286bb348410dd8500018054c884bb347f1b748310dd8210dd8210dd8210dd82253e8200028200017cbb348200017ebb34848644845a6484bb347d9def8410dd0110dd0110dd01253e01000284000184bb340100017dabc37cbb340100017c00018410dd85000184000080
-=add_cell#e222fd5b f94887c0 256 00bd8046ba801886808251012a3201000001
+=add_cell#e222fd5b f94887c0 8192 00bd8046ba801886808251012a3201000001
 =all_places#65438740 852bb037 16 0001801b749ecb109e1b749ebab59e00018000029ebb349e000001000080
 =ascii_prefix_size#0c0b6378 aeaa3175 32 cb108030fd7b1b747f1b747f10dd7a000101ee007a7fbb7e00017f1b7487cb108738b901e04087cad97f00017fa8bc0171fc01ae920100017fbb347c1b7484cb108438b901e040845f7b7c310501f5787c00017abc7f7a70270100010100010110dd7f00010100017f00007f
 =build_table#1e2fcf0d 59939b62 8 43af801b748010dd8010dd8000010110dd801b747f585b7d1b748310dd83585b8343af01bb3483585b801b748912e3893f7e8910dd80f43580bb34012a3201
+=build_table#b45247e6 59939b62 512 43af801b748010dd8010dd8000010110dd801b747e585b7e1b748410dd84585b8443af01bb3484585b801b748712e3873f7e8710dd80f43580bb34012a3201
+=cells_for#2e12c130 18dfdc31 512 585b801b74811b7481000201c45381645201000281bc937e000080
 =digits_to_ascii#dd655fda 268d4c75 2097152 e8a1801b7486719c86000080
 =eight_digits#3a62d901 e686137c 2097152 0e9c80
-=either#b5b41935 00000000 8388608 000080
 =empty_proof_only#02c00ce0 00000000 33554432 000080
 =empty_proof_only#0518f929 00000000 33554432 000080
 =empty_proof_only#280adc4c 00000000 262144 000080
@@ -260,10 +242,16 @@
 =empty_proof_only#84a85548 00000000 67108864 000080
 =empty_proof_only#b94ac52c 00000000 33554432 000080
 =empty_proof_only#d39ea8b5 00000000 262144 000080
+=empty_table#c4ae253a cb5e209e 512 70278000017e000080
+=fill_cell#cae1a22a 3f90226a 512 3e808000000115bd80
 =first_index_in_long#f26f7ff3 7cfafb2c 4 f080801b7489bb34881b7493746192000288000101bb3488bb34801b748a74618a00028000010100018010dd80000080bb34011b7401af200138b901e040015f7b01d5e601f57801000001319901
 =four_digits_to_ascii#121f4ab4 35a24ced 2097152 71f8801b7485719c84000080
+=needs_larger_table#a3ba8fd3 87bdb215 512 197980000201c45380645201000080
+=next_lead#27c4a160 08711906 256 e17b8000010110308010dd800002803bab0120c180000180e76b0199c701fc4701bb3401345001bb34013c8001000101000101cb1d010001801b7482a3b882e8657f00027f99c701fc477fbb347f345076bb34763c800100017600017f7a027f1b74804e7480000280137501000080
+=plan_table#f67f095b 57e6c10a 512 98d48000000100000178a58000018058f580253e80000080000001
 =quick_hash_native#52bdaf92 941ad7cc 1024 b3148065e501320d80ee00761b7476a47c0165e501bb34016d3f7665e576000176cb1080d2e87d65e57d00017d1b747fd5ee7f65e57f00017f55c50165e50100010100017f000180df6680cb1001c99c017c998065e5011cd380000080
-=u64_mul_high#98b4209f 942dc7f2 8388608 b97480
+=quick_hash_native#cf498304 e6c000c4 4194304 9a598055c50165e501000101331480779b80779b01aeb080cb1080c99c807c990165e5011cd301000080
+=u64_mul_high#98b4209f 942dc7f2 16777216 b97480
 =up_to_four_digits#4bbf96c5 61969e46 2097152 aa5280
 @unicode/unicode
 =cell_width#91701b51 f7ab4e2a 1024 3e808000008030fd01
