@@ -41,7 +41,8 @@ None.
 - No task joins a cohort that has started. Each moves on to its next stage as soon as it finishes.
 - Under round robin and the cohort scheduler, the free core that was freed last is used first. Cores
   that have never been used come after those, from the lowest number up.
-- Cores that never get a task cost no memory.
+- Cores that never get a task cost no memory. So the simulated machine grows as cores come into use,
+  as their caches do. That's apart from queueing and scheduling, which only use the room it has made.
 - Within one nanosecond, tasks finish, then requests arrive, and then cohorts start.
 - Caches start empty. Code is rounded up to whole lines, and stages share none. A stage that's larger
   than the cache loads its excess for every task. Scheduling itself takes no simulated time.

@@ -3,10 +3,11 @@
 A busy server can lose much of its time reloading code as it switches between parsing, lookup and
 formatting. A *cohort scheduler* gathers the tasks that are waiting at the same stage and runs them
 back to back, so that they share one load of its code. This command runs such a scheduler on
-simulated cores, and compares it with round robin on the same requests.
+simulated cores, and compares it with round robin on the same requests. It can also try *gathering*,
+which lets tasks wait a little for company or for a warm core.
 
     stet build -o tmp/cohort
-    tmp/cohort examples/store.service --rate 100000 --rate 300000
+    tmp/cohort examples/store.service --rate 100000 --rate 300000 --gather 5us
 
 ```text
 With no cache misses, the limit would be 368,664 requests a second.
@@ -14,8 +15,10 @@ With no cache misses, the limit would be 368,664 requests a second.
 scheduler    offered/s  served/s     mean      p50      p99      max  cohort  overdue  reload   idle
 round robin    100,000    99,723   38.9us   35.7us   82.6us  152.9us     1.0     0.0%   46.9%  26.1%
 cohort         100,000    99,724   36.7us   34.8us   60.2us   99.6us     1.0     0.0%   47.3%  25.7%
+gather 5us     100,000    99,726   14.6us   12.3us   41.1us   73.5us     1.0     0.0%    0.9%  72.1%
 round robin    300,000   168,761  252.4ms  288.9ms  408.4ms  412.1ms     1.0    99.8%   53.7%   0.5%
 cohort         300,000   299,102  111.0us  101.0us  279.7us  580.6us     3.8     0.0%   18.9%   0.0%
+gather 5us     300,000   299,118   75.3us   69.8us  175.3us  407.1us     2.8     0.0%   15.1%   3.8%
 ```
 
 `mean` to `max` are delays, from a request's arrival to the end of its last stage. `cohort` is the
@@ -27,7 +30,8 @@ and `idle` are shares of the cores' time.
 | `-r`, `--rate N` | Requests a second to offer. It can be repeated. The default is 20%, 40%, 60%, 80% and 100% of the limit on the first line. |
 | `-n`, `--requests N` | Requests in each run, 100,000 by default. |
 | `--seed N` | Chooses the requests' paths and their random arrival times. |
-| `--trace cohort`, `--trace round-robin` | Prints each event of one run at one `--rate`, with its time in nanoseconds. |
+| `--gather TIME` | Adds a row at each rate for gathering, with a time such as `0ns` or `5us`. It can be repeated. |
+| `--trace cohort`, `--trace round-robin`, `--trace gather` | Prints each event of one run at one `--rate`, with its time in nanoseconds. `--trace gather` needs exactly one `--gather`, and the others take none. |
 
 The exit code is 1 for a mistake in the service or a run too long for the clock, 2 for a bad option
 or a file that can't be read, and 101 if the output can't be written.
@@ -48,8 +52,9 @@ path put parse commit format
 ```
 
 `machine` and `cohort` come first, and a stage comes before the paths that use it. A stage's own
-`wait`, `exclusive` and `weight` are optional. Numbers are whole. Sizes are in bytes, `K` or `M`, and
-times in `ns`, `us`, `ms` or `s`.
+`wait`, `gather` and `exclusive` are optional, as is a path's `weight`. `gather=TIME` replaces the
+time of `--gather` for that stage, and the other schedulers ignore it. Numbers are whole. Sizes are in
+bytes, `K` or `M`, and times in `ns`, `us`, `ms` or `s`.
 
 ## How it schedules
 A task is one request's visit to one stage. A full cohort is one core's share of all the waiting
@@ -64,12 +69,25 @@ of these that there is:
 Round robin takes the oldest task that can run, and sends its request to the back of the line after
 one stage. It respects exclusive stages, and ignores waiting limits.
 
+Gathering keeps the waiting limits, but may leave cores idle. A core is *warm* for a stage if its
+cache holds all of that stage's code, or is full of it, so every core is warm for a stage with no
+code. A stage is *ripe* while `max` or more tasks wait there, or its oldest has waited at least its
+gather time. While a core is free, cohorts start one at a time, at the first of these that there is:
+1. the stage of the oldest overdue task. If it's exclusive and in use, all free cores wait.
+2. of the stages that some free core is warm for, the one with the oldest task.
+3. of the ripe stages, the one with the oldest task.
+
+Steps 2 and 3 pass over an exclusive stage that's in use. A cohort takes all of its stage's tasks, up
+to `max`, and goes to the free core that holds the most lines of that stage. Ties go to the one that
+has been free longest, with never-used cores first, and then to the lowest number.
+
 A task takes its stage's `work`, plus `miss` for each line of its code that isn't in the core's
 cache. The code that ran longest ago is evicted first.
 
 ## Speed and memory
 There are two simulations, which give the same figures. The plain one drives the kernel. The fast
-one, in src/fast/, makes the table, on all of the computer's cores (`STET_CORES` sets fewer).
+one, in src/fast/, makes the table's `round robin` and `cohort` rows, on all of the computer's cores
+(`STET_CORES` sets fewer).
 
 | The default table, with `-n 1000000` | Four cores | One core | Memory |
 |-|-|-|-|
@@ -81,45 +99,58 @@ each, in all the runs that are under way. That's up to ten runs for the default 
 whose delay is 1,000 seconds or more also takes at least 8 bytes until its run is over. Choosing a
 request's path takes about a nanosecond for each path in the service.
 
-The plain simulation prints `--trace`, and makes any run that doesn't fit the fast one. That's one
-with more than:
+The plain simulation prints `--trace`, makes the `gather` rows, and makes any run that doesn't fit the
+fast one. That's one with more than:
 - 256 cores, 254 stages, 65,535 lines of cache, or 4,096 for the paths' lengths plus their number.
 - 78 simulated hours of arrivals, or of work if each request took the slowest path, uncached.
 - 3,840 arrivals in one nanosecond.
 
-It makes one run at a time, in about 60 bytes for each request and as much for each core. Cores
-beyond the number of requests cost nothing, as they'd never get a task. A task takes it about 70 ns
-with 7 stages, and 1 µs with 300.
+It makes one run at a time, in about 60 bytes for each request, and 100 to 300 for each core that
+gets a task. The other cores cost nothing. A task takes it about 70 ns with 7 stages, and 1 µs with
+300.
+
+Gathering takes about three times as long: the shop's default table with three gather times takes
+5 s. That goes up with the stages that a cache holds at once, to 14 s if all 40 fit. It also needs
+about 150 bytes for each stage that each core has run. As it prefers cores that have never been used,
+each cohort at a stage with no code takes a new one, while there are any.
 
 ## What's proved
 These hold for both simulations, so for the table as well as the trace, for any service and any
-arrivals:
+arrivals. Only the plain simulation gathers.
 - A request only ever runs the next stage of its path. When a run is over, every request that it was
   given has visited all of its stages, each once, and has had one delay counted.
 - An exclusive stage never runs on two cores at once.
-- A request is queued in the nanosecond when it arrives. The cohort scheduler counts a task's wait
-  from then, or from when its request left the stage before.
-- The cohort scheduler starts no cohort ahead of an overdue task, unless it holds an older one
-  that's overdue too.
-- At no nanosecond is a core left without a cohort while those two rules would let a task start. A
-  core only counts as busy, and its exclusive stage as in use, while it has a task.
+- A request is queued in the nanosecond when it arrives. The cohort and gathering schedulers count
+  a task's wait from then, or from when its request left the stage before.
+- Those two start no cohort ahead of an overdue task, unless it holds an older one that's overdue
+  too.
+- At no nanosecond is a core left without a cohort while the rules on exclusive stages and overdue
+  tasks would let a task start. Gathering may also leave a core idle, but only if each such task's
+  stage is neither ripe nor overdue, and that core isn't warm for it. A core only counts as busy, and
+  its exclusive stage as in use, while it has a task.
+- Under gathering, a stage that's neither ripe nor overdue only starts on a warm core.
+- A gathering run only gives up on its waiting tasks if every core is idle, and none of them could
+  start before the clock's end.
 - A run keeps the scheduler and the service that it was started with.
 - The queues are first in, first out. Putting a task in one, choosing a cohort, taking its tasks out
-  and packing a backlog never allocate.
+  and packing a backlog never allocate. Nor does ranking the free cores for gathering, or choosing
+  one.
 
 Of the plain simulation's kernel, it's also proved that a cohort's size and its count of overdue
 tasks are those of the tasks that moved.
 
-The claims are in src/kernel.stet and src/simulation.stet, and for the fast simulation, in
-scheduler.stet, machine.stet and run.stet in src/fast/. The files with `terms` in their names define
-the words that those use.
+The claims are in kernel.stet, simulation.stet and caches.stet in src/, and for the fast simulation,
+in scheduler.stet, machine.stet and run.stet in src/fast/. The files with `terms` in their names
+define the words that those use.
 
 The proofs stop here:
 - They start from a service and its arrivals, and end before the figures and the trace's lines.
 - They say nothing of a run that panics, is refused or never ends.
 - They say who may start, and not how long a task then takes.
+- They judge a core's warmth by what its simulated cache holds. What that should be is only tested.
 - The bookkeeping around the scheduler does allocate: the tally of delays, and in the plain
-  simulation, the caches and the list of finish times.
+  simulation, the caches, the list of finish times, and room for a core when it's added or first
+  loads a stage.
 - The fast simulation knows a request by its arrival time and its path. If several share both, its
   claims count how many are at each stage, and don't tell them apart.
 
@@ -128,18 +159,21 @@ The proofs stop here:
   which makes the table, so it also covers how each run is given its requests. The two are compared
   on the examples, on random services of each size and at the edges of what fits. The built
   program's tables are compared with ones that the plain simulation made.
-- That each figure in a row is what its trace comes to, on random services with long backlogs.
+- That each figure in a row is what its trace comes to, on random services with long backlogs,
+  under all three schedulers.
 - That the figures don't depend on how the runs are shared among threads, or when they pause.
 - That the trace tells what the plain simulation did, and that every run ends. Traces of random
   services are audited against the rules, a nanosecond at a time, by code that doesn't use the
   kernel. Long ones from the built program are audited for the stages' order, exclusive stages and
   overdue tasks.
-- The sweep's order, how large a cohort should be, round robin's order, which free core is used, the
-  tasks' times and the cache. The audit checks these too, and models each cache line by line.
-- That both schedulers get the same requests, and the file format, the traffic and the report's
+- The sweep's order, which stage gathering takes if steps 2 and 3 allow several, how large a cohort
+  should be, round robin's order, which free core is used, the tasks' times and the cache. The audit
+  checks these too, and models each cache line by line.
+- That all the schedulers get the same requests, and the file format, the traffic and the report's
   numbers.
 
 ## What's checked at run time
 The kernel checks that its caller doesn't queue a task twice, or at an earlier time than the last,
-and doesn't give a cohort to a busy core. The fast simulation checks that its queues have room, and
+and doesn't give a cohort to a busy core. The index of free cores checks that it has room for each
+core, and that none of them runs a task. The fast simulation checks that its queues have room, and
 that its clock stays within 234 hours. Only a bug could fail one of these, and it would panic.
