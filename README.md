@@ -129,7 +129,7 @@ arrivals. Only the plain simulation gathers.
   stage is neither ripe nor overdue, and that core isn't warm for it. A core only counts as busy, and
   its exclusive stage as in use, while it has a task.
 - Under gathering, a stage that's neither ripe nor overdue only starts on a warm core.
-- A gathering run only gives up on its waiting tasks if every core is idle, and none of them could
+- A gathering run only gives up on its waiting tasks if every core is idle, and no task could
   start before the clock's end.
 - A run keeps the scheduler and the service that it was started with.
 - The queues are first in, first out. Putting a task in one, choosing a cohort, taking its tasks out
