@@ -1,7 +1,10 @@
 # Notes
 
 ## Open questions about the spec
-None.
+- Should an urgent task go ahead of an overdue one? The ticket for `urgent` starts the next cohort at
+  an urgent stage whenever one has a task, but SPEC.md lets nothing pass an overdue task except an
+  older overdue one (rule 3). The ticket doesn't mention waiting limits, so rule 3 is kept, and the
+  mark has no effect while any task is overdue. Under overload that's most of the time.
 
 ## Rules that must always hold
 1. Every request visits exactly its declared stages, in order. None is lost, and none runs twice.
@@ -9,14 +12,19 @@ None.
 3. Once a task has passed its waiting limit, no new cohort starts ahead of it, except one that holds
    an older overdue task. Only round robin ignores the limits.
 4. At no nanosecond is a core idle while there's a task that rules 2 and 3 would let it start. Only
-   gathering may idle beyond that, and never while its three steps give a stage.
+   gathering may idle beyond that, and never while its four steps give a stage.
 5. Queueing and scheduling a task never allocates memory.
 6. The comparison is fair: all the schedulers get the same requests at the same times, on the same
    machine, and the same command always prints the same numbers, on any number of threads.
 7. The fast simulation gives exactly the plain one's figures, or else leaves the run to it. So a
    change to how tasks are scheduled has to be made in both.
 8. Every figure in a row of the table is what that run's trace comes to.
-9. Under gathering, a stage that's neither ripe nor overdue only starts on a warm core.
+9. Under gathering, a stage that's neither ripe nor overdue only starts on a warm core. An urgent
+   stage is ripe as soon as it has a task.
+10. While no task is overdue, the cohort and gathering schedulers start the oldest task at an urgent
+    stage ahead of all others, passing over a stage that's exclusive and in use.
+11. A cohort that has started is never interrupted, even for urgent work.
+12. A service with no urgent stage is scheduled as if there were no such mark, and just as fast.
 
 ## Other rules
 - A task's age and its waiting limit count from when it joined its stage's queue, and not from when
@@ -26,12 +34,14 @@ None.
 - Exclusive means one core at a time, and not the same core for good. A core holds the stage for a
   whole cohort.
 - While the oldest overdue task's exclusive stage is in use, free cores wait, even if there's other
-  work. A task that becomes overdue meanwhile only goes first if it's older.
+  work, urgent or not. A task that becomes overdue meanwhile only goes first if it's older.
+- Overdue tasks go oldest first, whether or not their stages are urgent. So an urgent stage that's
+  exclusive and in use isn't passed over if it has the oldest overdue task: free cores wait for it.
 - A free core starts a cohort in the first nanosecond at which the rules allow one, even if nothing
   finishes or arrives then. If several cores can, they all do.
 - A limit so long that it never passes changes nothing, and gets no run refused.
-- The waiting limit decides who goes next, and isn't a deadline. A cohort is never interrupted, and
-  under overload, tasks wait far longer.
+- The waiting limit decides who goes next, and isn't a deadline. Under overload, tasks wait far
+  longer.
 - The cohort scheduler keeps no core idle to let a cohort gather. With cores to spare, its cohorts
   have one task, and it does about as well as round robin.
 - Gathering leaves cores idle even when no more requests will come, and that time counts as `idle`.
@@ -49,6 +59,7 @@ None.
 - No request is dropped. `served/s` counts from time 0 until the last request ends, so under
   overload it includes draining the backlog, and the delays grow with `--requests`.
 - A path may share a stage's name. The first word on its line that isn't a setting is its name.
+- That goes for a stage too, so `stage urgent urgent` is named `urgent` and also marked.
 - A rate under 100 is printed with three decimals, so one under 0.0005 a second is `0.000`.
 - A percentile is a delay that some request had: the least one that covers that share of them.
 - `cores`, `max` and `--requests` go up to 2^30, since tasks and queues are numbered in 32 bits. The
