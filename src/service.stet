@@ -27,6 +27,7 @@ pub data Stage {
   wait_limit: Nanos,
   gather_time: Nanos? = none,  // Under gathering, this replaces the scheduler's own.
   is_exclusive: Bool,
+  is_urgent: Bool = false,
 }
 
 pub type Route = List<StageId> where it.size > 0

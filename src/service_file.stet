@@ -131,8 +131,9 @@ fn Draft.add_stage(edit self, edit line: Line) {
   }
 
   is_exclusive = line.take_flag("exclusive")
+  is_urgent = line.take_flag("urgent")
   @stage_ids[name] = @stages.size
-  @stages.push(Stage { name, code_lines, work, wait_limit, gather_time, is_exclusive })
+  @stages.push(Stage { name, code_lines, work, wait_limit, gather_time, is_exclusive, is_urgent })
 }
 
 fn Draft.add_path(edit self, edit line: Line) {

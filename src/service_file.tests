@@ -87,6 +87,26 @@ test "a bad stage or path is refused" {
   expect mistake_in(start + "path p a\npath p a") == "line 5: there's already a path named p"
 }
 
+// Returns a stage's name, whether it's urgent and whether it's exclusive.
+fn marks_of(line: Str) -> (Text, Bool, Bool) {
+  stage = parse(header + "{line}\nstage last code=0 work=1us\npath p last").stages[0]
+  (stage.name, stage.is_urgent, stage.is_exclusive)
+}
+
+test "a stage may be marked urgent anywhere after its name, but only once" {
+  expect marks_of("stage a urgent code=0 work=1us") == ("a", true, false)
+  expect marks_of("stage a code=0 urgent work=1us exclusive") == ("a", true, true)
+  expect marks_of("stage a exclusive code=0 work=1us urgent") == ("a", true, true)
+  expect mistake_in(header + "stage a urgent code=0 work=1us urgent")
+    == "line 3: unexpected word urgent"
+}
+
+test "a stage that's only named urgent isn't marked" {
+  expect marks_of("stage urgent code=0 work=1us") == ("urgent", false, false)
+  expect marks_of("stage code=0 work=1us urgent") == ("urgent", false, false)
+  expect marks_of("stage urgent code=0 work=1us urgent") == ("urgent", true, false)
+}
+
 test "a path may share a stage's name" {
   parsed = parse(header + "stage a code=0 work=1us\nstage b code=0 work=1us\npath a b")
   expect parsed.paths == [RequestPath { name: "a", weight: 1, route: [1] }]
