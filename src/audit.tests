@@ -158,7 +158,15 @@ fn Audit.full_size(self) -> Int {
   min(@waiters.size.ceil_div(@service.cores), @service.max_cohort)
 }
 
-// Unless a task is overdue, the stage has to be the one that the core's sweep comes to.
+// Returns the stage of the oldest urgent task that isn't locked out.
+fn Audit.urgent_stage(self) -> Int? {
+  @waiters
+    .map(waiter => waiter.stage)
+    .first_where(stage => @service.stages[stage].is_urgent and not @is_locked(stage))
+}
+
+// Unless a task is overdue, the stage has to be an urgent one, or else the one that the core's
+// sweep comes to. Whichever it is, the sweep goes on from there.
 fn Audit.follow_sweep(edit self, core: Int, stage: Int) {
   own = @cores[core].stage
   if not @waiters.any(waiter => @is_overdue(waiter)) {
@@ -167,7 +175,7 @@ fn Audit.follow_sweep(edit self, core: Int, stage: Int) {
     way = if @cores[core].is_forward { [own] + later + earlier } else { [own] + earlier + later }
     ready = way.filter(next => @queue_length(next) > 0 and not @is_locked(next))
     worthy = ready.filter(next => next == own or @queue_length(next) >= @full_size())
-    expect (worthy + ready).first() == stage
+    expect (@urgent_stage() else (worthy + ready).first()) == stage
   }
 
   if stage != own { @cores[core].is_forward = stage > own }

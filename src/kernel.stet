@@ -32,6 +32,7 @@ type Core { running: StageId? = none, sweep: Sweep = Sweep {} }
 pub type Kernel {
   pub readonly service: Service,
   pub readonly policy: Policy,
+  has_urgent_stage: Bool,  // If not, there's no need to search the stages for urgent work.
   queues: Queues,  // Each stage has the queue with its number, and after those, each core has one.
   requests: List<Progress>,
   cores: List<Core>,       // Those that have been added. The service's others are spare.
@@ -74,6 +75,7 @@ pub fn Kernel.new(take service: Service, take policy: Policy, request_count: Siz
   claim result.queued_count() == 0 and every task: TaskId { not result.is_queued(task) }
 
   Kernel {
+    has_urgent_stage: service.stages.any(stage => stage.is_urgent),
     queues: Queues(request_count, service.stages.size + 1),
     requests: List.filled(request_count, Progress {}),
     cores: [Core {}],

@@ -104,3 +104,40 @@ test "a refusal lasts until an older task is overdue, even in the clock's last n
     and time == start + 1001
   expect kernel.start_cohort(1, start + 1001).stage == 0
 }
+
+fn marked_urgent(take service: Service, stages: [StageId]) -> Service {
+  for stage in stages { service.stages[stage].is_urgent = true }
+  service
+}
+
+test "an urgent task goes ahead of a full cohort, and the sweep goes on from its stage" {
+  var kernel = kernel_with(marked_urgent(four_stages(1, max_cohort: 2), [2]), [0, 0, 3, 3, 2])
+  expect kernel.drain(0) == [(2, [4]), (3, [2, 3]), (0, [0, 1])]
+}
+
+test "urgent stages go oldest first, and ties go in the order queued" {
+  var kernel = kernel_with(marked_urgent(four_stages(1, max_cohort: 1), [1, 2]), [0, 2, 1, 2])
+  expect kernel.drain(0) == [(2, [1]), (1, [2]), (2, [3]), (0, [0])]
+}
+
+test "an overdue task goes ahead of an older urgent one, whether or not it's urgent too" {
+  service = marked_urgent(four_stages(1), [2, each(1, 2)])
+  for (now, stage) in [(100, 2), (101, 1)] {
+    var kernel = kernel_with(service, [2, 1])
+    expect kernel.start_cohort(0, now).stage == stage
+  }
+}
+
+test "an urgent stage that's in use is passed over, until it has the oldest overdue task" {
+  var kernel = kernel_with(marked_urgent(four_stages(3, max_cohort: 1), [3]), [3, 3, 0, 0])
+  expect kernel.start_cohort(0, 0).stage == 3
+  expect kernel.start_cohort(1, 1000).stage == 0
+  expect kernel.start_cohort(2, 1001) fails Refusal { retry_time: none }
+}
+
+test "an urgent task waits while the oldest overdue task's stage is locked" {
+  var kernel = kernel_with(marked_urgent(four_stages(2, max_cohort: 1), [2]), [3, 3])
+  expect kernel.start_cohort(0, 0).stage == 3
+  kernel.admit(2, 2, 1001)
+  expect kernel.start_cohort(1, 1001) fails Refusal { .. }
+}

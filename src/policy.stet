@@ -22,13 +22,15 @@ fn Kernel.choose_stage(self, core: CoreId, full_size: Size, now: Nanos) -> Stage
     :round_robin => @oldest_ready_stage(_ => true) else fail Refusal {}
     :cohort => {
       (oldest, next_overdue_time) = @find_overdue(now)
-      overdue = oldest
-        else return @next_in_sweep(@cores[core].sweep, full_size) else fail Refusal {}
+      if oldest is some(overdue) {
+        // Nothing may start ahead of the oldest overdue task, even urgent work, and even while its
+        // stage is locked. But an older task with a longer limit may become overdue, and take its
+        // place.
+        if @is_locked(overdue) { fail Refusal { retry_time: next_overdue_time } }
+        return overdue
+      }
 
-      // Nothing may start ahead of the oldest overdue task, even while its stage is locked. But an
-      // older task with a longer limit may become overdue, and take its place.
-      if @is_locked(overdue) { fail Refusal { retry_time: next_overdue_time } }
-      overdue
+      @oldest_urgent_stage() else @next_in_sweep(@cores[core].sweep, full_size) else fail Refusal {}
     }
     :gather(_) => panic("gathering chooses a stage before it has a core")
   }
@@ -91,6 +93,12 @@ inline fn Kernel.oldest_ready_stage(self, passes: fn(StageId) -> Bool) -> StageI
   } else {
     none
   })
+}
+
+// Of the urgent stages that are ready, returns the one with the oldest task.
+inline fn Kernel.oldest_urgent_stage(self) -> StageId? {
+  if not @has_urgent_stage { return none }
+  @oldest_ready_stage(stage => @service.stages[stage].is_urgent)
 }
 
 // A core stays at its stage while there's work there, since that code is already loaded. Then it

@@ -8,7 +8,8 @@ import ./service_file
 import ./simulation { Arrival }
 
 // Each of the four stages fills the cache, and takes 10ns to run and 40ns to load. The path with a
-// stage's number visits just that stage, and path 4 visits stages 0, 3 and 0.
+// stage's number visits just that stage, and path 4 visits stages 0, 3 and 0. None of them is
+// marked urgent, though stage 1 has that name, for its short limit.
 pub fn four_stages(cores: Int, max_cohort: Int = 8) -> Service {
   service_file.parse("""
     machine cores={cores} cache=4 line=1 miss=10ns
@@ -76,6 +77,20 @@ pub fn service_with_bottleneck(edit rng: random.Rng, longest_wait: Int) -> Servi
   })
 
   Service { ..service, cores: rng.between(2, 5), stages, paths }
+}
+
+// Marks anything from one of a service's stages to all of them. Half the time, it also lengthens
+// the limits, since the mark only counts while no task is overdue.
+pub fn with_urgent_stages(edit rng: random.Rng, take service: Service) -> Service {
+  (share, patience) = (rng.float(), if rng.chance(0.5) { 1 } else { 1 << rng.below(12) })
+  var stages = service.stages.map(stage => Stage {
+    ..stage,
+    wait_limit: stage.wait_limit * patience,
+    is_urgent: rng.chance(share),
+  })
+
+  stages[rng.below(stages.size)].is_urgent = true
+  Service { ..service, stages }
 }
 
 // The sizes are those at which one of the fast simulation's machines gives way to the next.

@@ -2,6 +2,7 @@ import random
 import ./audit { check_rules }
 import ./samples {
   each_policy, four_stages, gather, random_arrivals, random_service, service_with_bottleneck,
+  with_urgent_stages,
 }
 
 fn outcome_of(
@@ -124,6 +125,15 @@ test "so do those whose cores often wait for an exclusive stage" (seed: Int) {
   service = service_with_bottleneck(edit rng, longest_wait: 100)
   arrivals = random_arrivals(edit rng, service)
   for policy in [:cohort, gather(rng.below(100))] { audit_run(service, policy, arrivals) }
+}
+
+test "so do those with urgent stages" (seed: Int) {
+  var rng = random.new(seed)
+  for unmarked in [random_service(edit rng), service_with_bottleneck(edit rng, longest_wait: 100)] {
+    service = with_urgent_stages(edit rng, unmarked)
+    arrivals = random_arrivals(edit rng, service)
+    for policy in [Policy.round_robin, :cohort] { audit_run(service, policy, arrivals) }
+  }
 }
 
 test "so do those with about as many cores as requests" (seed: Int) {

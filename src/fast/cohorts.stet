@@ -22,6 +22,7 @@ pub type Cohorts<n> {
   per_core: u64,  // See `full_size`.
   max_cohort: Count,
   shortest_limit: Ticks,
+  urgent: StageSet<n>,
 
   // For each stage, three sets that never change. The exit's are empty.
   itself: [StageSet<n>; 256],
@@ -62,6 +63,7 @@ pub fn Cohorts.new<n>(service: Service, plan: Plan) -> Cohorts<n> {
     per_core: (u64(1) << 63) / u64(service.cores) + 1,
     max_cohort: service.max_cohort,
     shortest_limit: plan.wait_limit[..service.stages.size].min() else panic("there's a stage"),
+    urgent: no_stages,
     itself: [no_stages; 256],
     from_itself: [no_stages; 256],
     lock_of: [no_stages; 256],
@@ -78,6 +80,7 @@ pub fn Cohorts.new<n>(service: Service, plan: Plan) -> Cohorts<n> {
     scheduler.itself[id] = itself
     scheduler.from_itself[id] = itself.union(scheduler.from_itself[id + 1])
     if stage.is_exclusive { scheduler.lock_of[id] = itself }
+    if stage.is_urgent { scheduler.urgent = scheduler.urgent.union(itself) }
   }
 
   scheduler
@@ -220,7 +223,16 @@ inline fn Cohorts.choose_cohort<n>(
     }
   }
 
-  if stage == exit { stage = @sweep_on(core, ready, full_size) }
+  if stage == exit {
+    urgent = ready.intersection(@urgent)
+    if urgent.is_empty() {
+      stage = @sweep_on(core, ready, full_size)
+    } else {
+      (stage, _) = urgent.least((exit, never_due), other => queues.front(other).stamp)
+      @move_sweep(core, stage)
+    }
+  }
+
   prove @waiting.has(stage) and plan.stage_for(queues.members[stage][0].request) == stage
   (stage, min(@lengths[stage], full_size))
 }

@@ -3,6 +3,7 @@ import random
 import ../kernel { usual_policies }
 import ../samples {
   four_stages, gather, random_arrivals, random_service, service_with_bottleneck, wide_service,
+  with_urgent_stages,
 }
 import ../service { Count }
 import ../service_file
@@ -78,6 +79,25 @@ test "so do wide ones, with backlogs of several blocks" (seed: Int) {
   check_same_outcome(
     service,
     traffic.generate(service, load * service.ideal_rate(), rng.between(1, 900), seed),
+  )
+}
+
+test "so do small ones with urgent stages" (seed: Int) {
+  var rng = random.new(seed)
+  for unmarked in [random_service(edit rng), service_with_bottleneck(edit rng, longest_wait: 100)] {
+    service = with_urgent_stages(edit rng, unmarked)
+    check_same_outcome(service, random_arrivals(edit rng, service))
+  }
+}
+
+test "so do wide ones with urgent stages" (seed: Int) {
+  var rng = random.new(seed)
+  unmarked = wide_service(edit rng)
+  service = with_urgent_stages(edit rng, unmarked)
+  load = 0.1 * F64(1 << rng.below(8))
+  check_same_outcome(
+    service,
+    traffic.generate(service, load * service.ideal_rate(), rng.between(1, 500), seed),
   )
 }
 
