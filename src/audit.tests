@@ -130,14 +130,16 @@ fn Audit.take_fullest_core(edit self, stage: Int) -> Int {
 
 fn Core.lines_of(self, stage: Int) -> Int { @cache.count(owner => owner == stage) }
 
-// Returns the stage that gathering's three steps give, if there's a free core.
+// Returns the stage that gathering's four steps give, if there's a free core.
 fn Audit.gathered_stage(self) -> Int? {
   if @waiters.first_where(waiter => @is_overdue(waiter)) is some(oldest) {
     return if @is_locked(oldest.stage) { none } else { oldest.stage }
   }
 
   open = @waiters.map(waiter => waiter.stage).filter(stage => not @is_locked(stage))
-  open.first_where(stage => @has_warm_core(stage)) else open.first_where(stage => @is_ripe(stage))
+  @urgent_stage()
+    else open.first_where(stage => @has_warm_core(stage))
+    else open.first_where(stage => @is_ripe(stage))
 }
 
 fn Audit.has_warm_core(self, stage: Int) -> Bool {

@@ -2,7 +2,7 @@
 // tasks wait for company or for a warm core.
 part of kernel
 
-// These are the three steps in README.md.
+// These are the four steps in README.md.
 fn Kernel.choose_gathered_stage(self, caches: Caches, now: Nanos) -> StageId {
   proved require @policy is :gather(_)
   claim if succeeds {
@@ -25,12 +25,15 @@ fn Kernel.choose_gathered_stage(self, caches: Caches, now: Nanos) -> StageId {
     return overdue
   }
 
-  @oldest_ready_stage(stage => caches.offers_warm_core(stage, @service.stages[stage].code_lines))
+  @oldest_urgent_stage()
+    else @oldest_ready_stage(
+      stage => caches.offers_warm_core(stage, @service.stages[stage].code_lines)
+    )
     else @oldest_ready_stage(stage => @time_to_ripen(stage, now) <= 0)
     else fail Refusal { retry_time: earlier(next_overdue_time, @next_ripe_time(now)) }
 }
 
-// Returns how much longer a stage's tasks may be left to gather. At 0 or less, it's ripe.
+// Returns how much longer an ordinary stage's tasks may be left to gather. At 0 or less, it's ripe.
 fn Kernel.time_to_ripen(self, stage: StageId, now: Nanos) -> Int {
   :gather(usual) = @policy else panic("only gathering asks what's ripe")
   if @queues.length(stage) >= @service.max_cohort { return 0 }

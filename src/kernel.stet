@@ -143,7 +143,7 @@ pub fn Kernel.start_gathered_cohort(edit self, caches: Caches, now: Nanos) -> (C
       and not (old self).is_too_soon(result.1.stage, caches, result.0, now)
   }
 
-  // No core is left idle while the three steps give a stage.
+  // No core is left idle while the four steps give a stage.
   claim if fails Refusal(refusal) {
     every core: CoreId {
       if caches.is_on_offer(core) { @has_nothing_until(caches, core, now, refusal.retry_time) }

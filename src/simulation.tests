@@ -81,6 +81,15 @@ test "gathering waits for a warm core, a full cohort, the gather time or the wai
   expect delays_of(four_stages(2), [(0, 1)], gather(500)) == [151]
 }
 
+test "an urgent stage doesn't gather, and goes ahead of one that a core is warm for" {
+  var service = four_stages(1)
+  service.stages[2].is_urgent = true
+  service.stages[2].wait_limit = Int.max_value()
+  service.stages[2].gather_time = each(none, Int.max_value())
+  expect delays_of(service, [(7, 2)], gather(each(20, Int.max_value()))) == [50]
+  expect delays_of(service, [(0, 0), (30, 0), (40, 2)], gather(20)) == [70, 140, 80]
+}
+
 test "gathering is refused only if a task would wait or run past the clock's end" {
   last = Int.max_value()
   var service = four_stages(2, max_cohort: 2)
@@ -132,7 +141,7 @@ test "so do those with urgent stages" (seed: Int) {
   for unmarked in [random_service(edit rng), service_with_bottleneck(edit rng, longest_wait: 100)] {
     service = with_urgent_stages(edit rng, unmarked)
     arrivals = random_arrivals(edit rng, service)
-    for policy in [Policy.round_robin, :cohort] { audit_run(service, policy, arrivals) }
+    for policy in each_policy(edit rng) { audit_run(service, policy, arrivals) }
   }
 }
 

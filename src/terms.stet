@@ -131,13 +131,14 @@ pub spec fn Kernel.is_held_up_until(self, now: Nanos, until: Nanos?) -> Bool {
   }
 }
 
-// Whether a stage has a full cohort waiting, or a task that has waited out its gather time. Only
-// gathering waits for that.
+// Whether a stage has a full cohort waiting, or a task that has waited out its gather time. An
+// urgent stage only needs a task. Only gathering waits for that.
 pub spec fn Kernel.is_ripe(self, stage: StageId, time: Int) -> Bool {
   :gather(usual) = @policy else return true
   gather_time = @service.stages.get(stage)?.gather_time else usual.nanos
+  is_urgent = @service.stages.get(stage)?.is_urgent == true
   @queues.tasks_in(stage).size >= @service.max_cohort or any task: TaskId {
-    @waiting_at(task) == stage and time >= @queues.stamp(task).time + gather_time
+    @waiting_at(task) == stage and (is_urgent or time >= @queues.stamp(task).time + gather_time)
   }
 }
 
