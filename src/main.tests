@@ -680,3 +680,348 @@ test "gathering leaves a slow exclusive stage its core, and that time counts as 
       """,
   )
 }
+
+const urgent_reply = """
+  machine cores=1 cache=128 line=64 miss=10ns
+  cohort max=2 wait=1s
+  stage parse code=128 work=1us
+  stage reply code=128 work=1us urgent
+  stage log code=128 work=1us
+  path p parse reply log
+  """
+
+test "an urgent stage goes next, but waits for the cohort that has started" with scenarios {
+  check_output(
+    urgent_reply,
+    "--rate 10000000 --requests 4 --trace cohort",
+    """
+      121 arrive request=0 path=p
+      121 cohort core=0 stage=parse size=1 overdue=0
+      121 start core=0 stage=parse request=0 misses=2
+      206 arrive request=1 path=p
+      326 arrive request=2 path=p
+      333 arrive request=3 path=p
+      1141 finish core=0 stage=parse request=0
+      1141 cohort core=0 stage=reply size=1 overdue=0
+      1141 start core=0 stage=reply request=0 misses=2
+      2161 finish core=0 stage=reply request=0
+      2161 cohort core=0 stage=parse size=2 overdue=0
+      2161 start core=0 stage=parse request=1 misses=2
+      3181 finish core=0 stage=parse request=1
+      3181 start core=0 stage=parse request=2 misses=0
+      4181 finish core=0 stage=parse request=2
+      4181 cohort core=0 stage=reply size=2 overdue=0
+      4181 start core=0 stage=reply request=1 misses=2
+      5201 finish core=0 stage=reply request=1
+      5201 start core=0 stage=reply request=2 misses=0
+      6201 finish core=0 stage=reply request=2
+      6201 cohort core=0 stage=log size=2 overdue=0
+      6201 start core=0 stage=log request=0 misses=2
+      7221 finish core=0 stage=log request=0
+      7221 start core=0 stage=log request=1 misses=0
+      8221 finish core=0 stage=log request=1
+      8221 cohort core=0 stage=log size=1 overdue=0
+      8221 start core=0 stage=log request=2 misses=0
+      9221 finish core=0 stage=log request=2
+      9221 cohort core=0 stage=parse size=1 overdue=0
+      9221 start core=0 stage=parse request=3 misses=2
+      10241 finish core=0 stage=parse request=3
+      10241 cohort core=0 stage=reply size=1 overdue=0
+      10241 start core=0 stage=reply request=3 misses=2
+      11261 finish core=0 stage=reply request=3
+      11261 cohort core=0 stage=log size=1 overdue=0
+      11261 start core=0 stage=log request=3 misses=2
+      12281 finish core=0 stage=log request=3
+      """,
+  )
+}
+
+test "round robin ignores the urgent mark" with scenarios {
+  check_output(
+    urgent_reply,
+    "--rate 10000000 --requests 3 --trace round-robin",
+    """
+      121 arrive request=0 path=p
+      121 cohort core=0 stage=parse size=1 overdue=0
+      121 start core=0 stage=parse request=0 misses=2
+      206 arrive request=1 path=p
+      326 arrive request=2 path=p
+      1141 finish core=0 stage=parse request=0
+      1141 cohort core=0 stage=parse size=1 overdue=0
+      1141 start core=0 stage=parse request=1 misses=0
+      2141 finish core=0 stage=parse request=1
+      2141 cohort core=0 stage=parse size=1 overdue=0
+      2141 start core=0 stage=parse request=2 misses=0
+      3141 finish core=0 stage=parse request=2
+      3141 cohort core=0 stage=reply size=1 overdue=0
+      3141 start core=0 stage=reply request=0 misses=2
+      4161 finish core=0 stage=reply request=0
+      4161 cohort core=0 stage=reply size=1 overdue=0
+      4161 start core=0 stage=reply request=1 misses=0
+      5161 finish core=0 stage=reply request=1
+      5161 cohort core=0 stage=reply size=1 overdue=0
+      5161 start core=0 stage=reply request=2 misses=0
+      6161 finish core=0 stage=reply request=2
+      6161 cohort core=0 stage=log size=1 overdue=0
+      6161 start core=0 stage=log request=0 misses=2
+      7181 finish core=0 stage=log request=0
+      7181 cohort core=0 stage=log size=1 overdue=0
+      7181 start core=0 stage=log request=1 misses=0
+      8181 finish core=0 stage=log request=1
+      8181 cohort core=0 stage=log size=1 overdue=0
+      8181 start core=0 stage=log request=2 misses=0
+      9181 finish core=0 stage=log request=2
+      """,
+  )
+}
+
+test "a stage that's only named urgent is ordinary" with scenarios {
+  service = """
+    machine cores=1 cache=128 line=64 miss=10ns
+    cohort max=2 wait=1s
+    stage parse code=128 work=1us
+    stage urgent code=128 work=1us
+    stage log code=128 work=1us
+    path p parse urgent log
+    """
+
+  check_output(
+    service,
+    "--rate 10000000 --requests 3 --trace cohort",
+    """
+      121 arrive request=0 path=p
+      121 cohort core=0 stage=parse size=1 overdue=0
+      121 start core=0 stage=parse request=0 misses=2
+      206 arrive request=1 path=p
+      326 arrive request=2 path=p
+      1141 finish core=0 stage=parse request=0
+      1141 cohort core=0 stage=parse size=2 overdue=0
+      1141 start core=0 stage=parse request=1 misses=0
+      2141 finish core=0 stage=parse request=1
+      2141 start core=0 stage=parse request=2 misses=0
+      3141 finish core=0 stage=parse request=2
+      3141 cohort core=0 stage=urgent size=2 overdue=0
+      3141 start core=0 stage=urgent request=0 misses=2
+      4161 finish core=0 stage=urgent request=0
+      4161 start core=0 stage=urgent request=1 misses=0
+      5161 finish core=0 stage=urgent request=1
+      5161 cohort core=0 stage=urgent size=1 overdue=0
+      5161 start core=0 stage=urgent request=2 misses=0
+      6161 finish core=0 stage=urgent request=2
+      6161 cohort core=0 stage=log size=2 overdue=0
+      6161 start core=0 stage=log request=0 misses=2
+      7181 finish core=0 stage=log request=0
+      7181 start core=0 stage=log request=1 misses=0
+      8181 finish core=0 stage=log request=1
+      8181 cohort core=0 stage=log size=1 overdue=0
+      8181 start core=0 stage=log request=2 misses=0
+      9181 finish core=0 stage=log request=2
+      """,
+  )
+}
+
+test "of several urgent stages, the one with the oldest task goes first" with scenarios {
+  service = """
+    machine cores=1 cache=128 line=64 miss=10ns
+    cohort max=1 wait=1s
+    stage parse code=128 work=1us
+    stage sign code=128 work=1us urgent
+    stage reply urgent code=128 work=1us
+    path a reply
+    path b parse
+    path c sign reply
+    """
+
+  check_output(
+    service,
+    "--rate 10000000 --requests 7 --trace cohort",
+    """
+      121 arrive request=0 path=b
+      121 cohort core=0 stage=parse size=1 overdue=0
+      121 start core=0 stage=parse request=0 misses=2
+      206 arrive request=1 path=b
+      326 arrive request=2 path=a
+      333 arrive request=3 path=b
+      535 arrive request=4 path=b
+      805 arrive request=5 path=c
+      1075 arrive request=6 path=c
+      1141 finish core=0 stage=parse request=0
+      1141 cohort core=0 stage=reply size=1 overdue=0
+      1141 start core=0 stage=reply request=2 misses=2
+      2161 finish core=0 stage=reply request=2
+      2161 cohort core=0 stage=sign size=1 overdue=0
+      2161 start core=0 stage=sign request=5 misses=2
+      3181 finish core=0 stage=sign request=5
+      3181 cohort core=0 stage=sign size=1 overdue=0
+      3181 start core=0 stage=sign request=6 misses=0
+      4181 finish core=0 stage=sign request=6
+      4181 cohort core=0 stage=reply size=1 overdue=0
+      4181 start core=0 stage=reply request=5 misses=2
+      5201 finish core=0 stage=reply request=5
+      5201 cohort core=0 stage=reply size=1 overdue=0
+      5201 start core=0 stage=reply request=6 misses=0
+      6201 finish core=0 stage=reply request=6
+      6201 cohort core=0 stage=parse size=1 overdue=0
+      6201 start core=0 stage=parse request=1 misses=2
+      7221 finish core=0 stage=parse request=1
+      7221 cohort core=0 stage=parse size=1 overdue=0
+      7221 start core=0 stage=parse request=3 misses=0
+      8221 finish core=0 stage=parse request=3
+      8221 cohort core=0 stage=parse size=1 overdue=0
+      8221 start core=0 stage=parse request=4 misses=0
+      9221 finish core=0 stage=parse request=4
+      """,
+  )
+}
+
+test "an urgent stage that's exclusive and in use is passed over" with scenarios {
+  service = """
+    machine cores=2 cache=128 line=64 miss=10ns
+    cohort max=2 wait=1s
+    stage parse code=128 work=1us
+    stage commit code=128 work=3us urgent exclusive
+    path put parse commit
+    """
+
+  check_output(
+    service,
+    "--rate 5000000 --requests 7 --trace cohort",
+    """
+      242 arrive request=0 path=put
+      242 cohort core=0 stage=parse size=1 overdue=0
+      242 start core=0 stage=parse request=0 misses=2
+      413 arrive request=1 path=put
+      413 cohort core=1 stage=parse size=1 overdue=0
+      413 start core=1 stage=parse request=1 misses=2
+      652 arrive request=2 path=put
+      667 arrive request=3 path=put
+      1070 arrive request=4 path=put
+      1262 finish core=0 stage=parse request=0
+      1262 cohort core=0 stage=commit size=1 overdue=0
+      1262 start core=0 stage=commit request=0 misses=2
+      1433 finish core=1 stage=parse request=1
+      1433 cohort core=1 stage=parse size=2 overdue=0
+      1433 start core=1 stage=parse request=2 misses=0
+      1610 arrive request=5 path=put
+      2150 arrive request=6 path=put
+      2433 finish core=1 stage=parse request=2
+      2433 start core=1 stage=parse request=3 misses=0
+      3433 finish core=1 stage=parse request=3
+      3433 cohort core=1 stage=parse size=2 overdue=0
+      3433 start core=1 stage=parse request=4 misses=0
+      4282 finish core=0 stage=commit request=0
+      4282 cohort core=0 stage=commit size=2 overdue=0
+      4282 start core=0 stage=commit request=1 misses=0
+      4433 finish core=1 stage=parse request=4
+      4433 start core=1 stage=parse request=5 misses=0
+      5433 finish core=1 stage=parse request=5
+      5433 cohort core=1 stage=parse size=1 overdue=0
+      5433 start core=1 stage=parse request=6 misses=0
+      6433 finish core=1 stage=parse request=6
+      7282 finish core=0 stage=commit request=1
+      7282 start core=0 stage=commit request=2 misses=0
+      10282 finish core=0 stage=commit request=2
+      10282 cohort core=0 stage=commit size=2 overdue=0
+      10282 start core=0 stage=commit request=3 misses=0
+      13282 finish core=0 stage=commit request=3
+      13282 start core=0 stage=commit request=4 misses=0
+      16282 finish core=0 stage=commit request=4
+      16282 cohort core=0 stage=commit size=1 overdue=0
+      16282 start core=0 stage=commit request=5 misses=0
+      19282 finish core=0 stage=commit request=5
+      19282 cohort core=0 stage=commit size=1 overdue=0
+      19282 start core=0 stage=commit request=6 misses=0
+      22282 finish core=0 stage=commit request=6
+      """,
+  )
+}
+
+test "an urgent stage's gather time has no effect" with scenarios {
+  service = """
+    machine cores=2 cache=128 line=64 miss=10ns
+    cohort max=2 wait=1s
+    stage parse code=128 work=1us
+    stage reply code=128 work=2us gather=50us urgent
+    path p parse reply
+    """
+
+  check_output(
+    service,
+    "--rate 1000000 --requests 5 --gather 5us --trace gather",
+    """
+      1213 arrive request=0 path=p
+      2067 arrive request=1 path=p
+      2067 cohort core=0 stage=parse size=2 overdue=0
+      2067 start core=0 stage=parse request=0 misses=2
+      3087 finish core=0 stage=parse request=0
+      3087 start core=0 stage=parse request=1 misses=0
+      3087 cohort core=1 stage=reply size=1 overdue=0
+      3087 start core=1 stage=reply request=0 misses=2
+      3261 arrive request=2 path=p
+      3335 arrive request=3 path=p
+      4087 finish core=0 stage=parse request=1
+      4087 cohort core=0 stage=reply size=1 overdue=0
+      4087 start core=0 stage=reply request=1 misses=2
+      5107 finish core=1 stage=reply request=0
+      5107 cohort core=1 stage=parse size=2 overdue=0
+      5107 start core=1 stage=parse request=2 misses=2
+      5354 arrive request=4 path=p
+      6107 finish core=0 stage=reply request=1
+      6127 finish core=1 stage=parse request=2
+      6127 start core=1 stage=parse request=3 misses=0
+      6127 cohort core=0 stage=reply size=1 overdue=0
+      6127 start core=0 stage=reply request=2 misses=0
+      7127 finish core=1 stage=parse request=3
+      7127 cohort core=1 stage=reply size=1 overdue=0
+      7127 start core=1 stage=reply request=3 misses=2
+      8127 finish core=0 stage=reply request=2
+      9147 finish core=1 stage=reply request=3
+      10354 cohort core=0 stage=parse size=1 overdue=0
+      10354 start core=0 stage=parse request=4 misses=2
+      11374 finish core=0 stage=parse request=4
+      11374 cohort core=1 stage=reply size=1 overdue=0
+      11374 start core=1 stage=reply request=4 misses=0
+      13374 finish core=1 stage=reply request=4
+      """,
+  )
+}
+
+test "the store's table with an urgent commit" with scenarios {
+  service = """
+    # A key-value store behind HTTP. Its 116K of code is well over a core's instruction cache.
+    machine cores=4 cache=32K line=64 miss=15ns
+    cohort max=64 wait=300us
+
+    stage read      code=12K work=1500ns
+    stage parse     code=24K work=3us
+    stage authorize code=16K work=1500ns
+    stage lookup    code=20K work=2500ns
+    stage commit    code=12K work=4us exclusive wait=150us urgent
+    stage format    code=24K work=2500ns
+    stage log       code=8K  work=500ns exclusive
+
+    path get     weight=7 read parse lookup format log
+    path private weight=2 read parse authorize lookup format log
+    path put     weight=1 read parse authorize lookup commit format log
+    """
+
+  check_output(
+    service,
+    "--rate 250000 --requests 2000 --gather 5us",
+    """
+      With no cache misses, the limit would be 368,664 requests a second.
+
+      scheduler    offered/s  served/s    mean     p50      p99      max  cohort  overdue  reload   idle
+      round robin    250,000   164,732   4.3ms   4.9ms    7.3ms    7.5ms     1.0    83.0%   54.6%   0.5%
+      cohort         250,000   255,163  75.7us  72.2us  143.6us  200.9us     2.4     0.0%   30.2%   0.3%
+      gather 5us     250,000   255,473  54.1us  51.8us  108.5us  140.1us     2.1     0.0%   19.0%  11.3%
+      """,
+  )
+}
+
+test "marking a stage urgent twice is a mistake on that line" with scenarios {
+  with_tool(() => {
+    expect run_command("-", input: urgent_reply.replace("urgent", "urgent urgent"))
+      == refusal(1, "line 4: unexpected word urgent")
+  })
+}
