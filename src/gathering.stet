@@ -9,6 +9,7 @@ fn Kernel.choose_gathered_stage(self, caches: Caches, now: Nanos) -> StageId {
     result < @holders.size and @is_ready(result) and @may_go_first(result, now)
   }
 
+  claim if succeeds { @respects_urgent_tasks(result, now) }
   claim if succeeds {
     not @is_too_soon(result, caches, caches.best_core(result), now)
   }

@@ -52,6 +52,7 @@ pub type Kernel {
   }
   claim @queues.task_count() == @requests.size
     and @queues.queue_count() == @holders.size + @cores.size
+  claim @has_urgent_stage == @service.stages.any(stage => stage.is_urgent)
   claim @backlog == @queues.tasks_below(@holders.size)
   // A core is busy, and holds its exclusive stage, for just as long as its cohort has a task.
   claim every id, core in @cores { (core.running is none) == (@cohort_of(id).size == 0) }
@@ -169,6 +170,7 @@ fn Kernel.hand_over(
     and @is_ready(stage)
     and 1 <= full_size <= @service.max_cohort
   proved require @policy is :round_robin or @may_go_first(stage, now)
+  proved require @policy is :round_robin or @respects_urgent_tasks(stage, now)
   claim @has_started(old self, core, result) and result.stage == stage
 
   // No cohort starts ahead of an overdue task, unless it holds one that's overdue and older.
@@ -184,6 +186,21 @@ fn Kernel.hand_over(
     }
   }
 
+  // No cohort starts ahead of an urgent task that could run, unless it holds an overdue task or an
+  // older urgent one.
+  claim if @policy is not :round_robin {
+    every passed: TaskId {
+      if (old self).is_urgent_and_ready(passed) and not @is_in_cohort(passed, core) {
+        any member: TaskId {
+          @is_in_cohort(member, core)
+            and ((old self).is_overdue(member, now)
+              or (@service.stages[stage].is_urgent
+                and is_older(old @queues.stamp(member), old @queues.stamp(passed))))
+        }
+      }
+    }
+  }
+
   // The cohort's figures are those of the tasks that moved, from the front of their stage's queue.
   claim @cohort_of(core).size == result.size
     and (old @queues).tasks_in(stage) == @cohort_of(core) + @queues.tasks_in(stage)
@@ -192,7 +209,7 @@ fn Kernel.hand_over(
   size = min(@queues.length(stage), full_size)
   overdue_time = now - @service.stages[stage].wait_limit
 
-  // This is the member that the claim about overdue tasks needs.
+  // This is the member that the claims about overdue and urgent tasks need.
   spec leader = @queues.front(stage)
   overdue_tasks = @queues.move(stage, @cohort_queue(core), size, now, count_before: overdue_time)
   @backlog -= size

@@ -13,7 +13,10 @@ fn Kernel.full_cohort_size(self) -> Size {
 
 fn Kernel.choose_stage(self, core: CoreId, full_size: Size, now: Nanos) -> StageId {
   claim if succeeds { result < @holders.size and @is_ready(result) }
-  claim if @policy is :cohort and succeeds { @may_go_first(result, now) }
+  claim if @policy is :cohort and succeeds {
+    @may_go_first(result, now) and @respects_urgent_tasks(result, now)
+  }
+
   claim if fails Refusal(refusal) { @is_held_up_until(now, refusal.retry_time) }
 
   match @policy {

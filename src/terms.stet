@@ -107,6 +107,22 @@ spec fn Kernel.is_locked_out(self, task: TaskId) -> Bool {
     and any core in @cores { core.running == stage }
 }
 
+// Whether a task is waiting at an urgent stage, and isn't locked out of it.
+spec fn Kernel.is_urgent_and_ready(self, task: TaskId) -> Bool {
+  @waiting_at(task) is some(stage) and @service.stages[stage].is_urgent and not @is_locked_out(task)
+}
+
+// Whether a stage's oldest task is overdue, or is urgent and older than any other that's urgent and
+// ready, or no other is.
+spec fn Kernel.respects_urgent_tasks(self, stage: StageId, now: Int) -> Bool {
+  leader = @queues.tasks_in(stage).first() else return false
+  @is_overdue(leader, now) or every task: TaskId {
+    if @is_urgent_and_ready(task) and task != leader {
+      @is_urgent_and_ready(leader) and is_older(@queues.stamp(leader), @queues.stamp(task))
+    }
+  }
+}
+
 // Whether a task is locked out, or would be starting ahead of an overdue task that is.
 spec fn Kernel.must_wait(self, task: TaskId, now: Int) -> Bool {
   @is_locked_out(task)

@@ -5,6 +5,7 @@ part of cohorts
 spec fn Cohorts.has_tables<n>(self) -> Bool {
   @given_plan.is_valid()
     and @has_sets_from(0)
+    and @has_urgent_stages_from(0)
     and 0 <= @shortest_limit
     and every stage in 0..@given_plan.stage_count {
       @shortest_limit <= @given_plan.wait_limit[stage]
@@ -21,6 +22,13 @@ spec fn Cohorts.has_sets_from<n>(self, first: Int) -> Bool {
         and @lock_of[stage].has(other)
           == (is_made and other == stage and @given_plan.is_exclusive[stage])
     }
+  }
+}
+
+spec fn Cohorts.has_urgent_stages_from<n>(self, first: Int) -> Bool {
+  every stage in 0..256 {
+    @urgent.has(stage)
+      == (first <= stage < @given_plan.stage_count and @given_plan.is_urgent[stage])
   }
 }
 

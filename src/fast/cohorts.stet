@@ -74,7 +74,7 @@ pub fn Cohorts.new<n>(service: Service, plan: Plan) -> Cohorts<n> {
   }
 
   for id, stage in reverse service.stages {
-    invariant scheduler.has_sets_from(id)
+    invariant scheduler.has_sets_from(id) and scheduler.has_urgent_stages_from(id)
 
     itself = StageSet.of<n>(u8(id))
     scheduler.itself[id] = itself
@@ -191,6 +191,7 @@ inline fn Cohorts.choose_cohort<n>(
       and not @locked.has(stage)
       and @blocker == exit
       and goes_first(plan, queues, queues.members[stage][0], now)
+      and @respects_urgent_tasks(queues, queues.members[stage][0], now)
   } else {
     @is_held_up_from(queues, now)
   }
@@ -228,7 +229,8 @@ inline fn Cohorts.choose_cohort<n>(
     if urgent.is_empty() {
       stage = @sweep_on(core, ready, full_size)
     } else {
-      (stage, _) = urgent.least((exit, never_due), other => queues.front(other).stamp)
+      // Every task's stamp is before the next nanosecond.
+      (stage, _) = urgent.least((exit, now + ticks_per_nano), other => queues.front(other).stamp)
       @move_sweep(core, stage)
     }
   }

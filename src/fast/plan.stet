@@ -39,6 +39,7 @@ pub data Plan {
   wait_limit: [Ticks; 256] = [0; 256],
   kept_lines: [u16; 256] = [0; 256],  // As much of its code as fits in the cache.
   is_exclusive: [Bool; 256] = [false; 256],
+  is_urgent: [Bool; 256] = [false; 256],
 
   cache_lines: u16,
   miss_time: Ticks,
@@ -68,7 +69,7 @@ pub spec fn Plan.has_valid_times(self, stage: Int) -> Bool {
     and @warm_time[stage] == @cold_time[stage] - @kept_lines[stage] * @miss_time
 }
 
-// Whether the tables have the service's exclusive stages, waiting limits and paths.
+// Whether the tables have the service's exclusive and urgent stages, waiting limits and paths.
 pub spec fn Plan.describes(self, service: Service) -> Bool {
   @stage_count == service.stages.size <= most_stages
     and service.cores <= most_cores
@@ -80,6 +81,7 @@ pub spec fn Plan.describes(self, service: Service) -> Bool {
 spec fn Plan.has_stage(self, id: Int, stage: Stage) -> Bool {
   0 <= id < 256
     and @is_exclusive[id] == stage.is_exclusive
+    and @is_urgent[id] == stage.is_urgent
     and @wait_limit[id] == ticks_per_nano * min(stage.wait_limit, longest_run)
 }
 
@@ -118,6 +120,7 @@ pub fn Plan.of(service: Service, request_count: Size) -> Plan? {
     plan.warm_time[id] = plan.cold_time[id] - plan.kept_lines[id] * plan.miss_time
     plan.wait_limit[id] = to_ticks(min(stage.wait_limit, longest_run))
     plan.is_exclusive[id] = stage.is_exclusive
+    plan.is_urgent[id] = stage.is_urgent
   }
 
   var first_step = 0

@@ -84,6 +84,12 @@ pub trait Scheduler {
         and leader.request == request
         and goes_first(plan, old queues, leader, now)
     }
+    // No cohort starts ahead of an urgent task that could run, unless it starts with an overdue
+    // task or an urgent one that's no younger.
+    claim if @policy() is :cohort and result is some((_, stage)) {
+      (old queues).members[stage].first() is some(leader)
+        and (old self).respects_urgent_tasks(old queues, leader, now)
+    }
     // The cohort comes off the front of its stage's queue, and the tasks that are left keep their
     // ages.
     claim if @policy() is :cohort {
@@ -122,7 +128,7 @@ pub trait Scheduler {
         and not (old self).holds(next)
         and @has_passed_lock(old self, ran, next)
         and @is_held_up_from(queues, 0)
-        // So that no overdue task is passed.
+        // So that no overdue or urgent task is passed.
         and (@policy() is not :cohort or every queue in 0..exit { queues.members[queue].size == 0 })
     } else {
       @has_passed_lock(old self, exit, exit)
@@ -185,6 +191,20 @@ pub spec fn goes_first(plan: Plan, queues: Queues, leader: Task, now: Int) -> Bo
     every task in queues.members[queue] {
       if is_overdue(plan, task, now) {
         is_overdue(plan, leader, now) and leader.stamp <= task.stamp
+      }
+    }
+  }
+}
+
+// Whether this task is overdue, or starting it would pass no urgent task whose stage isn't in use,
+// unless it's urgent too and no younger.
+pub spec fn Scheduler.respects_urgent_tasks(self, queues: Queues, leader: Task, now: Int) -> Bool {
+  plan = @plan()
+  is_overdue(plan, leader, now) or every queue in 0..exit {
+    every task in queues.members[queue] {
+      stage = plan.stage_for(task.request)
+      if plan.is_urgent[stage] and not @holds(stage) {
+        plan.is_urgent[plan.stage_for(leader.request)] and leader.stamp <= task.stamp
       }
     }
   }
