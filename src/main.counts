@@ -21,8 +21,8 @@
 @./src/event_log
 =line#f3c69eed 478a67f8 1048576 00058007c279a7197a9c587d02607d000001
 @./src/fast/cohorts
-=Cohorts_new#031c9734 be56f181 4 12a580000101cb1080585b800001011b7401000201000101000201cdcb017d9701000201000101bb340100010110dd8043af801b748dba788d1b7492e0409100028d00018200018d000080000001
-=Cohorts_new#7f7a69fd be56f181 8 12a580000101cb1080585b7f00017d1b7483000282000101000282cdcb017d978200028200017dbb348200017d10dd8043af801b748aba788a1b748ce0408a00028a00018300018a000080000001
+=Cohorts_new#031c9734 f48c70cf 4 12a580000101cb1080585b800001011b7401000201000101000201cdcb017d9701000201000101bb340100010110dd8043af801b748dba788d1b7492e0409100028d00018200028d0001011b7401e0400100010100018d000080000001
+=Cohorts_new#7f7a69fd f48c70cf 8 12a580000101cb1080585b7f00017d1b7483000282000101000282cdcb017d978200028200017dbb348200017d10dd8043af801b748aba788a1b748ce0408a00028a00018300028a0001011b7401e0400100010100018a000080000001
 =Cohorts_pack_for_Scheduler#493dc1c6 00000000 8192 000080
 =Cohorts_pack_for_Scheduler#c574d37a 00000000 1024 000080
 @./src/fast/cores
@@ -39,12 +39,12 @@
 =Machine_into_outcome#8a85dc12 7048136d 4 0001801b748d27908d1b7491eddc907c0e8dba3680
 =Machine_into_outcome#9e9bbe76 7048136d 4 0001801b748d27908d1b7491eddc907c0e8dba3680
 =Machine_into_outcome#fededa67 7048136d 8 0001801b74892790891b7490eddc907c0e89ba3680
-=Machine_serve#15fa787f ceb3eaa2 1024 0001801b74902c79901b749400029000018d1b748ee8de8eaec08c1b74920001921b749c1b749c72518f00019ca37b9c00018cbb349cbb3492a25f8c1b74960001961b749c1b749c70309b000196bb349c0001961b749c9c969cbb349643af8c00018d37a3940001019f7494a3b890519c90bb34908b14933e8093aec08d1b74930001931b749d1b749d72519100019da37b9d00018dbb349dbb3493cea98d585b6a10308d1b7497345097bb34970001971b749d1b749dc9d09c000197bb349d0001971b749d9c969dbb3497585b8d585b8d8251931e3591585b6a1030911b749b34509bbb349b00019b1b74a11b74a0c9d0a000019bbb34a000019b1b74a19c96a0bb349b585b91585b91000291abc391aec0911b74970001971b74a01b74a07251930001a0a37ba0000191bb34a0bb3496cea991585b711030911b749b34509abb349a00019a1b74a11b74a0c9d0a000019abb34a000019a1b74a19c96a0bb349a585b91585b9100019300018c1b7496345096bb34960001961b749c1b749cc9d09b000196bb349cbb3496d54c8c000193000193000080
-=Machine_serve#3a3db8ff 73e7f00b 4096 0001801b74902c79901b749500029000018c1b748ee8de8de3338b1b748d00018b1b74951b749572518d000195a37b9500018bbb3495bb348ba25f8b1b748d00018b1b74921b749170309100018bbb349100018b1b74929c9691bb348b43af8b00018c37a3950001019f7495a3b890519c90bb34908b14953e8095e3338f1b749100018f1b749a1b7499725192000199a37b9900018fbb3499bb348fcea98f585b8b10308f1b749134508fbb340100018f1b74951b7495c9d09400018fbb349500018f1b74959c9695bb348f585b8f585b8f8251941e3593585b8d1030921b7494345092bb34010001921b74981b7498c9d098000192bb34980001921b74989c9698bb3492585b92585b93000292abc392e333921b74940001921b749c1b749c72519200019ca37b9c000192bb349cbb3492cea992585b8c1030911b7493345091bb34010001911b74981b7497c9d097000191bb34970001911b74989c9697bb3491585b91585b9200019400018b1b748d34508bbb340100018b1b74921b7491c9d09100018bbb3491bb348bd54c8b000195000195000080
-=Machine_serve#527f8618 73e7f00b 4096 0001801b74902c79901b74970002930001921b7492e8de92e3338d1b749000018f1b74991b749972518f000199a37b9900018dbb3499bb348fa25f8d1b74910001911b74971b7497703096000191bb34970001911b74979c9697bb349143af8d00019237a3970001019f7497a3b890519c90bb34908b14963e8096e333901b74930001921b749c1b749c72519300019ca37b9c000190bb349cbb3492cea990585b751030901b7495345094bb34930001941b749b1b749ac9d09a000194bb349a0001941b749b9c969abb3494585b90585b908251961e3594585b811030941b7498345098bb34970001981b749e1b749ec9d09d000198bb349e0001981b749e9c969ebb3498585b94585b94000294abc394e333941b74970001961b74a01b74a07251960001a0a37ba0000194bb34a0bb3496cea994585b881030941b7499345098bb34970001981b749f1b749ec9d09e000198bb349e0001981b749f9c969ebb3498585b94585b9400019600018d1b7491345091bb34900001911b74971b7497c9d096000191bb3497bb3491d54c8d000196000196000080
-=Machine_serve#6db84a1c ceb3eaa2 1024 0001801b74902c79901b749400029000018c1b748ee8de8eaec08c1b74920001921b749c1b749c72519000019ca37b9c00018cbb349cbb3492a25f8c1b74960001961b749c1b749c70309b000196bb349c0001961b749c9c969cbb349643af8c00018c37a3940001019f7494a3b890519c90bb34908b14933e8093aec08d1b74940001931b749d1b749d72519100019da37b9d00018dbb349dbb3493cea98d585b0110308d1b7497345097bb34970001971b749e1b749dc9d09d000197bb349d0001971b749e9c969dbb3497585b8d585b8d8251931e3501585b011030011b7401345001bb34010001011b74011b7401c9d001000101bb34010001011b74019c9601bb3401585b01585b01000293abc393aec0921b74990001981b74a21b74a27251960001a2a37ba2000192bb34a2bb3498cea992585b011030921b749c34509cbb349c00019c1b74a21b74a2c9d0a200019cbb34a200019c1b74a19c96a1bb349c585b92585b9200019200018c1b7496345096bb34960001961b749c1b749cc9d09b000196bb349cbb3496d54c8c000193000193000080
-=Machine_serve#998a7f6f 73e7f00b 4096 0001801b74902c79901b749500029000018c1b748de8de8de3338b1b748d00018b1b74951b749572518d000195a37b9500018bbb3495bb348ba25f8b1b748d00018b1b74911b749170309000018bbb349100018b1b74919c9691bb348b43af8b00018c37a3950001019f7495a3b890519c90bb34908b14943e8094e3338f1b749100018f1b74991b7499725191000199a37b9900018fbb3499bb348fcea98f585b8a10308e1b749034508ebb340100018e1b74951b7494c9d09400018ebb349400018e1b74959c9694bb348e585b8e585b8f8251941e3501585b011030011b7401345001bb34010001011b74011b7401c9d001000101bb34010001011b74019c9601bb3401585b01585b01000294abc394e333931b74960001931b749c1b749c72519400019ca37b9c000194bb349cbb3494cea994585b8f1030941b7496345094bb34010001941b749a1b749ac9d099000194bb349a0001941b749a9c969abb3494585b94585b9400019400018b1b748d34508bbb340100018b1b74911b7491c9d09000018bbb3491bb348bd54c8b000194000194000080
-=Machine_serve#d50cc37e 73e7f00b 4096 0001801b74902c79901b749700029300018e1b7490e8de8fe3338c1b749000018e1b74981b749872518e000198a37b9800018cbb3498bb348ea25f8c1b74910001901b74971b7496703096000190bb34960001901b74979c9696bb349043af8c00018e37a3970001019f7497a3b890519c90bb34908b14963e8096e333921b74950001941b749e1b749e72519400019ea37b9e000192bb349ebb3494cea992585b761030921b7497345096bb34950001961b749c1b749cc9d09b000196bb349c0001961b749c9c969cbb3496585b92585b928251961e3501585b011030011b7401345001bb34010001011b74011b7401c9d001000101bb34010001011b74019c9601bb3401585b01585b01000295abc395e333951b74980001971b74a01b74a07251970001a0a37ba0000196bb34a0bb3497cea996585b8b1030951b749a345099bb34990001991b749f1b749fc9d09e000199bb349f0001991b74a09c969fbb3499585b96585b9600019600018c1b7491345090bb34900001901b74971b7496c9d096000190bb3496bb3490d54c8c000196000196000080
+=Machine_serve#15fa787f ceb3eaa2 1024 0001801b74902c79901b749400029000018d1b748ee8de8eaec08c1b74920001921b749c1b749c72518f00019ca37b9c00018cbb349cbb3492a25f8c1b74960001961b749c1b749c70309b000196bb349c0001961b749c9c969cbb349643af8c00018d37a3940001019f7494a3b890519c90bb34908b14933e8093aec08d1b74930001931b749d1b749d72519100019da37b9d00018dbb349dbb3493cea98d585b6a10308d1b7497345097bb34970001971b749d1b749dc9d09c000197bb349d0001971b749d9c969dbb3497585b8d585b8d8251931e3591585b6a1030911b749b34509bbb349b00019b1b74a11b74a1c9d0a000019bbb34a100019b1b74a19c96a1bb349b585b91585b91000291abc391aec0911b74970001961b74a01b74a07251930001a0a37ba0000191bb34a0bb3496cea991585b711030911b749b34509abb349a00019a1b74a11b74a0c9d0a000019abb34a000019b1b74a19c96a0bb349a585b91585b9100019300018c1b7496345096bb34960001961b749c1b749cc9d09b000196bb349cbb3496d54c8c000193000193000080
+=Machine_serve#3a3db8ff 73e7f00b 4096 0001801b74902c79901b749500029000018c1b748ee8de8de3338b1b748d00018b1b74961b749572518d000195a37b9500018bbb3495bb348ba25f8b1b748d00018b1b74921b749170309100018bbb349100018b1b74929c9691bb348b43af8b00018c37a3950001019f7495a3b890519c90bb34908b14953e8095e3338f1b749100018f1b749a1b7499725192000199a37b9900018fbb3499bb348fcea98f585b8b10308f1b749134508fbb340100018f1b74951b7495c9d09400018fbb349500018f1b74959c9695bb348f585b8f585b8f8251941e3593585b8d1030921b7494345092bb34010001921b74981b7498c9d098000192bb34980001921b74999c9698bb3492585b92585b93000292abc392e333921b74940001921b749c1b749c72519200019ba37b9c000192bb349cbb3492cea992585b8c1030911b7493345091bb34010001911b74981b7497c9d097000191bb34970001911b74989c9697bb3491585b91585b9200019400018b1b748d34508bbb340100018b1b74921b7491c9d09100018bbb3491bb348bd54c8b000195000195000080
+=Machine_serve#527f8618 73e7f00b 4096 0001801b74902c79901b74970002930001921b7492e8de92e3338d1b749000018f1b74991b749972518f000199a37b9900018dbb3499bb348fa25f8d1b74910001911b74971b7497703096000191bb34970001911b74979c9697bb349143af8d00019237a3970001019f7497a3b890519c90bb34908b14963e8096e333901b74930001921b749c1b749c72519300019ca37b9c000190bb349cbb3492cea990585b751030901b7495345094bb34930001941b749b1b749ac9d09a000194bb349a0001941b749b9c969abb3494585b90585b908251961e3594585b811030941b7498345098bb34970001981b749e1b749ec9d09d000198bb349e0001981b749e9c969ebb3498585b94585b94000295abc395e333941b74970001961b74a01b74a07251960001a0a37ba0000194bb34a0bb3496cea994585b881030941b7499345098bb34970001981b749e1b749ec9d09d000198bb349e0001981b749e9c969ebb3498585b94585b9400019600018d1b7491345091bb34900001911b74971b7497c9d096000191bb3497bb3491d54c8d000196000196000080
+=Machine_serve#6db84a1c ceb3eaa2 1024 0001801b74902c79901b749400029000018c1b748ee8de8eaec08c1b74920001921b749c1b749c72519000019ca37b9c00018cbb349cbb3492a25f8c1b74960001961b749c1b749c70309b000196bb349c0001961b749c9c969cbb349643af8c00018c37a3940001019f7494a3b890519c90bb34908b14933e8093aec08d1b74940001931b749d1b749d72519100019da37b9d00018dbb349dbb3493cea98d585b0110308d1b7497345097bb34970001971b749e1b749dc9d09d000197bb349d0001971b749e9c969dbb3497585b8d585b8d8251931e3501585b011030011b7401345001bb34010001011b74011b7401c9d001000101bb34010001011b74019c9601bb3401585b01585b01000293abc393aec0921b74990001981b74a21b74a27251960001a2a37ba2000192bb34a2bb3498cea992585b011030921b749c34509cbb349c00019c1b74a11b74a1c9d0a100019cbb34a100019b1b74a29c96a1bb349c585b92585b9200019200018c1b7496345096bb34960001961b749c1b749cc9d09b000196bb349cbb3496d54c8c000193000193000080
+=Machine_serve#998a7f6f 73e7f00b 4096 0001801b74902c79901b749500029000018c1b748de8de8de3338b1b748d00018b1b74951b749572518d000195a37b9500018bbb3495bb348ba25f8b1b748d00018b1b74911b749170309000018bbb349100018b1b74919c9691bb348b43af8b00018c37a3950001019f7495a3b890519c90bb34908b14943e8094e3338f1b749100018f1b74991b7499725191000199a37b9900018fbb3499bb348fcea98f585b8a10308e1b749034508ebb340100018e1b74941b7494c9d09400018ebb349400018e1b74959c9694bb348e585b8e585b8f8251941e3501585b011030011b7401345001bb34010001011b74011b7401c9d001000101bb34010001011b74019c9601bb3401585b01585b01000294abc394e333941b74960001941b749d1b749d72519500019da37b9d000194bb349dbb3494cea994585b8f1030941b7496345094bb34010001941b74991b7499c9d099000193bb34990001931b749a9c9699bb3494585b94585b9400019400018b1b748d34508bbb340100018b1b74911b7491c9d09000018bbb3491bb348bd54c8b000194000194000080
+=Machine_serve#d50cc37e 73e7f00b 4096 0001801b74902c79901b749700029300018e1b7490e8de8fe3338c1b749000018e1b74981b749872518e000198a37b9800018cbb3498bb348ea25f8c1b74910001901b74971b7496703096000190bb34960001901b74979c9696bb349043af8c00018e37a3970001019f7497a3b890519c90bb34908b14963e8096e333921b74950001941b749e1b749e72519400019ea37b9e000192bb349ebb3494cea992585b761030921b7497345096bb34950001961b749c1b749cc9d09b000196bb349c0001961b749c9c969cbb3496585b92585b928251961e3501585b011030011b7401345001bb34010001011b74011b7401c9d001000101bb34010001011b74019c9601bb3401585b01585b01000296abc396e333951b74980001971b74a01b74a07251970001a0a37ba0000196bb34a0bb3497cea995585b8b1030951b749a345099bb34990001991b74a01b749fc9d09f00019abb349f00019a1b74a09c969fbb349a585b96585b9600019600018c1b7491345090bb34900001901b74971b7496c9d096000190bb3496bb3490d54c8c000196000196000080
 =Machine_tidy#2f419bca 7bfd0a25 4096 000180abc3907a71902163901b74900001011b7490629d8f1b748b629d8b629d0115d6900001010001900000012a3280
 =Machine_tidy#4bc0d771 7bfd0a25 4096 000180abc3907a71902163901b74900001011b7490629d8d1b748e629d8e629d8a15d6900001010001900000012a3280
 =Machine_tidy#65ee1378 7bfd0a25 1024 000180abc3907a71902163901b74900001011b7490629d8c1b748f629d8f629d0115d6900001010001900000012a3280
@@ -52,7 +52,7 @@
 =Machine_tidy#96768d70 7bfd0a25 1024 000180abc3907a71902163901b74900001011b7490629d901b7401629d01629d0115d6900001010001900000012a3280
 =Machine_tidy#fa670c50 7bfd0a25 4096 000180abc3907a71902163901b74900001011b7490629d8f1b748b629d8b629d0115d6900001010001900000012a3280
 @./src/fast/plan
-=Plan_of#c2ebd5da 2ab4793a 32 0001801b748a77918a1b74801b747f00007b1b747f00000100017f1b748ba4de8b1b747f00017f1b748b1b748b000101bb348b00017f00027f00000100017f1b748a00018a1b748feddc8fbb348a10dd7f000101cb107f585b7b00017f1b7487000287000101000287cdcb017d9787000287000182bb348700017f10dd7f6fd17f000001909d7fcb107f00017f00010110dd7fc93b7f00010110dd7f001d7f1b748b7d708b00017f1b748afc728a1b748ffe698f4e1d8a00007f000001000001
+=Plan_of#c2ebd5da 2ab4793a 32 0001801b748a77918a1b74801b747f00007b1b747f00000100017f1b748ba4de8a1b747f00017f1b748b1b748a000101bb348a00017f00027f00000100017f1b748a00018a1b748feddc8ebb348a10dd7f000101cb107f585b7b00017f1b7487000287000101000287cdcb017d9787000287000182bb348700017f10dd7f6fd17f000001909d7fcb107f00017f00010110dd7fc93b7f00010110dd7f001d7f1b748b7d708a00017f1b748afc728a1b748ffe698e4e1d8a00007f000001000001
 @./src/fast/queues
 =Queues_count_before#9c048ff3 c74ffb27 32768 c93b801b748cd0788c00007a31298cbb348c190d7cbb348c000080
 =Queues_leave_block#69e025a7 13bd0e47 65536 8f7a80c93b7c1b748c90988c67f77c10dd7c00016c00007c07407fa4b77f000001
@@ -67,8 +67,8 @@
 =Scheduler_continue_cohort#38e538ea cdb1ddb0 1048576 af208042607ebb347e190d6e98b97e44bb6ef13e6e00000100017ec93b7e1b748334418200017e000080
 =Scheduler_continue_cohort#8ab0c8e8 6fa4ca49 16777216 ea0780594e7a000080
 =Scheduler_enqueue#54c62996 a74f8127 16777216 ebf88010dd7010dd670000017e3467918c6700000144b8706ce8702a3280
-=Scheduler_enqueue#621d42d2 5b979e00 1048576 ae3e8010dd7010dd640000017e3464918c6400000144b8706ce8706ad0801b74850001841b749028419000018fbb3490bb3484c93b801b7485e040843b9d80
-=Scheduler_enqueue#fc9e47f4 5b979e00 16777216 ae3e8010dd7010dd5f0000017e345f918c5f00000144b8706ce8706ad0801b74820001801b748c28418c00018cbb348cbb3480c93b801b7482e040803b9d80
+=Scheduler_enqueue#621d42d2 5b979e00 1048576 ae3e8010dd7010dd630000017e3463918c6300000144b8706ce8706ad0801b74840001841b748f28418f00018fbb348fbb3484c93b801b7485e040843b9d80
+=Scheduler_enqueue#fc9e47f4 5b979e00 16777216 ae3e8010dd7010dd5e0000017e345e918c5e00000144b8706ce8706ad0801b74820001801b748c28418b00018bbb348cbb3480c93b801b7482e040803b9d80
 =Scheduler_go_straight_on#07cf9010 2c9671f3 16777216 1b7480c93b7b1b747d34417b00017b1b747de0407b10dd7baf207a000180c93b7a1b747c34417ac93b7a1b747ce0407a84817a000080
 =Scheduler_go_straight_on#20743b49 2c9671f3 1048576 1b7480c93b7b1b747f34417f00017b1b747fe0407f10dd7baf207a000180c93b7a1b747e34417ec93b7a1b747ee0407e84817a000080
 =Scheduler_go_straight_on#ece215b9 93c5c017 16777216 cad980d2607ccad97b1b747bb1767b00016900017f000080
@@ -76,8 +76,8 @@
 =Scheduler_pack#d8354e8a 4f99c18e 8192 2a3280
 =Scheduler_pack#e3c8b5d9 4f99c18e 8192 2a3280
 =Scheduler_start_cohort#896cb847 ffe25d11 16777216 1216801b74799e0e592e2f79585b69143279000179cad980000179e9687f585b7014327f00017f4bd580cbdb7910dd6910dd600000017e3460918c6000000144b8696ce869cad979000174e96879585b6914327900017900017f10dd80d3dc80000179000080
-=Scheduler_start_cohort#c005fefb 285890be 8388608 585b801b74823441800001801b7482e0408010dd8000017c4c417f1b7476c93b761b7478ca85760001761b7478e04076a3b87600017581eb721b7474000172a3b87afc937a0001790001771b747a000174440c7abb34721b7472000171000170c93b721b7474ca85720001721b7474e04072a3b8724039661b7468000166a3b8701cff70000170fca1011b7470000101440c70bb3466000166a3b872706c7000017210dd7faf207fcb107c00497c1b747e00017c1b74881b748838b980e04088bb347c00017c585b011b7401000101a3b801449301c93b011b7401e04001000101440c01bb3401000101c93b7c1b747ee0407c00017c1b747eca857c00017c1b747ee0407c253e7c1b747e4de37c00017cc93b7f1b7481ca857f125d7f1b748134417f00017f1b7481e0407fa04e7f1b7481e0407ff4227f1b7481bb897f65287f2afd7f10dd806c097f1b748100017f1b748b28418b00018bbb348bbb347fe4087f1b74814de37f00017f1b748134417ff3d37f1b7481e0407ff03d7f5432711b74735725713eb87129947fbb347f190d6f98b97f44bb6ff13e6f00000100017f00017c000080
-=Scheduler_start_cohort#dcc576de 8d96f385 524288 585b801b74853441840001801b7485e0408410dd8000017c4c417f1b746cc93b6c1b7470ca857000016c1b7470e04070a3b86c00016881eb6b1b747000016fa3b877fc93770001670001771b747700016f440c77bb346f1b746b00016700016ac93b6b1b7470ca856f00016b1b7470e0406fa3b86b4039581b745d00015ca3b8661cff65000165fca1011b7465000101440c65bb345c000158a3b86b706c6700016b10dd7faf207fcb107d00497d1b74810001811b748d1b748d38b987e0408dbb348100017d585b011b7401000101a3b801449301c93b011b7401e04001000101440c01bb3401000101c93b7d1b7481e0408100017d1b7481ca858100017d1b7481e04081253e7d1b74814de38100017dc93b7f1b7484ca8583125d7f1b748434418300017f1b7484e04083a04e7f1b7484e04083f4227f1b7484f661834d0b80a3b883304680bb3483f49c7f2afd7f10dd806c097f1b74840001831b748f28418f00018fbb348fbb3483e4087f1b74844de38300017f1b7484344183f3d37f1b7484e04083f03d7f5432711b74735725713eb87129947fbb347f190d6f98b97f44bb6ef13e6e00000100017f00017c000080
+=Scheduler_start_cohort#c005fefb 6cb6dcb8 8388608 585b801b74823441800001801b7482e0408010dd8000017c4c417f1b7476c93b761b7478ca85760001761b7478e04076a3b87600017581eb721b7474000172a3b87afc937a0001790001771b747a000174440c7abb34721b7472000170000170c93b721b7474ca85720001721b7474e04072a3b8724039661b7468000166a3b8701cff70000170fca1011b7470000101440c70bb3466000166a3b872706c7000017210dd7f00017f1b7481ca857f00017f1b7481e0407f10dd7faf207fcb107c00497c1b747e00017c1b74881b748838b980e04088bb347c00017c585b011b7401000101a3b801449301c93b011b7401e04001000101440c01bb3401000101c93b7c1b747ee0407c00017c1b747eca857c00017c1b747ee0407c253e7c1b747e4de37c00017cc93b7f1b7481ca857f125d7f1b748134417f00017f1b7481e0407fa04e7f1b7481e0407ff4227f1b7481bb897f65287f81eb011b7401000101a3b801e9f501000101440c01bb34014f3f0100017f2afd7f10dd806c097f1b748100017f1b748b28418b00018bbb348bbb347fe4087f1b74814de37f00017f1b748134417ff3d37f1b7481e0407ff03d7f5432711b74735725713eb87129947fbb347f190d6f98b97f44bb6ff13e6f00000100017f00017c000080
+=Scheduler_start_cohort#dcc576de c9a44954 524288 585b801b74853441840001801b7485e0408410dd8000017c4c417f1b746cc93b6c1b7470ca857000016c1b7470e04070a3b86c00016881eb6b1b747000016fa3b877fc93770001670001771b747700016f440c77bb346f1b746b00016700016ac93b6b1b7470ca856f00016b1b7470e0406fa3b86b4039581b745d00015ca3b8661cff65000165fca1011b7465000101440c65bb345c000158a3b86b706c6700016b10dd7f00017f1b7484ca858300017f1b7484e0408310dd7faf207fcb107d00497d1b74810001811b748d1b748d38b987e0408dbb348100017d585b011b7401000101a3b801449301c93b011b7401e04001000101440c01bb3401000101c93b7d1b7481e0408100017d1b7481ca858100017d1b7481e04081253e7d1b74814de38100017dc93b7f1b7484ca8583125d7f1b748434418300017f1b7484e04083a04e7f1b7484e04083f4227f1b7484f661834d0b80a3b883304680bb3483f49c7f81eb011b7401000101a3b801e9f501000101440c01bb34014f3f0100017f2afd7f10dd806c097f1b74840001831b748f28418f00018fbb348fbb3483e4087f1b74844de38300017f1b7484344183f3d37f1b7484e04083f03d7f5432711b74735725713eb87129947fbb347f190d6f98b97f44bb6ef13e6e00000100017f00017c000080
 =Scheduler_take_ended#52da8294 88665a41 2097152 cad980000170e96880585b70143280000180000080
 =Scheduler_take_ended#c0a409a3 88665a41 2097152 cad980000170e96880585b70143280000180000080
 =Scheduler_take_ended#fc57ead3 88665a41 262144 cad980000170e96880585b70143280000180000080
@@ -86,8 +86,8 @@
 =StageSet_new#c488b832 00000000 524288 000080
 @./src/kernel
 =Kernel_admit#15627df3 f6fc89d2 524288 5aaf80af2080cc1280b78280000001000001
-=Kernel_choose_gathered_stage#4b2515d0 c3ab11e4 1048576 abc3803e80010000010000010001801b748b3e808b3e8084585b7f00018b10dd8b10dd7f1b747900017ebb348b10dd8000017e00017e1b74893e8088d15a82585b7e00018810dd8810dd7e1b747d00017cbb348810dd7e00017a00007f30fd7d
-=Kernel_choose_stage#b38a2f21 f7521c70 2097152 00048000017e1b74873e808600027c585b7c00018610dd8610dd7c1b747000017cbb348610dd7e00007c00007babc37e3e80650000010000658d267e00007d00007b000001000001
+=Kernel_choose_gathered_stage#4b2515d0 0f15e701 1048576 abc3803e80010000010000010002800001011b74013e8001000201585b0100010110dd0110dd011b7401000101bb340100010100018010dd800001010001801b748b3e808b3e8084585b7f00018b10dd8b10dd7f1b747900017ebb348b10dd8000017e00017e1b74893e8088d15a82585b7e00018810dd8810dd7e1b747d00017cbb348810dd7e00017a00017f00007f30fd7d
+=Kernel_choose_stage#b38a2f21 be91b5a1 2097152 00048000017e1b74873e808600027c585b7c00018610dd8610dd7c1b747000017cbb348610dd7e00007c00007babc37e3e806500000100006500027e0001011b74013e8001000201585b0100010110dd0110dd011b7401000101bb340100010100017e10dd7e0001018d267e00017d00007d00007b000001000001
 =Kernel_cohort_queue#f86fae20 a6cece4b 8388608 93a280b78280000001
 =Kernel_core_count#bac8753a 00000000 2097152 000080
 =Kernel_current_task#484fc2a8 8459d918 2097152 1d2d80
@@ -99,6 +99,7 @@
 =Kernel_has_overdue_task#182934f9 a81dc231 8388608 1216808c2580000001
 =Kernel_is_locked#a9272233 1468a595 16777216 2b2380
 =Kernel_is_ready#43948f4f 64915165 134217728 1216809daa7a000080
+=Kernel_new#ecd43f7c 045b5a53 16 0001801b748a00028a000101bb348a000180b68480
 =Kernel_next_in_sweep#b5d18918 2ea46bac 1048576 0001801b74893e808810dd8029df805a4680bb348000018810dd8810dd801b747d00017fbb3488000080
 =Kernel_next_ripe_time#ff340533 17e420f4 524288 0001801b748b3e808b585b8400018a10dd8b10dd841b7483000182bb348b10dd80b706803e808000018000010100018000010100008000007a
 =Kernel_oldest_stamp#4e392fdd 2362d3e3 16777216 d21e80
@@ -126,9 +127,9 @@
 @./src/service_file
 =Draft_add#08e8302d 1011596d 256 000280abc374000174000001000280abc374000174000001000280abc37e00017e00000100027eabc37e00017e0001800001801b748004ba0112168004ba01000080000001000001
 =Draft_add_path#717f0a1e c866ceb3 128 abc380abc38004ba01abc380abc37d00017d0000010001801b7485abc3850001854ee30110dd85bb348500010100018010dd8010dd8004ba012a3280000001000001
-=Draft_add_stage#c9a2e089 f16cda3a 128 10dd8010dd80abc380abc38004ba01abc380cb1080cb1080cb1080baff801b7401a0d001dbd301abc380abc380abc373000173000001abc380abc301cdcb0100000100018051d080000001000001000001000001
+=Draft_add_stage#c9a2e089 92511700 128 10dd8010dd80abc380abc38004ba01abc380cb1080cb1080cb1080baff801b7401a0d001dbd301abc380abc380abc373000173000001abc380abc301cdcb0100000100018019cf80000001000001000001000001
 =Line_take_amount#e61960b8 ed341dcb 512 abc380abc38000008000000104ba01
-=Line_take_flag#b50dfa4f a34c95a5 128 0001801b7480000278000178bb340100018010dd80000078000080
+=Line_take_flag#b50dfa4f a34c95a5 256 0001801b7480000276000176bb340100018010dd80000076000080
 =Line_take_positive#3ef40a66 625dd778 256 abc3803e808000018000010110dd8000008004ba01000001
 =parse#41caa10b 82b9e785 4 ba8a801b748cabc38cbb348000018c3e808cabc38cabc38c00018cbb348c000101000101f9e50110dd8010dd8010dd802a3201b279802a32012a3201
 =read_amount#dbdd97a4 2ee696f0 512 10dd801b748057ce8000010100028046ba8034508057ce80000101000280c6417fbb347d000101edef80000001abc380abc3809f7f8095b88000010110dd8000008004ba01000001
@@ -151,7 +152,7 @@
 =run#720acff1 10a6fa54 16 585b80abc3a38251a38251a30001a300000100000110dd801b747e2a32012a3280
 @./src/study
 =Agenda_add#69363867 5d590d18 512 016980585b7b585b7fabc379988c780001740001790001803e8080abc37b93a27bcdcb7b000001000175000080000001
-=Agenda_take_job#0ed82ac3 2836c375 512 0001801b74813450817d978000028110dd7c10dd7c00007b00017a10dd8100017e0001801b7483000281000281cdcb017d9781000281000281bb348100018010dd8170f6801b748093a27ff0807d00017d10dd7f54c87ff0807f00010110dd7f10dd7f1b7479f0807200017800017900017f00007f000001bb347f000079
+=Agenda_take_job#0ed82ac3 2836c375 512 0001801b74813450817d978000028110dd7d10dd7c00007b00017a10dd8100017e0001801b7482000281000281cdcb017d9781000281000280bb348100018010dd8170f6801b748093a27ff0807d00017d10dd7f54c87ff0807f00010110dd7f10dd7f1b7479f0807300017800017900017f00007f000001bb347f00007a
 =Study_advance#6e085318 e130ae3c 256 10dd80000180abc379000179abc38093a280a80180000080b27979000001000001000075
 =Study_chunk_count#a08085ba cc51e421 256 cb1080cb1080cb1080baff801b7401a0d001dbd301000080
 =Study_perform#1e9f2308 b132792a 512 000380585b7b585b7f000080000001
@@ -175,8 +176,8 @@
 =cold_path#9b73da66 00000000 2048 000080
 =no_inline#bdc64ade 00000000 2097152 000080
 @std/parallel
-=Progress__assign#040bfe0b e51b707c 512 abc3800002807d978070db78253e80f391800002800002801b7474abc3781b5f78000278585b75000078cb108010dd75abc380000080000001ed0375b78275000001
-=Worker__run_jobs#b20fe4e9 845ca2f8 32 585b80abc3878078870001800001871b7489abc387c64187000180cacf8700007f585b8700007c000001
+=Progress__assign#040bfe0b e51b707c 512 abc3800002807d978070db78253e80f391800002800002801b7474abc3791b5f78000279585b76000079cb108010dd76abc380000080000001ed0376b78276000001
+=Worker__run_jobs#b20fe4e9 845ca2f8 64 585b80abc3878078860001800001871b7488abc387c64186000180cacf8700007f585b8600007c000001
 @std/prelude
 =Bytes_find#318fd9d7 304e1fde 2048 1b74801b747f10dd7c00016fee007c7fbb7d00017f1b748710dd8738b97de04087cad97f00017ea8bc7b71fc74ae927b00017fbb34801b748810dd8838b97be040885f7b8031057bf5787f00017bbc7f7e702701000101000101000080
 =Bytes_find_in#3f42f744 dd8dc734 128 1b74801b748010dd8000017aee00807fbb010001801b7488b75d88000188000101cfde8838b901e04088cad980000180a8bc0171fc01ae9201000180bb34011b7401b75d01000101000101cfde0138b901e040015f7b01310501f57801000101bc7f01702701000101000101000080
@@ -195,23 +196,23 @@
 =Heap_replace_first#466866ac 24baf5a5 524288 000180f4b384f4b383e4d783bc937c3e808300018300017d00017f000080
 =List_filled_with_copies#6ffcc40d 320fb825 16 0001801b748abb348a000080
 =Map_all#3083431a 3cf6e3e1 512 0001801b74821b7482bb348100007f00007b
-=Map_find#7f8be516 8c3a0502 128 1b748000017c1b7480000280000101bb348000017c00007c78a57f10dd7f585b7f43af0100017fabc301585b0143af0178a501abc30100010100010100000124e77fd26001c93b01000101a3b87f00017500017f00047f00000100007f825175000101000175000075000001
-=Map_find#87160e34 eb2b450b 512 1b74800001801b748110dd81000180bb347e00017500008078a50110dd01585b0143af01000101abc301585b0143af0178a501abc30100010100010100000124e701cad901c93b01000101a3b801000101000101000401000001000001825101000101000101000001000001
+=Map_find#7f8be516 8c3a0502 128 1b748000017c1b7480000280000101bb348000017c00007c78a57f10dd7f585b7f43af0100017fabc301585b0143af0178a501abc30100010100010100000124e77fd26001c93b01000101a3b87f00017400017f00047f00000100007f825174000101000174000074000001
+=Map_find#87160e34 eb2b450b 512 1b74800001801b748110dd81000180bb347f00017500008078a50110dd01585b0143af01000101abc301585b0143af0178a501abc30100010100010100000124e701cad901c93b01000101a3b801000101000101000401000001000001825101000101000101000001000001
 =Map_find#af745c27 8c3a0502 1024 1b74800001801b748100027c000177bb347c00018000008078a50110dd01585b0143af01000101abc301585b0143af0178a501abc30100010100010100000124e701d26001c93b01000101a3b801000101000101000401000001000001825101000101000101000001000001
-=Map_find#b965e8a3 8c3a0502 1024 1b74800001791b747d00027d000176bb347c00017700007978a58010dd80585b8043af01000180abc301585b0143af0178a501abc30100010100010100000124e780d2607fc93b7f000101a3b87b00016f00017b00048000007f00007b82516f00010100016f00006f000001
+=Map_find#b965e8a3 8c3a0502 1024 1b74800001791b747d00027d000176bb347c00017700007978a58010dd80585b8043af01000180abc301585b0143af0178a501abc30100010100010100000124e780d2607fc93b7f000101a3b87b00016c00017b00048000007f00007b82516c00010100016c00006c000001
 =Map_find#cd17a09e eb2b450b 8388608 1b748000017b1b747e10dd7e00017bbb347c00016900007b78a57f10dd7f585b7f43af0100017fabc301585b0143af0178a501abc30100010100010100000124e77fcad97fc93b7f000101a3b86b00010100016b00047f00007f00006b825101000101000101000001000001
 =Map_find_room_by_probing#00056a88 83fbf4f0 512 0f7880585b8078a580585b8043af014a6d8078a57e46ba7e00007eabc37eabc301585b0143af01585b0100047e00000100007e2a3201000001
 =Map_keys#9b924882 320fb825 256 0001801b7480bb3401000080
 =Map_probe#98022bdd 0bb2b497 256 43af801b7480aad68078a5800001011030801b7480000080000001cad9013f52013f7e01000001
-=Map_set#6c84a518 ab9f33e2 128 cb10802a32011b748000017c1b7480000280000101bb348000017c10dd7c0001011b747c00017c78a57f10dd7f585b7f43af0124e77fd26001c93b01000101a3b87f00017400017f10dd7f00010110dd7f1b747f000201c4537f64520100027f00017fa38f780001010001780005800001018cf57f00bd78000180000080000001000001
+=Map_set#6c84a518 ab9f33e2 128 cb10802a32011b748000017c1b7480000280000101bb348000017c10dd7c0001011b747c00017c78a57f10dd7f585b7f43af0124e77fd26001c93b01000101a3b87f00017100017f10dd7f00010110dd7f1b747f000201c4537f64520100027f00017fa38f780001010001780005800001018cf57f00bd78000180000080000001000001
 =Map_set#b5456763 ab9f33e2 512 cb10802a32011b74800001801b748100027e000101bb347e00018010dd800001011b748000018078a50110dd01585b0143af0124e701d26001c93b01000101a3b80100010100010110dd0100010110dd011b7401000201c45301645201000201000101a38f010001010001010005800001018cf50100bd01000180000080000001000001
-=Map_set#f554d538 ab9f33e2 128 cb10802a32011b748000017c1b7480000280000101bb348000017c10dd7c0001011b747c00017c78a57f10dd7f585b7f43af0124e77fd26001c93b01000101a3b87f00017500017f10dd7f00010110dd7f1b747f000201c4537f64520100027f00017fa38f790001010001790005800001018cf57f00bd79000180000080000001000001
+=Map_set#f554d538 ab9f33e2 128 cb10802a32011b748000017c1b7480000280000101bb348000017c10dd7c0001011b747c00017c78a57f10dd7f585b7f43af0124e77fd26001c93b01000101a3b87f00017400017f10dd7f00010110dd7f1b747f000201c4537f64520100027f00017fa38f780001010001780005800001018cf57f00bd78000180000080000001000001
 =Map_set#fb5d570a cbac47ef 8192 cb10802a32011b748000017d1b748110dd81000177bb348100017d10dd7d0001771b747d00017c78a57f10dd7f585b7f43af0124e77fcad901c93b01000101a3b87f00010100017f10dd7f00010110dd7f1b747f000201c4537f64520100027f00017fa38f780001010001780005800001778cf57f00bd78000180000080000001000001
 =Map_swap_remove#c1aff847 9085ede6 512 1b74800001801b7480000280000180bb347600010110dd8054c880f0808000010110dd800000800000010000012a3201
 =Slice_all#3fda7500 3cf6e3e1 128 0001801b74851b7485bb3485000001000080
 =Slice_all#ce7b913b 6e84096d 2048 0001801b7486cb10857d9785000101000285bb3485000001000080
 =Slice_best_simd#3d8e5f21 89691481 8 43af8054c8841b748d6d978dcdcb017d978d00028dbb340100018dbb348dbb3483f080801b748a00028acdcb017d978a00028a00010100018abb348a1b74886d9788cdcb017d9788000288bb3401000188bb34881b74866d9786cdcb017d9786000286bb3401000186bb34861b7486000286cdcb017d9786000286000101bb3486000080
-=Slice_best_simd#68bc7915 89691481 16 43af8054c8861b74906d9790cdcb017d9790000290bb3401000190bb3490bb3486f080801b748a00028acdcb017d978a00028a00010100018abb348a1b74886d9788cdcb017d9788000288bb3401000188bb34881b74866d9786cdcb017d9786000286bb3401000186bb34861b7486000286cdcb017d9786000286000101bb3486000080
+=Slice_best_simd#68bc7915 89691481 16 43af8054c8861b74906d9790cdcb017d9790000290bb3401000190bb348fbb3486f080801b748a00028acdcb017d978a00028a00010100018abb348a1b74886d9788cdcb017d9788000288bb3401000188bb34881b74866d9786cdcb017d9786000286bb3401000186bb34861b7486000286cdcb017d9786000286000101bb3486000080
 =Slice_best_simd#8ed294fd 89691481 8 43af8054c8831b748c6d978bcdcb017d978b00028bbb340100018bbb348bbb3481f080801b748a00028acdcb017d978a00028a00010100018abb348a1b74886d9788cdcb017d9788000288bb3401000188bb34881b74866d9786cdcb017d9786000286bb3401000186bb34861b7486000286cdcb017d9786000286000101bb3486000080
 =Str_is_blank#7a7649dc 9b39c4fc 256 0001801b7480abc3803e8080cb1080cb100110dd8010dd80bb3401000080000076
 =Str_next_char#c6de41f8 e8b362df 1024 10dd800000011b74803f528075c2011b7401cb10012e1601253e010002010000012a3201
@@ -247,7 +248,7 @@
 =first_index_in_long#f26f7ff3 7cfafb2c 4 f080801b7489bb34881b7493746192000288000101bb3488bb34801b748a74618a00028000010100018010dd80000080bb34011b7401af200138b901e040015f7b01d5e601f57801000001319901
 =four_digits_to_ascii#121f4ab4 35a24ced 2097152 71f8801b7485719c84000080
 =needs_larger_table#a3ba8fd3 87bdb215 512 197980000201c45380645201000080
-=next_lead#27c4a160 08711906 256 e17b8000010110308010dd800002803bab0120c180000180e76b0199c701fc4701bb3401345001bb34013c8001000101000101cb1d010001801b7482a3b882e8657f00027f99c701fc477fbb347f345076bb34763c800100017600017f7a027f1b74804e7480000280137501000080
+=next_lead#27c4a160 08711906 256 e17b8000010110308010dd800002803bab0120c180000180e76b0199c701fc4701bb3401345001bb34013c8001000101000101cb1d010001801b7481a3b881e8657f00027f99c701fc477fbb347f345075bb34753c800100017500017f7a027f1b74804e7480000280137501000080
 =plan_table#f67f095b 57e6c10a 512 98d48000000100000178a58000018058f580253e80000080000001
 =quick_hash_native#52bdaf92 941ad7cc 1024 b3148065e501320d80ee00761b7476a47c0165e501bb34016d3f7665e576000176cb1080d2e87d65e57d00017d1b747fd5ee7f65e57f00017f55c50165e50100010100017f000180df6680cb1001c99c017c998065e5011cd380000080
 =quick_hash_native#cf498304 e6c000c4 4194304 9a598055c50165e501000101331480779b80779b01aeb080cb1080c99c807c990165e5011cd301000080
