@@ -52,9 +52,14 @@ path put parse commit format
 ```
 
 `machine` and `cohort` come first, and a stage comes before the paths that use it. A stage's own
-`wait`, `gather` and `exclusive` are optional, as is a path's `weight`. `gather=TIME` replaces the
-time of `--gather` for that stage, and the other schedulers ignore it. Numbers are whole. Sizes are in
-bytes, `K` or `M`, and times in `ns`, `us`, `ms` or `s`.
+`wait`, `gather`, `exclusive` and `urgent` are optional, as is a path's `weight`. `gather=TIME`
+replaces the time of `--gather` for that stage, and the other schedulers ignore it. Numbers are whole.
+Sizes are in bytes, `K` or `M`, and times in `ns`, `us`, `ms` or `s`.
+
+The word `urgent`, once and anywhere after a stage's name, puts that stage ahead of ordinary work
+under the cohort and gathering schedulers, however short its queue. It never interrupts a cohort, and
+overdue tasks still go first. So it does little under overload, when some task is nearly always
+overdue.
 
 ## How it schedules
 A task is one request's visit to one stage. A full cohort is one core's share of all the waiting
@@ -62,22 +67,28 @@ tasks, up to `max`, so cohorts grow with the load. A free core takes up to that 
 of these that there is:
 1. the stage of the oldest overdue task. If it's exclusive and in use, the core waits until it's
    released, or until an older task becomes overdue.
-2. the stage that it ran last, or the file's first stage if it has yet to run any.
-3. the next stage with a full cohort, sweeping forward through the stages and then back.
-4. the next stage with any task.
+2. of the urgent stages, the one with the oldest task.
+3. the stage that it ran last, or the file's first stage if it has yet to run any.
+4. the next stage with a full cohort, sweeping forward through the stages and then back.
+5. the next stage with any task.
+
+Steps 2 to 5 pass over an exclusive stage that's in use. The core's sweep goes on from whichever
+stage it takes.
 
 Round robin takes the oldest task that can run, and sends its request to the back of the line after
-one stage. It respects exclusive stages, and ignores waiting limits.
+one stage. It respects exclusive stages, and ignores waiting limits and `urgent`.
 
 Gathering keeps the waiting limits, but may leave cores idle. A core is *warm* for a stage if its
 cache holds all of that stage's code, or is full of it, so every core is warm for a stage with no
 code. A stage is *ripe* while `max` or more tasks wait there, or its oldest has waited at least its
-gather time. While a core is free, cohorts start one at a time, at the first of these that there is:
+gather time. An urgent stage is ripe as soon as it has a task. While a core is free, cohorts start one
+at a time, at the first of these that there is:
 1. the stage of the oldest overdue task. If it's exclusive and in use, all free cores wait.
-2. of the stages that some free core is warm for, the one with the oldest task.
-3. of the ripe stages, the one with the oldest task.
+2. of the urgent stages, the one with the oldest task.
+3. of the stages that some free core is warm for, the one with the oldest task.
+4. of the ripe stages, the one with the oldest task.
 
-Steps 2 and 3 pass over an exclusive stage that's in use. A cohort takes all of its stage's tasks, up
+Steps 2 to 4 pass over an exclusive stage that's in use. A cohort takes all of its stage's tasks, up
 to `max`, and goes to the free core that holds the most lines of that stage. Ties go to the one that
 has been free longest, with never-used cores first, and then to the lowest number.
 
@@ -124,6 +135,8 @@ arrivals. Only the plain simulation gathers.
   a task's wait from then, or from when its request left the stage before.
 - Those two start no cohort ahead of an overdue task, unless it holds an older one that's overdue
   too.
+- Nor do they start one ahead of an urgent task, unless it holds an overdue task or an older urgent
+  one, or that task's exclusive stage is in use.
 - At no nanosecond is a core left without a cohort while the rules on exclusive stages and overdue
   tasks would let a task start. Gathering may also leave a core idle, but only if each such task's
   stage is neither ripe nor overdue, and that core isn't warm for it. A core only counts as busy, and
@@ -164,11 +177,11 @@ The proofs stop here:
 - That the figures don't depend on how the runs are shared among threads, or when they pause.
 - That the trace tells what the plain simulation did, and that every run ends. Traces of random
   services are audited against the rules, a nanosecond at a time, by code that doesn't use the
-  kernel. Long ones from the built program are audited for the stages' order, exclusive stages and
-  overdue tasks.
-- The sweep's order, which stage gathering takes if steps 2 and 3 allow several, how large a cohort
-  should be, round robin's order, which free core is used, the tasks' times and the cache. The audit
-  checks these too, and models each cache line by line.
+  kernel. Long ones from the built program are audited for the stages' order, exclusive stages, and
+  overdue and urgent tasks.
+- The sweep's order, which stage gathering takes if steps 3 and 4 allow several, how large a cohort
+  should be, that it then runs unbroken, round robin's order, which free core is used, the tasks'
+  times and the cache. The audit checks these too, and models each cache line by line.
 - That all the schedulers get the same requests, and the file format, the traffic and the report's
   numbers.
 
