@@ -133,37 +133,38 @@ arrivals. Only the plain simulation gathers.
 - An exclusive stage never runs on two cores at once.
 - A request is queued in the nanosecond when it arrives. The cohort and gathering schedulers count
   a task's wait from then, or from when its request left the stage before.
-- Those two start no cohort ahead of an overdue task, unless it holds an older one that's overdue
-  too.
-- Nor do they start one ahead of an urgent task, unless it holds an overdue task or an older urgent
-  one, or that task's exclusive stage is in use.
-- At no nanosecond is a core left without a cohort while the rules on exclusive stages and overdue
-  tasks would let a task start. Gathering may also leave a core idle, but only if each such task's
-  stage is neither ripe nor overdue, and that core isn't warm for it. A core only counts as busy, and
-  its exclusive stage as in use, while it has a task.
+- Under those two, a cohort only starts ahead of an overdue task if it holds an older overdue one.
+- Under those two, a cohort only starts ahead of an urgent task if it holds an overdue task or an
+  older urgent one. The exception is an urgent task whose exclusive stage is in use.
+- A free core never waits, even for a nanosecond, while the rules on exclusive stages and overdue
+  tasks would let a task start. Gathering has one exception: a core may pass up a stage that's
+  neither ripe nor overdue, if it isn't warm for it.
+- A core is free, and gives up its exclusive stage, as soon as its cohort's last task finishes.
 - Under gathering, a stage that's neither ripe nor overdue only starts on a warm core.
-- A gathering run only gives up on its waiting tasks if every core is idle, and no task could
+- A run is only refused for gathering too long if every core is idle, and no waiting task could
   start before the clock's end.
 - A run keeps the scheduler and the service that it was started with.
-- The queues are first in, first out. Putting a task in one, choosing a cohort, taking its tasks out
-  and packing a backlog never allocate. Nor does ranking the free cores for gathering, or choosing
-  one.
+- The queues are first in, first out.
+- Queueing a task, choosing a cohort and taking its tasks out of their queue never allocate memory.
+  Nor does shrinking a long backlog, or ranking and choosing the free cores for gathering.
 
-Of the plain simulation's kernel, it's also proved that a cohort's size and its count of overdue
-tasks are those of the tasks that moved.
+In the plain simulation, it's also proved that the kernel counts each cohort's tasks correctly, and
+how many of them were overdue when it started.
 
 The claims are in kernel.stet, simulation.stet and caches.stet in src/, and for the fast simulation,
 in scheduler.stet, machine.stet and run.stet in src/fast/. The files with `terms` in their names
 define the words that those use.
 
 The proofs stop here:
-- They start from a service and its arrivals, and end before the figures and the trace's lines.
-- They say nothing of a run that panics, is refused or never ends.
+- They don't cover reading the service's file, making up the arrivals, or working out and printing
+  the table and the trace. So it's only tested that the paths, limits and marks are the file's.
+- Apart from the rule on gathering too long, they say nothing of a run that's refused, panics or
+  never ends.
 - They say who may start, and not how long a task then takes.
 - They judge a core's warmth by what its simulated cache holds. What that should be is only tested.
 - The bookkeeping around the scheduler does allocate: the tally of delays, and in the plain
-  simulation, the caches, the list of finish times, and room for a core when it's added or first
-  loads a stage.
+  simulation, the caches, the lists of finish times and of free cores, and room for a core when it's
+  added or first loads a stage.
 - The fast simulation knows a request by its arrival time and its path. If several share both, its
   claims count how many are at each stage, and don't tell them apart.
 
