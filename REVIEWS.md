@@ -47,3 +47,50 @@ README.md or NOTES.md gives each of these, but they could mislead or cost a user
   and the table piped back in.
 - Size: 2^30 requests at one stage (75 s), 2^30 cores, 1,000 stages, 5,000 paths, and 254 urgent
   stages. With the default number of requests, none took over 15 s.
+
+## 2027-01-09, at 4dec619
+A second review, of what the first left out. No new bug was found in the program, but one sentence in
+NOTES.md is false. The bug above is still there.
+
+### Wrong in NOTES.md: with cores to spare, cohort "does about as well as round robin"
+```sh
+printf 'machine cores=64 cache=32K line=64 miss=0ns
+cohort max=1 wait=300us
+stage read code=0 work=10us
+stage commit code=0 work=1ms exclusive
+path get weight=999 read
+path put commit\n' | tmp/main - --rate 500000
+```
+
+- **What NOTES.md promises:** two rows that are about the same, since the cores are 91.6% idle.
+- **What it did:** round robin has a mean of 11.0us and a p99 of 10.0us. Cohort has 82.5us and 1.6ms.
+  Three other seeds were no better. With `wait=1s`, the rows are the same.
+- **Right answer:** the program's. SPEC.md lets no `get` start while an overdue `put` waits for
+  `commit`, so it's the sentence that's wrong.
+
+### For the owner to decide
+README.md or NOTES.md gives each of these, but they could mislead or cost a user.
+1. **A path whose name is forgotten silently loses its first stage.** In the first review's service,
+   `path parse reply` exits 0 with a delay of 1.0us, not 11.0us. The path is named `parse`, and
+   nothing warns that no path visits that stage.
+2. **Under overload, `served/s` overstates what round robin can sustain.** On the store it can't keep
+   up with `--rate 160000`, where it serves 155,356. Yet it shows 198,796 at `--rate 1e6`, and
+   310,710 at `--rate 1e9`. Someone who floods it to find its capacity gets up to twice the answer.
+3. **`--gather` can take minutes on a wide service.** Take `cores=8 cache=2M line=64 miss=15ns`,
+   `max=64 wait=300us`, 250 stages of `code=8K work=2us`, and 25 paths that each have 10 stages of
+   their own. The default table takes 0.4 s, with `--gather 5us` 21 s, and with `0ns`, `5us` and
+   `20us` 123 s. README.md names the trend, but its worst figure is 14 s. (This machine took 22 s
+   for a case like that one.)
+
+### What was tried
+- The arrivals, which the first review's model took from the trace. The gaps and the paths' shares
+  pass statistical tests on five seeds, with weights up to 2^63 - 1. The mean delay at one queue is
+  within 0.3% of queueing theory's, at loads from 20% to 95%.
+- The fast simulation against the plain one on long runs: 2,904 random services and 28,774 rows, all
+  the same. They had up to 600,000 requests, 11 rates and 9 threads, `max` up to 2^30, counts at a
+  chunk's edge, and rates on both sides of the limits of 78 hours and 3,840 arrivals a nanosecond.
+- A build from before `urgent` (f6fd9f3). On the examples it prints the same, and is no faster. The
+  23 given cases, the ticket's figures and README.md's table also match.
+- Odd and repeated options, 100 rates at once, odd values of `STET_CORES`, a slow named pipe, closed
+  input and output, an output that doesn't block, and a file name that isn't UTF-8. A repeated
+  `--seed`, `-n` or `--trace` uses only the last. A lone CR doesn't end a line, or a comment.
