@@ -986,27 +986,27 @@ test "an urgent stage's gather time has no effect" with scenarios {
   )
 }
 
+const store = """
+  # A key-value store behind HTTP. Its 116K of code is well over a core's instruction cache.
+  machine cores=4 cache=32K line=64 miss=15ns
+  cohort max=64 wait=300us
+
+  stage read      code=12K work=1500ns
+  stage parse     code=24K work=3us
+  stage authorize code=16K work=1500ns
+  stage lookup    code=20K work=2500ns
+  stage commit    code=12K work=4us exclusive wait=150us
+  stage format    code=24K work=2500ns
+  stage log       code=8K  work=500ns exclusive
+
+  path get     weight=7 read parse lookup format log
+  path private weight=2 read parse authorize lookup format log
+  path put     weight=1 read parse authorize lookup commit format log
+  """
+
 test "the store's table with an urgent commit" with scenarios {
-  service = """
-    # A key-value store behind HTTP. Its 116K of code is well over a core's instruction cache.
-    machine cores=4 cache=32K line=64 miss=15ns
-    cohort max=64 wait=300us
-
-    stage read      code=12K work=1500ns
-    stage parse     code=24K work=3us
-    stage authorize code=16K work=1500ns
-    stage lookup    code=20K work=2500ns
-    stage commit    code=12K work=4us exclusive wait=150us urgent
-    stage format    code=24K work=2500ns
-    stage log       code=8K  work=500ns exclusive
-
-    path get     weight=7 read parse lookup format log
-    path private weight=2 read parse authorize lookup format log
-    path put     weight=1 read parse authorize lookup commit format log
-    """
-
   check_output(
-    service,
+    store.replace("wait=150us", "wait=150us urgent"),
     "--rate 250000 --requests 2000 --gather 5us",
     """
       With no cache misses, the limit would be 368,664 requests a second.
@@ -1024,4 +1024,86 @@ test "marking a stage urgent twice is a mistake on that line" with scenarios {
     expect run_command("-", input: urgent_reply.replace("urgent", "urgent urgent"))
       == refusal(1, "line 4: unexpected word urgent")
   })
+}
+
+// A request that visits both stages takes 11us.
+const parse_and_reply = """
+  machine cores=1 cache=32K line=64 miss=0ns
+  cohort max=1 wait=1s
+  stage parse code=0 work=10us
+  stage reply code=0 work=1us
+  path get parse reply
+  """
+
+test "a path whose name is forgotten is a mistake on its line" with scenarios {
+  with_tool(() => {
+    expect run_command("- --rate 1 --requests 1", input: parse_and_reply.replace("get ", ""))
+      == refusal(
+        1,
+        "line 5: the path needs a name of its own, as parse is a stage that it never visits",
+      )
+    expect run_command("- --rate 150000 --trace cohort", input: store.replace("get ", ""))
+      == refusal(
+        1,
+        "line 13: the path needs a name of its own, as read is a stage that it never visits",
+      )
+  })
+}
+
+test "a path may have the name of a stage that it visits, or of one below it" with scenarios {
+  service = """
+    machine cores=1 cache=128 line=64 miss=10ns
+    cohort max=2 wait=1s
+    stage parse code=128 work=1us
+    stage lookup code=128 work=2us
+    stage spare code=128 work=5us
+    path lookup parse lookup
+    path log parse
+    stage log code=64 work=1us
+    path parse log parse
+    """
+
+  check_output(
+    service,
+    "--rate 1000000 --requests 7 --trace cohort",
+    """
+      1213 arrive request=0 path=log
+      1213 cohort core=0 stage=parse size=1 overdue=0
+      1213 start core=0 stage=parse request=0 misses=2
+      2067 arrive request=1 path=log
+      2233 finish core=0 stage=parse request=0
+      2233 cohort core=0 stage=parse size=1 overdue=0
+      2233 start core=0 stage=parse request=1 misses=0
+      3233 finish core=0 stage=parse request=1
+      3261 arrive request=2 path=lookup
+      3261 cohort core=0 stage=parse size=1 overdue=0
+      3261 start core=0 stage=parse request=2 misses=0
+      3335 arrive request=3 path=log
+      4261 finish core=0 stage=parse request=2
+      4261 cohort core=0 stage=parse size=1 overdue=0
+      4261 start core=0 stage=parse request=3 misses=0
+      5261 finish core=0 stage=parse request=3
+      5261 cohort core=0 stage=lookup size=1 overdue=0
+      5261 start core=0 stage=lookup request=2 misses=2
+      5354 arrive request=4 path=log
+      7281 finish core=0 stage=lookup request=2
+      7281 cohort core=0 stage=parse size=1 overdue=0
+      7281 start core=0 stage=parse request=4 misses=2
+      8050 arrive request=5 path=parse
+      8301 finish core=0 stage=parse request=4
+      8301 cohort core=0 stage=log size=1 overdue=0
+      8301 start core=0 stage=log request=5 misses=1
+      9311 finish core=0 stage=log request=5
+      9311 cohort core=0 stage=parse size=1 overdue=0
+      9311 start core=0 stage=parse request=5 misses=1
+      10321 finish core=0 stage=parse request=5
+      10750 arrive request=6 path=parse
+      10750 cohort core=0 stage=log size=1 overdue=0
+      10750 start core=0 stage=log request=6 misses=1
+      11760 finish core=0 stage=log request=6
+      11760 cohort core=0 stage=parse size=1 overdue=0
+      11760 start core=0 stage=parse request=6 misses=1
+      12770 finish core=0 stage=parse request=6
+      """,
+  )
 }
