@@ -1,3 +1,5 @@
+import random
+
 const header = "machine cores=2 cache=32K line=64 miss=15ns\ncohort max=8 wait=1ms\n"
 
 fn mistake_in(text: Str) -> Text {
@@ -110,6 +112,28 @@ test "a stage that's only named urgent isn't marked" {
 test "a path may share a stage's name" {
   parsed = parse(header + "stage a code=0 work=1us\nstage b code=0 work=1us\npath a b")
   expect parsed.paths == [RequestPath { name: "a", weight: 1, route: [1] }]
+}
+
+// There are few names, so a path often has that of a stage above it or below it.
+test "a path visits the stages after its name, and any stage above it that has its name" (
+  seed: Int,
+) {
+  var rng = random.new(seed), names: List<Text> = ["a", "b", "c", "d"]
+  rng.shuffle(edit names)
+  stage_lines = names.map(name => "stage {name} code=0 work=1us\n")
+  above = rng.between(1, names.size)
+  route: List<StageId> = List.filled_by(rng.between(1, 4), _ => rng.below(above))
+  for id, name in names {
+    var words = [name] + route.map(stage => names[stage])
+    words.insert(rng.between(0, words.size), "weight=2")
+    path_line = "path {words.join(" ")}\n"
+    text = header + stage_lines[..above].join("") + path_line + stage_lines[above..].join("")
+    if id >= above or route.has(id) {
+      expect parse(text).paths == [RequestPath { name, weight: 2, route }]
+    } else {
+      expect parse(text) fails Invalid { line_number, .. } and line_number == above + 3
+    }
+  }
 }
 
 test "damaged text is read or refused, without a panic" (position: u16, inserted: Text) {
