@@ -25,6 +25,7 @@
     stage ahead of all others, passing over a stage that's exclusive and in use.
 11. A cohort that has started is never interrupted, even for urgent work.
 12. A service with no urgent stage is scheduled as if there were no such mark, and just as fast.
+13. No path is accepted that's named for a stage above it which it never visits.
 
 ## Other rules
 - A task's age and its waiting limit count from when it joined its stage's queue, and not from when
@@ -58,8 +59,8 @@
   than the cache loads its excess for every task. Scheduling itself takes no simulated time.
 - No request is dropped. `served/s` counts from time 0 until the last request ends, so under
   overload it includes draining the backlog, and the delays grow with `--requests`.
-- A path may share a stage's name. The first word on its line that isn't a setting is its name.
-- That goes for a stage too, so `stage urgent urgent` is named `urgent` and also marked.
+- The first word on a path's line that isn't a setting is its name. It may be that of a stage below.
+- A stage's name is its first such word too, so `stage urgent urgent` is named `urgent` and also marked.
 - A rate under 100 is printed with three decimals, so one under 0.0005 a second is `0.000`.
 - A percentile is a delay that some request had: the least one that covers that share of them.
 - `cores`, `max` and `--requests` go up to 2^30, since tasks and queues are numbered in 32 bits. The

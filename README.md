@@ -56,6 +56,11 @@ path put parse commit format
 replaces the time of `--gather` for that stage, and the other schedulers ignore it. Numbers are whole.
 Sizes are in bytes, `K` or `M`, and times in `ns`, `us`, `ms` or `s`.
 
+A path's name comes before its stages. If it's the name of a stage above, the path must visit that
+stage, as `path commit parse commit` does. So `path parse format`, whose name was forgotten, is a
+mistake. But a forgotten name goes unnoticed if the path comes back to its first stage:
+`path parse commit parse` is named `parse`, and starts at `commit`. A stage needn't be on any path.
+
 The word `urgent`, once and anywhere after a stage's name, puts that stage ahead of ordinary work
 under the cohort and gathering schedulers, however short its queue. It never interrupts a cohort, and
 overdue tasks still go first. So it does little under overload, when some task is nearly always

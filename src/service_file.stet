@@ -147,6 +147,13 @@ fn Draft.add_path(edit self, edit line: Line) {
     @stage_ids.get(stage) else fail Mistake { message: "no stage above is named {stage}" }
   })
 
+  // If the name was forgotten, the first stage has been taken for it.
+  if @stage_ids.get(name) is some(namesake) and not route.has(namesake) {
+    fail Mistake {
+      message: "the path needs a name of its own, as {name} is a stage that it never visits",
+    }
+  }
+
   if route.is_empty() { fail Mistake { message: "the path {name} has no stages" } }
   @paths[name] = RequestPath { name, weight, route }
 }

@@ -109,9 +109,11 @@ test "a stage that's only named urgent isn't marked" {
   expect marks_of("stage urgent code=0 work=1us urgent") == ("urgent", true, false)
 }
 
-test "a path may share a stage's name" {
-  parsed = parse(header + "stage a code=0 work=1us\nstage b code=0 work=1us\npath a b")
-  expect parsed.paths == [RequestPath { name: "a", weight: 1, route: [1] }]
+test "a path may share a stage's name only if it visits that stage" {
+  start = header + "stage a code=0 work=1us\nstage b code=0 work=1us\n"
+  expect parse(start + "path a b a").paths == [RequestPath { name: "a", weight: 1, route: [1, 0] }]
+  expect mistake_in(start + each("path a b", "path a"))
+    == "line 5: the path needs a name of its own, as a is a stage that it never visits"
 }
 
 // There are few names, so a path often has that of a stage above it or below it.
