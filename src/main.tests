@@ -1107,3 +1107,67 @@ test "a path may have the name of a stage that it visits, or of one below it" wi
       """,
   )
 }
+
+test "a no-break space after a path's name doesn't hide its first stage" with scenarios {
+  service = parse_and_reply.replace("get ", "get\u{a0}")
+
+  check_output(
+    service,
+    "--rate 1 --requests 1",
+    """
+      With no cache misses, the limit would be 90,909 requests a second.
+
+      scheduler    offered/s  served/s    mean     p50     p99     max  cohort  overdue  reload    idle
+      round robin      1.000     0.824  11.0us  11.0us  11.0us  11.0us     1.0     0.0%    0.0%  100.0%
+      cohort           1.000     0.824  11.0us  11.0us  11.0us  11.0us     1.0     0.0%    0.0%  100.0%
+      """,
+  )
+}
+
+test "other white space may be anywhere, and names may be in any script" with scenarios {
+  service = """
+    \u{a0}machine\u{2003}cores=2\u{a0}cache=128 line=64 miss=10ns\u{a0}
+    cohort\u{202f}max=2 wait=1s
+    \u{3000}
+    stage 解析\u{3000}code=128 work=1us
+    stage voilà\u{a0}exclusive code=128\u{2009}work=2us\u{a0}# Not\u{2028}a line.
+    path\u{a0}café\u{2003}解析\u{b}voilà
+    path b\u{85}voilà\u{2028}weight=2\u{a0}\u{a0}解析\u{d}
+
+    """
+
+  check_output(
+    service,
+    "--rate 1000000 --requests 4 --trace cohort",
+    """
+      1213 arrive request=0 path=b
+      1213 cohort core=0 stage=voilà size=1 overdue=0
+      1213 start core=0 stage=voilà request=0 misses=2
+      2067 arrive request=1 path=b
+      3233 finish core=0 stage=voilà request=0
+      3233 cohort core=0 stage=voilà size=1 overdue=0
+      3233 start core=0 stage=voilà request=1 misses=0
+      3233 cohort core=1 stage=解析 size=1 overdue=0
+      3233 start core=1 stage=解析 request=0 misses=2
+      3261 arrive request=2 path=café
+      3335 arrive request=3 path=b
+      4253 finish core=1 stage=解析 request=0
+      4253 cohort core=1 stage=解析 size=1 overdue=0
+      4253 start core=1 stage=解析 request=2 misses=0
+      5233 finish core=0 stage=voilà request=1
+      5233 cohort core=0 stage=voilà size=1 overdue=0
+      5233 start core=0 stage=voilà request=3 misses=0
+      5253 finish core=1 stage=解析 request=2
+      5253 cohort core=1 stage=解析 size=1 overdue=0
+      5253 start core=1 stage=解析 request=1 misses=0
+      6253 finish core=1 stage=解析 request=1
+      7233 finish core=0 stage=voilà request=3
+      7233 cohort core=0 stage=voilà size=1 overdue=0
+      7233 start core=0 stage=voilà request=2 misses=0
+      7233 cohort core=1 stage=解析 size=1 overdue=0
+      7233 start core=1 stage=解析 request=3 misses=0
+      8233 finish core=1 stage=解析 request=3
+      9233 finish core=0 stage=voilà request=2
+      """,
+  )
+}

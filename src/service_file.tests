@@ -138,6 +138,19 @@ test "a path visits the stages after its name, and any stage above it that has i
   }
 }
 
+// All of Unicode's White_Space, apart from the line feed.
+const spaces = "\t\u{b}\u{c}\r \u{85}\u{a0}\u{1680}\u{2028}\u{2029}\u{202f}\u{205f}\u{3000}"
+  + "\u{2000}\u{2001}\u{2002}\u{2003}\u{2004}\u{2005}\u{2006}\u{2007}\u{2008}\u{2009}\u{200a}"
+
+test "any white space separates words as a plain space does, and ends no line or comment" {
+  text = header + " \n stage a  code=1K work=1us urgent \n # path q a\npath p a weight=2 a # a\n"
+  for space in spaces.chars {
+    spaced = text.replace(" ", "{space}")
+    expect parse(spaced) == parse(text)
+    expect mistake_in(spaced + "path{space}a") == mistake_in(text + "path a")
+  }
+}
+
 test "damaged text is read or refused, without a panic" (position: u16, inserted: Text) {
   text = header + "stage a code=1K work=1us wait=9us exclusive\npath p weight=2 a a\n"
   at = Int(position) % text.size
