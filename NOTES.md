@@ -26,6 +26,7 @@
 11. A cohort that has started is never interrupted, even for urgent work.
 12. A service with no urgent stage is scheduled as if there were no such mark, and just as fast.
 13. No path is accepted that's named for a stage above it which it never visits.
+14. A path visits every stage written after its name, whatever white space lies between the words.
 
 ## Other rules
 - A task's age and its waiting limit count from when it joined its stage's queue, and not from when
@@ -61,6 +62,8 @@
   overload it includes draining the backlog, and the delays grow with `--requests`.
 - The first word on a path's line that isn't a setting is its name. It may be that of a stage below.
 - A stage's name is its first such word too, so `stage urgent urgent` is named `urgent` and also marked.
+- A zero-width space isn't white space in Unicode, so it's part of a word. But a line with nothing
+  else is blank.
 - A rate under 100 is printed with three decimals, so one under 0.0005 a second is `0.000`.
 - A percentile is a delay that some request had: the least one that covers that share of them.
 - `cores`, `max` and `--requests` go up to 2^30, since tasks and queues are numbered in 32 bits. The

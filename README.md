@@ -54,7 +54,8 @@ path put parse commit format
 `machine` and `cohort` come first, and a stage comes before the paths that use it. A stage's own
 `wait`, `gather`, `exclusive` and `urgent` are optional, as is a path's `weight`. `gather=TIME`
 replaces the time of `--gather` for that stage, and the other schedulers ignore it. Numbers are whole.
-Sizes are in bytes, `K` or `M`, and times in `ns`, `us`, `ms` or `s`.
+Sizes are in bytes, `K` or `M`, and times in `ns`, `us`, `ms` or `s`. Any of Unicode's white space
+separates words, and only a line feed ends a line or a comment. Names may be in any script.
 
 A path's name comes before its stages. If it's the name of a stage above, the path must visit that
 stage, as `path commit parse commit` does. So `path parse format`, whose name was forgotten, is a

@@ -1,4 +1,5 @@
 // Reads the text that describes a service. README.md gives the format.
+import unicode
 import ./service { CacheModel, Count, Nanos, Positive, RequestPath, Service, Stage, StageId }
 
 // There's no line number if the mistake is that a line is missing.
@@ -66,7 +67,7 @@ fn missing_line(keyword: Str) -> Invalid {
 }
 
 fn split_line(content: Str) -> Line {
-  words = content.words().list()
+  words = unicode.words(content)
   var line = Line { keyword: words[0], words: [], settings: Map() }
   for word in words[1..] {
     (key, some(value)) = word.cut('=') else {
