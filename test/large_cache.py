@@ -2,6 +2,7 @@
 """Checks that gathering takes about as long with a large cache as with a small one. It compares the
 processor times of runs that take turns, so a slow or busy machine makes little difference."""
 import os
+import random
 import resource
 import subprocess
 
@@ -55,3 +56,10 @@ gather 20us    320,000   327,090   68.2us  56.9us  282.2us  431.7us     1.1     
 """, table
 
 check_cost(8, "2M", 250, f"--requests 5000 {GATHER}")
+
+# The same goes for other machines and services, with caches that hold half of the stages or all.
+# With no gather time, tasks go to cold cores, so the caches soon fill.
+draw = random.Random(1)
+for cores in (1, 2, 4, 16, 32, 64, 256):
+    stages = draw.choice((100, 250, 500))
+    check_cost(cores, f"{stages * draw.choice((4, 8))}K", stages, "--requests 5000 --gather 0ns")
