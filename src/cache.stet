@@ -24,10 +24,19 @@ pub spec fn Cache.is_warm(self, stage: Int, code_lines: Int) -> Bool {
   }
 }
 
+spec fn Cache.holds(self, stage: Int, lines: Int) -> Bool {
+  any resident in @residents { resident.stage == stage and resident.lines == lines }
+}
+
 // Runs a stage's code once, and returns how many of its lines had to be loaded. A stage that's
 // larger than the cache fills it, and loads the rest of its code on every run.
 pub fn Cache.run(edit self, stage: StageId, code_lines: Lines) -> Lines {
   claim @capacity == old @capacity
+
+  // A cache that has as much of the code as it can keep only changes its order.
+  claim if code_lines == 0 or (old self).holds(stage, min(code_lines, @capacity)) {
+    every resident: Resident { @residents.has(resident) == (old @residents).has(resident) }
+  }
 
   if code_lines == 0 { return 0 }
 

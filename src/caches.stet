@@ -1,9 +1,11 @@
 // Every core's cache, and an index of the cores that are on offer to the gathering scheduler.
 //
-// A core's cache can't change while it's on offer, so it's ranked once under each stage that it
-// holds. Choosing a core then takes no search, however many are free.
+// The first cores are few enough to search, so they're in a table that only changes when a cache
+// loads code. Each later core is ranked under every stage that it holds, each time that it's
+// offered. That costs more, but then they take no search, however many are free.
 import ./cache { Cache }
-import ./ranking { Rank, Ranking }
+import ./holder_table { HolderTable, TableCore, table_cores }
+import ./ranking { Rank, Ranking, better }
 import ./service { CoreId, Lines, Positive, StageId }
 
 // A core that has never been used has been free since before the clock began.
@@ -15,14 +17,25 @@ pub type Caches {
   capacity: Positive,
   is_indexed: Bool,  // If not, no core can be offered, and the index takes no room.
   cores: List<Core> = [],
-  holders: List<Ranking>,  // By stage, the cores on offer that hold any of its code.
-  on_offer: Ranking,       // All of them, ranked as if they held nothing.
+  table: HolderTable,      // What the first cores hold.
+  holders: List<Ranking>,  // By stage, the later cores on offer that hold any of its code.
+  on_offer: Ranking,       // All the cores on offer, ranked as if they held nothing.
 }
   claim every core in @cores { core.cache.capacity == @capacity }
-  // The rankings have just the cores on offer, with what their caches hold now.
+  claim @table.stage_count() == @holders.size
+  claim @is_indexed or every core in @cores { not core.is_on_offer }
+  // The table and the rankings know just which cores are on offer, and what their caches hold now.
   claim every core: CoreId { (@on_offer.rank_of(core) is not none) == @is_on_offer(core) }
+  claim every core: TableCore { @table.is_on_offer(core) == @is_on_offer(core) }
+  claim every core: TableCore {
+    if @is_indexed and core < @cores.size {
+      @table.matches(core, @cores[core].cache)
+    } else {
+      every stage: StageId { @table.lines_of(core, stage) == 0 }
+    }
+  }
   claim every id, core in @cores {
-    if core.is_on_offer {
+    if id >= table_cores and core.is_on_offer {
       every resident in core.cache.residents { is_ranked(@holders, id, resident) }
     }
   }
@@ -32,12 +45,12 @@ spec fn is_ranked(holders: [Ranking], core: CoreId, resident: cache.Resident) ->
   resident.stage < holders.size and holders[resident.stage].rank_of(core)?.lines == resident.lines
 }
 
-// Whether each rank is that of a core that's on offer, and holds that many of the stage's lines.
+// Whether each rank is that of a later core on offer, which holds that many of the stage's lines.
 spec fn has_true_ranks(holders: [Ranking], cores: [Core]) -> Bool {
   every stage, ranks in holders {
     every core: CoreId {
       if ranks.rank_of(core) is some(rank) {
-        core < cores.size
+        table_cores <= core < cores.size
           and cores[core].is_on_offer
           and any resident in cores[core].cache.residents {
             resident.stage == stage and resident.lines == rank.lines
@@ -66,7 +79,13 @@ pub spec fn Caches.keeps_offers_except(self, before: Caches, changed: CoreId?) -
 pub fn Caches.new(capacity: Positive, stage_count: Size, is_indexed: Bool) -> Caches {
   claim result.core_count() == 0
 
-  Caches { capacity, is_indexed, holders: List.filled(stage_count, Ranking()), on_offer: Ranking() }
+  Caches {
+    capacity,
+    is_indexed,
+    table: HolderTable(stage_count),
+    holders: List.filled(stage_count, Ranking()),
+    on_offer: Ranking(),
+  }
 }
 
 pub fn Caches.core_count(self) -> Size { @cores.size }
@@ -89,6 +108,10 @@ pub fn Caches.run(edit self, core: CoreId, stage: StageId, code_lines: Lines) ->
   require not @is_on_offer(core)
   claim @keeps_offers_except(old self, none)
 
+  if @is_indexed and core < table_cores {
+    return @table.run(core, edit @cores[core].cache, stage, code_lines)
+  }
+
   missed = @cores[core].cache.run(stage, code_lines)
 
   // The index grows along with the cache, when a core first loads a stage.
@@ -103,6 +126,11 @@ pub fn Caches.offer(edit self, core: CoreId, free_since: Int) {
 
   @cores[core].is_on_offer = true
   @on_offer.set(core, Rank { lines: 0, free_since, core })
+  if core < table_cores {
+    @table.offer(core, free_since)
+    return
+  }
+
   for at, resident in @cores[core].cache.residents {
     invariant has_true_ranks(@holders, @cores) and keeps_ranks_except(@holders, old @holders, core)
     invariant every done in @cores[core].cache.residents[..at] { is_ranked(@holders, core, done) }
@@ -116,13 +144,18 @@ pub fn Caches.withdraw(edit self, core: CoreId) {
   claim not @is_on_offer(core) and @keeps_offers_except(old self, core)
 
   @on_offer.set(core, none)
-  for at, resident in @cores[core].cache.residents {
-    invariant has_true_ranks(@holders, @cores) and keeps_ranks_except(@holders, old @holders, core)
-    invariant every done in @cores[core].cache.residents[..at] {
-      done.stage < @holders.size and @holders[done.stage].rank_of(core) is none
-    }
+  if core < table_cores {
+    @table.withdraw(core)
+  } else {
+    for at, resident in @cores[core].cache.residents {
+      invariant has_true_ranks(@holders, @cores)
+        and keeps_ranks_except(@holders, old @holders, core)
+      invariant every done in @cores[core].cache.residents[..at] {
+        done.stage < @holders.size and @holders[done.stage].rank_of(core) is none
+      }
 
-    @holders[resident.stage].set(core, none)
+      @holders[resident.stage].set(core, none)
+    }
   }
 
   @cores[core].is_on_offer = false
@@ -155,7 +188,8 @@ pub fn Caches.offers_warm_core(self, stage: StageId, code_lines: Lines) -> Bool 
   claim if result { @is_warm(@best_core(stage), stage, code_lines) }
 
   if code_lines == 0 { return @has_offer() }
-  @holders[stage].best() is some(best) and best.lines >= min(code_lines, @capacity)
+  enough = min(code_lines, @capacity)
+  @table.offers(stage, enough) or (@holders[stage].best() is some(best) and best.lines >= enough)
 }
 
 // Returns the core on offer that holds the most lines of a stage. Ties go to the one that has been
@@ -163,7 +197,7 @@ pub fn Caches.offers_warm_core(self, stage: StageId, code_lines: Lines) -> Bool 
 pub fn Caches.best_core(self, stage: StageId) -> CoreId {
   claim @is_on_offer(result)
 
-  best = @holders[stage].best()
+  best = better(@table.best(stage), @holders[stage].best())
     else @on_offer.best()
     else panic("a core is only chosen when one is on offer")
   best.core

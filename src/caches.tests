@@ -28,9 +28,20 @@ test "ties go to the core that has been free longest, and then to the lowest num
   expect not caches.has_offer() and not caches.offers_warm_core(0, 7)
 }
 
+test "cores in the table and beyond it are compared alike" {
+  cold = List.filled(table_cores - 2, (List<StageId>(), 0))
+  var caches = caches_after(cold + [([0, 1], 1), ([0], 4), ([0], 4), ([0], 3), ([0, 1], 0)])
+  for (offset, is_warm) in [(1, true), (-1, true), (0, true), (2, false), (-2, false)] {
+    expect caches.best_core(0) == table_cores + offset and caches.offers_warm_core(0, 7) == is_warm
+    caches.withdraw(table_cores + offset)
+  }
+
+  expect caches.best_core(0) == 0
+}
+
 test "the index agrees with a search of single lines, however many cores are on offer" (seed: Int) {
   var rng = random.new(seed)
-  (capacity, core_count) = (rng.between(1, 10), 1 << rng.below(7))
+  (capacity, core_count) = (rng.between(1, 10), 1 << rng.below(9))
   code_lines = List.filled_by(4, _ => rng.below(12))
   var caches = Caches(capacity, 4, is_indexed: true), free_since = Map<Int, Int>()
   var line_owners = List.filled(core_count, List<Int>())

@@ -26,12 +26,58 @@ fn Kernel.choose_gathered_stage(self, caches: Caches, now: Nanos) -> StageId {
     return overdue
   }
 
-  @oldest_urgent_stage()
-    else @oldest_ready_stage(
-      stage => caches.offers_warm_core(stage, @service.stages[stage].code_lines)
-    )
-    else @oldest_ready_stage(stage => @time_to_ripen(stage, now) <= 0)
-    else fail Refusal { retry_time: earlier(next_overdue_time, @next_ripe_time(now)) }
+  if @oldest_urgent_stage() is some(urgent) { return urgent }
+  (gathered, next_ripe_time) = @find_warm_or_ripe(caches, now)
+  gathered else fail Refusal { retry_time: earlier(next_overdue_time, next_ripe_time) }
+}
+
+// Returns the stage that steps 3 and 4 give, or else the first time at which a stage that's ready
+// will be ripe, if the clock goes that far. One pass does it all, as there can be many stages.
+fn Kernel.find_warm_or_ripe(self, caches: Caches, now: Nanos) -> (StageId?, Nanos?) {
+  proved require @policy is :gather(_)
+  proved require every stage in 0..@holders.size {
+    not (@is_ready(stage) and @service.stages[stage].is_urgent)
+  }
+
+  claim @may_gather(result.0, caches, now)
+  claim if result.0 is none {
+    (result.1 is not some(time) or time > now) and every stage in 0..@holders.size {
+      if @is_ready(stage) {
+        @has_no_warm_core(stage, caches) and every later: Nanos {
+          if @is_ripe(stage, later) { result.1 is some(time) and time <= later }
+        }
+      }
+    }
+  }
+
+  // `least_left` is the shortest time until a stage that has no warm core is ripe.
+  var warm: StageId? = none, warm_ticket = 0, ripe: StageId? = none, ripe_ticket = 0
+  var least_left: Int? = none
+  for stage in 0..@service.stages.size {
+    invariant @may_gather(warm, caches, now) and @may_gather(ripe, caches, now)
+    invariant least_left is not some(least) or least > 0
+    invariant every prior in 0..stage {
+      if @is_ready(prior) and warm is none and ripe is none {
+        @has_no_warm_core(prior, caches) and least_left is some(least) and every later: Nanos {
+          if @is_ripe(prior, later) { now + least <= later }
+        }
+      }
+    }
+
+    if not @is_ready(stage) { continue }
+    ticket = @oldest_stamp(stage).ticket
+    if warm is not none and ticket > warm_ticket { continue }
+    left = @time_to_ripen(stage, now)
+    if caches.offers_warm_core(stage, @service.stages[stage].code_lines) {
+      (warm, warm_ticket) = (stage, ticket)
+    } else if left > 0 {
+      least_left = min(left, least_left else left)
+    } else if ripe is none or ticket < ripe_ticket {
+      (ripe, ripe_ticket) = (stage, ticket)
+    }
+  }
+
+  (warm else ripe, if least_left is some(left) { Nanos.of(i128(now) + left) } else { none })
 }
 
 // Returns how much longer an ordinary stage's tasks may be left to gather. At 0 or less, it's ripe.
@@ -39,11 +85,4 @@ fn Kernel.time_to_ripen(self, stage: StageId, now: Nanos) -> Int {
   :gather(usual) = @policy else panic("only gathering asks what's ripe")
   if @queues.length(stage) >= @service.max_cohort { return 0 }
   (@service.stages[stage].gather_time else usual.nanos) - (now - @oldest_stamp(stage).time)
-}
-
-// Returns the first time at which a stage that's ready will be ripe, if the clock goes that far.
-fn Kernel.next_ripe_time(self, now: Nanos) -> Nanos? {
-  next =
-    try @lowest_stage(stage => if @is_ready(stage) { @time_to_ripen(stage, now) } else { none })
-  Nanos.of(i128(now) + @time_to_ripen(next, now))
 }

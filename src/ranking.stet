@@ -11,7 +11,7 @@ fn is_better(a: Rank, b: Rank) -> Bool {
   (b.lines, a.free_since, a.core) < (a.lines, b.free_since, b.core)
 }
 
-inline fn better(a: Rank?, b: Rank?) -> Rank? {
+pub inline fn better(a: Rank?, b: Rank?) -> Rank? {
   if (a, b) is (some(x), some(y)) {
     if is_better(y, x) { y } else { x }
   } else {
@@ -62,7 +62,7 @@ pub fn Ranking.set(edit self, core: CoreId, rank: Rank?) {
     @rank_of(other) == if other == core { rank } else { (old self).rank_of(other) }
   }
 
-  var at = @places.get(core) else panic("only a core that has joined is ranked")
+  var at = @place_of(core)
   @nodes[at].own = rank
   loop {
     invariant every i, node in @nodes { i == at or node.best == best_from(@nodes, i) }
@@ -73,6 +73,12 @@ pub fn Ranking.set(edit self, core: CoreId, rank: Rank?) {
     if at == 0 { return }
     at = (at - 1) / 2
   }
+}
+
+// If every core has joined in turn, that takes no lookup.
+inline fn Ranking.place_of(self, core: CoreId) -> Size {
+  if @nodes.get(core)?.core == core { return core }
+  @places.get(core) else panic("only a core that has joined is ranked")
 }
 
 pub fn Ranking.best(self) -> Rank? {

@@ -1,9 +1,11 @@
 import random
 import ./audit { check_rules }
+import ./holder_table { table_cores }
 import ./samples {
   each_policy, four_stages, gather, random_arrivals, random_service, service_with_bottleneck,
   with_urgent_stages,
 }
+import ./service { RequestPath, Stage }
 
 fn outcome_of(
   service: Service,
@@ -158,4 +160,26 @@ test "so do those that gather on more cores than they have tasks" (seed: Int) {
   var rng = random.new(seed)
   service = Service { ..random_service(edit rng), cores: 1 << 30 }
   audit_run(service, gather(rng.below(50)), random_arrivals(edit rng, service).first_items(20))
+}
+
+// A burst at a stage with no code first puts nearly all of the table's cores to use.
+test "so do those that gather on cores both in the holders' table and beyond it" (seed: Int) {
+  var rng = random.new(seed)
+  var service = Service { ..random_service(edit rng), cores: table_cores + 4, max_cohort: 1 }
+  later = random_arrivals(edit rng, service).first_items(20)
+  burst = List.filled(table_cores - 2, Arrival { time: 0, path: service.paths.size })
+  service.stages.push(Stage {
+    name: "burst",
+    code_lines: 0,
+    work: 1,
+    wait_limit: 0,
+    is_exclusive: false,
+  })
+
+  service.paths.push(RequestPath { name: "burst", weight: 1, route: [service.stages.size - 1] })
+  audit_run(
+    service,
+    gather(rng.below(5)),
+    burst + later.map(arrival => Arrival { ..arrival, time: arrival.time + 1 }),
+  )
 }

@@ -166,6 +166,22 @@ pub spec fn Kernel.is_too_soon(self, stage: StageId, caches: Caches, core: Int, 
     and every task: TaskId { not (@waiting_at(task) == stage and @is_overdue(task, time)) }
 }
 
+// Whether a stage that was found is ready, and is ripe or else would go to a warm core.
+spec fn Kernel.may_gather(self, found: StageId?, caches: Caches, now: Nanos) -> Bool {
+  stage = found else return true
+  stage < @holders.size
+    and @is_ready(stage)
+    and (@is_ripe(stage, now)
+      or caches.is_warm(caches.best_core(stage), stage, @service.stages[stage].code_lines))
+}
+
+spec fn Kernel.has_no_warm_core(self, stage: StageId, caches: Caches) -> Bool {
+  stage < @holders.size and every core: CoreId {
+    not (caches.is_on_offer(core)
+      and caches.is_warm(core, stage, @service.stages[stage].code_lines))
+  }
+}
+
 // Whether no task that's waiting could start on a core. Except under gathering, that's the same as
 // being held up.
 pub spec fn Kernel.has_nothing_for(self, caches: Caches, core: Int, time: Int) -> Bool {
