@@ -126,10 +126,18 @@ It makes one run at a time, in about 60 bytes for each request, and 100 to 300 f
 gets a task. The other cores cost nothing. A task takes it about 70 ns with 7 stages, and 1 µs with
 300.
 
-Gathering takes about three times as long: the shop's default table with three gather times takes
-5 s. That goes up with the stages that a cache holds at once, to 14 s if all 40 fit. It also needs
-about 150 bytes for each stage that each core has run. As it prefers cores that have never been used,
-each cohort at a stage with no code takes a new one, while there are any.
+Gathering takes about one and a half times as long.
+
+| The default table, with three gather times | 32K cache | 2M, which holds every stage |
+|-|-|-|
+| examples/shop.service: 32 cores, 40 stages | 3.4 s | 3.2 s |
+| 8 cores, 250 stages | 7.4 s | 7.5 s |
+| 128 cores, 250 stages | 11 s | 19 s |
+
+A cache's size makes little difference up to 64 cores. On each core beyond those, a cohort takes
+longer for every stage in the cache, and each stage that the core has run needs about 150 bytes. The
+first 64 need about half a kilobyte for each stage between them. As gathering prefers cores that have
+never been used, each cohort at a stage with no code takes a new one, while there are any.
 
 ## What's proved
 These hold for both simulations, so for the table as well as the trace, for any service and any
@@ -157,9 +165,9 @@ arrivals. Only the plain simulation gathers.
 In the plain simulation, it's also proved that the kernel counts each cohort's tasks correctly, and
 how many of them were overdue when it started.
 
-The claims are in kernel.stet, simulation.stet and caches.stet in src/, and for the fast simulation,
-in scheduler.stet, machine.stet and run.stet in src/fast/. The files with `terms` in their names
-define the words that those use.
+The claims are in kernel.stet, simulation.stet, caches.stet and holder_table.stet in src/, and for
+the fast simulation, in scheduler.stet, machine.stet and run.stet in src/fast/. The files with
+`terms` in their names define the words that those use.
 
 The proofs stop here:
 - They don't cover reading the service's file, making up the arrivals, or working out and printing
@@ -191,6 +199,7 @@ The proofs stop here:
   times and the cache. The audit checks these too, and models each cache line by line.
 - That all the schedulers get the same requests, and the file format, the traffic and the report's
   numbers.
+- That a large cache doesn't make gathering much slower. A script times it against a small one.
 
 ## What's checked at run time
 The kernel checks that its caller doesn't queue a task twice, or at an earlier time than the last,
