@@ -58,8 +58,6 @@
 - Within one nanosecond, tasks finish, then requests arrive, and then cohorts start.
 - Caches start empty. Code is rounded up to whole lines, and stages share none. A stage that's larger
   than the cache loads its excess for every task. Scheduling itself takes no simulated time.
-- No request is dropped. `served/s` counts from time 0 until the last request ends, so under
-  overload it includes draining the backlog, and the delays grow with `--requests`.
 - The first word on a path's line that isn't a setting is its name. It may be that of a stage below.
 - A stage's name is its first such word too, so `stage urgent urgent` is named `urgent` and also marked.
 - A zero-width space isn't white space in Unicode, so it's part of a word. But a line with nothing

@@ -25,6 +25,17 @@ gather 5us     300,000   299,118   75.3us   69.8us  175.3us  407.1us     2.8    
 mean size of a cohort, and `overdue` is the share of tasks that passed their waiting limit. `reload`
 and `idle` are shares of the cores' time.
 
+`served/s` is the number of requests, divided by the time from 0 until the last one ends. None is
+dropped, so that includes draining any backlog. Under overload, it can be far above the rate that a
+scheduler sustains. On the store, round robin can't keep up with `--rate 160000`, where it serves
+155,356 a second. Yet `--rate 1e9` shows 310,710, since requests that arrive together move through
+the stages together, and find their code already loaded.
+
+To find the rate that a scheduler does sustain, raise `--rate` in steps, and take the highest at which
+`served/s` stays close to `offered/s` and the delays don't grow with `--requests`. For round robin on
+the store, that's about 150,000. With twice the requests, its mean there only goes from 178.0us to
+186.0us, but at 160,000 it goes from 17.7ms to 34.2ms.
+
 | Option | Meaning |
 |-|-|
 | `-r`, `--rate N` | Requests a second to offer. It can be repeated. The default is 20%, 40%, 60%, 80% and 100% of the limit on the first line. |

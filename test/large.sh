@@ -19,3 +19,8 @@ awk 'BEGIN {
 }' | "$PROGRAM" - --rate 1e10 --requests 100000 > out
 cat out
 [ "$(grep -c '10,000,000,000' out)" = 2 ]
+
+# README.md's example of a flood, which shows twice the rate that round robin sustains.
+"$PROGRAM" "$(dirname "$0")/../examples/store.service" --rate 160000 --rate 1e9 > out
+cat out
+[ "$(awk '$1 == "round" { print $4 }' out | paste -s -d ' ' -)" = "155,356 310,710" ]
