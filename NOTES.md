@@ -45,7 +45,8 @@
 - The waiting limit decides who goes next, and isn't a deadline. Under overload, tasks wait far
   longer.
 - The cohort scheduler keeps no core idle to let a cohort gather. With cores to spare, its cohorts
-  have one task, and it does about as well as round robin.
+  have one task. Even then its delays can be far worse than round robin's, since every free core waits
+  while the oldest overdue task's exclusive stage is in use.
 - Gathering leaves cores idle even when no more requests will come, and that time counts as `idle`.
   A gather time isn't a waiting limit: a task that outlasts one is ripe, and not overdue.
 - A run that would wait past the clock's end is refused as too long. A gather time that no task

@@ -1171,3 +1171,27 @@ test "other white space may be anywhere, and names may be in any script" with sc
       """,
   )
 }
+
+test "with cores to spare, waiting for an overdue task can still give cohort a far worse p99"
+    with scenarios {
+  service = """
+    machine cores=64 cache=32K line=64 miss=0ns
+    cohort max=1 wait=300us
+    stage read code=0 work=10us
+    stage commit code=0 work=1ms exclusive
+    path get weight=999 read
+    path put commit
+    """
+
+  check_output(
+    service,
+    "--rate 500000 --requests 100000",
+    """
+      With no cache misses, the limit would be 1,000,000 requests a second.
+
+      scheduler    offered/s  served/s    mean     p50     p99    max  cohort  overdue  reload   idle
+      round robin    500,000   498,614  11.0us  10.0us  10.0us  3.4ms     1.0     0.0%    0.0%  91.6%
+      cohort         500,000   498,614  82.5us  10.0us   1.6ms  3.4ms     1.0     6.6%    0.0%  91.6%
+      """,
+  )
+}
