@@ -1,10 +1,7 @@
 # Notes
 
 ## Open questions about the spec
-- Should an urgent task go ahead of an overdue one? The ticket for `urgent` starts the next cohort at
-  an urgent stage whenever one has a task, but SPEC.md lets nothing pass an overdue task except an
-  older overdue one (rule 3). The ticket doesn't mention waiting limits, so rule 3 is kept, and the
-  mark has no effect while any task is overdue. Under overload that's most of the time.
+None.
 
 ## Rules that must always hold
 1. Every request visits exactly its declared stages, in order. None is lost, and none runs twice.
