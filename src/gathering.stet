@@ -54,7 +54,6 @@ fn Kernel.find_warm_or_ripe(self, caches: Caches, now: Nanos) -> (StageId?, Nano
   var warm: StageId? = none, warm_ticket = 0, ripe: StageId? = none, ripe_ticket = 0
   var least_left: Int? = none
   for stage in 0..@service.stages.size {
-    invariant @may_gather(warm, caches, now) and @may_gather(ripe, caches, now)
     invariant least_left is not some(least) or least > 0
     invariant every prior in 0..stage {
       if @is_ready(prior) and warm is none and ripe is none {

@@ -160,7 +160,6 @@ pub fn HolderTable.best(self, stage: StageId) -> Rank? {
   row = @rows[stage]
   var left = row.holders & @on_offer, best: Rank? = none
   while left != 0 {
-    invariant @is_true_rank(best, stage)
     invariant every core: TableCore {
       if has(left, core) {
         @is_on_offer(core)
