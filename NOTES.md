@@ -42,8 +42,8 @@ None.
 - The waiting limit decides who goes next, and isn't a deadline. Under overload, tasks wait far
   longer.
 - The cohort scheduler keeps no core idle to let a cohort gather. With cores to spare, its cohorts
-  have one task. Even then its delays can be far worse than round robin's, since every free core waits
-  while the oldest overdue task's exclusive stage is in use.
+  have one task. Even then its delays can be far worse than round robin's, since every free core
+  waits while the oldest overdue task's exclusive stage is in use.
 - Gathering leaves cores idle even when no more requests will come, and that time counts as `idle`.
   A gather time isn't a waiting limit: a task that outlasts one is ripe, and not overdue.
 - A run that would wait past the clock's end is refused as too long. A gather time that no task
@@ -57,7 +57,7 @@ None.
 - Caches start empty. Code is rounded up to whole lines, and stages share none. A stage that's larger
   than the cache loads its excess for every task. Scheduling itself takes no simulated time.
 - The first word on a path's line that isn't a setting is its name. It may be that of a stage below.
-- A stage's name is its first such word too, so `stage urgent urgent` is named `urgent` and also marked.
+- A stage is named in the same way, so `stage urgent urgent` is named `urgent` and also marked.
 - A zero-width space isn't white space in Unicode, so it's part of a word. But a line with nothing
   else is blank.
 - A rate under 100 is printed with three decimals, so one under 0.0005 a second is `0.000`.

@@ -31,10 +31,10 @@ scheduler sustains. On the store, round robin can't keep up with `--rate 160000`
 155,356 a second. Yet `--rate 1e9` shows 310,710, since requests that arrive together move through
 the stages together, and find their code already loaded.
 
-To find the rate that a scheduler does sustain, raise `--rate` in steps, and take the highest at which
-`served/s` stays close to `offered/s` and the delays don't grow with `--requests`. For round robin on
-the store, that's about 150,000. With twice the requests, its mean there only goes from 178.0us to
-186.0us, but at 160,000 it goes from 17.7ms to 34.2ms.
+To find the rate that a scheduler does sustain, raise `--rate` in steps, and take the highest at
+which `served/s` stays close to `offered/s` and the delays hardly grow with `--requests`. For round
+robin on the store, that's about 150,000. With twice the requests, its mean there only goes from
+178.0us to 186.0us, but at 160,000 it goes from 17.7ms to 34.2ms.
 
 | Option | Meaning |
 |-|-|
@@ -210,7 +210,8 @@ The proofs stop here:
   times and the cache. The audit checks these too, and models each cache line by line.
 - That all the schedulers get the same requests, and the file format, the traffic and the report's
   numbers.
-- That a large cache doesn't make gathering much slower. A script times it against a small one.
+- That gathering takes less than 2.5 times as long with a large cache as with a small one. A script
+  times eight services, with 1 to 256 cores.
 
 ## What's checked at run time
 The kernel checks that its caller doesn't queue a task twice, or at an earlier time than the last,
