@@ -22,6 +22,16 @@ pub const slow_commit = """
   path put parse commit format
   """
 
+pub const urgent_commit = """
+  machine cores=2 cache=32K line=64 miss=15ns
+  cohort max=4 wait=40us
+  stage parse code=24K work=3us
+  stage commit code=12K work=4us exclusive urgent
+  stage format code=24K work=2us gather=1us
+  path get weight=3 parse format
+  path put parse commit format
+  """
+
 // A request that visits both stages takes 11us.
 pub const parse_and_reply = """
   machine cores=1 cache=32K line=64 miss=0ns

@@ -100,3 +100,42 @@ test "gathering leaves a slow exclusive stage its core, and that time counts as 
     "gather_slow_commit.table",
   )
 }
+
+test "gathering works on more than 64 cores" with scenarios {
+  service = """
+    machine cores=80 cache=32K line=64 miss=15ns
+    cohort max=2 wait=300us
+    stage s0 code=24K work=3us
+    stage s1 code=12K work=2us
+    stage s2 code=20K work=4us
+    stage s3 code=8K work=1us
+    stage s4 code=40K work=2us
+    stage s5 code=16K work=3us
+    path a weight=3 s0 s1 s2 s3
+    path b s0 s4 s5 s3
+    """
+
+  check_output(
+    service,
+    "--rate 5000000 --requests 600 --gather 0ns --gather 2us",
+    "gather_80_cores.table",
+  )
+}
+
+test "gathering is held up while the oldest overdue task's exclusive stage is in use"
+    with scenarios {
+  service = """
+    machine cores=2 cache=32K line=64 miss=0ns
+    cohort max=1 wait=15us
+    stage parse code=0 work=10us
+    stage sign code=64 work=10us urgent
+    stage commit code=64 work=100us exclusive urgent wait=5us
+    path put parse sign commit
+    """
+
+  check_output(
+    service,
+    "--rate 1e12 --requests 3 --gather 1ms --trace gather",
+    "gather_held_up.trace",
+  )
+}

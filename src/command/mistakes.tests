@@ -40,3 +40,20 @@ test "a path whose name is forgotten is a mistake on its line" with scenarios {
       )
   })
 }
+
+// Line 3 has only a zero-width space, so it's blank.
+test "a stage's malformed gather time is a mistake on its line" with scenarios {
+  service = """
+    machine cores=1 cache=32K line=64 miss=0ns
+    cohort max=1 wait=1s
+    \u{200b}
+    stage parse code=0 work=10us
+    stage reply code=0 work=1us gather=1.5us
+    path get parse reply
+    """
+
+  with_tool(() => {
+    expect run_command("-", input: service)
+      == refusal(1, "line 5: gather must be a time such as 800ns or 3us")
+  })
+}

@@ -42,3 +42,15 @@ test "other white space may be anywhere, and names may be in any script" with sc
 
   check_output(service, "--rate 1000000 --requests 4 --trace cohort", "unicode_names.trace")
 }
+
+test "a path that comes back to the stage it's named for starts at the next word" with scenarios {
+  service = """
+    machine cores=1 cache=128 line=64 miss=10ns
+    cohort max=2 wait=1s
+    stage parse code=128 work=1us
+    stage commit code=64 work=2us
+    path parse commit parse
+    """
+
+  check_output(service, "--rate 1e12 --requests 2 --trace cohort", "path_comes_back.trace")
+}

@@ -1,6 +1,6 @@
 // The command line: where the service comes from, and the options that are refused.
-import server/scenarios { run_command }
-import ../main { refusal, two_stages, with_tool }
+import server/scenarios { run_command, write_file }
+import ../main { refusal, store, success, two_stages, urgent_commit, with_tool }
 
 test "a service is read from a file or from standard input" with scenarios {
   with_tool(() => {
@@ -38,12 +38,23 @@ test "--trace gather needs exactly one --gather, and the other traces take none"
 }
 
 test "a gather time that's malformed or oversized is a bad option" with scenarios {
+  refused =
+    refusal(2, "--gather must be a time such as 800ns or 3us, within 292 years (see --help)")
   with_tool(() => {
     for time in [
       "", "5", "us", "-5us", "+5us", "1.5us", "5m", "5µs", "9223372036854775808ns", "9223372037s",
     ] {
-      expect run_command("service --gather={time}")
-        == refusal(2, "--gather must be a time such as 800ns or 3us, within 292 years (see --help)")
+      expect run_command("service --gather={time}") == refused
     }
+
+    expect run_command("- --gather 1.5us", input: urgent_commit) == refused
+  })
+}
+
+test "a named file gets the default rates, and the seed that was given" with scenarios {
+  with_tool(() => {
+    write_file("store.service", store)
+    expect run_command("store.service --requests 400 --gather 5us --seed 7")
+      == success("store_default_rates.table")
   })
 }

@@ -1,6 +1,6 @@
 // The table's rows and figures, and the trace's lines.
 import server/scenarios { run_command }
-import ../main { check_output, refusal, slow_commit, store, two_stages, with_tool }
+import ../main { check_output, refusal, slow_commit, store, two_stages, urgent_commit, with_tool }
 import ../report
 
 // All four requests arrive at time 0. A task takes 1us, and loading its stage takes 1.6us. Round
@@ -74,4 +74,12 @@ test "a row serves requests at the rate that its trace shows" with scenarios {
     end_time = trace_text.lines().last()?.words().first()?.to_float() else panic("there's an event")
     expect table_text.lines().last()?.words().get(2) == report.format_rate(2000.0 * 1e9 / end_time)
   })
+}
+
+test "the rows keep their order when one rate is beyond the fast simulation" with scenarios {
+  check_output(
+    urgent_commit,
+    "--rate 300000 --rate 0.0001 --rate 100000 --requests 60 --gather 20us --gather 0ns",
+    "mixed_rates.table",
+  )
 }

@@ -87,3 +87,14 @@ test "with cores to spare, waiting for an overdue task can still give cohort a f
 
   check_output(service, "--rate 500000 --requests 100000", "spare_cores.table")
 }
+
+test "the wait inside a cohort doesn't count towards a task's limit" with scenarios {
+  service = """
+    machine cores=1 cache=32K line=64 miss=0ns
+    cohort max=64 wait=50us
+    stage only code=0 work=10us
+    path get only
+    """
+
+  check_output(service, "--rate 1e12 --requests 64", "wait_inside_cohort.table")
+}
