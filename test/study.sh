@@ -41,12 +41,7 @@ cohort       1,502,738  1,430,872   22.8ms   22.8ms   49.0ms   51.2ms    57.2   
 END
 
 # The widest service that the fast simulation takes. The figures don't depend on the threads.
-awk 'BEGIN {
-  print "machine cores=256 cache=64K line=64 miss=15ns"
-  print "cohort max=300 wait=300us"
-  for (s = 0; s < 254; s++) print "stage s" s, "code=" s % 30 "K work=2us", (s % 50 ? "" : "exclusive")
-  for (p = 0; p < 254; p++) print "path p" p, "s" p, "s" (p * 7) % 254, "s" (p * 11 + 1) % 254
-}' > wide
+python3 "$(dirname "$0")/services.py" wide cores=256 stages=254 max_cohort=300 code=mixed > wide
 
 cat > expected <<'END'
 With no cache misses, the limit would be 42,333,333 requests a second.
