@@ -8,18 +8,17 @@ import ./service_file
 import ./simulation { Arrival }
 
 // Each of the four stages fills the cache, and takes 10ns to run and 40ns to load. The path with a
-// stage's number visits just that stage, and path 4 visits stages 0, 3 and 0. None of them is
-// marked urgent, though stage 1 has that name, for its short limit.
+// stage's number visits just that stage, and path 4 visits stages 0, 3 and 0.
 pub fn four_stages(cores: Int, max_cohort: Int = 8) -> Service {
   service_file.parse("""
     machine cores={cores} cache=4 line=1 miss=10ns
     cohort max={max_cohort} wait=1000ns
     stage plain code=4 work=10ns
-    stage urgent code=4 work=10ns wait=100ns
+    stage impatient code=4 work=10ns wait=100ns
     stage other code=4 work=10ns
     stage exclusive code=4 work=10ns exclusive
     path only_plain plain
-    path only_urgent urgent
+    path only_impatient impatient
     path only_other other
     path only_exclusive exclusive
     path there_and_back plain exclusive plain
@@ -81,7 +80,7 @@ pub fn service_with_bottleneck(edit rng: random.Rng, longest_wait: Int) -> Servi
 
 // Marks anything from one of a service's stages to all of them. Half the time, it also lengthens
 // the limits, since the mark only counts while no task is overdue.
-pub fn with_urgent_stages(edit rng: random.Rng, take service: Service) -> Service {
+pub fn with_urgent_marks_and_longer_limits(edit rng: random.Rng, take service: Service) -> Service {
   (share, patience) = (rng.float(), if rng.chance(0.5) { 1 } else { 1 << rng.below(12) })
   var stages = service.stages.map(stage => Stage {
     ..stage,

@@ -3,35 +3,50 @@ import ./audit { check_rules }
 import ./holder_table { table_cores }
 import ./samples {
   each_policy, four_stages, gather, random_arrivals, random_service, service_with_bottleneck,
-  with_urgent_stages,
+  with_urgent_marks_and_longer_limits,
 }
 import ./service { RequestPath, Stage }
 
-fn outcome_of(
+// Each pair is a request's time and its path.
+fn arrivals_from(pairs: [(Nanos, PathId)]) -> List<Arrival> {
+  pairs.map(((time, path)) => Arrival { time, path })
+}
+
+fn record_run(
   service: Service,
-  arrivals: [(Nanos, PathId)],
-  policy: Policy = :round_robin,
-) -> Outcome {
-  run(service, policy, arrivals.map(((time, path)) => Arrival { time, path }), (_, _) => {})
+  policy: Policy,
+  arrivals: [Arrival],
+) -> (Outcome, List<(Int, Event)>) {
+  var events = List<(Int, Event)>()
+  outcome = run(service, policy, arrivals, (time, event) => events.push((time, event)))
+  (outcome, events)
 }
 
 // Returns each request's delay, in the order of their arrivals.
-fn delays_of(
-  service: Service,
-  arrivals: [(Nanos, PathId)],
-  policy: Policy = :round_robin,
-) -> List<Nanos> {
+fn delays_in(events: [(Int, Event)], arrivals: [Arrival]) -> List<Nanos> {
   var delays = List<Nanos>.filled(arrivals.size, 0)
-  _ = run(
-    service,
-    policy,
-    arrivals.map(((time, path)) => Arrival { time, path }),
-    (time, event) => {
-      if event is :task_finished(_, _, task) { delays[task] = time - arrivals[task].0 }
-    },
-  )
+  for (time, event) in events {
+    if event is :task_finished(_, _, task) { delays[task] = time - arrivals[task].time }
+  }
 
   delays
+}
+
+fn outcome_of(
+  service: Service,
+  pairs: [(Nanos, PathId)],
+  policy: Policy = :round_robin,
+) -> Outcome {
+  record_run(service, policy, arrivals_from(pairs)).0
+}
+
+fn delays_of(
+  service: Service,
+  pairs: [(Nanos, PathId)],
+  policy: Policy = :round_robin,
+) -> List<Nanos> {
+  arrivals = arrivals_from(pairs)
+  delays_in(record_run(service, policy, arrivals).1, arrivals)
 }
 
 test "a task pays for loading its code only when the core ran something else last" {
@@ -112,16 +127,9 @@ test "a run keeps only the cores that it has used, and one more" {
 }
 
 fn audit_run(service: Service, policy: Policy, arrivals: [Arrival]) {
-  var events = List<(Int, Event)>()
-  outcome = run(service, policy, arrivals, (time, event) => events.push((time, event)))
+  (outcome, events) = record_run(service, policy, arrivals)
   check_rules(service, policy, arrivals, events)
-
-  var delays = List<Nanos>.filled(arrivals.size, 0)
-  for (time, event) in events {
-    if event is :task_finished(_, _, task) { delays[task] = time - arrivals[task].time }
-  }
-
-  expect outcome.delays == Delays.of(delays)
+  expect outcome.delays == Delays.of(delays_in(events, arrivals))
 }
 
 test "random services keep the rules, from light load to overload" (seed: Int) {
@@ -141,7 +149,7 @@ test "so do those whose cores often wait for an exclusive stage" (seed: Int) {
 test "so do those with urgent stages" (seed: Int) {
   var rng = random.new(seed)
   for unmarked in [random_service(edit rng), service_with_bottleneck(edit rng, longest_wait: 100)] {
-    service = with_urgent_stages(edit rng, unmarked)
+    service = with_urgent_marks_and_longer_limits(edit rng, unmarked)
     arrivals = random_arrivals(edit rng, service)
     for policy in each_policy(edit rng) { audit_run(service, policy, arrivals) }
   }

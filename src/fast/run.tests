@@ -3,7 +3,7 @@ import random
 import ../kernel { usual_policies }
 import ../samples {
   four_stages, gather, random_arrivals, random_service, service_with_bottleneck, wide_service,
-  with_urgent_stages,
+  with_urgent_marks_and_longer_limits,
 }
 import ../service { Count }
 import ../service_file
@@ -17,7 +17,7 @@ const examples = embed "../../examples/"
 
 // Makes a whole run of any arrivals, which a study can't be given. Returns none if the run is
 // beyond the fast simulation.
-fn outcome_of(
+fn fast_outcome(
   service: Service,
   policy: Policy,
   arrivals: [Arrival],
@@ -41,13 +41,13 @@ fn plain_outcome(service: Service, policy: Policy, arrivals: [Arrival]) -> Outco
 
 fn check_same_outcome(service: Service, arrivals: [Arrival]) {
   for policy in usual_policies {
-    expect outcome_of(service, policy, arrivals)
+    expect fast_outcome(service, policy, arrivals)
       == simulation.run(service, policy, arrivals, (_, _) => {})
   }
 }
 
 fn is_refused(service: Service, arrivals: [Arrival]) -> Bool {
-  usual_policies.all(policy => outcome_of(service, policy, arrivals) is none)
+  usual_policies.all(policy => fast_outcome(service, policy, arrivals) is none)
 }
 
 test "the examples have the plain outcomes, from light load to overload" {
@@ -85,7 +85,7 @@ test "so do wide ones, with backlogs of several blocks" (seed: Int) {
 test "so do small ones with urgent stages" (seed: Int) {
   var rng = random.new(seed)
   for unmarked in [random_service(edit rng), service_with_bottleneck(edit rng, longest_wait: 100)] {
-    service = with_urgent_stages(edit rng, unmarked)
+    service = with_urgent_marks_and_longer_limits(edit rng, unmarked)
     check_same_outcome(service, random_arrivals(edit rng, service))
   }
 }
@@ -93,7 +93,7 @@ test "so do small ones with urgent stages" (seed: Int) {
 test "so do wide ones with urgent stages" (seed: Int) {
   var rng = random.new(seed)
   unmarked = wide_service(edit rng)
-  service = with_urgent_stages(edit rng, unmarked)
+  service = with_urgent_marks_and_longer_limits(edit rng, unmarked)
   load = 0.1 * F64(1 << rng.below(8))
   check_same_outcome(
     service,
@@ -142,7 +142,7 @@ test "so does a backlog that's long and old enough to be packed" {
 }
 
 test "a run that gathers is left to the plain simulation" {
-  expect outcome_of(four_stages(2), gather(5), [Arrival { time: 0, path: 0 }]) is none
+  expect fast_outcome(four_stages(2), gather(5), [Arrival { time: 0, path: 0 }]) is none
 }
 
 test "a run with no requests is empty" { check_same_outcome(four_stages(2), []) }
