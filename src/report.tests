@@ -48,7 +48,7 @@ test "a tally's percentiles print as the delays' own do" (first: Nanos, rest: Li
   check_tally(rest + [first])
 }
 
-test "so do those at and beside the points where the digits or the unit change" (seed: Int) {
+test "a tally's percentiles print right at and beside a change of digits or unit" (seed: Int) {
   var rng = random.new(seed)
   check_tally(List.filled_by(rng.between(1, 8), _ => {
     half_tenth = 50 * Int(1000).pow(rng.below(4))

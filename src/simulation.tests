@@ -139,14 +139,14 @@ test "random services keep the rules, from light load to overload" (seed: Int) {
   for policy in each_policy(edit rng) { audit_run(service, policy, arrivals) }
 }
 
-test "so do those whose cores often wait for an exclusive stage" (seed: Int) {
+test "services keep the rules when cores often wait for an exclusive stage" (seed: Int) {
   var rng = random.new(seed)
   service = service_with_bottleneck(edit rng, longest_wait: 100)
   arrivals = random_arrivals(edit rng, service)
   for policy in [:cohort, gather(rng.below(100))] { audit_run(service, policy, arrivals) }
 }
 
-test "so do those with urgent stages" (seed: Int) {
+test "services with urgent stages keep the rules" (seed: Int) {
   var rng = random.new(seed)
   for unmarked in [random_service(edit rng), service_with_bottleneck(edit rng, longest_wait: 100)] {
     service = with_urgent_marks_and_longer_limits(edit rng, unmarked)
@@ -155,7 +155,7 @@ test "so do those with urgent stages" (seed: Int) {
   }
 }
 
-test "so do those with about as many cores as requests" (seed: Int) {
+test "services with about as many cores as requests keep the rules" (seed: Int) {
   var rng = random.new(seed)
   service = random_service(edit rng)
   arrivals = random_arrivals(edit rng, service)
@@ -164,14 +164,14 @@ test "so do those with about as many cores as requests" (seed: Int) {
   for policy in each_policy(edit rng) { audit_run(Service { ..service, cores }, policy, few) }
 }
 
-test "so do those that gather on more cores than they have tasks" (seed: Int) {
+test "gathering keeps the rules with more cores than tasks" (seed: Int) {
   var rng = random.new(seed)
   service = Service { ..random_service(edit rng), cores: 1 << 30 }
   audit_run(service, gather(rng.below(50)), random_arrivals(edit rng, service).first_items(20))
 }
 
 // A burst at a stage with no code first puts nearly all of the table's cores to use.
-test "so do those that gather on cores both in the holders' table and beyond it" (seed: Int) {
+test "gathering keeps the rules on cores both in the table and beyond it" (seed: Int) {
   var rng = random.new(seed)
   var service = Service { ..random_service(edit rng), cores: table_cores + 4, max_cohort: 1 }
   later = random_arrivals(edit rng, service).first_items(20)

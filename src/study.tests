@@ -17,6 +17,16 @@ test "a study has the plain simulation's figures, however it's cut into chunks" 
     == plain_compare(service, rates, requests, seed)
 }
 
+// Each run is made in several pieces, and all but the first few reuse an earlier one's queues.
+test "a study of a wide service with long backlogs has the plain simulation's figures" (seed: Int) {
+  var rng = random.new(seed)
+  service = wide_service(edit rng)
+  rates = List.filled_by(2, _ => Rate(0.1 * F64(1 << rng.below(10)) * service.ideal_rate()))
+  requests = rng.between(1, 900)
+  expect compare(service, rates, requests, seed, chunk_size: rng.between(200, 600))
+    == plain_compare(service, rates, requests, seed)
+}
+
 test "each rate's gather rows follow its other rows, in the order given, and don't change them" {
   (service, times) = (four_stages(each(2, 300)), [30, 0, 30].map(gather_time))
   rates: List<Rate> = [1e7, 4e7]
@@ -26,16 +36,6 @@ test "each rate's gather rows follow its other rows, in the order given, and don
     expect rows[2..].map(row => (row.policy, row.offered_rate))
       == times.map(time => (Policy.gather(time), F64(rates[at])))
   }
-}
-
-// Each run is made in several pieces, and all but the first few reuse an earlier one's queues.
-test "so does a study of a wide service, with backlogs of several blocks" (seed: Int) {
-  var rng = random.new(seed)
-  service = wide_service(edit rng)
-  rates = List.filled_by(2, _ => Rate(0.1 * F64(1 << rng.below(10)) * service.ideal_rate()))
-  requests = rng.between(1, 900)
-  expect compare(service, rates, requests, seed, chunk_size: rng.between(200, 600))
-    == plain_compare(service, rates, requests, seed)
 }
 
 // A study that left every run to the plain simulation would have the right figures too.

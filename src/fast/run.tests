@@ -58,7 +58,7 @@ test "the examples have the plain outcomes, from light load to overload" {
   }
 }
 
-test "so do small random services" (seed: Int) {
+test "small random services have the plain outcomes" (seed: Int) {
   var rng = random.new(seed)
   for _ in 0..5 {
     service = random_service(edit rng)
@@ -66,13 +66,13 @@ test "so do small random services" (seed: Int) {
   }
 }
 
-test "so do those whose cores often wait for an exclusive stage" (seed: Int) {
+test "services whose cores often wait for an exclusive stage have the plain outcomes" (seed: Int) {
   var rng = random.new(seed)
   service = service_with_bottleneck(edit rng, longest_wait: 100)
   check_same_outcome(service, random_arrivals(edit rng, service))
 }
 
-test "so do wide ones, with backlogs of several blocks" (seed: Int) {
+test "wide services with backlogs of several blocks have the plain outcomes" (seed: Int) {
   var rng = random.new(seed)
   service = wide_service(edit rng)
   load = 0.1 * F64(1 << rng.below(10))
@@ -82,7 +82,7 @@ test "so do wide ones, with backlogs of several blocks" (seed: Int) {
   )
 }
 
-test "so do small ones with urgent stages" (seed: Int) {
+test "small services with urgent stages have the plain outcomes" (seed: Int) {
   var rng = random.new(seed)
   for unmarked in [random_service(edit rng), service_with_bottleneck(edit rng, longest_wait: 100)] {
     service = with_urgent_marks_and_longer_limits(edit rng, unmarked)
@@ -90,7 +90,7 @@ test "so do small ones with urgent stages" (seed: Int) {
   }
 }
 
-test "so do wide ones with urgent stages" (seed: Int) {
+test "wide services with urgent stages have the plain outcomes" (seed: Int) {
   var rng = random.new(seed)
   unmarked = wide_service(edit rng)
   service = with_urgent_marks_and_longer_limits(edit rng, unmarked)
@@ -125,7 +125,7 @@ test "a core that waits for a locked stage takes an older task that has since be
 
 // With 32 cores and three exclusive stages, tasks that were packed still have to start oldest
 // first.
-test "so does a backlog that's long and old enough to be packed" {
+test "a backlog that's long and old enough to be packed has the plain outcome" {
   service = service_file.parse("""
     machine cores=32 cache=1 line=1 miss=0ns
     cohort max=8 wait=40ns
@@ -147,7 +147,7 @@ test "a run that gathers is left to the plain simulation" {
 
 test "a run with no requests is empty" { check_same_outcome(four_stages(2), []) }
 
-test "it takes requests up to its horizon, and as many at once as there are stamps for" {
+test "the fast simulation takes requests up to its horizon, and as many at once as it can stamp" {
   check_same_outcome(four_stages(2), List.filled(3, Arrival { time: horizon, path: 4 }))
   expect is_refused(four_stages(2), [Arrival { time: horizon + 1, path: 4 }])
 
@@ -162,7 +162,7 @@ fn one_stage(machine: Str, stage: Str, steps: Int = 1) -> Service {
   )
 }
 
-test "it takes a service that just fits its tables, and refuses one that doesn't" {
+test "the fast simulation takes a service that just fits its tables, and refuses one that doesn't" {
   arrivals = List.filled(2, Arrival { time: horizon, path: 0 })
   (machine, stage) = ("cores=1 cache=4 miss=1ns", "code=0 work=1ns")
   check_same_outcome(one_stage("cores=1 cache=65535 miss=1ns", "code=70000 work=1ns"), arrivals)
