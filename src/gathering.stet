@@ -6,7 +6,7 @@ part of kernel
 fn Kernel.choose_gathered_stage(self, caches: Caches, now: Nanos) -> StageId {
   proved require @policy is :gather(_)
   claim if succeeds {
-    result < @holders.size and @is_ready(result) and @may_go_first(result, now)
+    result < @locks.size and @is_ready(result) and @may_go_first(result, now)
   }
 
   claim if succeeds { @respects_urgent_tasks(result, now) }
@@ -35,13 +35,13 @@ fn Kernel.choose_gathered_stage(self, caches: Caches, now: Nanos) -> StageId {
 // will be ripe, if the clock goes that far. One pass does it all, as there can be many stages.
 fn Kernel.find_warm_or_ripe(self, caches: Caches, now: Nanos) -> (StageId?, Nanos?) {
   proved require @policy is :gather(_)
-  proved require every stage in 0..@holders.size {
+  proved require every stage in 0..@locks.size {
     not (@is_ready(stage) and @service.stages[stage].is_urgent)
   }
 
   claim @may_gather(result.0, caches, now)
   claim if result.0 is none {
-    (result.1 is not some(time) or time > now) and every stage in 0..@holders.size {
+    (result.1 is not some(time) or time > now) and every stage in 0..@locks.size {
       if @is_ready(stage) {
         @has_no_warm_core(stage, caches) and every later: Nanos {
           if @is_ripe(stage, later) { result.1 is some(time) and time <= later }

@@ -35,25 +35,25 @@ pub type Kernel {
   has_urgent_stage: Bool,  // If not, there's no need to search the stages for urgent work.
   queues: Queues,  // Each stage has the queue with its number, and after those, each core has one.
   requests: List<Progress>,
-  cores: List<Core>,       // Those that have been added. The service's others are spare.
-  holders: List<CoreId?>,  // For each stage that's exclusive, the core that's running it.
-  backlog: Size = 0,       // The tasks in all the stages' queues.
+  cores: List<Core>,     // Those that have been added. The service's others are spare.
+  locks: List<CoreId?>,  // For each stage that's exclusive, the core that's running it.
+  backlog: Size = 0,     // The tasks in all the stages' queues.
 }
-  claim @holders.size == @service.stages.size and 1 <= @cores.size <= @service.cores
+  claim @locks.size == @service.stages.size and 1 <= @cores.size <= @service.cores
   claim every id, core in @cores {
     if core.running is some(stage) {
-      stage < @holders.size and (not @service.stages[stage].is_exclusive or @holders[stage] == id)
+      stage < @locks.size and (not @service.stages[stage].is_exclusive or @locks[stage] == id)
     }
   }
-  claim every stage, holder in @holders {
-    if holder is some(core) {
+  claim every stage, owner in @locks {
+    if owner is some(core) {
       @service.stages[stage].is_exclusive and core < @cores.size and @cores[core].running == stage
     }
   }
   claim @queues.task_count() == @requests.size
-    and @queues.queue_count() == @holders.size + @cores.size
+    and @queues.queue_count() == @locks.size + @cores.size
   claim @has_urgent_stage == @service.stages.any(stage => stage.is_urgent)
-  claim @backlog == @queues.tasks_below(@holders.size)
+  claim @backlog == @queues.tasks_below(@locks.size)
   // A core is busy, and holds its exclusive stage, for just as long as its cohort has a task.
   claim every id, core in @cores { (core.running is none) == (@cohort_of(id).size == 0) }
   // The waiting limit depends on the policy, so nothing may change that or the service.
@@ -80,7 +80,7 @@ pub fn Kernel.new(take service: Service, take policy: Policy, request_count: Siz
     queues: Queues(request_count, service.stages.size + 1),
     requests: List.filled(request_count, Progress {}),
     cores: [Core {}],
-    holders: List.filled(service.stages.size, none),
+    locks: List.filled(service.stages.size, none),
     service,
     policy,
   }
@@ -166,9 +166,7 @@ fn Kernel.hand_over(
   now: Nanos,
 ) -> Cohort {
   require @running(core) is none
-  proved require stage < @holders.size
-    and @is_ready(stage)
-    and 1 <= full_size <= @service.max_cohort
+  proved require stage < @locks.size and @is_ready(stage) and 1 <= full_size <= @service.max_cohort
   proved require @policy is :round_robin or @may_go_first(stage, now)
   proved require @policy is :round_robin or @respects_urgent_tasks(stage, now)
   claim @has_started(old self, core, result) and result.stage == stage
@@ -215,7 +213,7 @@ fn Kernel.hand_over(
   @backlog -= size
   @cores[core].sweep.move_to(stage)
   @cores[core].running = stage
-  if @service.stages[stage].is_exclusive { @holders[stage] = core }
+  if @service.stages[stage].is_exclusive { @locks[stage] = core }
 
   prove @is_in_cohort(leader, core)
   Cohort { stage, size, overdue_tasks }
@@ -255,7 +253,7 @@ pub fn Kernel.finish_task(edit self, core: CoreId, now: Nanos) -> Finished {
   task = @queues.pop(cohort)
   if @queues.length(cohort) == 0 {
     @cores[core].running = none
-    @holders[stage] = none
+    @locks[stage] = none
   }
 
   edit progress = @requests[task]

@@ -12,7 +12,7 @@ fn Kernel.full_cohort_size(self) -> Size {
 }
 
 fn Kernel.choose_stage(self, core: CoreId, full_size: Size, now: Nanos) -> StageId {
-  claim if succeeds { result < @holders.size and @is_ready(result) }
+  claim if succeeds { result < @locks.size and @is_ready(result) }
   claim if @policy is :cohort and succeeds {
     @may_go_first(result, now) and @respects_urgent_tasks(result, now)
   }
@@ -39,7 +39,7 @@ fn Kernel.choose_stage(self, core: CoreId, full_size: Size, now: Nanos) -> Stage
   }
 }
 
-fn Kernel.is_locked(self, stage: StageId) -> Bool { @holders[stage] is not none }
+fn Kernel.is_locked(self, stage: StageId) -> Bool { @locks[stage] is not none }
 
 // Whether a cohort could start at a stage, if no task elsewhere had to go first.
 fn Kernel.is_ready(self, stage: StageId) -> Bool {
@@ -56,9 +56,9 @@ fn Kernel.has_overdue_task(self, stage: StageId, now: Nanos) -> Bool {
 // Returns the stage of the oldest overdue task, and the first time at which another stage will have
 // an overdue task, if the clock goes that far. One pass finds both, as there can be many stages.
 fn Kernel.find_overdue(self, now: Nanos) -> (StageId?, Nanos?) {
-  claim @is_oldest_overdue(result.0, @holders.size, now)
+  claim @is_oldest_overdue(result.0, @locks.size, now)
   claim result.1 is not some(time) or time > now
-  claim every stage in 0..@holders.size {
+  claim every stage in 0..@locks.size {
     every later: Nanos {
       if @has_overdue_task(stage, later) and not @has_overdue_task(stage, now) {
         result.1 is some(time) and time <= later
