@@ -3,8 +3,8 @@
 part of kernel
 
 // These are the four steps in README.md.
-fn Kernel.choose_gathered_stage(self, caches: Caches, now: Nanos) -> StageId {
-  proved require @policy is :gather(_)
+fn Kernel.choose_gathered_stage(self, caches: Caches, gather_time: Nanos, now: Nanos) -> StageId {
+  proved require @gathers_for(gather_time)
   claim if succeeds {
     result < @locks.size and @is_ready(result) and @may_go_first(result, now)
   }
@@ -20,21 +20,21 @@ fn Kernel.choose_gathered_stage(self, caches: Caches, now: Nanos) -> StageId {
     }
   }
 
-  (oldest, next_overdue_time) = @find_overdue(now)
-  if oldest is some(overdue) {
-    if @is_locked(overdue) { fail Refusal { retry_time: next_overdue_time } }
-    return overdue
-  }
-
-  if @oldest_urgent_stage() is some(urgent) { return urgent }
-  (gathered, next_ripe_time) = @find_warm_or_ripe(caches, now)
+  (pressing, next_overdue_time) = @find_pressing_stage(now)
+  if pressing is some(stage) { return stage }
+  (gathered, next_ripe_time) = @find_warm_or_ripe(caches, gather_time, now)
   gathered else fail Refusal { retry_time: earlier(next_overdue_time, next_ripe_time) }
 }
 
 // Returns the stage that steps 3 and 4 give, or else the first time at which a stage that's ready
 // will be ripe, if the clock goes that far. One pass does it all, as there can be many stages.
-fn Kernel.find_warm_or_ripe(self, caches: Caches, now: Nanos) -> (StageId?, Nanos?) {
-  proved require @policy is :gather(_)
+fn Kernel.find_warm_or_ripe(
+  self,
+  caches: Caches,
+  gather_time: Nanos,
+  now: Nanos,
+) -> (StageId?, Nanos?) {
+  proved require @gathers_for(gather_time)
   proved require every stage in 0..@locks.size {
     not (@is_ready(stage) and @service.stages[stage].is_urgent)
   }
@@ -66,7 +66,7 @@ fn Kernel.find_warm_or_ripe(self, caches: Caches, now: Nanos) -> (StageId?, Nano
     if not @is_ready(stage) { continue }
     ticket = @oldest_stamp(stage).ticket
     if warm is not none and ticket > warm_ticket { continue }
-    left = @time_to_ripen(stage, now)
+    left = @time_to_ripen(stage, gather_time, now)
     if caches.offers_warm_core(stage, @service.stages[stage].code_lines) {
       (warm, warm_ticket) = (stage, ticket)
     } else if left > 0 {
@@ -80,8 +80,7 @@ fn Kernel.find_warm_or_ripe(self, caches: Caches, now: Nanos) -> (StageId?, Nano
 }
 
 // Returns how much longer an ordinary stage's tasks may be left to gather. At 0 or less, it's ripe.
-fn Kernel.time_to_ripen(self, stage: StageId, now: Nanos) -> Int {
-  :gather(usual) = @policy else panic("only gathering asks what's ripe")
+fn Kernel.time_to_ripen(self, stage: StageId, gather_time: Nanos, now: Nanos) -> Int {
   if @queues.length(stage) >= @service.max_cohort { return 0 }
-  (@service.stages[stage].gather_time else usual.nanos) - (now - @oldest_stamp(stage).time)
+  (@service.stages[stage].gather_time else gather_time) - (now - @oldest_stamp(stage).time)
 }

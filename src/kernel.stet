@@ -115,7 +115,8 @@ pub fn Kernel.admit(edit self, task: TaskId, path: PathId, now: Nanos) {
 
 // Gives a free core its next cohort, or fails with a Refusal.
 pub fn Kernel.start_cohort(edit self, core: CoreId, now: Nanos) -> Cohort {
-  require @running(core) is none, @policy is not :gather(_)
+  require @running(core) is none
+  proved require @policy is :round_robin | :cohort
   claim never allocates
   claim if succeeds { @has_started(old self, core, result) } else { identical(self, old self) }
 
@@ -129,8 +130,14 @@ pub fn Kernel.start_cohort(edit self, core: CoreId, now: Nanos) -> Cohort {
 
 // Gathering chooses a stage first, and then one of the cores that are on offer. It doesn't withdraw
 // that core. If it fails with a Refusal, they all stay idle.
-pub fn Kernel.start_gathered_cohort(edit self, caches: Caches, now: Nanos) -> (CoreId, Cohort) {
-  require caches.has_offer(), @policy is :gather(_)
+pub fn Kernel.start_gathered_cohort(
+  edit self,
+  caches: Caches,
+  gather_time: Nanos,
+  now: Nanos,
+) -> (CoreId, Cohort) {
+  require caches.has_offer()
+  proved require @gathers_for(gather_time)
   claim never allocates
   claim if succeeds {
     @has_started(old self, result.0, result.1)
@@ -152,7 +159,7 @@ pub fn Kernel.start_gathered_cohort(edit self, caches: Caches, now: Nanos) -> (C
   }
 
   if @backlog == 0 { fail Refusal {} }
-  stage = @choose_gathered_stage(caches, now)
+  stage = @choose_gathered_stage(caches, gather_time, now)
   core = caches.best_core(stage)
   (core, @hand_over(stage, core, @full_cohort_size(), now))
 }

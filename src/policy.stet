@@ -11,7 +11,9 @@ fn Kernel.full_cohort_size(self) -> Size {
   }
 }
 
+// Chooses for round robin or the cohort scheduler, which are given the core first.
 fn Kernel.choose_stage(self, core: CoreId, full_size: Size, now: Nanos) -> StageId {
+  proved require @policy is :round_robin | :cohort
   claim if succeeds { result < @locks.size and @is_ready(result) }
   claim if @policy is :cohort and succeeds {
     @may_go_first(result, now) and @respects_urgent_tasks(result, now)
@@ -19,24 +21,25 @@ fn Kernel.choose_stage(self, core: CoreId, full_size: Size, now: Nanos) -> Stage
 
   claim if fails Refusal(refusal) { @is_held_up_until(now, refusal.retry_time) }
 
-  match @policy {
-    // Taking the oldest task each time is round robin: a request runs for one stage, and then goes
-    // to the back of the line.
-    :round_robin => @oldest_ready_stage(_ => true) else fail Refusal {}
-    :cohort => {
-      (oldest, next_overdue_time) = @find_overdue(now)
-      if oldest is some(overdue) {
-        // Nothing may start ahead of the oldest overdue task, even urgent work, and even while its
-        // stage is locked. But an older task with a longer limit may become overdue, and take its
-        // place.
-        if @is_locked(overdue) { fail Refusal { retry_time: next_overdue_time } }
-        return overdue
-      }
+  // Taking the oldest task each time is round robin: a request runs for one stage, and then goes to
+  // the back of the line.
+  if @policy is :round_robin { return @oldest_ready_stage(_ => true) else fail Refusal {} }
 
-      @oldest_urgent_stage() else @next_in_sweep(@cores[core].sweep, full_size) else fail Refusal {}
-    }
-    :gather(_) => panic("gathering chooses a stage before it has a core")
-  }
+  (pressing, _) = @find_pressing_stage(now)
+  pressing else @next_in_sweep(@cores[core].sweep, full_size) else fail Refusal {}
+}
+
+// The cohort and gathering schedulers both begin with these two steps. Returns the stage of the
+// oldest overdue task, or else of the oldest urgent one that can run, and the first time at which
+// another stage will have an overdue task. It fails with a Refusal if no stage may start.
+inline fn Kernel.find_pressing_stage(self, now: Nanos) -> (StageId?, Nanos?) {
+  (oldest, next_overdue_time) = @find_overdue(now)
+  overdue = oldest else return (@oldest_urgent_stage(), next_overdue_time)
+
+  // Nothing may start ahead of the oldest overdue task, even urgent work, and even while its stage
+  // is locked. But an older task with a longer limit may become overdue, and take its place.
+  if @is_locked(overdue) { fail Refusal { retry_time: next_overdue_time } }
+  (overdue, next_overdue_time)
 }
 
 fn Kernel.is_locked(self, stage: StageId) -> Bool { @locks[stage] is not none }

@@ -232,8 +232,9 @@ inline fn Machine.assign_cohort(edit self) -> (CoreId, Cohort) {
     not (old @kernel).is_too_soon(result.1.stage, @caches, result.0, @now)
   }
 
-  if @kernel.policy is :gather(_) {
-    (core, cohort) = @kernel.start_gathered_cohort(@caches, @now)
+  if @kernel.policy is :gather(time) {
+    gather_time = time.nanos
+    (core, cohort) = @kernel.start_gathered_cohort(@caches, gather_time, @now)
     @caches.withdraw(core)
     return (core, cohort)
   }

@@ -147,6 +147,11 @@ pub spec fn Kernel.is_held_up_until(self, now: Nanos, until: Nanos?) -> Bool {
   }
 }
 
+// Whether the scheduler is gathering, with this time for the stages that have none of their own.
+pub spec fn Kernel.gathers_for(self, nanos: Int) -> Bool {
+  @policy is :gather(time) and time.nanos == nanos
+}
+
 // Whether a stage has a full cohort waiting, or a task that has waited out its gather time. An
 // urgent stage only needs a task. Only gathering waits for that.
 pub spec fn Kernel.is_ripe(self, stage: StageId, time: Int) -> Bool {
