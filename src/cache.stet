@@ -24,17 +24,32 @@ pub spec fn Cache.is_warm(self, stage: Int, code_lines: Int) -> Bool {
   }
 }
 
-spec fn Cache.holds(self, stage: Int, lines: Int) -> Bool {
-  any resident in @residents { resident.stage == stage and resident.lines == lines }
+// How many of a stage's lines it holds.
+pub spec fn Cache.lines_of(self, stage: Int) -> Int {
+  opaque
+
+  claim result == 0
+    or any resident in @residents { resident.stage == stage and resident.lines == result }
+  claim every resident in @residents { resident.stage != stage or resident.lines == result }
+
+  @residents.first_where(resident => resident.stage == stage)?.lines else 0
 }
 
-// Runs a stage's code once, and returns how many of its lines had to be loaded. A stage that's
-// larger than the cache fills it, and loads the rest of its code on every run.
+// A stage that's larger than the cache fills it, and loads this many more lines on every run.
+pub inline fn excess(code_lines: Lines, capacity: Positive) -> Lines {
+  code_lines - min(code_lines, capacity)
+}
+
+// Runs a stage's code once, and returns how many of its lines had to be loaded.
 pub fn Cache.run(edit self, stage: StageId, code_lines: Lines) -> Lines {
   claim @capacity == old @capacity
 
   // A cache that has as much of the code as it can keep only changes its order.
-  claim if code_lines == 0 or (old self).holds(stage, min(code_lines, @capacity)) {
+  claim if code_lines == 0 or (old self).lines_of(stage) == min(code_lines, @capacity) {
+    result == excess(code_lines, @capacity)
+  }
+
+  claim if result == excess(code_lines, @capacity) {
     every resident: Resident { @residents.has(resident) == (old @residents).has(resident) }
   }
 

@@ -3,26 +3,32 @@
 part of kernel
 
 // These are the four steps in README.md.
-fn Kernel.choose_gathered_stage(self, caches: Caches, gather_time: Nanos, now: Nanos) -> StageId {
-  proved require @gathers_for(gather_time)
+fn Kernel.choose_gathered_stage(
+  self,
+  index: CoreIndex,
+  caches: Caches,
+  gather_time: Nanos,
+  now: Nanos,
+) -> StageId {
+  proved require @gathers_for(gather_time), index.describes(caches)
   claim if succeeds {
     result < @locks.size and @is_ready(result) and @may_go_first(result, now)
   }
 
   claim if succeeds { @respects_urgent_tasks(result, now) }
   claim if succeeds {
-    not @is_too_soon(result, caches, caches.best_core(result), now)
+    not @is_too_soon(result, caches, index.best_core(result), now)
   }
 
   claim if fails Refusal(refusal) {
     every core: CoreId {
-      if caches.is_on_offer(core) { @has_nothing_until(caches, core, now, refusal.retry_time) }
+      if index.is_on_offer(core) { @has_nothing_until(caches, core, now, refusal.retry_time) }
     }
   }
 
   (pressing, next_overdue_time) = @find_pressing_stage(now)
   if pressing is some(stage) { return stage }
-  (gathered, next_ripe_time) = @find_warm_or_ripe(caches, gather_time, now)
+  (gathered, next_ripe_time) = @find_warm_or_ripe(index, caches, gather_time, now)
   gathered else fail Refusal { retry_time: earlier(next_overdue_time, next_ripe_time) }
 }
 
@@ -30,20 +36,21 @@ fn Kernel.choose_gathered_stage(self, caches: Caches, gather_time: Nanos, now: N
 // will be ripe, if the clock goes that far. One pass does it all, as there can be many stages.
 fn Kernel.find_warm_or_ripe(
   self,
+  index: CoreIndex,
   caches: Caches,
   gather_time: Nanos,
   now: Nanos,
 ) -> (StageId?, Nanos?) {
-  proved require @gathers_for(gather_time)
+  proved require @gathers_for(gather_time), index.describes(caches)
   proved require every stage in 0..@locks.size {
     not (@is_ready(stage) and @service.stages[stage].is_urgent)
   }
 
-  claim @may_gather(result.0, caches, now)
+  claim @may_gather(result.0, index, caches, now)
   claim if result.0 is none {
     (result.1 is not some(time) or time > now) and every stage in 0..@locks.size {
       if @is_ready(stage) {
-        @has_no_warm_core(stage, caches) and every later: Nanos {
+        @has_no_warm_core(stage, index, caches) and every later: Nanos {
           if @is_ripe(stage, later) { result.1 is some(time) and time <= later }
         }
       }
@@ -57,9 +64,11 @@ fn Kernel.find_warm_or_ripe(
     invariant least_left is not some(least) or least > 0
     invariant every prior in 0..stage {
       if @is_ready(prior) and warm is none and ripe is none {
-        @has_no_warm_core(prior, caches) and least_left is some(least) and every later: Nanos {
-          if @is_ripe(prior, later) { now + least <= later }
-        }
+        @has_no_warm_core(prior, index, caches)
+          and least_left is some(least)
+          and every later: Nanos {
+            if @is_ripe(prior, later) { now + least <= later }
+          }
       }
     }
 
@@ -67,7 +76,7 @@ fn Kernel.find_warm_or_ripe(
     ticket = @oldest_stamp(stage).ticket
     if warm is not none and ticket > warm_ticket { continue }
     left = @time_to_ripen(stage, gather_time, now)
-    if caches.offers_warm_core(stage, @service.stages[stage].code_lines) {
+    if index.offers_warm_core(stage, @service.stages[stage].code_lines, caches) {
       (warm, warm_ticket) = (stage, ticket)
     } else if left > 0 {
       least_left = min(left, least_left else left)

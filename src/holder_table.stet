@@ -3,9 +3,9 @@
 // A set of these cores is one word, with a bit for each. So an `&` finds a stage's holders that are
 // on offer, and offering a core takes one step, however many stages its cache holds.
 import masks
-import ./cache { Cache }
+import ./caches { Caches }
 import ./ranking { Rank, better }
-import ./service { Lines, Positive, StageId }
+import ./service { CoreId, Lines, Positive, StageId }
 
 pub const table_cores = 64
 
@@ -16,10 +16,18 @@ type Row { holders: u64 = 0, lines: List<Lines> = [] }
   claim every core: TableCore { has(@holders, core) == ((@lines.get(core) else 0) > 0) }
 
 pub type HolderTable {
-  rows: List<Row>,  // By stage.
+  rows: List<Row>,                       // By stage.
+  stages: [List<StageId>; table_cores],  // By core, the rows in which it has any lines.
   on_offer: u64 = 0,
   free_since: [Int; table_cores] = [0; table_cores],
+  oldest: Rank? = none,  // The core on offer that has been free longest, which saves a search.
 }
+  claim every core: TableCore {
+    every stage: StageId {
+      lines_in(@rows, core, stage) == 0 or @stages[core].has(stage)
+    }
+  }
+  claim if @oldest is some(rank) { has(@on_offer, rank.core) } else { @on_offer == 0 }
 
 spec fn has(cores: u64, core: Int) -> Bool { 0 <= core < table_cores and (cores >> core) & 1 == 1 }
 
@@ -32,86 +40,76 @@ inline fn with_core(cores: u64, core: TableCore, is_member: Bool) -> u64 {
   if is_member { cores | bit } else { cores & ~bit }
 }
 
-pub spec fn HolderTable.stage_count(self) -> Int { @rows.size }
-pub spec fn HolderTable.is_on_offer(self, core: Int) -> Bool { has(@on_offer, core) }
-
-// Whether the table has just what a core's cache holds.
-pub spec fn HolderTable.matches(self, core: TableCore, cache: Cache) -> Bool {
-  (every resident in cache.residents { @lines_of(core, resident.stage) == resident.lines })
-    and every stage: StageId {
-      @lines_of(core, stage) == 0 or any resident in cache.residents { resident.stage == stage }
-    }
+spec fn lines_in(rows: [Row], core: Int, stage: Int) -> Int {
+  rows.get(stage)?.lines.get(core) else 0
 }
 
-// Whether the same cores are on offer as before, and every other core holds what it did.
-pub spec fn HolderTable.differs_only_in(self, before: HolderTable, changed: TableCore?) -> Bool {
-  @rows.size == before.rows.size and @on_offer == before.on_offer and every core: TableCore {
+spec fn keeps_lines_except(rows: [Row], before: [Row], changed: TableCore) -> Bool {
+  every core: TableCore {
     every stage: StageId {
-      changed == core or @lines_of(core, stage) == before.lines_of(core, stage)
+      core == changed or lines_in(rows, core, stage) == lines_in(before, core, stage)
+    }
+  }
+}
+
+pub spec fn HolderTable.lines_of(self, core: Int, stage: Int) -> Int {
+  lines_in(@rows, core, stage)
+}
+
+pub spec fn HolderTable.is_on_offer(self, core: Int) -> Bool { has(@on_offer, core) }
+
+// Whether the table has just what these caches hold, apart from any core that's `stale`.
+pub spec fn HolderTable.describes(self, caches: Caches, stale: CoreId?) -> Bool {
+  every core: TableCore {
+    every stage: StageId {
+      stale == core or @lines_of(core, stage) == caches.lines_of(core, stage)
     }
   }
 }
 
 pub fn HolderTable.new(stage_count: Size) -> HolderTable {
-  claim result.stage_count() == stage_count
   claim every core: TableCore {
     not result.is_on_offer(core) and every stage: StageId { result.lines_of(core, stage) == 0 }
   }
 
-  HolderTable { rows: List.filled(stage_count, Row {}) }
+  HolderTable { rows: List.filled(stage_count, Row {}), stages: [[]; table_cores] }
 }
 
-pub fn HolderTable.lines_of(self, core: TableCore, stage: StageId) -> Lines {
-  @rows.get(stage)?.lines.get(core) else 0
-}
+// Replaces a core's lines with those that its cache holds now.
+pub fn HolderTable.refresh(edit self, core: TableCore, caches: Caches) {
+  proved require @describes(caches, stale: core)
+  claim @describes(caches, stale: none) and @on_offer == old @on_offer
 
-// Runs a stage's code once in a core's cache, and returns how many of its lines had to be loaded.
-pub fn HolderTable.run(
-  edit self,
-  core: TableCore,
-  edit cache: Cache,
-  stage: StageId,
-  code_lines: Lines,
-) -> Lines {
-  proved require @matches(core, cache)
-  claim @matches(core, cache) and @differs_only_in(old self, core)
-  claim cache.capacity == old cache.capacity
+  edit stages = @stages[core]
+  for at, stage in stages {
+    invariant keeps_lines_except(@rows, old @rows, core)
+    invariant every other: StageId { lines_in(@rows, core, other) == 0 or stages[at..].has(other) }
 
-  // A warm cache loads nothing that it keeps, and evicts nothing.
-  if @lines_of(core, stage) == min(code_lines, cache.capacity) {
-    return cache.run(stage, code_lines)
+    set_lines(edit @rows, core, stage, 0)
   }
 
-  for at, resident in cache.residents {
-    invariant @differs_only_in(old self, core)
+  stages.clear()
+  residents = caches.residents(core)
+  for at, resident in residents {
+    invariant keeps_lines_except(@rows, old @rows, core)
+    invariant every done in residents[..at] { lines_in(@rows, core, done.stage) == done.lines }
     invariant every other: StageId {
-      @lines_of(core, other) == 0 or any left in cache.residents[at..] { left.stage == other }
+      lines_in(@rows, core, other) == 0 or (stages.has(other) and caches.lines_of(core, other) > 0)
     }
 
-    @set_lines(core, resident.stage, 0)
+    set_lines(edit @rows, core, resident.stage, resident.lines)
+    stages.push(resident.stage)
   }
-
-  missed = cache.run(stage, code_lines)
-  for at, resident in cache.residents {
-    invariant @differs_only_in(old self, core)
-    invariant every done in cache.residents[..at] { @lines_of(core, done.stage) == done.lines }
-    invariant every other: StageId {
-      @lines_of(core, other) == 0 or any held in cache.residents { held.stage == other }
-    }
-
-    @set_lines(core, resident.stage, resident.lines)
-  }
-
-  missed
 }
 
-fn HolderTable.set_lines(edit self, core: TableCore, stage: StageId, lines: Lines) {
-  claim @differs_only_in(old self, core)
+fn set_lines(edit rows: List<Row>, core: TableCore, stage: StageId, lines: Lines) {
+  claim keeps_lines_except(rows, old rows, core)
   claim every other: StageId {
-    @lines_of(core, other) == if other == stage { lines } else { (old self).lines_of(core, other) }
+    lines_in(rows, core, other)
+      == if other == stage { lines } else { lines_in(old rows, core, other) }
   }
 
-  edit row = @rows[stage]
+  edit row = rows[stage]
   if core >= row.lines.size { row.lines.grow_to(core + 1, 0) }
   row.lines[core] = lines
   row.holders = with_core(row.holders, core, lines > 0)
@@ -120,11 +118,35 @@ fn HolderTable.set_lines(edit self, core: TableCore, stage: StageId, lines: Line
 pub fn HolderTable.offer(edit self, core: TableCore, free_since: Int) {
   @on_offer = with_core(@on_offer, core, true)
   @free_since[core] = free_since
+  @oldest = better(@oldest, Rank { lines: 0, free_since, core })
 }
 
 pub fn HolderTable.withdraw(edit self, core: TableCore) {
   @on_offer = with_core(@on_offer, core, false)
+  if @oldest?.core == core { @oldest = find_oldest(@on_offer, @free_since) }
 }
+
+// Returns the one of these cores that has been free longest. Ties go to the lowest number.
+fn find_oldest(cores: u64, free_since: [Int; table_cores]) -> Rank? {
+  claim if result is some(rank) { has(cores, rank.core) } else { cores == 0 }
+
+  if cores == 0 { return none }
+  var oldest = masks.first_set_bit(cores), left = masks.clear_first_set_bit(cores)
+  var since = free_since[oldest]
+  while left != 0 {
+    invariant has(cores, oldest)
+      and every core: TableCore { not has(left, core) or has(cores, core) }
+
+    core = masks.first_set_bit(left)
+    if free_since[core] < since { (oldest, since) = (core, free_since[core]) }
+    left = masks.clear_first_set_bit(left)
+  }
+
+  Rank { lines: 0, free_since: since, core: oldest }
+}
+
+// Returns the core on offer that has been free longest, ranked as if it held nothing.
+pub fn HolderTable.longest_free(self) -> Rank? { @oldest }
 
 // Whether a core on offer holds at least this many of a stage's lines.
 pub fn HolderTable.offers(self, stage: StageId, lines: Positive) -> Bool {

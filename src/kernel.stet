@@ -3,6 +3,7 @@
 // It has no clock and runs no code. Its caller says when a request arrives, when a core is free and
 // when a task has finished. A request has one task at a time, and the two share a number.
 import ./caches { Caches }
+import ./core_index { CoreIndex }
 import ./gather_time { GatherTime }
 import ./queues { QueueId, Queues, Stamp, TaskId, is_older }
 import ./service { CoreId, Nanos, PathId, Service, StageId, earlier }
@@ -132,12 +133,13 @@ pub fn Kernel.start_cohort(edit self, core: CoreId, now: Nanos) -> Cohort {
 // that core. If it fails with a Refusal, they all stay idle.
 pub fn Kernel.start_gathered_cohort(
   edit self,
+  index: CoreIndex,
   caches: Caches,
   gather_time: Nanos,
   now: Nanos,
 ) -> (CoreId, Cohort) {
-  require caches.has_offer()
-  proved require @gathers_for(gather_time)
+  require index.has_offer()
+  proved require @gathers_for(gather_time), index.describes(caches)
   claim never allocates
   claim if succeeds {
     @has_started(old self, result.0, result.1)
@@ -147,20 +149,20 @@ pub fn Kernel.start_gathered_cohort(
 
   // A stage that's neither ripe nor overdue only starts on a warm core.
   claim if succeeds {
-    caches.is_on_offer(result.0)
+    index.is_on_offer(result.0)
       and not (old self).is_too_soon(result.1.stage, caches, result.0, now)
   }
 
   // No core is left idle while the four steps give a stage.
   claim if fails Refusal(refusal) {
     every core: CoreId {
-      if caches.is_on_offer(core) { @has_nothing_until(caches, core, now, refusal.retry_time) }
+      if index.is_on_offer(core) { @has_nothing_until(caches, core, now, refusal.retry_time) }
     }
   }
 
   if @backlog == 0 { fail Refusal {} }
-  stage = @choose_gathered_stage(caches, gather_time, now)
-  core = caches.best_core(stage)
+  stage = @choose_gathered_stage(index, caches, gather_time, now)
+  core = index.best_core(stage)
   (core, @hand_over(stage, core, @full_cohort_size(), now))
 }
 

@@ -75,9 +75,12 @@ pub fn Ranking.set(edit self, core: CoreId, rank: Rank?) {
   }
 }
 
-// If every core has joined in turn, that takes no lookup.
+// If the cores have joined in turn, that takes no lookup.
 inline fn Ranking.place_of(self, core: CoreId) -> Size {
-  if @nodes.get(core)?.core == core { return core }
+  if @nodes.first() is some(first) and @nodes.get(core - first.core)?.core == core {
+    return core - first.core
+  }
+
   @places.get(core) else panic("only a core that has joined is ranked")
 }
 

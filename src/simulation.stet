@@ -1,5 +1,6 @@
 // Runs the kernel on simulated cores, jumping from one event to the next.
-import ./caches { Caches, never_used }
+import ./caches { Caches, Load }
+import ./core_index { CoreIndex, never_used }
 import ./delays { Delays }
 import ./kernel { Cohort, Finished, Kernel, Policy }
 import ./queues { TaskId }
@@ -44,8 +45,9 @@ type Machine {
   kernel: Kernel,
   caches: Caches,
   // The last was freed most recently, and is the first to be used again. Under gathering this stays
-  // empty, and free cores are on offer in `caches`.
+  // empty, and free cores are on offer in `index`.
   free_cores: List<CoreId> = [],
+  index: CoreIndex,
   finishes: Heap<Finish> = Heap(),
   // When to offer work to the free cores again, if nothing happens first.
   retry_time: Nanos? = none,
@@ -117,13 +119,14 @@ fn Machine.new(service: Service, policy: Policy, arrivals: [Arrival]) -> Machine
   claim result.kernel.policy == policy and result.service == service and result.arrivals == arrivals
   claim result.is_consistent() and result.kernel.is_held_up_until(result.now, result.retry_time)
 
-  var caches = Caches(service.cache.lines, service.stages.size, is_indexed: policy is :gather(_))
+  var caches = Caches(service.cache.lines)
   caches.add_core()
   var machine = Machine {
     service,
     arrivals,
     kernel: Kernel(service, policy, arrivals.size),
     caches,
+    index: CoreIndex(service.stages.size),
     outcome: Outcome { delays: Delays() },
   }
 
@@ -208,7 +211,7 @@ fn Machine.start_cohorts(edit self, observe: fn(Nanos, Event)) {
   claim if succeeds { @is_consistent() and @has_offered_work() }
 
   @retry_time = none
-  while @free_cores.size > 0 or @caches.has_offer() {
+  while @free_cores.size > 0 or @index.has_offer() {
     invariant @is_consistent() and @kernel.policy == old @kernel.policy
 
     (core, cohort) = @assign_cohort() catch refusal {
@@ -234,8 +237,8 @@ inline fn Machine.assign_cohort(edit self) -> (CoreId, Cohort) {
 
   if @kernel.policy is :gather(time) {
     gather_time = time.nanos
-    (core, cohort) = @kernel.start_gathered_cohort(@caches, gather_time, @now)
-    @caches.withdraw(core)
+    (core, cohort) = @kernel.start_gathered_cohort(@index, @caches, gather_time, @now)
+    @index.withdraw(core, @caches)
     return (core, cohort)
   }
 
@@ -247,7 +250,7 @@ inline fn Machine.assign_cohort(edit self) -> (CoreId, Cohort) {
 
 inline fn Machine.release(edit self, core: CoreId, free_since: Int) {
   if @kernel.policy is :gather(_) {
-    @caches.offer(core, free_since)
+    @index.offer(core, free_since, @caches)
   } else {
     @free_cores.push(core)
   }
@@ -257,7 +260,9 @@ inline fn Machine.release(edit self, core: CoreId, free_since: Int) {
 // machine only keeps the first of them, and adds the next when that one gets a cohort.
 fn Machine.add_core(edit self) {
   @caches.add_core()
-  @release(@kernel.add_core(), never_used)
+  core = @kernel.add_core()
+  if @kernel.policy is :gather(_) { @index.add_core(core) }
+  @release(core, never_used)
 }
 
 fn Machine.start_task(
@@ -266,7 +271,8 @@ fn Machine.start_task(
   stage: StageId,
   observe: fn(Nanos, Event),
 ) -> Finish {
-  missed = @caches.run(core, stage, @service.stages[stage].code_lines)
+  Load { missed, changed_cache } = @caches.run(core, stage, @service.stages[stage].code_lines)
+  if changed_cache and @kernel.policy is :gather(_) { @index.note_load(core, stage, @caches) }
   observe(@now, :task_started(core, stage, @kernel.current_task(core), missed))
   work_time = @service.stages[stage].work
   reload_time = i128(missed) * @service.cache.miss_time

@@ -11,7 +11,7 @@ spec fn Machine.knows_idle_cores(self) -> Bool {
 }
 
 spec fn Machine.is_listed_free(self, core: CoreId) -> Bool {
-  if @kernel.policy is :gather(_) { @caches.is_on_offer(core) } else { @free_cores.has(core) }
+  if @kernel.policy is :gather(_) { @index.is_on_offer(core) } else { @free_cores.has(core) }
 }
 
 // A busy core's task will finish.

@@ -172,18 +172,23 @@ pub spec fn Kernel.is_too_soon(self, stage: StageId, caches: Caches, core: Int, 
 }
 
 // Whether a stage that was found is ready, and is ripe or else would go to a warm core.
-spec fn Kernel.may_gather(self, found: StageId?, caches: Caches, now: Nanos) -> Bool {
+spec fn Kernel.may_gather(
+  self,
+  found: StageId?,
+  index: CoreIndex,
+  caches: Caches,
+  now: Nanos,
+) -> Bool {
   stage = found else return true
   stage < @locks.size
     and @is_ready(stage)
     and (@is_ripe(stage, now)
-      or caches.is_warm(caches.best_core(stage), stage, @service.stages[stage].code_lines))
+      or caches.is_warm(index.best_core(stage), stage, @service.stages[stage].code_lines))
 }
 
-spec fn Kernel.has_no_warm_core(self, stage: StageId, caches: Caches) -> Bool {
+spec fn Kernel.has_no_warm_core(self, stage: StageId, index: CoreIndex, caches: Caches) -> Bool {
   stage < @locks.size and every core: CoreId {
-    not (caches.is_on_offer(core)
-      and caches.is_warm(core, stage, @service.stages[stage].code_lines))
+    not (index.is_on_offer(core) and caches.is_warm(core, stage, @service.stages[stage].code_lines))
   }
 }
 
