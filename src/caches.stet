@@ -18,6 +18,12 @@ pub spec fn Caches.lines_of(self, core: Int, stage: Int) -> Int {
   if @by_core.get(core) is some(cache) { cache.lines_of(stage) } else { 0 }
 }
 
+pub spec fn Caches.hold_nothing(self) -> Bool {
+  every core: CoreId {
+    every stage: StageId { @lines_of(core, stage) == 0 }
+  }
+}
+
 // Whether every other core holds the code that it did before.
 pub spec fn Caches.keeps_code_except(self, before: Caches, changed: CoreId?) -> Bool {
   every core: CoreId {

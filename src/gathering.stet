@@ -10,7 +10,7 @@ fn Kernel.choose_gathered_stage(
   gather_time: Nanos,
   now: Nanos,
 ) -> StageId {
-  proved require @gathers_for(gather_time), index.describes(caches)
+  proved require @policy.gathers_for(gather_time), index.describes(caches)
   claim if succeeds {
     result < @locks.size and @is_ready(result) and @may_go_first(result, now)
   }
@@ -41,7 +41,7 @@ fn Kernel.find_warm_or_ripe(
   gather_time: Nanos,
   now: Nanos,
 ) -> (StageId?, Nanos?) {
-  proved require @gathers_for(gather_time), index.describes(caches)
+  proved require @policy.gathers_for(gather_time), index.describes(caches)
   proved require every stage in 0..@locks.size {
     not (@is_ready(stage) and @service.stages[stage].is_urgent)
   }

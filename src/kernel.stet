@@ -139,7 +139,7 @@ pub fn Kernel.start_gathered_cohort(
   now: Nanos,
 ) -> (CoreId, Cohort) {
   require index.has_offer()
-  proved require @gathers_for(gather_time), index.describes(caches)
+  proved require @policy.gathers_for(gather_time), index.describes(caches)
   claim never allocates
   claim if succeeds {
     @has_started(old self, result.0, result.1)

@@ -1,7 +1,7 @@
 // Runs the kernel on simulated cores, jumping from one event to the next.
 import ./caches { Caches, Load }
-import ./core_index { CoreIndex, never_used }
 import ./delays { Delays }
+import ./free_cores { CoreStack, FreeCores, GatheringCores }
 import ./kernel { Cohort, Finished, Kernel, Policy }
 import ./queues { TaskId }
 import ./service { CoreId, Lines, Nanos, PathId, Service, StageId, earlier }
@@ -39,15 +39,12 @@ type Finish { time: Nanos, core: CoreId }
 
 fn is_sooner(a: Finish, b: Finish) -> Bool { (a.time, a.core) < (b.time, b.core) }
 
-type Machine {
+type Machine<F: FreeCores> {
   service: read Service,
   arrivals: [Arrival],
   kernel: Kernel,
   caches: Caches,
-  // The last was freed most recently, and is the first to be used again. Under gathering this stays
-  // empty, and free cores are on offer in `index`.
-  free_cores: List<CoreId> = [],
-  index: CoreIndex,
+  free_cores: F,
   finishes: Heap<Finish> = Heap(),
   // When to offer work to the free cores again, if nothing happens first.
   retry_time: Nanos? = none,
@@ -70,7 +67,25 @@ pub fn run(
   require every i in 1..arrivals.size { arrivals[i - 1].time <= arrivals[i].time }
   claim if succeeds { result.delays.count == arrivals.size }
 
-  var machine = Machine(service, policy, arrivals)
+  match policy {
+    :round_robin | :cohort => run_with(CoreStack(), service, policy, arrivals, observe)
+    :gather(time) =>
+      run_with(GatheringCores(service.stages.size, time.nanos), service, policy, arrivals, observe)
+  }
+}
+
+fn run_with<F: FreeCores>(
+  take free_cores: F,
+  service: Service,
+  policy: Policy,
+  arrivals: [Arrival],
+  observe: fn(Nanos, Event),
+) -> Outcome {
+  proved require is_new(free_cores, policy)
+  proved require every i in 1..arrivals.size { arrivals[i - 1].time <= arrivals[i].time }
+  claim if succeeds { result.delays.count == arrivals.size }
+
+  var machine = Machine.new<F>(free_cores, service, policy, arrivals)
   while machine.next_event_time() is some(time) {
     invariant machine.is_consistent()
 
@@ -86,20 +101,15 @@ pub fn run(
     machine.start_cohorts(observe)
   }
 
-  if policy is :gather(_) {
-    if machine.outcome.delays.count < arrivals.size { fail machine.give_up() }
-    proof kernel.none_is_queued(machine.kernel)
-  } else {
-    prove machine.kernel.is_idle(0)
-    prove machine.kernel.has_nothing_for(machine.caches, 0, machine.now)
-    proof kernel.idle_kernel_is_empty(machine.kernel, machine.now)
-  }
-
+  proof only_gathering_strands_tasks(machine.kernel, machine.caches, machine.now)
+  if machine.outcome.delays.count < arrivals.size { fail machine.give_up() }
+  proof kernel.none_is_queued(machine.kernel)
   machine.into_outcome()
 }
 
 // Tasks are still gathering, and would have to wait past the clock's end.
 fn Machine.give_up(self) -> TooLong {
+  proved require @kernel.policy is :gather(_)
   proved require @kernel.queued_count() > 0 and @admitted == @arrivals.size
   proved require every core in 0..@service.cores {
     @kernel.is_idle(core) and @kernel.has_nothing_until(@caches, core, @now, none)
@@ -115,23 +125,27 @@ fn Machine.into_outcome(take self) -> Outcome {
   Outcome { ..take @outcome, end_time: @now }
 }
 
-fn Machine.new(service: Service, policy: Policy, arrivals: [Arrival]) -> Machine {
+fn Machine.new<F: FreeCores>(
+  take free_cores: F,
+  service: Service,
+  policy: Policy,
+  arrivals: [Arrival],
+) -> Machine<F> {
+  proved require is_new(free_cores, policy)
   claim result.kernel.policy == policy and result.service == service and result.arrivals == arrivals
   claim result.is_consistent() and result.kernel.is_held_up_until(result.now, result.retry_time)
 
   var caches = Caches(service.cache.lines)
   caches.add_core()
-  var machine = Machine {
+  free_cores.add_new(0, caches)
+  Machine {
     service,
     arrivals,
     kernel: Kernel(service, policy, arrivals.size),
     caches,
-    index: CoreIndex(service.stages.size),
+    free_cores,
     outcome: Outcome { delays: Delays() },
   }
-
-  machine.release(0, never_used)
-  machine
 }
 
 fn Machine.next_event_time(self) -> Nanos? {
@@ -169,7 +183,7 @@ fn Machine.finish_tasks(edit self, observe: fn(Nanos, Event)) {
 
     if @kernel.running(core) is none {
       @finishes.pop(is_sooner)
-      @release(core, @now)
+      @free_cores.release(core, @now, @caches)
     } else {
       next = @start_task(core, stage, observe)
       @finishes.replace_first(next, is_sooner)
@@ -211,7 +225,7 @@ fn Machine.start_cohorts(edit self, observe: fn(Nanos, Event)) {
   claim if succeeds { @is_consistent() and @has_offered_work() }
 
   @retry_time = none
-  while @free_cores.size > 0 or @index.has_offer() {
+  while not @free_cores.is_empty() {
     invariant @is_consistent() and @kernel.policy == old @kernel.policy
 
     (core, cohort) = @assign_cohort() catch refusal {
@@ -230,39 +244,23 @@ fn Machine.start_cohorts(edit self, observe: fn(Nanos, Event)) {
 
 // Gives the next cohort to one of the free cores, or fails with a Refusal.
 inline fn Machine.assign_cohort(edit self) -> (CoreId, Cohort) {
+  proved require @is_consistent()
+
   // A stage that's neither ripe nor overdue only starts on a warm core.
   claim if succeeds {
     not (old @kernel).is_too_soon(result.1.stage, @caches, result.0, @now)
   }
 
-  if @kernel.policy is :gather(time) {
-    gather_time = time.nanos
-    (core, cohort) = @kernel.start_gathered_cohort(@index, @caches, gather_time, @now)
-    @index.withdraw(core, @caches)
-    return (core, cohort)
-  }
-
-  core = @free_cores[@free_cores.size - 1]
-  cohort = @kernel.start_cohort(core, @now)
-  _ = @free_cores.pop()
-  (core, cohort)
-}
-
-inline fn Machine.release(edit self, core: CoreId, free_since: Int) {
-  if @kernel.policy is :gather(_) {
-    @index.offer(core, free_since, @caches)
-  } else {
-    @free_cores.push(core)
-  }
+  @free_cores.assign_cohort(edit @kernel, @caches, @now)
 }
 
 // Cores that have never been used are all alike, and are taken from the lowest number up. So the
 // machine only keeps the first of them, and adds the next when that one gets a cohort.
 fn Machine.add_core(edit self) {
+  proved require @free_cores.describes(@caches, none), not @free_cores.has(@kernel.core_count())
+
   @caches.add_core()
-  core = @kernel.add_core()
-  if @kernel.policy is :gather(_) { @index.add_core(core) }
-  @release(core, never_used)
+  @free_cores.add_new(@kernel.add_core(), @caches)
 }
 
 fn Machine.start_task(
@@ -271,8 +269,12 @@ fn Machine.start_task(
   stage: StageId,
   observe: fn(Nanos, Event),
 ) -> Finish {
+  // A core never runs a task while it's among the free ones.
+  proved require not @free_cores.has(core), @free_cores.describes(@caches, none)
+  claim @free_cores.describes(@caches, none)
+
   Load { missed, changed_cache } = @caches.run(core, stage, @service.stages[stage].code_lines)
-  if changed_cache and @kernel.policy is :gather(_) { @index.note_load(core, stage, @caches) }
+  if changed_cache { @free_cores.note_load(core, stage, @caches) }
   observe(@now, :task_started(core, stage, @kernel.current_task(core), missed))
   work_time = @service.stages[stage].work
   reload_time = i128(missed) * @service.cache.miss_time

@@ -118,12 +118,18 @@ test "gathering is refused only if a task would wait or run past the clock's end
   expect delays_of(service, [(7, 0), (7, 0), (900, 0), (900, 1)], gather(last)) == [50, 60, 10, 151]
 }
 
-test "a run keeps only the cores that it has used, and one more" {
+// Starts a burst of requests at an exclusive stage, on a machine with a billion cores.
+fn check_one_spare_core<F: FreeCores>(take free_cores: F, policy: Policy) {
   (service, arrivals) = (four_stages(1 << 30), List.filled(100, Arrival { time: 0, path: 3 }))
-  var machine = Machine(service, each(Policy.round_robin, :cohort, gather(0)), arrivals)
+  var machine = Machine.new<F>(free_cores, service, policy, arrivals)
   machine.admit_requests((_, _) => {})
   machine.start_cohorts((_, _) => {})
   expect machine.kernel.core_count() == 2 and machine.caches.core_count() == 2
+}
+
+test "a run keeps only the cores that it has used, and one more" {
+  check_one_spare_core(CoreStack(), each(Policy.round_robin, :cohort))
+  check_one_spare_core(GatheringCores(stage_count: 4, gather_time: 0), gather(0))
 }
 
 fn audit_run(service: Service, policy: Policy, arrivals: [Arrival]) {

@@ -5,13 +5,23 @@ part of simulation
 spec fn Machine.knows_idle_cores(self) -> Bool {
   @caches.core_count() == @kernel.core_count()
     and (@kernel.core_count() == @service.cores or @kernel.is_idle(@kernel.core_count() - 1))
-    and every core in 0..@kernel.core_count() {
-      if @kernel.is_idle(core) { @is_listed_free(core) }
+    and every core: CoreId {
+      @free_cores.has(core) == (core < @kernel.core_count() and @kernel.is_idle(core))
     }
 }
 
-spec fn Machine.is_listed_free(self, core: CoreId) -> Bool {
-  if @kernel.policy is :gather(_) { @index.is_on_offer(core) } else { @free_cores.has(core) }
+// Whether the free cores are kept in the scheduler's own way, and agree with the caches.
+spec fn Machine.has_true_free_cores(self) -> Bool {
+  @free_cores.suits(@kernel.policy) and @free_cores.describes(@caches, none)
+}
+
+// Whether it has no core yet, and is ready for a machine whose caches are empty.
+spec fn is_new<F: FreeCores>(free_cores: F, policy: Policy) -> Bool {
+  free_cores.suits(policy)
+    and (every core: CoreId { not free_cores.has(core) })
+    and every caches: Caches {
+      not caches.hold_nothing() or free_cores.describes(caches, none)
+    }
 }
 
 // A busy core's task will finish.
@@ -49,7 +59,10 @@ spec fn Machine.accounts_for_requests(self) -> Bool {
 }
 
 spec fn Machine.is_consistent(self) -> Bool {
-  @knows_idle_cores() and @knows_busy_cores() and @accounts_for_requests()
+  @knows_idle_cores()
+    and @has_true_free_cores()
+    and @knows_busy_cores()
+    and @accounts_for_requests()
 }
 
 // Whether no core will be wasted from now until the next event, not even a spare one.
@@ -57,4 +70,13 @@ spec fn Machine.has_offered_work(self) -> Bool {
   every core: CoreId {
     if @kernel.is_idle(core) { @kernel.has_nothing_until(@caches, core, @now, @retry_time) }
   }
+}
+
+// Under the other schedulers, tasks can't be left waiting once every core is idle.
+proof fn only_gathering_strands_tasks(idle: Kernel, caches: Caches, now: Nanos) {
+  require every core: CoreId { not idle.is_busy(core) }
+  require idle.has_nothing_for(caches, 0, now)
+  claim idle.policy is :gather(_) or idle.queued_count() == 0
+
+  if idle.policy is not :gather(_) { kernel.idle_kernel_is_empty(idle, now) }
 }

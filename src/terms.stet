@@ -148,8 +148,8 @@ pub spec fn Kernel.is_held_up_until(self, now: Nanos, until: Nanos?) -> Bool {
 }
 
 // Whether the scheduler is gathering, with this time for the stages that have none of their own.
-pub spec fn Kernel.gathers_for(self, nanos: Int) -> Bool {
-  @policy is :gather(time) and time.nanos == nanos
+pub spec fn Policy.gathers_for(self, nanos: Int) -> Bool {
+  self is :gather(time) and time.nanos == nanos
 }
 
 // Whether a stage has a full cohort waiting, or a task that has waited out its gather time. An
