@@ -13,9 +13,6 @@ part gathering, policy, terms
 
 pub type Policy = round_robin | cohort | gather(GatherTime)
 
-// Every study has these two, and the fast simulation has no others.
-pub const usual_policies: [Policy; 2] = [:round_robin, :cohort]
-
 // Tasks that were waiting at one stage, which one core runs back to back.
 pub data Cohort { stage: StageId, size: Size, overdue_tasks: Size }
 

@@ -6,6 +6,7 @@ import ./kernel { Policy }
 import ./service { CacheModel, RequestPath, Service, Stage }
 import ./service_file
 import ./simulation { Arrival }
+import ./traffic { Rate }
 
 // Each of the four stages fills the cache, and takes 10ns to run and 40ns to load. The path with a
 // stage's number visits just that stage, and path 4 visits stages 0, 3 and 0.
@@ -154,4 +155,8 @@ pub fn random_arrivals(edit rng: random.Rng, service: Service) -> List<Arrival> 
     time += rng.between(0, widest_gap)
     Arrival { time, path: rng.below(service.paths.size) }
   })
+}
+
+pub fn random_rates(edit rng: random.Rng, service: Service) -> List<Rate> {
+  List.filled_by(rng.between(1, 12), _ => Rate((0.1 + 2.0 * rng.float()) * service.ideal_rate()))
 }

@@ -1,13 +1,10 @@
 import random
 import tasks
 import ./samples {
-  four_stages, gather_time, random_service, service_with_bottleneck, vast_service, wide_service,
+  four_stages, gather_time, random_rates, random_service, service_with_bottleneck, vast_service,
+  wide_service,
 }
-import ./simulation { TooLong }
-
-fn random_rates(edit rng: random.Rng, service: Service) -> List<Rate> {
-  List.filled_by(rng.between(1, 12), _ => Rate((0.1 + 2.0 * rng.float()) * service.ideal_rate()))
-}
+import ./simulation { Arrival }
 
 test "a study has the plain simulation's figures, however it's cut into chunks" (seed: Int) {
   var rng = random.new(seed)
@@ -41,10 +38,8 @@ test "each rate's gather rows follow its other rows, in the order given, and don
 // A study that left every run to the plain simulation would have the right figures too.
 test "a study makes the runs that fit on the fast simulation" {
   service = four_stages(each(1, 11, 256))
-  study = Study { service, requests: 20, chunk_size: 7 }
-  var agenda = Agenda(study, [1e6, 1e9], 1)
-  while agenda.take_job() is some(job) { agenda.add(study.perform(job)) }
-  expect agenda.rows.all(row => row is not none)
+  summaries = batch.summarize(service, lay_out([1e6, 1e9], []), 20, 1, chunk_size: 7)
+  expect summaries.size == 4 and summaries.all(summary => summary is not none)
 }
 
 // Works out a row from the events that `--trace` prints, and nothing else that the run returns.
@@ -102,25 +97,6 @@ test "each figure in a row is what its trace comes to, however long the backlog"
     == report.format_table(
       policies_with(time).map(policy => summary_of_trace(service, policy, rate, arrivals))
     )
-}
-
-// A test has one thread, so this plays the part of several.
-test "jobs may overlap, and finish in any order" (seed: Int) {
-  var rng = random.new(seed)
-  service = random_service(edit rng)
-  rates = random_rates(edit rng, service)
-  study = Study { service, requests: rng.between(1, 40), chunk_size: rng.between(1, 6) }
-  var agenda = Agenda(study, rates, seed), jobs = List<Job>()
-  at_once = rng.between(1, 16)
-  loop {
-    while jobs.size < at_once and agenda.take_job() is some(job) { jobs.push(job) }
-    if jobs.is_empty() { break }
-    agenda.add(study.perform(jobs.swap_remove(rng.below(jobs.size))))
-    expect agenda.convoys.all(convoy => convoy.chunks.size <= window)
-  }
-
-  expect agenda.rows.filter_map(row => row) == plain_compare(service, rates, study.requests, seed)
-  expect agenda.convoys.all(convoy => convoy.chunks.is_empty())
 }
 
 test "a run that's beyond the fast simulation, from the start or partway, still gets its figures" {

@@ -11,6 +11,9 @@ import ./round_robin { RoundRobin }
 import ./scheduler { Scheduler }
 import ./timeline
 
+// The schedulers that the fast simulation has.
+pub const fast_policies: [Policy; 2] = [:round_robin, :cohort]
+
 type MachineSize = small | medium | large
 
 // The sizes are part of the types, so that a machine's loops are unrolled and need no guards.

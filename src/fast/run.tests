@@ -1,6 +1,5 @@
 // These compare the fast simulation with the plain one, since no proof says that they agree.
 import random
-import ../kernel { usual_policies }
 import ../samples {
   four_stages, gather, random_arrivals, random_service, service_with_bottleneck, wide_service,
   with_urgent_marks_and_longer_limits,
@@ -40,14 +39,14 @@ fn plain_outcome(service: Service, policy: Policy, arrivals: [Arrival]) -> Outco
 }
 
 fn check_same_outcome(service: Service, arrivals: [Arrival]) {
-  for policy in usual_policies {
+  for policy in fast_policies {
     expect fast_outcome(service, policy, arrivals)
       == simulation.run(service, policy, arrivals, (_, _) => {})
   }
 }
 
 fn is_refused(service: Service, arrivals: [Arrival]) -> Bool {
-  usual_policies.all(policy => fast_outcome(service, policy, arrivals) is none)
+  fast_policies.all(policy => fast_outcome(service, policy, arrivals) is none)
 }
 
 test "the examples have the plain outcomes, from light load to overload" {
