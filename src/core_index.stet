@@ -80,7 +80,7 @@ pub fn CoreIndex.has_offer(self) -> Bool {
     every core: CoreId { not @is_on_offer(core) }
   }
 
-  @first.longest_free() is not none or @later.longest_free() is not none
+  @first.has_offer() or @later.longest_free() is not none
 }
 
 // Whether a core on offer holds all of a stage's code, or is full of it.

@@ -11,6 +11,10 @@ pub const table_cores = 64
 
 pub type TableCore = Int where 0 <= it < table_cores
 
+// Each byte of a word is a group of cores.
+const group_size = 8
+const group_count = table_cores / group_size
+
 // `lines` is by core, and only goes as far as the last that has held any of the stage.
 type Row { holders: u64 = 0, lines: List<Lines> = [] }
   claim every core: TableCore { has(@holders, core) == ((@lines.get(core) else 0) > 0) }
@@ -20,14 +24,16 @@ pub type HolderTable {
   stages: [List<StageId>; table_cores],  // By core, the rows in which it has any lines.
   on_offer: u64 = 0,
   free_since: [Int; table_cores] = [0; table_cores],
-  oldest: Rank? = none,  // The core on offer that has been free longest, which saves a search.
+
+  // By group, the core on offer that has been free longest. That saves searching all the cores.
+  oldest: [Rank?; group_count] = [none; group_count],
 }
   claim every core: TableCore {
     every stage: StageId {
       lines_in(@rows, core, stage) == 0 or @stages[core].has(stage)
     }
   }
-  claim if @oldest is some(rank) { has(@on_offer, rank.core) } else { @on_offer == 0 }
+  claim every group, oldest in @oldest { is_in_group(oldest, @on_offer, group) }
 
 spec fn has(cores: u64, core: Int) -> Bool { 0 <= core < table_cores and (cores >> core) & 1 == 1 }
 
@@ -38,6 +44,15 @@ inline fn with_core(cores: u64, core: TableCore, is_member: Bool) -> u64 {
 
   bit = u64(1) << core
   if is_member { cores | bit } else { cores & ~bit }
+}
+
+// Whether it's one of these cores that's in a group, or is none because the group has none of them.
+spec fn is_in_group(found: Rank?, cores: u64, group: Int) -> Bool {
+  if found is some(rank) {
+    has(cores, rank.core) and rank.core / group_size == group
+  } else {
+    every core: TableCore { not (has(cores, core) and core / group_size == group) }
+  }
 }
 
 spec fn lines_in(rows: [Row], core: Int, stage: Int) -> Int {
@@ -118,35 +133,41 @@ fn set_lines(edit rows: List<Row>, core: TableCore, stage: StageId, lines: Lines
 pub fn HolderTable.offer(edit self, core: TableCore, free_since: Int) {
   @on_offer = with_core(@on_offer, core, true)
   @free_since[core] = free_since
-  @oldest = better(@oldest, Rank { lines: 0, free_since, core })
+  edit oldest = @oldest[core / group_size]
+  oldest = better(oldest, Rank { lines: 0, free_since, core })
 }
 
 pub fn HolderTable.withdraw(edit self, core: TableCore) {
   @on_offer = with_core(@on_offer, core, false)
-  if @oldest?.core == core { @oldest = find_oldest(@on_offer, @free_since) }
+  group = core / group_size
+  if @oldest[group]?.core == core { @oldest[group] = oldest_in(@on_offer, group, @free_since) }
 }
 
-// Returns the one of these cores that has been free longest. Ties go to the lowest number.
-fn find_oldest(cores: u64, free_since: [Int; table_cores]) -> Rank? {
-  claim if result is some(rank) { has(cores, rank.core) } else { cores == 0 }
+fn oldest_in(cores: u64, group: Size, free_since: [Int; table_cores]) -> Rank? {
+  proved require group < group_count
+  claim is_in_group(result, cores, group)
 
-  if cores == 0 { return none }
-  var oldest = masks.first_set_bit(cores), left = masks.clear_first_set_bit(cores)
-  var since = free_since[oldest]
-  while left != 0 {
-    invariant has(cores, oldest)
-      and every core: TableCore { not has(left, core) or has(cores, core) }
-
-    core = masks.first_set_bit(left)
-    if free_since[core] < since { (oldest, since) = (core, free_since[core]) }
-    left = masks.clear_first_set_bit(left)
+  var oldest: Rank? = none
+  for core in group * group_size..(group + 1) * group_size {
+    if (cores >> core) & 1 == 1 {
+      oldest = better(oldest, Rank { lines: 0, free_since: free_since[core], core })
+    }
   }
 
-  Rank { lines: 0, free_since: since, core: oldest }
+  oldest
 }
 
+pub fn HolderTable.has_offer(self) -> Bool { @on_offer != 0 }
+
 // Returns the core on offer that has been free longest, ranked as if it held nothing.
-pub fn HolderTable.longest_free(self) -> Rank? { @oldest }
+pub fn HolderTable.longest_free(self) -> Rank? {
+  claim never panics
+  claim if result is some(rank) { @is_on_offer(rank.core) } else { not @has_offer() }
+
+  var longest: Rank? = none
+  for oldest in @oldest { longest = better(longest, oldest) }
+  longest
+}
 
 // Whether a core on offer holds at least this many of a stage's lines.
 pub fn HolderTable.offers(self, stage: StageId, lines: Positive) -> Bool {
