@@ -14,10 +14,16 @@ import ./service { CoreId, Lines, StageId }
 pub const never_used = -1
 
 pub type CoreIndex { first: HolderTable, later: HolderRankings }
+  claim @first.stage_count() == @later.stage_count()
   claim every core in 0..table_cores { not @later.is_on_offer(core) }
 
 pub spec fn CoreIndex.is_on_offer(self, core: CoreId) -> Bool {
   @first.is_on_offer(core) or @later.is_on_offer(core)
+}
+
+// How many of a stage's lines the index has for a core that's on offer.
+spec fn CoreIndex.lines_of(self, core: CoreId, stage: StageId) -> Int {
+  if core < table_cores { @first.lines_of(core, stage) } else { @later.lines_of(core, stage) }
 }
 
 // Whether every other core is on offer just if it was before.
@@ -96,6 +102,10 @@ pub fn CoreIndex.offers_warm_core(self, stage: StageId, code_lines: Lines, cache
 
   if code_lines == 0 { return @has_offer() }
   enough = min(code_lines, caches.capacity)
+  prove every core: CoreId {
+    if @is_on_offer(core) { @lines_of(core, stage) == caches.lines_of(core, stage) }
+  }
+
   @first.offers(stage, enough) or (@later.best(stage) is some(best) and best.lines >= enough)
 }
 
@@ -103,6 +113,9 @@ pub fn CoreIndex.offers_warm_core(self, stage: StageId, code_lines: Lines, cache
 // free longest, and then to the lowest number.
 pub fn CoreIndex.best_core(self, stage: StageId) -> CoreId {
   claim @is_on_offer(result)
+  claim every core: CoreId {
+    if @is_on_offer(core) { @lines_of(core, stage) <= @lines_of(result, stage) }
+  }
 
   best = better(@first.best(stage), @later.best(stage))
     else better(@first.longest_free(), @later.longest_free())

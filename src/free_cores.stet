@@ -18,14 +18,19 @@ pub trait FreeCores {
   // Adds a core that has never been used.
   add_new(edit self, core: CoreId, caches: Caches)
     proved require @describes(caches, none), not @has(core)
+    claim @describes(caches, none)
+    claim every other: CoreId { @has(other) == (other == core or (old self).has(other)) }
 
   // Takes back a core whose cohort has finished.
   release(edit self, core: CoreId, now: Nanos, caches: Caches)
     proved require @describes(caches, none), not @has(core)
+    claim @describes(caches, none)
+    claim every other: CoreId { @has(other) == (other == core or (old self).has(other)) }
 
   // Is told that a busy core has loaded a stage into its cache.
   note_load(edit self, core: CoreId, stage: StageId, caches: Caches)
     proved require @describes(caches, core), not @has(core)
+    claim @describes(caches, none) and every other: CoreId { @has(other) == (old self).has(other) }
 
   // Has the kernel start a cohort on one of the cores, which is then no longer free.
   assign_cohort(edit self, edit kernel: Kernel, caches: Caches, now: Nanos) -> (CoreId, Cohort)

@@ -13,8 +13,14 @@ pub type HolderRankings {
     }
   }
 
+pub spec fn HolderRankings.stage_count(self) -> Int { @holders.size }
+
 pub spec fn HolderRankings.is_on_offer(self, core: CoreId) -> Bool {
   @on_offer.rank_of(core) is not none
+}
+
+pub spec fn HolderRankings.lines_of(self, core: CoreId, stage: StageId) -> Int {
+  @holders.get(stage)?.rank_of(core)?.lines else 0
 }
 
 // Whether each core on offer is ranked under just the stages that it holds, by its lines of each.
@@ -46,7 +52,7 @@ spec fn keeps_ranks_except(holders: [Ranking], before: [Ranking], changed: CoreI
 }
 
 pub fn HolderRankings.new(stage_count: Size) -> HolderRankings {
-  claim every core: CoreId { not result.is_on_offer(core) }
+  claim result.stage_count() == stage_count and every core: CoreId { not result.is_on_offer(core) }
 
   HolderRankings { on_offer: Ranking(), holders: List.filled(stage_count, Ranking()) }
 }

@@ -60,7 +60,7 @@ spec fn lines_in(rows: [Row], core: Int, stage: Int) -> Int {
 }
 
 spec fn keeps_lines_except(rows: [Row], before: [Row], changed: TableCore) -> Bool {
-  every core: TableCore {
+  rows.size == before.size and every core: TableCore {
     every stage: StageId {
       core == changed or lines_in(rows, core, stage) == lines_in(before, core, stage)
     }
@@ -71,6 +71,7 @@ pub spec fn HolderTable.lines_of(self, core: Int, stage: Int) -> Int {
   lines_in(@rows, core, stage)
 }
 
+pub spec fn HolderTable.stage_count(self) -> Int { @rows.size }
 pub spec fn HolderTable.is_on_offer(self, core: Int) -> Bool { has(@on_offer, core) }
 
 // Whether the table has just what these caches hold, apart from any core that's `stale`.
@@ -83,6 +84,7 @@ pub spec fn HolderTable.describes(self, caches: Caches, stale: CoreId?) -> Bool 
 }
 
 pub fn HolderTable.new(stage_count: Size) -> HolderTable {
+  claim result.stage_count() == stage_count
   claim every core: TableCore {
     not result.is_on_offer(core) and every stage: StageId { result.lines_of(core, stage) == 0 }
   }
@@ -162,10 +164,23 @@ pub fn HolderTable.has_offer(self) -> Bool { @on_offer != 0 }
 // Returns the core on offer that has been free longest, ranked as if it held nothing.
 pub fn HolderTable.longest_free(self) -> Rank? {
   claim never panics
-  claim if result is some(rank) { @is_on_offer(rank.core) } else { not @has_offer() }
+  claim if result is some(rank) {
+    @is_on_offer(rank.core)
+  } else {
+    every core: TableCore { not @is_on_offer(core) }
+  }
 
   var longest: Rank? = none
-  for oldest in @oldest { longest = better(longest, oldest) }
+  for group, oldest in @oldest {
+    invariant if longest is some(rank) {
+      @is_on_offer(rank.core)
+    } else {
+      every core: TableCore { core >= group * group_size or not @is_on_offer(core) }
+    }
+
+    longest = better(longest, oldest)
+  }
+
   longest
 }
 

@@ -179,7 +179,6 @@ fn Machine.finish_tasks(edit self, observe: fn(Nanos, Event)) {
     stage = @kernel.running(core) else panic("only a busy core has a finish time")
     finished = @finish_task(core)
     observe(@now, :task_finished(core, stage, finished.task))
-    if finished.ends_request { @outcome.delays.add(@now - @arrivals[finished.task].time) }
 
     if @kernel.running(core) is none {
       @finishes.pop(is_sooner)
@@ -192,10 +191,18 @@ fn Machine.finish_tasks(edit self, observe: fn(Nanos, Event)) {
 }
 
 inline fn Machine.finish_task(edit self, core: CoreId) -> Finished {
+  proved require @accounts_for_requests()
+  claim @accounts_for_requests() and @kernel.core_count() == (old @kernel).core_count()
+  claim every other: CoreId {
+    other == core or @kernel.is_busy(other) == (old @kernel).is_busy(other)
+  }
+
   // The wait for a request's next stage counts from when it finishes this one.
   claim result.ends_request or @kernel.waiting_since(result.task) == @now
 
-  @kernel.finish_task(core, @now)
+  finished = @kernel.finish_task(core, @now)
+  if finished.ends_request { @outcome.delays.add(@now - @arrivals[finished.task].time) }
+  finished
 }
 
 fn Machine.admit_requests(edit self, observe: fn(Nanos, Event)) {
@@ -237,7 +244,17 @@ fn Machine.start_cohorts(edit self, observe: fn(Nanos, Event)) {
     @outcome.cohorts += 1
     @outcome.overdue_tasks += cohort.overdue_tasks
     first = @start_task(core, cohort.stage, observe)
+    prove every other: CoreId {
+      if @kernel.is_busy(other) and other != core {
+        any finish in @finishes.items() { finish.core == other }
+      }
+    }
+
     @finishes.push(first, is_sooner)
+    prove @finishes.items().has(first) and first.core == core
+    prove @knows_busy_cores()
+    prove @accounts_for_requests()
+    prove @lists_idle_cores()
     if core + 1 == @kernel.core_count() < @service.cores { @add_core() }
   }
 }
@@ -257,7 +274,9 @@ inline fn Machine.assign_cohort(edit self) -> (CoreId, Cohort) {
 // Cores that have never been used are all alike, and are taken from the lowest number up. So the
 // machine only keeps the first of them, and adds the next when that one gets a cohort.
 fn Machine.add_core(edit self) {
-  proved require @free_cores.describes(@caches, none), not @free_cores.has(@kernel.core_count())
+  proved require @lists_idle_cores() and @has_true_free_cores()
+  proved require @knows_busy_cores() and @accounts_for_requests()
+  claim @is_consistent()
 
   @caches.add_core()
   @free_cores.add_new(@kernel.add_core(), @caches)
@@ -270,8 +289,11 @@ fn Machine.start_task(
   observe: fn(Nanos, Event),
 ) -> Finish {
   // A core never runs a task while it's among the free ones.
-  proved require not @free_cores.has(core), @free_cores.describes(@caches, none)
-  claim @free_cores.describes(@caches, none)
+  proved require not @free_cores.has(core), @has_true_free_cores()
+  claim if succeeds { result.core == core }
+  claim @has_true_free_cores() and @caches.core_count() == (old @caches).core_count()
+  claim @outcome.delays.count == old @outcome.delays.count
+  claim every other: CoreId { @free_cores.has(other) == (old @free_cores).has(other) }
 
   Load { missed, changed_cache } = @caches.run(core, stage, @service.stages[stage].code_lines)
   if changed_cache { @free_cores.note_load(core, stage, @caches) }

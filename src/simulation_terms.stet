@@ -3,10 +3,18 @@ part of simulation
 
 // While there are spare cores, the last one that was added is idle, and stands for them all.
 spec fn Machine.knows_idle_cores(self) -> Bool {
-  @caches.core_count() == @kernel.core_count()
+  @lists_idle_cores()
     and (@kernel.core_count() == @service.cores or @kernel.is_idle(@kernel.core_count() - 1))
+}
+
+// Whether the free cores are just the idle ones, of those that have been added.
+spec fn Machine.lists_idle_cores(self) -> Bool {
+  @caches.core_count() == @kernel.core_count()
+    and (every core in 0..@kernel.core_count() {
+      if @kernel.is_idle(core) { @free_cores.has(core) }
+    })
     and every core: CoreId {
-      @free_cores.has(core) == (core < @kernel.core_count() and @kernel.is_idle(core))
+      if @free_cores.has(core) { core < @kernel.core_count() and @kernel.is_idle(core) }
     }
 }
 
