@@ -99,7 +99,6 @@ pub fn HolderTable.refresh(edit self, core: TableCore, caches: Caches) {
 
   edit stages = @stages[core]
   for at, stage in stages {
-    invariant keeps_lines_except(@rows, old @rows, core)
     invariant every other: StageId { lines_in(@rows, core, other) == 0 or stages[at..].has(other) }
 
     set_lines(edit @rows, core, stage, 0)

@@ -103,6 +103,8 @@ fn run_with<F: FreeCores>(
 
   proof only_gathering_strands_tasks(machine.kernel, machine.caches, machine.now)
   if machine.outcome.delays.count < arrivals.size { fail machine.give_up() }
+
+  // Every request has had its delay counted, so the kernel has none left.
   proof kernel.none_is_queued(machine.kernel)
   machine.into_outcome()
 }
