@@ -38,8 +38,7 @@ pub trait FreeCores {
     proved require @suits(kernel.policy), @describes(caches, none)
 }
 
-// Round robin and the cohort scheduler take the core that was freed last, and choose a stage for
-// it.
+// Round robin and the cohort scheduler take the core that was freed last, and then choose a stage.
 pub type CoreStack { cores: List<CoreId> = [] }
   claim every j in 0..@cores.size {
     every i in 0..j { @cores[i] != @cores[j] }

@@ -3,6 +3,7 @@
 // A set of these cores is one word, with a bit for each. So an `&` finds a stage's holders that are
 // on offer, and offering a core takes one step, however many stages its cache holds.
 import masks
+import ./cache { Resident }
 import ./caches { Caches }
 import ./ranking { Rank, better }
 import ./service { CoreId, Lines, Positive, StageId }
@@ -20,8 +21,8 @@ type Row { holders: u64 = 0, lines: List<Lines> = [] }
   claim every core: TableCore { has(@holders, core) == ((@lines.get(core) else 0) > 0) }
 
 pub type HolderTable {
-  rows: List<Row>,                       // By stage.
-  stages: [List<StageId>; table_cores],  // By core, the rows in which it has any lines.
+  rows: List<Row>,                      // By stage.
+  held: [List<Resident>; table_cores],  // By core, what the rows say that it holds.
   on_offer: u64 = 0,
   free_since: [Int; table_cores] = [0; table_cores],
 
@@ -30,7 +31,7 @@ pub type HolderTable {
 }
   claim every core: TableCore {
     every stage: StageId {
-      lines_in(@rows, core, stage) == 0 or @stages[core].has(stage)
+      lines_in(@rows, core, stage) == 0 or any resident in @held[core] { resident.stage == stage }
     }
   }
   claim every group, oldest in @oldest { is_in_group(oldest, @on_offer, group) }
@@ -89,7 +90,7 @@ pub fn HolderTable.new(stage_count: Size) -> HolderTable {
     not result.is_on_offer(core) and every stage: StageId { result.lines_of(core, stage) == 0 }
   }
 
-  HolderTable { rows: List.filled(stage_count, Row {}), stages: [[]; table_cores] }
+  HolderTable { rows: List.filled(stage_count, Row {}), held: [[]; table_cores] }
 }
 
 // Replaces a core's lines with those that its cache holds now.
@@ -97,24 +98,25 @@ pub fn HolderTable.refresh(edit self, core: TableCore, caches: Caches) {
   proved require @describes(caches, stale: core)
   claim @describes(caches, stale: none) and @on_offer == old @on_offer
 
-  edit stages = @stages[core]
-  for at, stage in stages {
-    invariant every other: StageId { lines_in(@rows, core, other) == 0 or stages[at..].has(other) }
+  edit held = @held[core]
+  for at, resident in held {
+    invariant every stage: StageId {
+      lines_in(@rows, core, stage) == 0 or any left in held[at..] { left.stage == stage }
+    }
 
-    set_lines(edit @rows, core, stage, 0)
+    set_lines(edit @rows, core, resident.stage, 0)
   }
 
-  stages.clear()
-  residents = caches.residents(core)
-  for at, resident in residents {
+  held.clear()
+  held.extend(caches.residents(core))
+  for at, resident in held {
     invariant keeps_lines_except(@rows, old @rows, core)
-    invariant every done in residents[..at] { lines_in(@rows, core, done.stage) == done.lines }
-    invariant every other: StageId {
-      lines_in(@rows, core, other) == 0 or (stages.has(other) and caches.lines_of(core, other) > 0)
+    invariant every done in held[..at] { lines_in(@rows, core, done.stage) == done.lines }
+    invariant every stage: StageId {
+      lines_in(@rows, core, stage) == 0 or caches.lines_of(core, stage) > 0
     }
 
     set_lines(edit @rows, core, resident.stage, resident.lines)
-    stages.push(resident.stage)
   }
 }
 

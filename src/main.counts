@@ -20,7 +20,7 @@
 =line#f3c69eed 478a67f8 1048576 00058007c279a7197a9c587d02607d000001
 @./src/fast/batch
 =Agenda_add#9d4a50bc 5d590d18 512 016980585b7b585b7fabc379988c780001740001790001803e8080abc37b93a27bcdcb7b000001000175000080000001
-=Agenda_take_job#32d3e69a 2836c375 512 0001801b74823450817d978000028110dd7d10dd7c00007a00017a10dd8100017e0001801b7482000281000281cdcb017d9781000281000281bb348100018010dd8170f6801b748093a27ff0807d00017d10dd7f54c87ff0807f00010110dd7f10dd7f1b7479f0807300017800017900017f00007f000001bb347f00007a
+=Agenda_take_job#32d3e69a 2836c375 512 0001801b74813450817d978000028110dd7c10dd7c00007b00017a10dd8100017e0001801b7483000281000281cdcb017d9781000281000281bb348100018010dd8170f6801b748093a27ff0807d00017d10dd7f54c87ff0807f00010110dd7f10dd7f1b7479f0807400017800017900017f00007f000001bb347f000079
 =Batch_advance#65bb6859 e130ae3c 256 10dd80000180abc379000179abc38093a280a80180000080b27979000001000001000075
 =Batch_chunk_count#294feb57 cc51e421 256 cb1080cb1080cb1080baff801b7401a0d001dbd301000080
 =Batch_perform#189d3192 b132792a 512 000380585b7b585b7f000080000001
@@ -44,12 +44,12 @@
 =Machine_into_outcome#8a85dc12 7048136d 4 0001801b748d27908d1b7491eddc907c0e8dba3680
 =Machine_into_outcome#9e9bbe76 7048136d 4 0001801b748d27908d1b7491eddc907c0e8dba3680
 =Machine_into_outcome#fededa67 7048136d 8 0001801b74892790891b7490eddc907c0e89ba3680
-=Machine_serve#15fa787f ceb3eaa2 1024 0001801b74902c79901b749400029000018d1b748ee8de8eaec08c1b74920001921b749c1b749c72518f00019ca37b9c00018cbb349cbb3492a25f8c1b74960001961b749c1b749c70309b000196bb349c0001961b749c9c969cbb349643af8c00018d37a3940001019f7494a3b890519c90bb34908b14933e8093aec08d1b74930001931b749d1b749d72519100019da37b9d00018dbb349dbb3493cea98d585b6a10308d1b7497345097bb34970001971b749d1b749dc9d09c000197bb349d0001971b749d9c969dbb3497585b8d585b8d8251931e3591585b6a1030911b749b34509bbb349a00019b1b74a11b74a0c9d0a000019bbb34a000019b1b74a19c96a0bb349a585b91585b91000291abc391aec0911b74970001961b74a01b74a07251930001a0a37ba0000191bb34a0bb3496cea991585b711030911b749b34509abb349a00019a1b74a11b74a0c9d0a000019abb34a000019a1b74a19c96a0bb349a585b91585b9100019300018c1b7496345096bb34960001961b749c1b749cc9d09b000196bb349cbb3496d54c8c000193000193000080
-=Machine_serve#3a3db8ff 73e7f00b 4096 0001801b74902c79901b749500029000018c1b748ee8de8de3338b1b748d00018b1b74961b749572518d000195a37b9500018bbb3495bb348ba25f8b1b748d00018b1b74921b749170309100018bbb349100018b1b74929c9691bb348b43af8b00018c37a3950001019f7495a3b890519c90bb34908b14953e8095e3338f1b749100018f1b749a1b7499725192000199a37b9900018fbb3499bb348fcea98f585b8b10308f1b749134508fbb340100018f1b74951b7495c9d09400018fbb349500018f1b74959c9695bb348f585b8f585b8f8251941e3593585b8d1030921b7494345092bb34010001921b74981b7498c9d098000192bb34980001921b74999c9698bb3492585b92585b93000292abc392e333921b74940001921b749c1b749c72519200019ba37b9c000192bb349cbb3492cea992585b8c1030911b7493345091bb34010001911b74981b7497c9d097000191bb34970001911b74989c9697bb3491585b91585b9200019400018b1b748d34508bbb340100018b1b74921b7491c9d09100018bbb3491bb348bd54c8b000195000195000080
+=Machine_serve#15fa787f ceb3eaa2 1024 0001801b74902c79901b749400029000018d1b748ee8de8eaec08c1b74920001921b749c1b749c72518f00019ca37b9c00018cbb349cbb3492a25f8c1b74960001961b749c1b749c70309b000196bb349c0001961b749c9c969cbb349643af8c00018d37a3940001019f7494a3b890519c90bb34908b14933e8093aec08d1b74930001931b749d1b749d72519100019da37b9d00018dbb349dbb3493cea98d585b6a10308d1b7497345097bb34970001971b749d1b749dc9d09c000197bb349d0001971b749d9c969dbb3497585b8d585b8d8251931e3591585b6a1030911b749b34509bbb349a00019b1b74a11b74a0c9d0a000019bbb34a000019b1b74a09c96a0bb349a585b91585b91000291abc391aec0911b74970001961b74a01b74a07251930001a0a37ba0000191bb34a0bb3496cea991585b711030911b749b34509abb349a00019a1b74a11b74a0c9d0a000019abb34a000019a1b74a19c96a0bb349a585b91585b9100019300018c1b7496345096bb34960001961b749c1b749cc9d09b000196bb349cbb3496d54c8c000193000193000080
+=Machine_serve#3a3db8ff 73e7f00b 4096 0001801b74902c79901b749500029000018c1b748ee8de8de3338b1b748d00018b1b74951b749572518d000195a37b9500018bbb3495bb348ba25f8b1b748d00018b1b74921b749170309100018bbb349100018b1b74929c9691bb348b43af8b00018c37a3950001019f7495a3b890519c90bb34908b14953e8095e3338f1b749100018f1b749a1b7499725192000199a37b9900018fbb3499bb348fcea98f585b8b10308f1b749134508fbb340100018f1b74951b7495c9d09400018fbb349500018f1b74959c9695bb348f585b8f585b8f8251941e3593585b8d1030921b7494345092bb34010001921b74981b7498c9d098000192bb34980001921b74999c9698bb3492585b92585b93000292abc392e333921b74940001921b749c1b749c72519200019ba37b9c000192bb349cbb3492cea992585b8c1030911b7493345091bb34010001911b74981b7497c9d097000191bb34970001911b74989c9697bb3491585b91585b9200019400018b1b748d34508bbb340100018b1b74921b7491c9d09100018bbb3491bb348bd54c8b000195000195000080
 =Machine_serve#527f8618 73e7f00b 4096 0001801b74902c79901b74970002930001921b7492e8de92e3338d1b749000018f1b74991b749972518f000199a37b9900018dbb3499bb348fa25f8d1b74910001911b74971b7497703096000191bb34970001911b74979c9697bb349143af8d00019237a3970001019f7497a3b890519c90bb34908b14963e8096e333901b74930001921b749c1b749c72519300019ca37b9c000190bb349cbb3492cea990585b751030901b7495345094bb34930001941b749b1b749ac9d09a000194bb349a0001941b749b9c969abb3494585b90585b908251961e3594585b811030941b7498345098bb34970001981b749e1b749ec9d09d000198bb349e0001981b749e9c969ebb3498585b94585b94000295abc395e333941b74970001961b74a01b74a07251960001a0a37ba0000194bb34a0bb3496cea994585b881030941b7499345098bb34970001981b749e1b749ec9d09e000198bb349e0001981b749e9c969ebb3498585b94585b9400019600018d1b7491345091bb34900001911b74971b7497c9d096000191bb3497bb3491d54c8d000196000196000080
 =Machine_serve#6db84a1c ceb3eaa2 1024 0001801b74902c79901b749400029000018c1b748ee8de8eaec08c1b74920001921b749c1b749c72519000019ca37b9c00018cbb349cbb3492a25f8c1b74960001961b749c1b749c70309b000196bb349c0001961b749c9c969cbb349643af8c00018c37a3940001019f7494a3b890519c90bb34908b14933e8093aec08d1b74940001931b749d1b749d72519100019da37b9d00018dbb349dbb3493cea98d585b0110308d1b7497345097bb34970001971b749e1b749dc9d09d000197bb349d0001971b749e9c969dbb3497585b8d585b8d8251931e3501585b011030011b7401345001bb34010001011b74011b7401c9d001000101bb34010001011b74019c9601bb3401585b01585b01000293abc393aec0921b74990001981b74a21b74a27251960001a2a37ba2000192bb34a2bb3498cea992585b011030921b749c34509cbb349c00019c1b74a11b74a1c9d0a000019bbb34a000019b1b74a19c96a1bb349c585b92585b9200019200018c1b7496345096bb34960001961b749c1b749cc9d09b000196bb349cbb3496d54c8c000193000193000080
-=Machine_serve#998a7f6f 73e7f00b 4096 0001801b74902c79901b749500029000018c1b748de8de8de3338b1b748d00018b1b74951b749572518d000195a37b9500018bbb3495bb348ba25f8b1b748d00018b1b74911b749170309000018bbb349100018b1b74919c9691bb348b43af8b00018c37a3950001019f7495a3b890519c90bb34908b14943e8094e3338f1b749100018f1b74991b7499725191000199a37b9900018fbb3499bb348fcea98f585b8a10308e1b749034508ebb340100018e1b74951b7494c9d09400018ebb349400018e1b74959c9694bb348e585b8e585b8f8251941e3501585b011030011b7401345001bb34010001011b74011b7401c9d001000101bb34010001011b74019c9601bb3401585b01585b01000294abc394e333941b74960001941b749c1b749c72519500019ca37b9c000194bb349cbb3494cea994585b8f1030931b7495345093bb34010001931b74991b7499c9d098000193bb34990001931b74999c9699bb3494585b94585b9400019400018b1b748d34508bbb340100018b1b74911b7491c9d09000018bbb3491bb348bd54c8b000194000194000080
-=Machine_serve#d50cc37e 73e7f00b 4096 0001801b74902c79901b749700029300018e1b7490e8de8fe3338c1b749000018e1b74981b749872518e000198a37b9800018cbb3498bb348ea25f8c1b74910001901b74971b7496703096000190bb34960001901b74979c9696bb349043af8c00018e37a3970001019f7497a3b890519c90bb34908b14963e8096e333921b74950001941b749e1b749e72519400019ea37b9e000192bb349ebb3494cea992585b761030921b7497345096bb34950001961b749c1b749cc9d09b000196bb349c0001961b749c9c969cbb3496585b92585b928251961e3501585b011030011b7401345001bb34010001011b74011b7401c9d001000101bb34010001011b74019c9601bb3401585b01585b01000295abc395e333951b74980001971b74a01b74a07251970001a0a37ba0000196bb34a0bb3497cea995585b8b1030951b749a345099bb34990001991b749f1b749fc9d09f00019abb349f00019a1b749f9c969fbb3499585b96585b9600019600018c1b7491345090bb34900001901b74971b7496c9d096000190bb3496bb3490d54c8c000196000196000080
+=Machine_serve#998a7f6f 73e7f00b 4096 0001801b74902c79901b749500029000018c1b748de8de8de3338b1b748d00018b1b74951b749572518d000195a37b9500018bbb3495bb348ba25f8b1b748d00018b1b74911b749170309000018bbb349100018b1b74919c9691bb348b43af8b00018c37a3950001019f7495a3b890519c90bb34908b14943e8094e3338f1b749100018f1b74991b7499725191000199a37b9900018fbb3499bb348fcea98f585b8a10308e1b749034508ebb340100018e1b74951b7494c9d09400018ebb349400018e1b74959c9694bb348e585b8e585b8f8251941e3501585b011030011b7401345001bb34010001011b74011b7401c9d001000101bb34010001011b74019c9601bb3401585b01585b01000294abc394e333941b74960001941b749c1b749c72519500019ca37b9c000194bb349cbb3494cea994585b8f1030931b7495345093bb34010001931b74991b7499c9d098000193bb34990001931b749a9c9699bb3494585b94585b9400019400018b1b748d34508bbb340100018b1b74911b7491c9d09000018bbb3491bb348bd54c8b000194000194000080
+=Machine_serve#d50cc37e 73e7f00b 4096 0001801b74902c79901b749700029300018e1b7490e8de8fe3338c1b749000018e1b74981b749872518e000198a37b9800018cbb3498bb348ea25f8c1b74910001901b74971b7496703096000190bb34960001901b74979c9696bb349043af8c00018e37a3970001019f7497a3b890519c90bb34908b14963e8096e333921b74950001941b749e1b749e72519400019ea37b9e000192bb349ebb3494cea992585b761030921b7497345096bb34950001961b749c1b749cc9d09b000196bb349c0001961b749c9c969cbb3496585b92585b928251961e3501585b011030011b7401345001bb34010001011b74011b7401c9d001000101bb34010001011b74019c9601bb3401585b01585b01000296abc396e333951b74980001971b74a01b74a07251970001a0a37ba0000196bb34a0bb3497cea995585b8b1030951b749a345099bb34990001991b749f1b749fc9d09f000199bb349f0001991b749f9c969fbb3499585b96585b9600019600018c1b7491345090bb34900001901b74971b7496c9d096000190bb3496bb3490d54c8c000196000196000080
 =Machine_tidy#2f419bca 7bfd0a25 4096 000180abc3907a71902163901b74900001011b7490629d8f1b748b629d8b629d0115d6900001010001900000012a3280
 =Machine_tidy#4bc0d771 7bfd0a25 4096 000180abc3907a71902163901b74900001011b7490629d8d1b748e629d8e629d8a15d6900001010001900000012a3280
 =Machine_tidy#65ee1378 7bfd0a25 1024 000180abc3907a71902163901b74900001011b7490629d8c1b748f629d8f629d0115d6900001010001900000012a3280
@@ -57,7 +57,7 @@
 =Machine_tidy#96768d70 7bfd0a25 1024 000180abc3907a71902163901b74900001011b7490629d901b7401629d01629d0115d6900001010001900000012a3280
 =Machine_tidy#fa670c50 7bfd0a25 4096 000180abc3907a71902163901b74900001011b7490629d8f1b748b629d8b629d0115d6900001010001900000012a3280
 @./src/fast/plan
-=Plan_of#c2ebd5da 2ab4793a 32 0001801b748a77918a1b74801b747f00007b1b747f00000100017f1b748ba4de8b1b747f00017f1b748b1b748b000101bb348b00017f00027f00000100017f1b748a00018a1b748feddc8fbb348a10dd7f000101cb107f585b7b00017f1b7487000287000101000287cdcb017d9787000287000182bb348700017f10dd7f6fd17f000001909d7fcb107f00017f00010110dd7fc93b7f00010110dd7f001d7f1b748b7d708b00017f1b748afc728a1b748ffe698f4e1d8a00007f000001000001
+=Plan_of#c2ebd5da 2ab4793a 32 0001801b748a77918a1b74801b747f00007b1b747f00000100017f1b748ba4de8b1b747f00017f1b748b1b748b000101bb348b00017f00027f00000100017f1b748a00018a1b748feddc8fbb348a10dd7f000101cb107f585b7b00017f1b7487000287000101000287cdcb017d9787000287000182bb348700017f10dd7f6fd17f000001909d7fcb107f00017f00010110dd7fc93b7f00010110dd7f001d7f1b748b7d708b00017f1b748afc728a1b748ffe698e4e1d8a00007f000001000001
 @./src/fast/queues
 =Queues_count_before#9c048ff3 c74ffb27 32768 c93b801b748cd0788c00007a31298cbb348c190d7cbb348c000080
 =Queues_leave_block#69e025a7 13bd0e47 65536 8f7a80c93b7c1b748c90988c67f77c10dd7c00016c00007c07407fa4b77f000001
@@ -203,8 +203,8 @@
 @std/hint
 =no_inline#bdc64ade 00000000 2097152 000080
 @std/parallel
-=Progress__assign#040bfe0b e51b707c 512 abc3800002807d978070db79253e80f391800002800002801b7477abc3791b5f79000279585b77000079cb108010dd77abc380000080000001ed0377b78277000001
-=Worker__run_jobs#20e9be5d 845ca2f8 64 585b80abc3868078850001800001861b7488abc386c64185000180cacf8600007f585b8500007c000001
+=Progress__assign#040bfe0b e51b707c 512 abc3800002807d978070db78253e80f391800002800002801b7474abc3781b5f78000278585b75000078cb108010dd75abc380000080000001ed0375b78275000001
+=Worker__run_jobs#20e9be5d 845ca2f8 32 585b80abc3878078870001800001871b7489abc387c64187000180cacf8700007f585b8700007c000001
 @std/prelude
 =Bytes_find#318fd9d7 304e1fde 2048 1b74801b747f10dd7c00016fee007c7fbb7d00017f1b748710dd8738b97de04087cad97f00017ea8bc7b71fc74ae927b00017fbb34801b748810dd8838b97be040885f7b8031057bf5787f00017bbc7f7e702701000101000101000080
 =Bytes_find_in#3f42f744 dd8dc734 16 1b74801b748010dd80000101ee00807fbb010001801b7488b75d88000188000101cfde8838b901e04088cad980000180a8bc0171fc01ae9201000180bb34011b7401b75d01000101000101cfde0138b901e040015f7b01310501f57801000101bc7f01702701000101000101000080
@@ -226,11 +226,11 @@
 =Heap_replace_first#ded8efb0 24baf5a5 524288 000180f4b384f4b384e4d784bc93793e808400018400017d00017f000080
 =Map_all#3083431a 3cf6e3e1 512 0001801b74821b7482bb348100007f00007b
 =Map_find#7f8be516 8c3a0502 128 1b748000017c1b7480000280000101bb348000017c00007c78a57f10dd7f585b7f43af0100017fabc301585b0143af0178a501abc30100010100010100000124e77fd26001c93b01000101a3b87f00017100017f00047f00000100007f825171000101000171000071000001
-=Map_find#87160e34 eb2b450b 512 1b74800001801b748210dd82000180bb348000017500008078a50110dd01585b0143af01000101abc301585b0143af0178a501abc30100010100010100000124e701cad901c93b01000101a3b801000101000101000401000001000001825101000101000101000001000001
+=Map_find#87160e34 eb2b450b 512 1b74800001801b748110dd81000180bb347e00017500008078a50110dd01585b0143af01000101abc301585b0143af0178a501abc30100010100010100000124e701cad901c93b01000101a3b801000101000101000401000001000001825101000101000101000001000001
 =Map_find#af745c27 8c3a0502 1024 1b74800001801b748100027c000177bb347c00018000008078a50110dd01585b0143af01000101abc301585b0143af0178a501abc30100010100010100000124e701d26001c93b01000101a3b801000101000101000401000001000001825101000101000101000001000001
 =Map_find#b965e8a3 8c3a0502 1024 1b74800001791b747d00027d000176bb347c00017700007978a58010dd80585b8043af01000180abc301585b0143af0178a501abc30100010100010100000124e780d2607fc93b7f000101a3b87c00016f00017c00048000007f00007c82516f00010100016f00006f000001
 =Map_keys#9b924882 320fb825 256 0001801b7480bb3401000080
-=Map_set#6c84a518 ab9f33e2 128 cb10802a32011b748000017c1b7480000280000101bb348000017c10dd7c0001011b747c00017c78a57f10dd7f585b7f43af0124e77fd26001c93b01000101a3b87f00017400017f10dd7f00010110dd7f1b747f000201c4537f64520100027f00017fa38f780001010001780005800001018cf57f00bd78000180000080000001000001
+=Map_set#6c84a518 ab9f33e2 128 cb10802a32011b748000017c1b7480000280000101bb348000017c10dd7c0001011b747c00017c78a57f10dd7f585b7f43af0124e77fd26001c93b01000101a3b87f00017100017f10dd7f00010110dd7f1b747f000201c4537f64520100027f00017fa38f780001010001780005800001018cf57f00bd78000180000080000001000001
 =Map_set#b5456763 ab9f33e2 512 cb10802a32011b74800001801b748100027e000101bb347e00018010dd800001011b748000018078a50110dd01585b0143af0124e701d26001c93b01000101a3b80100010100010110dd0100010110dd011b7401000201c45301645201000201000101a38f010001010001010005800001018cf50100bd01000180000080000001000001
 =Map_set#f554d538 ab9f33e2 128 cb10802a32011b748000017c1b7480000280000101bb348000017c10dd7c0001011b747c00017c78a57f10dd7f585b7f43af0124e77fd26001c93b01000101a3b87f00017100017f10dd7f00010110dd7f1b747f000201c4537f64520100027f00017fa38f780001010001780005800001018cf57f00bd78000180000080000001000001
 =Map_set#fb5d570a cbac47ef 256 cb10802a32011b74800001801b748310dd83000180bb348200010110dd800001801b740100010178a50110dd01585b0143af0124e701cad901c93b01000101a3b80100010100010110dd0100010110dd011b7401000201c45301645201000201000101a38f010001010001010005800001808cf50100bd01000101000080000001000001
@@ -238,7 +238,7 @@
 =Slice_all#3fda7500 3cf6e3e1 128 0001801b74851b7485bb3485000001000080
 =Slice_all#ce7b913b 6e84096d 2048 0001801b7486cb10857d9785000101000285bb3485000001000080
 =Slice_best_simd#3d8e5f21 89691481 8 43af8054c8841b748d6d978dcdcb017d978d00028dbb340100018dbb348dbb3483f080801b748a00028acdcb017d978a00028a00010100018abb348a1b74886d9788cdcb017d9788000288bb3401000188bb34881b74866d9786cdcb017d9786000286bb3401000186bb34861b7486000286cdcb017d9786000286000101bb3486000080
-=Slice_best_simd#68bc7915 89691481 16 43af8054c8861b74906d9790cdcb017d9790000290bb3401000190bb3490bb3486f080801b748a00028acdcb017d978a00028a00010100018abb348a1b74886d9788cdcb017d9788000288bb3401000188bb34881b74866d9786cdcb017d9786000286bb3401000186bb34861b7486000286cdcb017d9786000286000101bb3486000080
+=Slice_best_simd#68bc7915 89691481 16 43af8054c8861b748f6d978fcdcb017d978f00028fbb340100018fbb348fbb3486f080801b748a00028acdcb017d978a00028a00010100018abb348a1b74886d9788cdcb017d9788000288bb3401000188bb34881b74866d9786cdcb017d9786000286bb3401000186bb34861b7486000286cdcb017d9786000286000101bb3486000080
 =Slice_best_simd#8ed294fd 89691481 8 43af8054c8831b748c6d978bcdcb017d978b00028bbb340100018bbb348bbb3481f080801b748a00028acdcb017d978a00028a00010100018abb348a1b74886d9788cdcb017d9788000288bb3401000188bb34881b74866d9786cdcb017d9786000286bb3401000186bb34861b7486000286cdcb017d9786000286000101bb3486000080
 =Str_first_bytes#5598a98b 86bbde58 2048 ca77801b74803e807f1b7401cb10012e1601253e0100027ff08001000080
 =Str_is_blank#7a7649dc 9b39c4fc 256 0001801b7480abc3803e8080cb1080cb100110dd8010dd80bb3401000080000076

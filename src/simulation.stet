@@ -246,6 +246,8 @@ fn Machine.start_cohorts(edit self, observe: fn(Nanos, Event)) {
     @outcome.cohorts += 1
     @outcome.overdue_tasks += cohort.overdue_tasks
     first = @start_task(core, cohort.stage, observe)
+
+    // These steps restore `is_consistent` a part at a time, as the whole is slow to prove.
     prove every other: CoreId {
       if @kernel.is_busy(other) and other != core {
         any finish in @finishes.items() { finish.core == other }
