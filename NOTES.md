@@ -31,8 +31,8 @@ None.
 ## Other rules
 - A task's age, like its wait, counts from when it joined its stage's queue. Of two that joined in
   the same nanosecond, the one queued first is older.
-- A task is overdue from the first nanosecond at which it has waited longer than its limit. Its wait
-  ends when its cohort starts. The limit isn't a deadline, and under overload, tasks wait far longer.
+- A task is overdue from the first nanosecond at which it has waited longer than its limit. The limit
+  isn't a deadline, and under overload, tasks wait far longer.
 - Exclusive means one core at a time, and not the same core for good. A core holds the stage for a
   whole cohort.
 - A task moves on to its next stage as soon as it finishes, without waiting for its cohort.

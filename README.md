@@ -1,10 +1,22 @@
 # cohort
 
 A busy server can lose much of its time reloading code as it switches between parsing, lookup and
-formatting. A *cohort scheduler* gathers the tasks that are waiting at the same stage and runs them
-back to back, so that they share one load of its code. This command runs such a scheduler on
-simulated cores, and compares it with round robin on the same requests. It can also try *gathering*,
-which lets tasks wait a little for company or for a warm core.
+formatting. This command shows how much of that time a better scheduler would save. You describe a
+service in a short file, and it simulates the same requests under each scheduler and prints a table
+of their throughput and delays. It runs none of your service's code.
+
+A request follows a *path* through the service's *stages*, and each visit to a stage is a *task*. An
+*exclusive* stage may only run on one core at a time, and an *urgent* one goes ahead of ordinary work.
+A task is *overdue* once it has waited longer than its stage's limit. There are three schedulers:
+- *Round robin* runs one task at a time on each core, taking the oldest first.
+- The *cohort scheduler* takes tasks that are waiting at the same stage and runs them back to back, as
+  a *cohort*, so that they share one load of its code.
+- *Gathering* also runs cohorts, but lets tasks wait a little for company, or for a core that already
+  holds their code.
+
+## Running it
+Run these commands from the project's top folder. They build the program, and compare the schedulers
+on an example service at two rates of requests.
 
     stet build -o tmp/cohort
     tmp/cohort examples/store.service --rate 100000 --rate 300000 --gather 5us
@@ -21,10 +33,42 @@ cohort         300,000   299,102  111.0us  101.0us  279.7us  580.6us     3.8    
 gather 5us     300,000   299,118   75.3us   69.8us  175.3us  407.1us     2.8     0.0%   15.1%   3.8%
 ```
 
-`mean` to `max` are delays, from a request's arrival to the end of its last stage. `cohort` is the
-mean size of a cohort, and `overdue` is the share of tasks that passed their waiting limit. `reload`
-and `idle` are shares of the cores' time.
+At 300,000 requests a second, round robin spends over half of its time reloading code and falls far
+behind, while the other two keep up.
 
+The columns from `mean` to `max` are delays, from a request's arrival to the end of its last stage.
+`cohort` is the mean size of a cohort, and `overdue` is the share of tasks that passed their waiting
+limit. `reload` and `idle` are shares of the cores' time. `served/s` and `overdue` can mislead, as
+[Reading the table](#reading-the-table) explains.
+
+## What is proved and what is only tested
+The compiler proves these rules for any service and any arrivals, in every run that finishes:
+- Every request visits exactly the stages of its path, in order.
+- An exclusive stage never runs on two cores at once.
+- Except under round robin, no cohort starts ahead of an overdue task unless it holds an older one
+  that's overdue too. Urgent tasks that can run go next.
+- A core is never idle while these rules would let a task start, unless gathering is holding it back.
+- Queueing and scheduling a task never allocate memory.
+
+The rest is only tested. That includes reading the service's file, making up the requests, the cache
+model, each task's time, the schedulers' other choices, and working out and printing the table. So
+the rules of scheduling are proved, but the figures aren't.
+[The proofs and tests in detail](#the-proofs-and-tests-in-detail) has the exact list.
+
+## Options and exit codes
+| Option | Meaning |
+|-|-|
+| `-r`, `--rate N` | Requests a second to offer. It can be repeated. The default is 20%, 40%, 60%, 80% and 100% of the limit on the first line. |
+| `-n`, `--requests N` | Requests in each run, 100,000 by default. |
+| `--seed N` | Chooses the requests' paths and their random arrival times. |
+| `--gather TIME` | Adds a row at each rate for gathering, with a time such as `0ns` or `5us`. It can be repeated. |
+| `--trace cohort`, `--trace round-robin`, `--trace gather` | Prints each event of one run at one `--rate`, with its time in nanoseconds. `--trace gather` needs exactly one `--gather`, and the others take none. |
+
+The exit code is 1 for a mistake in the service or a run too long for the clock, 2 for a bad option
+or a file that can't be read, and 101 if the output can't be written. A run that's too large for
+memory stops with exit code 102.
+
+## Reading the table
 `served/s` is the number of requests, divided by the time from 0 until the last one ends. None is
 dropped, so that includes draining any backlog. Under overload, it can be far above the rate that a
 scheduler sustains. On the store, round robin can't keep up with `--rate 160000`, where it serves
@@ -36,16 +80,10 @@ which `served/s` stays close to `offered/s` and the delays hardly grow with `--r
 robin on the store, that's about 150,000. With twice the requests, its mean there only goes from
 178.0us to 186.0us, but at 160,000 it goes from 17.7ms to 34.2ms.
 
-| Option | Meaning |
-|-|-|
-| `-r`, `--rate N` | Requests a second to offer. It can be repeated. The default is 20%, 40%, 60%, 80% and 100% of the limit on the first line. |
-| `-n`, `--requests N` | Requests in each run, 100,000 by default. |
-| `--seed N` | Chooses the requests' paths and their random arrival times. |
-| `--gather TIME` | Adds a row at each rate for gathering, with a time such as `0ns` or `5us`. It can be repeated. |
-| `--trace cohort`, `--trace round-robin`, `--trace gather` | Prints each event of one run at one `--rate`, with its time in nanoseconds. `--trace gather` needs exactly one `--gather`, and the others take none. |
-
-The exit code is 1 for a mistake in the service or a run too long for the clock, 2 for a bad option
-or a file that can't be read, and 101 if the output can't be written.
+A task's wait ends when its cohort starts, so `overdue` leaves out the wait inside a cohort. Say that
+64 requests arrive together at one core, with `max=64`, `wait=50us` and one stage that takes 10us.
+Round robin and the cohort scheduler give them the same delays, of up to 640us. Yet round robin shows
+90.6% overdue and cohort shows 0.0%, since its one cohort starts at once.
 
 ## Describing a service
 Name a file like this one, or `-` for standard input.
@@ -79,9 +117,9 @@ overdue tasks still go first. So it does little under overload, when some task i
 overdue.
 
 ## How it schedules
-A task is one request's visit to one stage. A full cohort is one core's share of all the waiting
-tasks, up to `max`, so cohorts grow with the load. A free core takes up to that many from the first
-of these that there is:
+Under the cohort scheduler, a full cohort is one core's share of all the waiting tasks, up to `max`,
+so cohorts grow with the load. A free core takes up to that many from the first of these that there
+is:
 1. the stage of the oldest overdue task. If it's exclusive and in use, the core waits until it's
    released, or until an older task becomes overdue.
 2. of the urgent stages, the one with the oldest task.
@@ -112,10 +150,77 @@ has been free longest, with never-used cores first, and then to the lowest numbe
 A task takes its stage's `work`, plus `miss` for each line of its code that isn't in the core's
 cache. The code that ran longest ago is evicted first.
 
+## The proofs and tests in detail
+There are two simulations, which give the same figures. The *plain* one drives the scheduler's kernel
+and prints the traces, and only it gathers. The *fast* one makes most of the table's other rows.
+
+### What is proved
+These rules hold for both simulations, so for the table as well as the trace.
+- A request only ever runs the next stage of its path. When a run is over, every request that it was
+  given has visited all of its stages, each once, and has had one delay counted.
+- An exclusive stage never runs on two cores at once.
+- A request is queued in the nanosecond when it arrives. The cohort and gathering schedulers count
+  a task's wait from then, or from when its request left the stage before.
+- Under those two, a cohort only starts ahead of an overdue task if it holds an older overdue one.
+- Under those two, a cohort only starts ahead of an urgent task if it holds an overdue task or an
+  older urgent one. The exception is an urgent task whose exclusive stage is in use.
+- A free core never waits, even for a nanosecond, while the rules on exclusive stages and overdue
+  tasks would let a task start. Gathering has one exception: a core may pass up a stage that's
+  neither ripe nor overdue, if it isn't warm for it.
+- A core is free, and gives up its exclusive stage, as soon as its cohort's last task finishes.
+- Under gathering, a stage that's neither ripe nor overdue only starts on a warm core.
+- A run is only refused for gathering too long if every core is idle, and no waiting task could
+  start before the clock's end.
+- A run keeps the scheduler and the service that it was started with.
+- The queues are first in, first out.
+- Queueing a task, choosing a cohort and taking its tasks out of their queue never allocate memory.
+  Nor does shrinking a long backlog, or ranking and choosing the free cores for gathering.
+
+In the plain simulation, it's also proved that the kernel counts each cohort's tasks correctly, and
+how many of them were overdue when it started, and that no core runs a task while it's listed as free.
+
+The proofs stop here:
+- They don't cover reading the service's file, making up the arrivals, or working out and printing
+  the table and the trace. So it's only tested that the paths, limits and marks are the file's.
+- Apart from the rule on gathering too long, they say nothing of a run that's refused, panics or
+  never ends.
+- They say who may start, and not how long a task then takes.
+- They judge a core's warmth by what its simulated cache holds. What that should be is only tested.
+- The bookkeeping around the scheduler does allocate: the tally of delays, and in the plain
+  simulation, the caches, the lists of finish times and of free cores, and room for a core when it's
+  added or first loads a stage.
+- The fast simulation knows a request by its arrival time and its path. If several share both, its
+  claims count how many are at each stage, and don't tell them apart.
+
+### What is only tested
+- The fast simulation has the plain one's figures. This is a tested claim on `study.compare`, which
+  makes the table, so it also covers how each run is given its requests. The two are compared on the
+  examples, on random services of each size and at the edges of what fits. The built program's tables
+  are compared with ones that the plain simulation made.
+- Each figure in a row is what its trace comes to. This is tried on random services with long
+  backlogs, under all three schedulers.
+- The figures don't depend on how the runs are shared among threads, or when they pause.
+- The trace tells what the plain simulation did, and every run ends. Traces of random services are
+  audited against the rules, a nanosecond at a time, by code that doesn't use the kernel. Long ones
+  from the built program are audited for the stages' order, exclusive stages, and overdue and urgent
+  tasks.
+- The audit also checks the sweep's order, which stage gathering takes if steps 3 and 4 allow several,
+  how large a cohort should be, that it then runs unbroken, round robin's order, which free core is
+  used and the tasks' times. It models each cache line by line.
+- All the schedulers get the same requests. The file format, the traffic and the report's numbers have
+  tests of their own.
+- Gathering takes less than 2.5 times as long with a large cache as with a small one. A script times
+  eight services, with 1 to 256 cores.
+
+### What is checked at run time
+The kernel checks that its caller doesn't queue a task twice, or at an earlier time than the last,
+and doesn't give a cohort to a busy core. The index of free cores checks that it has room for each
+core. The fast simulation checks that its queues have room, and that its clock stays within 234 hours.
+Only a bug could fail one of these, and it would panic.
+
 ## Speed and memory
-There are two simulations, which give the same figures. The plain one drives the kernel. The fast
-one, in src/fast/, makes the table's `round robin` and `cohort` rows, on all of the computer's cores
-(`STET_CORES` sets fewer).
+The fast simulation makes the table's `round robin` and `cohort` rows, on all of the computer's
+cores. Set `STET_CORES` to use fewer.
 
 | The default table, with `-n 1000000` | Four cores | One core | Memory |
 |-|-|-|-|
@@ -147,74 +252,19 @@ Gathering takes about one and a half times as long.
 
 A cache's size makes little difference up to 64 cores. On each core beyond those, a cohort takes
 longer for every stage in the cache, and each stage that the core has run needs about 150 bytes. The
-first 64 need about half a kilobyte for each stage between them. As gathering prefers cores that have
-never been used, each cohort at a stage with no code takes a new one, while there are any.
+first 64 need about half a kilobyte for each stage between them, and 16 bytes more for each stage in
+each of their caches. As gathering prefers cores that have never been used, each cohort at a stage
+with no code takes a new one, while there are any.
 
-## What's proved
-These hold for both simulations, so for the table as well as the trace, for any service and any
-arrivals. Only the plain simulation gathers.
-- A request only ever runs the next stage of its path. When a run is over, every request that it was
-  given has visited all of its stages, each once, and has had one delay counted.
-- An exclusive stage never runs on two cores at once.
-- A request is queued in the nanosecond when it arrives. The cohort and gathering schedulers count
-  a task's wait from then, or from when its request left the stage before.
-- Under those two, a cohort only starts ahead of an overdue task if it holds an older overdue one.
-- Under those two, a cohort only starts ahead of an urgent task if it holds an overdue task or an
-  older urgent one. The exception is an urgent task whose exclusive stage is in use.
-- A free core never waits, even for a nanosecond, while the rules on exclusive stages and overdue
-  tasks would let a task start. Gathering has one exception: a core may pass up a stage that's
-  neither ripe nor overdue, if it isn't warm for it.
-- A core is free, and gives up its exclusive stage, as soon as its cohort's last task finishes.
-- Under gathering, a stage that's neither ripe nor overdue only starts on a warm core.
-- A run is only refused for gathering too long if every core is idle, and no waiting task could
-  start before the clock's end.
-- A run keeps the scheduler and the service that it was started with.
-- The queues are first in, first out.
-- Queueing a task, choosing a cohort and taking its tasks out of their queue never allocate memory.
-  Nor does shrinking a long backlog, or ranking and choosing the free cores for gathering.
-
-In the plain simulation, it's also proved that the kernel counts each cohort's tasks correctly, and
-how many of them were overdue when it started.
-
-The claims are in kernel.stet, simulation.stet, caches.stet and holder_table.stet in src/, and for
-the fast simulation, in scheduler.stet, machine.stet and run.stet in src/fast/. The files with
-`terms` in their names define the words that those use.
-
-The proofs stop here:
-- They don't cover reading the service's file, making up the arrivals, or working out and printing
-  the table and the trace. So it's only tested that the paths, limits and marks are the file's.
-- Apart from the rule on gathering too long, they say nothing of a run that's refused, panics or
-  never ends.
-- They say who may start, and not how long a task then takes.
-- They judge a core's warmth by what its simulated cache holds. What that should be is only tested.
-- The bookkeeping around the scheduler does allocate: the tally of delays, and in the plain
-  simulation, the caches, the lists of finish times and of free cores, and room for a core when it's
-  added or first loads a stage.
-- The fast simulation knows a request by its arrival time and its path. If several share both, its
-  claims count how many are at each stage, and don't tell them apart.
-
-## What's only tested
-- That the fast simulation has the plain one's figures. It's a tested claim on `study.compare`,
-  which makes the table, so it also covers how each run is given its requests. The two are compared
-  on the examples, on random services of each size and at the edges of what fits. The built
-  program's tables are compared with ones that the plain simulation made.
-- That each figure in a row is what its trace comes to, on random services with long backlogs,
-  under all three schedulers.
-- That the figures don't depend on how the runs are shared among threads, or when they pause.
-- That the trace tells what the plain simulation did, and that every run ends. Traces of random
-  services are audited against the rules, a nanosecond at a time, by code that doesn't use the
-  kernel. Long ones from the built program are audited for the stages' order, exclusive stages, and
-  overdue and urgent tasks.
-- The sweep's order, which stage gathering takes if steps 3 and 4 allow several, how large a cohort
-  should be, that it then runs unbroken, round robin's order, which free core is used, the tasks'
-  times and the cache. The audit checks these too, and models each cache line by line.
-- That all the schedulers get the same requests, and the file format, the traffic and the report's
-  numbers.
-- That gathering takes less than 2.5 times as long with a large cache as with a small one. A script
-  times eight services, with 1 to 256 cores.
-
-## What's checked at run time
-The kernel checks that its caller doesn't queue a task twice, or at an earlier time than the last,
-and doesn't give a cohort to a busy core. The index of free cores checks that it has room for each
-core, and that none of them runs a task. The fast simulation checks that its queues have room, and
-that its clock stays within 234 hours. Only a bug could fail one of these, and it would panic.
+## Finding your way in the code
+NOTES.md has the rules that a change must keep. `stet prove --thorough` proves the claims, and
+`stet test --thorough --scripts` runs all the tests.
+- src/main.stet is the command, and src/study.stet lays out the table's rows.
+- src/kernel.stet is the scheduler's kernel, and src/simulation.stet is the plain simulation. It keeps
+  its free cores as src/free_cores.stet says, and src/core_index.stet finds the best one for gathering.
+- src/fast/ is the fast simulation, and src/fast/batch.stet shares its runs among threads.
+- The main claims are in kernel.stet, simulation.stet and core_index.stet in src/, and in
+  scheduler.stet, machine.stet and run.stet in src/fast/. The files with `terms` in their names define
+  the words that those use.
+- A module's tests are beside it. The whole command's tests are in src/command/, by subject, with their
+  traces and tables in src/command/expected/. The scripts in test/ run the built program at size.
