@@ -260,11 +260,11 @@ with no code takes a new one, while there are any.
 NOTES.md has the rules that a change must keep. `stet prove --thorough` proves the claims, and
 `stet test --thorough --scripts` runs all the tests.
 - src/main.stet is the command, and src/study.stet lays out the table's rows.
-- src/kernel.stet is the scheduler's kernel, and src/simulation.stet is the plain simulation. It keeps
-  its free cores as src/free_cores.stet says, and src/core_index.stet finds the best one for gathering.
+- src/kernel.stet is the scheduler's kernel, and src/simulation.stet is the plain simulation. Its
+  free cores are in src/free_cores.stet, and src/core_index.stet finds the best one for gathering.
 - src/fast/ is the fast simulation, and src/fast/batch.stet shares its runs among threads.
 - The main claims are in kernel.stet, simulation.stet and core_index.stet in src/, and in
   scheduler.stet, machine.stet and run.stet in src/fast/. The files with `terms` in their names define
   the words that those use.
-- A module's tests are beside it. The whole command's tests are in src/command/, by subject, with their
-  traces and tables in src/command/expected/. The scripts in test/ run the built program at size.
+- A module's tests are beside it. The whole command's tests are in src/command/, by subject, with
+  their traces and tables in src/command/expected/. The scripts in test/ run the built program.
